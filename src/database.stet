@@ -1,0 +1,34 @@
+// The tables, and the rules that the database keeps for every writer.
+import server/db
+import server/idempotency_sql
+
+pub type Migrations {}
+
+// At startup the server runs any of these that it hasn't run before. To change a table, add a step
+// at the end, and never edit one that has run.
+pub Migrations is db.Schema {
+  steps = [
+    db.app_id("ffba2e334c4c1e68"),
+    idempotency_sql.create_table,
+    db.step(
+      "create_account",
+      """
+        create table account (
+          id bigserial primary key,
+          name text not null,
+          role text not null,
+          token_hash bytea unique);
+        insert into account (name, role) values ('admin', 'technician')
+        """,
+    ),
+    db.step(
+      "create_supply",
+      """
+        create table supply (
+          id bigserial primary key,
+          name text not null unique,
+          has_generator boolean not null)
+        """,
+    ),
+  ]
+}

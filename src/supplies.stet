@@ -1,0 +1,23 @@
+// The routes for supplies, which feed the strips.
+import error
+import json { Json }
+import server/db { Tx }
+import server/http { Created, Staff }
+import server/verbs { Verbs }
+import ./access { Supply }
+import ./inputs { Name }
+
+pub fn add_routes(edit router: http.Router<Text>) { router.change("POST /supplies", add_supply) }
+
+data NewSupply is Json { name: Name, has_generator: Bool }
+
+fn add_supply(staff: Staff<Text>, edit tx: Tx, new: NewSupply) -> Created<Supply> {
+  added = tx.execute_one<Supply>("""
+    insert into {access.supplies(staff)} (name, has_generator)
+    values ({new.name}, {new.has_generator})
+    on conflict (name) do nothing returning *
+    """)
+    else fail error.conflict("Another supply has that name.", code: "name_taken")
+
+  Created(added)
+}

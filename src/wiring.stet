@@ -1,0 +1,137 @@
+// One rack's strips and cords, and the rules for where a cord may go. A cord only reaches the
+// strips of its server's rack, so each rule can be decided from that rack alone.
+import json { Json }
+import maps
+import sql { Row }
+
+pub type Watts = Int where 1 <= it <= 1_000_000
+
+// An outlet goes by the plug that it takes, so an IEC C13 outlet is recorded as c14.
+pub type Plug = c14 | c20 | nema_5_15 | nema_5_20 | nema_l6_20 | nema_l6_30 | schuko | bs_1363
+pub Plug is Json
+pub Plug is Row
+
+// Outlets are numbered from 1, as they are on the strip itself.
+pub data Strip { supply_id: Int, has_generator: Bool, rated_watts: Watts, outlets: List<Plug> }
+
+pub data Cord {
+  server_id: Int,
+  needs_two_supplies: Bool,
+  watts: Watts,  // This is all that the server draws, since one cord may be left to carry it.
+  plug: Plug,
+  strip_id: Int,
+  outlet: Int,
+}
+
+// Both maps are by id.
+pub data Rack { strips: Map<Int, Strip>, cords: Map<Int, Cord> }
+
+pub table Obstacle | explanation: Literal {
+  no_such_outlet   | "its rack has no such outlet"
+  wrong_plug       | "the outlet takes another plug"
+  outlet_taken     | "the outlet holds another cord"
+  same_supply      | "its server was promised two supplies, and would have only one"
+  overload         | "the strip would be beyond its rated watts"
+}
+
+pub Obstacle is Json
+
+pub data Refusal { cord_id: Int, obstacle: Obstacle }
+
+// ## What a safe rack is
+// Only claims use these, and they share no code with the checks below.
+
+spec fn fits_outlet(rack: Rack, cord: Cord) -> Bool {
+  rack.strips.get(cord.strip_id) is some(strip)
+    and 1 <= cord.outlet <= strip.outlets.size
+    and strip.outlets[cord.outlet - 1] == cord.plug
+}
+
+spec fn share_outlet(a: Cord, b: Cord) -> Bool { a.strip_id == b.strip_id and a.outlet == b.outlet }
+
+spec fn break_promise(rack: Rack, a: Cord, b: Cord) -> Bool {
+  a.server_id == b.server_id
+    and (a.needs_two_supplies or b.needs_two_supplies)
+    and rack.strips.get(a.strip_id)?.supply_id == rack.strips.get(b.strip_id)?.supply_id
+}
+
+spec fn watts_on(rack: Rack, strip_id: Int) -> Int {
+  rack.cords.values().sum(cord => if cord.strip_id == strip_id { Int(cord.watts) } else { 0 })
+}
+
+spec fn is_within_ratings(rack: Rack) -> Bool {
+  every id, strip in rack.strips { watts_on(rack, id) <= strip.rated_watts }
+}
+
+spec fn has_no_clash(rack: Rack) -> Bool {
+  every id, cord in rack.cords {
+    every other_id, other in rack.cords {
+      if id != other_id {
+        not share_outlet(cord, other) and not break_promise(rack, cord, other)
+      }
+    }
+  }
+}
+
+pub spec fn is_safe(rack: Rack) -> Bool {
+  (every _, cord in rack.cords { fits_outlet(rack, cord) })
+    and has_no_clash(rack)
+    and is_within_ratings(rack)
+}
+
+// ## Plugging a cord in
+
+pub fn Rack.load(self, strip_id: Int) -> i128 {
+  claim result == watts_on(self, strip_id)
+
+  maps.sum(@cords, cord => if cord.strip_id == strip_id { Int(cord.watts) } else { 0 })
+}
+
+fn Rack.would_share_supply(self, id: Int, cord: Cord, supply_id: Int) -> Bool {
+  @cords.any(
+    (other_id, other) => other_id != id
+      and other.server_id == cord.server_id
+      and (cord.needs_two_supplies or other.needs_two_supplies)
+      and @strips.get(other.strip_id)?.supply_id == supply_id
+  )
+}
+
+// Returns what keeps the rack from having `cord`, in place of any that has this id.
+fn Rack.obstacle(self, id: Int, cord: Cord) -> Obstacle? {
+  strip = @strips.get(cord.strip_id) else return :no_such_outlet
+  if not (1 <= cord.outlet <= strip.outlets.size) { return :no_such_outlet }
+  if strip.outlets[cord.outlet - 1] != cord.plug { return :wrong_plug }
+
+  is_taken = @cords.any(
+    (other_id, other) => other_id != id
+      and other.strip_id == cord.strip_id
+      and other.outlet == cord.outlet
+  )
+  if is_taken { return :outlet_taken }
+  if @would_share_supply(id, cord, strip.supply_id) { return :same_supply }
+
+  freed = if @cords.get(id) is some(was) and was.strip_id == cord.strip_id {
+    Int(was.watts)
+  } else {
+    0
+  }
+
+  if @load(cord.strip_id) - freed + cord.watts > strip.rated_watts { return :overload }
+  none
+}
+
+fn with_cord(rack: Rack, id: Int, cord: Cord) -> Rack {
+  var changed = rack
+  changed.cords[id] = cord
+  changed
+}
+
+// Adds a cord, or replaces the one that has this id.
+pub fn Rack.connect(edit self, id: Int, cord: Cord) {
+  // It's refused exactly when the rack would no longer be safe.
+  claim if is_safe(old self) { succeeds == is_safe(with_cord(old self, id, cord)) }
+  claim identical(self, if succeeds { with_cord(old self, id, cord) } else { old self })
+
+  if @obstacle(id, cord) is some(obstacle) { fail Refusal { cord_id: id, obstacle } }
+  @cords[id] = cord
+}

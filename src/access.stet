@@ -66,3 +66,36 @@ pub Supplies is row_ids.Table {
 pub fn supplies(staff: Staff<Text>) -> sql.Writable<Supplies, sql.Everyone> {
   Supplies.whole().for_staff(staff)
 }
+
+pub fn readable_supplies() -> sql.Rows<Supply> { Supplies.readable() }
+
+pub type Racks {}
+Racks is tables.Unowned { name = "rack" }
+
+pub Racks is row_ids.Table {
+  Key = Int
+  fn column() -> row_ids.Column { Racks.whole().ids_in("id") }
+}
+
+pub fn racks(staff: Staff<Text>) -> sql.Writable<Racks, sql.Everyone> {
+  Racks.whole().for_staff(staff)
+}
+
+pub type Strips {}
+Strips is tables.Unowned { name = "strip" }
+
+pub Strips is row_ids.Table {
+  Key = Int
+  fn column() -> row_ids.Column { Strips.whole().ids_in("id") }
+}
+
+pub fn strips(staff: Staff<Text>) -> sql.Writable<Strips, sql.Everyone> {
+  Strips.whole().for_staff(staff)
+}
+
+pub type Outlets {}
+Outlets is tables.Unowned { name = "outlet" }
+
+pub fn outlets(staff: Staff<Text>) -> sql.Writable<Outlets, sql.Everyone> {
+  Outlets.whole().for_staff(staff)
+}

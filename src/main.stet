@@ -11,11 +11,15 @@ import server/http
 import ./access { Role }
 import ./accounts
 import ./database
+import ./racks
+import ./strips
 import ./supplies
 
 fn add_routes(edit router: http.Router<Text>) {
   accounts.add_routes(edit router)
   supplies.add_routes(edit router)
+  racks.add_routes(edit router)
+  strips.add_routes(edit router)
   router.health("/healthz", () => true)
 }
 

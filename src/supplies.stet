@@ -1,13 +1,20 @@
 // The routes for supplies, which feed the strips.
 import error
 import json { Json }
-import server/db { Tx }
-import server/http { Created, Staff }
+import server/db { Page, Tx }
+import server/http { Created, SignedIn, Staff }
 import server/verbs { Verbs }
 import ./access { Supply }
-import ./inputs { Name }
+import ./inputs { Name, Paging }
 
-pub fn add_routes(edit router: http.Router<Text>) { router.change("POST /supplies", add_supply) }
+pub fn add_routes(edit router: http.Router<Text>) {
+  router.read("GET /supplies", list_supplies)
+  router.change("POST /supplies", add_supply)
+}
+
+fn list_supplies(_: SignedIn<Text>, paging: Paging) -> Page<Supply> {
+  db.page<Supply>(access.readable_supplies(), "id", paging.page())
+}
 
 data NewSupply is Json { name: Name, has_generator: Bool }
 

@@ -1,0 +1,99 @@
+// The routes that add power strips and show them.
+import error
+import format
+import json { Json }
+import sql { Row }
+import server/db { Page, Tx }
+import server/http { Created, Staff }
+import server/row_ids { Id }
+import server/verbs { Verbs }
+import ./access { Strips }
+import ./inputs { Name, Paging }
+import ./wiring { Plug, Watts }
+
+pub fn add_routes(edit router: http.Router<Text>) {
+  router.read("GET /strips", list_strips)
+  router.query("GET /strips/:id", show_strip)
+  router.change("POST /strips", add_strip)
+}
+
+data StripRow is Json, Row {
+  id: Id<Strips>,
+  name: Text,
+  rack_id: Int,
+  supply_id: Int,
+  rated_watts: Int,
+}
+
+data Filter is http.Query { rack_id: Int? = none, supply_id: Int? = none }
+
+fn list_strips(staff: Staff<Text>, filter: Filter, paging: Paging) -> Page<StripRow> {
+  var rows = access.strips(staff).read_only()
+  if filter.rack_id is some(id) { rows = rows.where("rack_id = {id}") }
+  if filter.supply_id is some(id) { rows = rows.where("supply_id = {id}") }
+  db.page<StripRow>(rows, "id", paging.page())
+}
+
+data OutletView is Json, Row { number: Int, plug: Plug }
+data StripView is Json { strip: format.Flat<StripRow>, outlets: List<OutletView> }
+
+fn show_strip(staff: Staff<Text>, edit tx: Tx, id: Int) -> StripView {
+  strip = error.found(tx.find<StripRow>(access.strips(staff), id))
+  outlets = tx.all<OutletView>(
+    "select number, plug from {access.outlets(staff)} where strip_id = {id} order by number"
+  )
+
+  StripView { strip: format.Flat(strip), outlets }
+}
+
+const max_outlets = 128
+
+type OutletCount = Int where 1 <= it <= max_outlets
+
+// A run of outlets that take the same plug.
+data Bank is Json { plug: Plug, count: OutletCount }
+
+type Banks = List<Bank>
+  where 1 <= it.sum(bank => Int(bank.count)) <= max_outlets, "must have 1 to 128 outlets in all"
+
+data NewStrip is Json {
+  name: Name,
+  rack_id: Int,
+  supply_id: Int,
+  rated_watts: Watts,
+  outlets: Banks,
+}
+
+data NewOutlet is Row { strip_id: Int, number: Int, plug: Plug }
+
+fn add_strip(staff: Staff<Text>, edit tx: Tx, new: NewStrip) -> Created<StripRow> {
+  inputs.must_exist(
+    "rack_id",
+    tx.one<Int>("select id from {access.racks(staff)} where id = {new.rack_id}"),
+  )
+  inputs.must_exist(
+    "supply_id",
+    tx.one<Int>("select id from {access.supplies(staff)} where id = {new.supply_id}"),
+  )
+
+  added = tx.execute_one<StripRow>("""
+    insert into {access.strips(staff)} (name, rack_id, supply_id, rated_watts)
+    values ({new.name}, {new.rack_id}, {new.supply_id}, {new.rated_watts})
+    on conflict (rack_id, name) do nothing returning *
+    """)
+    else fail error.conflict("Another strip in that rack has that name.", code: "name_taken")
+
+  var outlets = List<NewOutlet>()
+  for bank in new.outlets {
+    for _ in 0..bank.count {
+      outlets.push(NewOutlet {
+        strip_id: added.id.value,
+        number: outlets.size + 1,
+        plug: bank.plug,
+      })
+    }
+  }
+
+  _ = tx.insert_all(access.outlets(staff), outlets)
+  Created(added)
+}

@@ -82,7 +82,14 @@ pub fn racks(staff: Staff<Text>) -> sql.Writable<Racks, sql.Everyone> {
 }
 
 pub type Strips {}
-Strips is tables.Unowned { name = "strip" }
+
+// A customer may know which supply feeds a strip, and nothing else about it.
+pub data StripFeed is Row { id: Int, supply_id: Int }
+
+Strips is tables.Unowned {
+  name = "strip"
+  Public = StripFeed
+}
 
 pub Strips is row_ids.Table {
   Key = Int
@@ -93,9 +100,50 @@ pub fn strips(staff: Staff<Text>) -> sql.Writable<Strips, sql.Everyone> {
   Strips.whole().for_staff(staff)
 }
 
+pub fn strip_feeds() -> sql.Rows<StripFeed> { Strips.readable() }
+
 pub type Outlets {}
 Outlets is tables.Unowned { name = "outlet" }
 
 pub fn outlets(staff: Staff<Text>) -> sql.Writable<Outlets, sql.Everyone> {
   Outlets.whole().for_staff(staff)
+}
+
+pub type Servers {}
+
+Servers is tables.OfMember {
+  name = "server"
+  member_column = "customer_id"
+}
+
+pub Servers is row_ids.Table {
+  Key = Int
+  fn column() -> row_ids.Column { Servers.whole().ids_in("id") }
+}
+
+pub fn servers(staff: Staff<Text>) -> sql.Writable<Servers, sql.Everyone> {
+  Servers.whole().for_staff(staff)
+}
+
+// Technicians see everyone's servers, and a customer only their own.
+pub fn visible_servers(user: MaybeStaff<Text>) -> sql.Rows<Servers> {
+  if user.staff is some(staff) { return servers(staff).read_only() }
+  Servers.readable(user.caller.owner())
+}
+
+pub type Cords {}
+
+Cords is tables.OfParent {
+  Parent = Servers
+  name = "cord"
+  parent_column = "server_id"
+}
+
+pub fn cords(staff: Staff<Text>) -> sql.Writable<Cords, sql.Everyone> {
+  Cords.whole(Servers.whole()).for_staff(staff)
+}
+
+pub fn visible_cords(user: MaybeStaff<Text>) -> sql.Rows<Cords> {
+  if user.staff is some(staff) { return cords(staff).read_only() }
+  Cords.under(Servers.as_parents(user.caller.owner())).readable()
 }

@@ -60,5 +60,58 @@ pub Migrations is db.Schema {
       "(select count(*) from strip where strip.rack_id = rack.id) <= 32",
       message: "A rack holds at most 32 strips.",
     ),
+    db.step(
+      "create_server",
+      """
+        create table server (
+          id bigserial primary key,
+          name text not null,
+          customer_id bigint not null references account,
+          rack_id bigint not null references rack,
+          watts bigint not null check (watts > 0),
+          needs_two_supplies boolean not null,
+          unique (customer_id, name),
+          unique (rack_id, id));
+        create index server_by_customer on server (customer_id, id);
+        create table cord (
+          id bigserial primary key,
+          server_id bigint not null,
+          rack_id bigint not null,
+          plug text not null,
+          strip_id bigint not null,
+          outlet bigint not null,
+          constraint outlet_holds_one_cord unique (strip_id, outlet),
+          constraint cord_fits_outlet foreign key (strip_id, outlet, plug)
+            references outlet (strip_id, number, plug),
+          constraint cord_in_rack_of_strip foreign key (strip_id, rack_id)
+            references strip (id, rack_id),
+          constraint cord_in_rack_of_server foreign key (rack_id, server_id)
+            references server (rack_id, id) on delete cascade);
+        create index cord_by_server on cord (server_id);
+        create index cord_by_rack on cord (rack_id, server_id)
+        """,
+    ),
+    db_rules.always(
+      "strip_within_rating",
+      "strip",
+      """
+        rated_watts >= (
+          select coalesce(sum(server.watts), 0)
+          from cord join server on server.id = cord.server_id
+          where cord.strip_id = strip.id)
+        """,
+      message: "A strip would be beyond its rated watts.",
+    ),
+    db_rules.always(
+      "promise_is_kept",
+      "server",
+      """
+        not needs_two_supplies or (
+          select count(*) = 2 and count(distinct strip.supply_id) = 2
+          from cord join strip on strip.id = cord.strip_id
+          where cord.server_id = server.id)
+        """,
+      message: "A promise of two supplies takes two cords, each on its own supply.",
+    ),
   ]
 }

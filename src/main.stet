@@ -12,6 +12,7 @@ import ./access { Role }
 import ./accounts
 import ./database
 import ./racks
+import ./servers
 import ./strips
 import ./supplies
 
@@ -20,6 +21,7 @@ fn add_routes(edit router: http.Router<Text>) {
   supplies.add_routes(edit router)
   racks.add_routes(edit router)
   strips.add_routes(edit router)
+  servers.add_routes(edit router)
   router.health("/healthz", () => true)
 }
 

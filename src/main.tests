@@ -3,7 +3,7 @@ import keys { FakeKeys }
 import server/db { Schema }
 import server/scenarios { anonymous }
 import server/test_db
-import ./requests { add_account, add_rack, add_supply, admin, admin_token, post_strip }
+import ./requests { add_account, add_rack, add_site, add_supply, admin, admin_token, post_strip }
 
 with scenarios
 
@@ -81,5 +81,53 @@ test "a strip needs a rack with room, a supply, a rating, outlets and a name of 
     for n in 0..32 { expect post_strip("s{n}", rack, supply).status() == 201 }
     expect post_strip("s0", rack, supply).text_at("code") == "name_taken"
     expect post_strip("s32", rack, supply).text_at("error") == "A rack holds at most 32 strips."
+  })
+}
+
+// ## Servers
+
+test "a customer sees their own servers and the supplies that feed them" {
+  with_server(() => {
+    (site, bo) = (add_site(), add_account("bo"))
+    id = site.post_server("web", [(site.a1, 1), (site.b1, 2)], needs_two_supplies: true)
+      .int_at("id")
+    shown = site.ann.client.get("/servers/{id}")
+    expect shown.text_at("name") == "web" and shown.int_at("cords.0.supply_id") == site.a
+    expect shown.int_at("cords.1.supply_id") == site.b and shown.int_at("cords.1.outlet") == 2
+    expect admin().get("/servers/{id}").body == shown.body
+    expect site.ann.client.get("/servers").int_at("items.size") == 1
+
+    expect bo.client.get("/servers/{id}").status() == 404
+    expect bo.client.get("/servers").int_at("items.size") == 0
+  })
+}
+
+test "a server that would break a rule is refused whole, and the reply says which cord and why" {
+  with_server(() => {
+    site = add_site()
+    elsewhere = post_strip("far", add_rack("R2"), site.b).int_at("id")
+    expect site.post_server("first", [(site.a1, 1)], watts: 800).status() == 201
+    for (second, code) in [
+      ((site.a1, 1), "outlet_taken"),
+      ((site.a2, 1), "outlet_taken"),
+      ((site.b1, 4), "wrong_plug"),
+      ((site.b1, 5), "no_such_outlet"),
+      ((elsewhere, 1), "no_such_outlet"),
+      ((site.a1, 2), "overload"),
+    ] {
+      refused = site.post_server("next", [(site.a2, 1), second], watts: 201)
+      expect refused.status() == 409 and refused.text_at("code") == code
+      expect refused.text_at("field") == "cords[1]"
+    }
+
+    promised = site.post_server("next", [(site.a2, 1), (site.a1, 2)], needs_two_supplies: true)
+    expect promised.text_at("code") == "same_supply"
+    expect site.post_server("next", [(site.a2, 1)], needs_two_supplies: true).status() == 400
+    expect site.post_server("next", []).text_at("field") == "cords"
+    expect site.post_server("next", [(site.a2, 1)], customer_id: 1).text_at("field")
+      == "customer_id"
+    expect site.post_server("first", [(site.a2, 1)]).text_at("code") == "name_taken"
+    expect admin().get("/servers").int_at("items.size") == 1
+    expect site.post_server("next", [(site.a2, 1), (site.a1, 2)], watts: 200).status() == 201
   })
 }

@@ -44,3 +44,37 @@ pub fn post_strip(
       """,
   )
 }
+
+// One rack, whose strips have the default rating and outlets. Supply A has a generator and feeds
+// the strips a1 and a2. Supply B has none, and feeds b1.
+pub data Site { ann: Account, rack: Int, a: Int, b: Int, a1: Int, a2: Int, b1: Int }
+
+pub fn add_site() -> Site {
+  (rack, a, b) = (add_rack("R1"), add_supply("A", has_generator: true), add_supply("B"))
+  a1 = post_strip("a1", rack, a).int_at("id")
+  a2 = post_strip("a2", rack, a).int_at("id")
+  b1 = post_strip("b1", rack, b).int_at("id")
+  Site { ann: add_account("ann"), rack, a, b, a1, a2, b1 }
+}
+
+// Each cord is a strip's id and an outlet. The server is Ann's unless it says otherwise.
+pub fn Site.post_server(
+  self,
+  name: Str,
+  cords: [(Int, Int)],
+  watts: Int = 100,
+  needs_two_supplies: Bool = false,
+  plug: Str = "c14",
+  customer_id: Int? = none,
+) -> Reply {
+  sent = cords.map(
+    ((strip, outlet)) => "\{\"plug\":\"{plug}\",\"strip_id\":{strip},\"outlet\":{outlet}}"
+  )
+  admin().post(
+    "/servers",
+    """
+      \{"name":"{name}","customer_id":{customer_id else @ann.id},"rack_id":{@rack},"watts":{watts},
+      "needs_two_supplies":{needs_two_supplies},"cords":[{sent.join(",")}]}
+      """,
+  )
+}

@@ -1,5 +1,6 @@
 // One rack's strips and cords, and the rules for where a cord may go. A cord only reaches the
 // strips of its server's rack, so each rule can be decided from that rack alone.
+import error
 import json { Json }
 import maps
 import sql { Row }
@@ -35,6 +36,10 @@ pub table Obstacle | explanation: Literal {
 }
 
 pub Obstacle is Json
+
+pub fn Obstacle.as_error(self) -> error.Error {
+  error.conflict("The cord can't go there: {@explanation}.", code: "{self}")
+}
 
 pub data Refusal { cord_id: Int, obstacle: Obstacle }
 

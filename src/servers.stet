@@ -1,0 +1,107 @@
+// The routes for customers' servers. A server is recorded together with its cords.
+import error
+import format
+import json { Json }
+import sql { Row }
+import server/db { Page, Tx }
+import server/db_group
+import server/http { Created, MaybeStaff, Staff }
+import server/row_ids { Id }
+import server/verbs { Verbs }
+import ./access { Servers }
+import ./inputs { Name, Paging }
+import ./stored_racks
+import ./wiring { Cord, Plug, Watts }
+
+pub fn add_routes(edit router: http.Router<Text>) {
+  router.read("GET /servers", list_servers)
+  router.query("GET /servers/:id", show_server)
+  router.change("POST /servers", add_server)
+}
+
+pub data ServerRow is Json, Row {
+  id: Id<Servers>,
+  name: Text,
+  customer_id: Int,
+  rack_id: Int,
+  watts: Int,
+  needs_two_supplies: Bool,
+}
+
+fn list_servers(user: MaybeStaff<Text>, paging: Paging) -> Page<ServerRow> {
+  db.page<ServerRow>(access.visible_servers(user), "id", paging.page())
+}
+
+data CordView is Json, Row { id: Int, plug: Plug, strip_id: Int, outlet: Int, supply_id: Int }
+data ServerView is Json { server: format.Flat<ServerRow>, cords: List<CordView> }
+
+fn show_server(user: MaybeStaff<Text>, edit tx: Tx, id: Int) -> ServerView {
+  server = error.found(tx.find<ServerRow>(access.visible_servers(user), id))
+  cords = tx.all<CordView>("""
+    select cord.id, cord.plug, cord.strip_id, cord.outlet, strip.supply_id
+    from {access.visible_cords(user)} join {access.strip_feeds()} on strip.id = cord.strip_id
+    where cord.server_id = {id} order by cord.id
+    """)
+
+  ServerView { server: format.Flat(server), cords }
+}
+
+data NewCord is Json { plug: Plug, strip_id: Int, outlet: Int }
+type NewCords = List<NewCord> where 1 <= it.size <= 8
+
+data NewServer is Json {
+  name: Name,
+  customer_id: Int,
+  rack_id: Int,
+  watts: Watts,
+  needs_two_supplies: Bool,
+  cords: NewCords,
+}
+
+fn add_server(staff: Staff<Text>, edit tx: Tx, new: NewServer) -> Created<ServerRow> {
+  if new.needs_two_supplies and new.cords.size != 2 {
+    fail error.with_field(error.bad_request("A promise of two supplies takes two cords."), "cords")
+  }
+
+  inputs.must_exist(
+    "customer_id",
+    tx.one<Int>(
+      "select id from {access.accounts(staff)} where id = {new.customer_id} and role = 'customer'"
+    ),
+  )
+  inputs.must_exist(
+    "rack_id",
+    tx.one<Int>("select id from {access.racks(staff)} where id = {new.rack_id}"),
+  )
+
+  var rack = stored_racks.load(staff, edit tx, new.rack_id)
+  added = tx.execute_one<ServerRow>("""
+    insert into {access.servers(staff)} (name, customer_id, rack_id, watts, needs_two_supplies)
+    values ({new.name}, {new.customer_id}, {new.rack_id}, {new.watts}, {new.needs_two_supplies})
+    on conflict (customer_id, name) do nothing returning *
+    """)
+    else fail error.conflict("That customer has another server of that name.", code: "name_taken")
+
+  for at, sent in new.cords {
+    id = db_group.next_id(edit tx, "cord (id)")
+    cord = Cord {
+      server_id: added.id.value,
+      needs_two_supplies: new.needs_two_supplies,
+      watts: new.watts,
+      plug: sent.plug,
+      strip_id: sent.strip_id,
+      outlet: sent.outlet,
+    }
+
+    rack.connect(id, cord) catch refusal {
+      fail error.with_field(refusal.obstacle.as_error(), "cords[{at}]")
+    }
+
+    tx.execute("""
+      insert into {access.cords(staff)} (id, server_id, rack_id, plug, strip_id, outlet)
+      values ({id}, {cord.server_id}, {new.rack_id}, {cord.plug}, {cord.strip_id}, {cord.outlet})
+      """)
+  }
+
+  Created(added)
+}

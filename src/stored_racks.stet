@@ -1,0 +1,30 @@
+// Reads a rack's rows into the plain value that wiring.stet decides on.
+import sql { Row }
+import server/db { Tx }
+import server/http { Staff }
+import ./access
+import ./wiring { Cord, Rack, Strip }
+
+data StripWithId is Row { id: Int, strip: Strip }
+data CordWithId is Row { id: Int, cord: Cord }
+
+pub fn load(staff: Staff<Text>, edit tx: Tx, rack_id: Int) -> Rack {
+  strips = tx.all<StripWithId>("""
+    select strip.id, strip.supply_id, supply.has_generator, strip.rated_watts,
+      array(select outlet.plug from {access.outlets(staff)}
+        where outlet.strip_id = strip.id order by outlet.number) as outlets
+    from {access.strips(staff)} join {access.supplies(staff)} on supply.id = strip.supply_id
+    where strip.rack_id = {rack_id} order by strip.id
+    """)
+  cords = tx.all<CordWithId>("""
+    select cord.id, cord.server_id, server.needs_two_supplies, server.watts,
+      cord.plug, cord.strip_id, cord.outlet
+    from {access.cords(staff)} join {access.servers(staff)} on server.id = cord.server_id
+    where cord.rack_id = {rack_id} and server.rack_id = {rack_id} order by cord.id
+    """)
+
+  Rack {
+    strips: Map.of(strips, row => (row.id, row.strip)),
+    cords: Map.of(cords, row => (row.id, row.cord)),
+  }
+}

@@ -1,4 +1,5 @@
 // These tests run the real server beside an empty database, on a simulated network and clock.
+import error
 import keys { FakeKeys }
 import server/db { Schema }
 import server/scenarios { anonymous }
@@ -36,6 +37,20 @@ test "a technician adds supplies, each with its own name" {
     expect added.body == `{"id":2,"name":"B","has_generator":true}`
     expect admin().post("/supplies", body).text_at("code") == "name_taken"
     expect add_account("bo").client.get("/supplies").text_at("items.1.name") == "B"
+  })
+}
+
+test "a supply can gain a generator, and can be deleted only while it feeds no strip" {
+  with_server(() => {
+    site = add_site()
+    changed = admin().patch("/supplies/{site.b}", `{"has_generator":true}`)
+    expect changed.body == `{"id":2,"name":"B","has_generator":true}`
+    expect admin().patch("/supplies/{site.b}", `{"name":"A"}`).status() == 409
+    expect admin().delete("/supplies/{site.b}").text_at("code") == "in_use"
+
+    spare = add_supply("C")
+    expect admin().delete("/supplies/{spare}").status() == 204
+    expect admin().delete("/supplies/{spare}").status() == 404
   })
 }
 
@@ -129,5 +144,81 @@ test "a server that would break a rule is refused whole, and the reply says whic
     expect site.post_server("first", [(site.a2, 1)]).text_at("code") == "name_taken"
     expect admin().get("/servers").int_at("items.size") == 1
     expect site.post_server("next", [(site.a2, 1), (site.a1, 2)], watts: 200).status() == 201
+  })
+}
+
+test "a server's watts can rise only as far as each of its strips allows" {
+  with_server(() => {
+    site = add_site()
+    id = site.post_server("web", [(site.a1, 1), (site.b1, 1)]).int_at("id")
+    other = site.post_server("db", [(site.b1, 2)], watts: 700).int_at("id")
+    expect admin().patch("/servers/{id}", `{"watts":300}`).int_at("watts") == 300
+    refused = admin().patch("/servers/{id}", `{"watts":301}`)
+    expect refused.status() == 409 and refused.contains("beyond its rated watts")
+
+    // Deleting a server frees its watts and its outlets.
+    expect admin().delete("/servers/{other}").status() == 204
+    expect admin().patch("/servers/{id}", `{"watts":900}`).status() == 200
+    expect site.post_server("db", [(site.b1, 2)]).status() == 201
+  })
+}
+
+test "two supplies can be promised only to a server that has them" {
+  with_server(() => {
+    site = add_site()
+    one_cord = site.post_server("x", [(site.a1, 1)]).int_at("id")
+    one_supply = site.post_server("y", [(site.a1, 2), (site.a2, 2)]).int_at("id")
+    two_supplies = site.post_server("z", [(site.a1, 3), (site.b1, 3)]).int_at("id")
+    for (id, status) in [(one_cord, 409), (one_supply, 409), (two_supplies, 200)] {
+      expect admin().patch("/servers/{id}", `{"needs_two_supplies":true}`).status() == status
+    }
+  })
+}
+
+// ## The database's own rules
+
+// No route sends these, so they stand for a later route's mistake, or for a write from psql.
+test "the database refuses a write that would break a rule" {
+  with_server(() => {
+    site = add_site()
+    far = post_strip("far", add_rack("R2"), site.b).int_at("id")
+    _ = site.post_server("web", [(site.a1, 1), (site.b1, 1)], watts: 600, needs_two_supplies: true)
+    _ = site.post_server("db", [(site.a2, 1)], watts: 401)
+    _ = site.post_server("mail", [(site.a2, 2)])
+
+    with db.Pool = db.new_pool(), db.Db = test_db.of_scene() {
+      expect db.execute("update cord set outlet = 1 where id = 4") fails error.Error {
+        cause: :duplicate("outlet_holds_one_cord"),
+        ..,
+      }
+
+      expect db.execute("update cord set outlet = 4 where id = 4") fails error.Error {
+        cause: :foreign_key("cord_fits_outlet"),
+        ..,
+      }
+
+      expect db.execute("update cord set strip_id = {far} where id = 4") fails error.Error {
+        cause: :foreign_key("cord_in_rack_of_strip"),
+        ..,
+      }
+
+      expect db.execute("delete from strip where id = {site.a2}") fails error.Error {
+        cause: :foreign_key(_),
+        ..,
+      }
+
+      expect db.execute(
+        "update cord set strip_id = {site.a1}, outlet = 2 where id = 3"
+      ) fails error.Error { status: 409, .. }
+      expect db.execute(
+        "update strip set rated_watts = 599 where id = {site.a1}"
+      ) fails error.Error { status: 409, .. }
+      expect db.execute(
+        "update strip set supply_id = {site.a} where id = {site.b1}"
+      ) fails error.Error { status: 409, .. }
+      expect db.execute("delete from cord where id = 2") fails error.Error { status: 409, .. }
+
+      expect db.execute("update cord set strip_id = {site.a1} where id = 4") == 1
+    }
   })
 }

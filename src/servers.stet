@@ -17,6 +17,8 @@ pub fn add_routes(edit router: http.Router<Text>) {
   router.read("GET /servers", list_servers)
   router.query("GET /servers/:id", show_server)
   router.change("POST /servers", add_server)
+  router.change("PATCH /servers/:id", change_server)
+  router.change("DELETE /servers/:id", delete_server)
 }
 
 pub data ServerRow is Json, Row {
@@ -104,4 +106,21 @@ fn add_server(staff: Staff<Text>, edit tx: Tx, new: NewServer) -> Created<Server
   }
 
   Created(added)
+}
+
+data Terms is Json, Row { name: Name, watts: Watts, needs_two_supplies: Bool }
+data EditableServer is Row { id: Int, terms: Terms }
+
+// The database's rules answer with 409 if a strip can't take the watts, or the cords can't keep
+// the promise.
+fn change_server(staff: Staff<Text>, edit tx: Tx, id: Int, patch: http.Patch<Terms>) -> ServerRow {
+  servers = access.servers(staff)
+  was = error.found(tx.find<EditableServer>(servers, id))
+  tx.save(servers, was, EditableServer { id, terms: patch.applied_to(was.terms) })
+  error.found(tx.find<ServerRow>(servers, id))
+}
+
+// Its cords go with it.
+fn delete_server(staff: Staff<Text>, edit tx: Tx, id: Int) {
+  tx.must_change("delete from {access.servers(staff)} where id = {id}")
 }

@@ -1,6 +1,7 @@
 // The routes for supplies, which feed the strips.
 import error
 import json { Json }
+import sql { Row }
 import server/db { Page, Tx }
 import server/http { Created, SignedIn, Staff }
 import server/verbs { Verbs }
@@ -10,15 +11,17 @@ import ./inputs { Name, Paging }
 pub fn add_routes(edit router: http.Router<Text>) {
   router.read("GET /supplies", list_supplies)
   router.change("POST /supplies", add_supply)
+  router.change("PATCH /supplies/:id", change_supply)
+  router.change("DELETE /supplies/:id", delete_supply)
 }
 
 fn list_supplies(_: SignedIn<Text>, paging: Paging) -> Page<Supply> {
   db.page<Supply>(access.readable_supplies(), "id", paging.page())
 }
 
-data NewSupply is Json { name: Name, has_generator: Bool }
+data Details is Json, Row { name: Name, has_generator: Bool }
 
-fn add_supply(staff: Staff<Text>, edit tx: Tx, new: NewSupply) -> Created<Supply> {
+fn add_supply(staff: Staff<Text>, edit tx: Tx, new: Details) -> Created<Supply> {
   added = tx.execute_one<Supply>("""
     insert into {access.supplies(staff)} (name, has_generator)
     values ({new.name}, {new.has_generator})
@@ -27,4 +30,23 @@ fn add_supply(staff: Staff<Text>, edit tx: Tx, new: NewSupply) -> Created<Supply
     else fail error.conflict("Another supply has that name.", code: "name_taken")
 
   Created(added)
+}
+
+data EditableSupply is Row { id: Int, details: Details }
+
+// A generator that has broken down is a fact to record, so that's never refused.
+fn change_supply(staff: Staff<Text>, edit tx: Tx, id: Int, patch: http.Patch<Details>) -> Supply {
+  supplies = access.supplies(staff)
+  was = error.found(tx.find<EditableSupply>(supplies, id))
+  tx.save(supplies, was, EditableSupply { id, details: patch.applied_to(was.details) })
+  error.found(tx.find<Supply>(supplies, id))
+}
+
+fn delete_supply(staff: Staff<Text>, edit tx: Tx, id: Int) {
+  if tx.one<Int>("select id from {access.strips(staff)} where supply_id = {id} limit 1")
+      is not none {
+    fail error.conflict("It still feeds a strip.", code: "in_use")
+  }
+
+  tx.must_change("delete from {access.supplies(staff)} where id = {id}")
 }

@@ -11,6 +11,7 @@ import server/http
 import ./access { Role }
 import ./accounts
 import ./database
+import ./outages
 import ./racks
 import ./servers
 import ./strips
@@ -22,6 +23,7 @@ fn add_routes(edit router: http.Router<Text>) {
   racks.add_routes(edit router)
   strips.add_routes(edit router)
   servers.add_routes(edit router)
+  outages.add_routes(edit router)
   router.health("/healthz", () => true)
 }
 

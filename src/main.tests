@@ -4,7 +4,9 @@ import keys { FakeKeys }
 import server/db { Schema }
 import server/scenarios { anonymous }
 import server/test_db
-import ./requests { add_account, add_rack, add_site, add_supply, admin, admin_token, post_strip }
+import ./requests {
+  add_account, add_rack, add_site, add_supply, admin, admin_token, names_in, post_strip,
+}
 
 with scenarios
 
@@ -172,6 +174,34 @@ test "two supplies can be promised only to a server that has them" {
     for (id, status) in [(one_cord, 409), (one_supply, 409), (two_supplies, 200)] {
       expect admin().patch("/servers/{id}", `{"needs_two_supplies":true}`).status() == status
     }
+  })
+}
+
+// ## Outages
+
+test "a server stops when every one of its cords loses power" {
+  with_server(() => {
+    (site, bo) = (add_site(), add_account("bo"))
+    _ = site.post_server("on a", [(site.a1, 1)])
+    _ = site.post_server("twice on a", [(site.a1, 2), (site.a2, 1)])
+    _ = site.post_server("on both", [(site.a1, 3), (site.b1, 1)])
+    _ = site.post_server("on b", [(site.b1, 2)])
+    _ = site.post_server("bo's", [(site.b1, 3)], customer_id: bo.id)
+
+    ann = site.ann.client
+    expect names_in(ann.get("/supplies/{site.a}/outage")) == ["on a", "twice on a"]
+    expect names_in(ann.get("/supplies/{site.b}/outage")) == ["on b"]
+    expect names_in(ann.get("/supplies/{add_supply("C")}/outage")).is_empty()
+    expect ann.get("/supplies/99/outage").status() == 404
+    expect names_in(bo.client.get("/supplies/{site.a}/outage")).is_empty()
+    expect names_in(admin().get("/supplies/{site.b}/outage")) == ["on b", "bo's"]
+
+    next = ann.get("/supplies/{site.a}/outage?limit=1").text_at("next")
+    expect names_in(ann.get("/supplies/{site.a}/outage?after={next}")) == ["twice on a"]
+
+    expect names_in(ann.get("/blackout")) == ["on b"]
+    _ = admin().patch("/supplies/{site.a}", `{"has_generator":false}`)
+    expect names_in(ann.get("/blackout")) == ["on a", "twice on a", "on both", "on b"]
   })
 }
 

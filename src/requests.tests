@@ -78,3 +78,7 @@ pub fn Site.post_server(
       """,
   )
 }
+
+pub fn names_in(page: Reply) -> List<Text> {
+  List.filled_by(page.int_at("items.size"), at => page.text_at("items.{at}.name"))
+}

@@ -1,0 +1,44 @@
+// The routes that say which servers would stop. One live cord is enough to keep a server running.
+import error
+import server/db { Page, Tx }
+import server/http { MaybeStaff }
+import server/verbs { Verbs }
+import ./access { Supply }
+import ./inputs { Paging }
+import ./servers { ServerRow }
+
+pub fn add_routes(edit router: http.Router<Text>) {
+  router.query("GET /supplies/:id/outage", stopped_by_supply)
+  router.read("GET /blackout", stopped_by_blackout)
+}
+
+// The supply gives no power at all, even if it has a generator.
+fn stopped_by_supply(
+  user: MaybeStaff<Text>,
+  edit tx: Tx,
+  id: Int,
+  paging: Paging,
+) -> Page<ServerRow> {
+  // Otherwise a mistyped id would get the answer that nothing stops.
+  _ = error.found(tx.find<Supply>(access.readable_supplies(), id))
+
+  stopped = access.visible_servers(user).where("""
+    not exists (
+      select 1 from {access.visible_cords(user)}
+      join {access.strip_feeds()} on strip.id = cord.strip_id
+      where cord.server_id = server.id and strip.supply_id <> {id})
+    """)
+  tx.page<ServerRow>(stopped, "id", paging.page())
+}
+
+// The grid fails, and only the supplies that have a generator go on.
+fn stopped_by_blackout(user: MaybeStaff<Text>, paging: Paging) -> Page<ServerRow> {
+  stopped = access.visible_servers(user).where("""
+    not exists (
+      select 1 from {access.visible_cords(user)}
+      join {access.strip_feeds()} on strip.id = cord.strip_id
+      join {access.readable_supplies()} on supply.id = strip.supply_id
+      where cord.server_id = server.id and supply.has_generator)
+    """)
+  db.page<ServerRow>(stopped, "id", paging.page())
+}

@@ -10,6 +10,7 @@ import server/db { Db }
 import server/http
 import ./access { Role }
 import ./accounts
+import ./cords
 import ./database
 import ./outages
 import ./racks
@@ -24,6 +25,7 @@ fn add_routes(edit router: http.Router<Text>) {
   strips.add_routes(edit router)
   servers.add_routes(edit router)
   outages.add_routes(edit router)
+  cords.add_routes(edit router)
   router.health("/healthz", () => true)
 }
 

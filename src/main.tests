@@ -5,7 +5,7 @@ import server/db { Schema }
 import server/scenarios { anonymous }
 import server/test_db
 import ./requests {
-  add_account, add_rack, add_site, add_supply, admin, admin_token, names_in, post_strip,
+  add_account, add_rack, add_site, add_supply, admin, admin_token, move_cord, names_in, post_strip,
 }
 
 with scenarios
@@ -174,6 +174,29 @@ test "two supplies can be promised only to a server that has them" {
     for (id, status) in [(one_cord, 409), (one_supply, 409), (two_supplies, 200)] {
       expect admin().patch("/servers/{id}", `{"needs_two_supplies":true}`).status() == status
     }
+  })
+}
+
+// ## Moving a cord
+
+test "a cord moves with its load, unless that would break a rule" {
+  with_server(() => {
+    site = add_site()
+    _ = site.post_server("web", [(site.a1, 1), (site.b1, 1)], watts: 600, needs_two_supplies: true)
+    _ = site.post_server("db", [(site.a2, 1)], watts: 500)
+    expect move_cord(1, site.a2, 2).text_at("code") == "overload"
+    expect move_cord(2, site.a2, 2).text_at("code") == "same_supply"
+    expect move_cord(1, site.b1, 2, may_lose_generator: true).text_at("code") == "same_supply"
+    expect move_cord(99, site.a2, 2).status() == 404
+
+    _ = admin().patch("/servers/2", `{"watts":400}`)
+    expect move_cord(1, site.a2, 2).status() == 200
+    shown = admin().get("/strips/{site.a2}")
+    expect shown.int_at("load_watts") == 1000 and shown.int_at("outlets.1.cord_id") == 1
+    expect admin().get("/strips/{site.a1}").int_at("load_watts") == 0
+
+    expect move_cord(3, site.b1, 2).text_at("code") == "loses_generator"
+    expect move_cord(3, site.b1, 2, may_lose_generator: true).status() == 200
   })
 }
 

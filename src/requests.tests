@@ -82,3 +82,9 @@ pub fn Site.post_server(
 pub fn names_in(page: Reply) -> List<Text> {
   List.filled_by(page.int_at("items.size"), at => page.text_at("items.{at}.name"))
 }
+
+pub fn move_cord(id: Int, strip_id: Int, outlet: Int, may_lose_generator: Bool = false) -> Reply {
+  var body = json.object().put("strip_id", strip_id).put("outlet", outlet)
+  if may_lose_generator { body = body.put("may_lose_generator", true) }
+  admin().post("/cords/{id}/move", body.finish())
+}

@@ -1,9 +1,9 @@
-// Reads a rack's rows into the plain value that wiring.stet decides on.
+// Reads a rack's rows into the plain value that wiring.stet decides on, and saves its moves.
 import sql { Row }
 import server/db { Tx }
 import server/http { Staff }
 import ./access
-import ./wiring { Cord, Rack, Strip }
+import ./wiring { Cord, Move, Rack, Strip }
 
 data StripWithId is Row { id: Int, strip: Strip }
 data CordWithId is Row { id: Int, cord: Cord }
@@ -27,4 +27,11 @@ pub fn load(staff: Staff<Text>, edit tx: Tx, rack_id: Int) -> Rack {
     strips: Map.of(strips, row => (row.id, row.strip)),
     cords: Map.of(cords, row => (row.id, row.cord)),
   }
+}
+
+pub fn save_move(staff: Staff<Text>, edit tx: Tx, move: Move) {
+  tx.must_change("""
+    update {access.cords(staff)} set strip_id = {move.strip_id}, outlet = {move.outlet}
+    where id = {move.cord_id}
+    """)
 }

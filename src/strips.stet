@@ -34,16 +34,29 @@ fn list_strips(staff: Staff<Text>, filter: Filter, paging: Paging) -> Page<Strip
   db.page<StripRow>(rows, "id", paging.page())
 }
 
-data OutletView is Json, Row { number: Int, plug: Plug }
-data StripView is Json { strip: format.Flat<StripRow>, outlets: List<OutletView> }
+// The last three are left out if the outlet is free.
+data OutletView is Json, Row {
+  number: Int,
+  plug: Plug,
+  cord_id: Int?,
+  server_id: Int?,
+  watts: Int?,
+}
+
+data StripView is Json { strip: format.Flat<StripRow>, load_watts: Int, outlets: List<OutletView> }
 
 fn show_strip(staff: Staff<Text>, edit tx: Tx, id: Int) -> StripView {
   strip = error.found(tx.find<StripRow>(access.strips(staff), id))
-  outlets = tx.all<OutletView>(
-    "select number, plug from {access.outlets(staff)} where strip_id = {id} order by number"
-  )
+  outlets = tx.all<OutletView>("""
+    select outlet.number, outlet.plug, cord.id as cord_id, cord.server_id, server.watts
+    from {access.outlets(staff)}
+    left join {access.cords(staff)} on cord.strip_id = outlet.strip_id and cord.outlet = outlet.number
+    left join {access.servers(staff)} on server.id = cord.server_id
+    where outlet.strip_id = {id} order by outlet.number
+    """)
 
-  StripView { strip: format.Flat(strip), outlets }
+  load_watts = outlets.filter_map(outlet => outlet.watts).sum()
+  StripView { strip: format.Flat(strip), load_watts, outlets }
 }
 
 const max_outlets = 128

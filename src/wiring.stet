@@ -33,6 +33,7 @@ pub table Obstacle | explanation: Literal {
   outlet_taken     | "the outlet holds another cord"
   same_supply      | "its server was promised two supplies, and would have only one"
   overload         | "the strip would be beyond its rated watts"
+  loses_generator  | "it has a generator, and that strip has none"
 }
 
 pub Obstacle is Json
@@ -139,4 +140,35 @@ pub fn Rack.connect(edit self, id: Int, cord: Cord) {
 
   if @obstacle(id, cord) is some(obstacle) { fail Refusal { cord_id: id, obstacle } }
   @cords[id] = cord
+}
+
+// ## Moving a cord
+
+pub data Move is Json { cord_id: Int, strip_id: Int, outlet: Int }
+
+pub spec fn is_on_generator(rack: Rack, cord: Cord) -> Bool {
+  rack.strips.get(cord.strip_id) is some(strip) and strip.has_generator
+}
+
+fn Rack.has_generator(self, strip_id: Int) -> Bool? { @strips.get(strip_id)?.has_generator }
+
+pub fn Rack.move(edit self, move: Move, may_lose_generator: Bool = false) {
+  require @cords.has(move.cord_id)
+
+  spec was = (old @cords)[move.cord_id]
+  spec now = Cord { ..was, strip_id: move.strip_id, outlet: move.outlet }
+  spec wanted = with_cord(old self, move.cord_id, now)
+  spec keeps_generator = if is_on_generator(old self, was) { is_on_generator(old self, now) }
+  claim identical(self, if succeeds { wanted } else { old self })
+  claim if is_safe(old self) {
+    succeeds == (is_safe(wanted) and (keeps_generator or may_lose_generator))
+  }
+
+  cord = @cords[move.cord_id]
+  loses_generator = @has_generator(cord.strip_id) == true and @has_generator(move.strip_id) == false
+  if loses_generator and not may_lose_generator {
+    fail Refusal { cord_id: move.cord_id, obstacle: :loses_generator }
+  }
+
+  @connect(move.cord_id, Cord { ..cord, strip_id: move.strip_id, outlet: move.outlet })
 }

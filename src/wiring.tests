@@ -1,8 +1,11 @@
 import ./samples { cord, strip }
 
-// Strips 1 and 2 are on supply 10, and strip 3 is on supply 20.
+// Strips 1 and 2 are on supply 10, and strip 3 is on supply 20, which has a generator.
 fn empty_rack() -> Rack {
-  Rack { strips: Map.of_pairs([(1, strip(10)), (2, strip(10)), (3, strip(20))]), cords: Map() }
+  Rack {
+    strips: Map.of_pairs([(1, strip(10)), (2, strip(10)), (3, strip(20, has_generator: true))]),
+    cords: Map(),
+  }
 }
 
 test "a cord needs a free outlet that takes its plug" {
@@ -44,4 +47,17 @@ test "two strips on one supply don't keep a promise of two supplies" {
   // A server with no promise may use one supply twice.
   rack.connect(3, cord(2, 2, 1))
   rack.connect(4, cord(2, 2, 2))
+}
+
+test "a cord leaves a generator only if that's allowed" {
+  var rack = empty_rack()
+  rack.connect(1, cord(1, 1, 1))
+  rack.move(Move { cord_id: 1, strip_id: 3, outlet: 2 })
+  expect rack.cords[1] == cord(1, 3, 2)
+
+  back = Move { cord_id: 1, strip_id: 1, outlet: 1 }
+  expect rack.move(back) fails Refusal { obstacle: :loses_generator, .. }
+  expect rack.move(Move { ..back, strip_id: 4 }) fails Refusal { obstacle: :no_such_outlet, .. }
+  rack.move(back, may_lose_generator: true)
+  expect rack.cords[1] == cord(1, 1, 1)
 }

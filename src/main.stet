@@ -14,6 +14,7 @@ import ./cords
 import ./database
 import ./outages
 import ./racks
+import ./retirements
 import ./servers
 import ./strips
 import ./supplies
@@ -26,6 +27,7 @@ fn add_routes(edit router: http.Router<Text>) {
   servers.add_routes(edit router)
   outages.add_routes(edit router)
   cords.add_routes(edit router)
+  retirements.add_routes(edit router)
   router.health("/healthz", () => true)
 }
 

@@ -1,11 +1,13 @@
 // These tests run the real server beside an empty database, on a simulated network and clock.
 import error
 import keys { FakeKeys }
+import tasks
 import server/db { Schema }
-import server/scenarios { anonymous }
+import server/scenarios { Reply, anonymous }
 import server/test_db
 import ./requests {
   add_account, add_rack, add_site, add_supply, admin, admin_token, move_cord, names_in, post_strip,
+  remove_strip, removal_of,
 }
 
 with scenarios
@@ -197,6 +199,99 @@ test "a cord moves with its load, unless that would break a rule" {
 
     expect move_cord(3, site.b1, 2).text_at("code") == "loses_generator"
     expect move_cord(3, site.b1, 2, may_lose_generator: true).status() == 200
+  })
+}
+
+// ## Removing a strip
+
+fn cord_rows() -> List<List<Text?>> { test_db.rows("select * from cord order by id") }
+
+test "a removal places every cord, or changes nothing" {
+  with_server(() => {
+    site = add_site()
+    _ = site.post_server("web", [(site.a1, 1), (site.b1, 1)], needs_two_supplies: true)
+    _ = site.post_server("db", [(site.a1, 2)])
+    before = cord_rows()
+
+    first = (1, site.a2, 1)
+    expect remove_strip(site.a1, [first]).text_at("code") == "cords_left"
+    expect remove_strip(site.a1, [first, (2, site.b1, 2)]).text_at("code") == "not_on_strip"
+    expect remove_strip(site.a1, [first, (3, site.a2, 1)]).text_at("code") == "outlet_taken"
+    refused = remove_strip(site.a1, [first, (3, site.b1, 2)])
+    expect refused.status() == 409 and refused.text_at("code") == "loses_generator"
+    expect refused.text_at("error").starts_with("Cord 3 ")
+    expect cord_rows() == before and admin().get("/strips/{site.a1}").status() == 200
+
+    expect remove_strip(site.a1, [first, (3, site.a2, 3)]).status() == 200
+    expect admin().get("/strips/{site.a2}").int_at("outlets.2.cord_id") == 3
+    expect admin().get("/strips/{site.a1}").status() == 404
+    expect remove_strip(site.a1, []).status() == 404
+  })
+}
+
+// This runs many times, with a different fault each time.
+test "a removal is all or nothing if the server crashes or a reply is lost, and can be retried" {
+  set_time_limit(5m)
+  with_server(() => {
+    site = add_site()
+    _ = site.post_server("web", [(site.a1, 1), (site.a1, 2)])
+    client = admin().with_header("idempotency-key", "k")
+    (path, body) = ("/strips/{site.a1}/removal", removal_of([(1, site.a2, 1), (2, site.a2, 2)]))
+    _ = simulate(() => client.post(path, body))
+
+    is_removed = test_db.rows("select id from strip where name = 'a1'").is_empty()
+    moved = test_db.rows("select id from cord where strip_id = {site.a2}").size
+    expect moved == if is_removed { 2 } else { 0 }
+    expect client.post(path, body).status() == 200
+    expect admin().get("/strips/{site.a2}").int_at("load_watts") == 200
+  })
+}
+
+// ## Technicians who act at the same time
+
+// Sends both requests at once, and expects one to be accepted and the other refused.
+fn race(request: fn(Int) -> Reply) {
+  statuses = tasks.map_index(2, at => request(at).status()).sorted()
+  expect statuses[0] is 200 | 201 and statuses[1] == 409
+}
+
+test "only one gets the last outlet, or the last watts" {
+  with_server(() => {
+    site = add_site()
+    race(at => site.post_server("x{at}", [(site.a1, 1)]))
+    race(at => site.post_server("y{at}", [(site.a2, at + 1)], watts: 600))
+  })
+}
+
+test "a promised server's cords can't both be moved to one supply" {
+  with_server(() => {
+    site = add_site()
+    c = add_supply("C", has_generator: true)
+    on_c = [
+      post_strip("c1", site.rack, c).int_at("id"),
+      post_strip("c2", site.rack, c).int_at("id"),
+    ]
+    _ = site.post_server("web", [(site.a1, 1), (site.b1, 1)], needs_two_supplies: true)
+    race(at => remove_strip([site.a1, site.b1][at], [(at + 1, on_c[at], 1)]))
+  })
+}
+
+test "a strip isn't removed while a cord is being plugged into it" {
+  with_server(() => {
+    site = add_site()
+    race(at => if at == 0 {
+      remove_strip(site.a1, [])
+    } else {
+      site.post_server("x", [(site.a1, 1)])
+    })
+
+    _ = site.post_server("y", [(site.b1, 1)])
+    id = admin().get("/strips/{site.b1}").int_at("outlets.0.cord_id")
+    race(at => if at == 0 {
+      remove_strip(site.b1, [(id, site.a2, 1)])
+    } else {
+      remove_strip(site.a2, [])
+    })
   })
 }
 

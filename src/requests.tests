@@ -1,6 +1,7 @@
 // Requests that the scenes in main.tests use to set up a data center.
 import json
 import server/scenarios { Reply, TestClient, as_user }
+import ./wiring { Move }
 
 pub const admin_token: Str = "the admin's token for tests"
 
@@ -87,4 +88,14 @@ pub fn move_cord(id: Int, strip_id: Int, outlet: Int, may_lose_generator: Bool =
   var body = json.object().put("strip_id", strip_id).put("outlet", outlet)
   if may_lose_generator { body = body.put("may_lose_generator", true) }
   admin().post("/cords/{id}/move", body.finish())
+}
+
+// Each move is a cord's id, a strip's id and an outlet.
+pub fn removal_of(moves: [(Int, Int, Int)]) -> Text {
+  sent = moves.map(((cord_id, strip_id, outlet)) => Move { cord_id, strip_id, outlet })
+  json.object().put("moves", sent).finish()
+}
+
+pub fn remove_strip(id: Int, moves: [(Int, Int, Int)]) -> Reply {
+  admin().post("/strips/{id}/removal", removal_of(moves))
 }

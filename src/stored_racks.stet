@@ -1,4 +1,5 @@
 // Reads a rack's rows into the plain value that wiring.stet decides on, and saves its moves.
+import error
 import sql { Row }
 import server/db { Tx }
 import server/http { Staff }
@@ -27,6 +28,12 @@ pub fn load(staff: Staff<Text>, edit tx: Tx, rack_id: Int) -> Rack {
     strips: Map.of(strips, row => (row.id, row.strip)),
     cords: Map.of(cords, row => (row.id, row.cord)),
   }
+}
+
+// Fails with 404 if there's no such strip.
+pub fn load_around_strip(staff: Staff<Text>, edit tx: Tx, strip_id: Int) -> Rack {
+  found = tx.one<Int>("select rack_id from {access.strips(staff)} where id = {strip_id}")
+  load(staff, edit tx, error.found(found))
 }
 
 pub fn save_move(staff: Staff<Text>, edit tx: Tx, move: Move) {

@@ -1,0 +1,76 @@
+// The rules for taking a strip out of its rack.
+import error
+import ./wiring { Cord, Move, Rack, Refusal, is_on_generator, is_safe }
+
+pub type RemovalError = not_on_strip(Int) | refused(Refusal) | cords_left(List<Int>)
+
+pub fn RemovalError.as_error(self) -> error.Error {
+  match self {
+    :not_on_strip(id) => error.conflict("Cord {id} isn't on this strip.", code: "not_on_strip")
+    :refused(refusal) => error.conflict(
+      "Cord {refusal.cord_id} can't go there: {refusal.obstacle.explanation}.",
+      code: "{refusal.obstacle}",
+    )
+    :cords_left(ids) => error.conflict(
+      "Every cord has to be placed, and {ids.size} would be left on the strip.",
+      code: "cords_left",
+    )
+  }
+}
+
+// No cord is lost, added or altered, only those on the strip move, and none loses its generator.
+pub spec fn cords_are_kept(before: Rack, after: Rack, strip_id: Int) -> Bool {
+  (every id, _ in after.cords { before.cords.has(id) }) and every id, was in before.cords {
+    after.cords.get(id) is some(now)
+      and now == Cord { ..was, strip_id: now.strip_id, outlet: now.outlet }
+      and (was.strip_id == strip_id or now == was)
+      and (not is_on_generator(before, was) or is_on_generator(after, now))
+  }
+}
+
+pub fn cords_on(rack: Rack, strip_id: Int) -> List<Int> {
+  claim every id: Int { result.has(id) == (rack.cords.get(id)?.strip_id == strip_id) }
+
+  rack.cords.keys().filter(id => rack.cords[id].strip_id == strip_id)
+}
+
+// Returns the rack after these moves of the strip's cords. They're made one at a time, as a
+// technician would make them, so the rack is safe in between too.
+pub fn after_moves(rack: Rack, strip_id: Int, moves: [Move]) -> Rack {
+  claim if succeeds and is_safe(rack) { is_safe(result) }
+  claim if succeeds {
+    identical(result.strips, rack.strips) and cords_are_kept(rack, result, strip_id)
+  }
+
+  var after = copy rack
+  for move in moves {
+    invariant if is_safe(rack) { is_safe(after) }
+    invariant identical(after.strips, rack.strips) and cords_are_kept(rack, after, strip_id)
+
+    if after.cords.get(move.cord_id)?.strip_id != strip_id {
+      fail RemovalError.not_on_strip(move.cord_id)
+    }
+
+    after.move(move) catch refusal { fail RemovalError.refused(refusal) }
+  }
+
+  after
+}
+
+// Returns the rack after the moves, and without the strip.
+pub fn remove_strip(rack: Rack, strip_id: Int, moves: [Move]) -> Rack {
+  claim if succeeds and is_safe(rack) { is_safe(result) }
+  claim if succeeds {
+    not result.strips.has(strip_id) and cords_are_kept(rack, result, strip_id)
+  }
+
+  claim if succeeds {
+    every _, cord in result.cords { cord.strip_id != strip_id }
+  }
+
+  var after = after_moves(rack, strip_id, moves)
+  left = cords_on(after, strip_id)
+  if not left.is_empty() { fail RemovalError.cords_left(left) }
+  after.strips.swap_remove(strip_id)
+  after
+}

@@ -68,6 +68,7 @@ fn Layout.is_in_order(self, item: Int, bin: Int) -> Bool {
 
 // Looks for a layout that beats `best`, with the items before `first` where they are now. Returns
 // false if it ran out of steps.
+// allow(may-not-terminate): each call is for the next item, and a strip has at most 128 cords.
 fn Exhaustive.improve(edit self, edit best: Layout, first: Int = 0, left_out: Int = 0) -> Bool {
   fewest = left_out + @fewest_left_out(first)
   if fewest >= best.left_out() { return true }

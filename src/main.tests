@@ -6,8 +6,8 @@ import server/db { Schema }
 import server/scenarios { Reply, anonymous }
 import server/test_db
 import ./requests {
-  add_account, add_rack, add_site, add_supply, admin, admin_token, move_cord, names_in, post_strip,
-  remove_strip, removal_of,
+  accept_proposal, add_account, add_rack, add_site, add_supply, admin, admin_token, move_cord,
+  names_in, post_strip, remove_strip, removal_of,
 }
 
 with scenarios
@@ -226,6 +226,45 @@ test "a removal places every cord, or changes nothing" {
     expect admin().get("/strips/{site.a2}").int_at("outlets.2.cord_id") == 3
     expect admin().get("/strips/{site.a1}").status() == 404
     expect remove_strip(site.a1, []).status() == 404
+  })
+}
+
+test "a strip with nowhere to send a cord can be replaced by a new one" {
+  with_server(() => {
+    site = add_site()
+    _ = site.post_server("web", [(site.a1, 1), (site.b1, 1)], needs_two_supplies: true)
+    _ = site.post_server("db", [(site.b1, 2)])
+    stuck = admin().get("/strips/{site.b1}/proposal")
+    expect stuck.json_at("moves") == `[{"cord_id":3,"strip_id":2,"outlet":1}]`
+    expect stuck.int_at("unplaced.0.cord_id") == 2 and stuck.int_at("unplaced.size") == 1
+    expect stuck.text_at("unplaced.0.strips.1.reason") == "same_supply"
+    expect accept_proposal(site.b1, stuck).text_at("code") == "cords_left"
+
+    b2 = post_strip("b2", site.rack, site.b).int_at("id")
+    _ = post_strip("b3", site.rack, site.b, rated_watts: 5000)
+    proposal = admin().get("/strips/{site.b1}/proposal?onto={b2}&onto={b2}")
+    expect proposal.int_at("unplaced.size") == 0
+    expect accept_proposal(site.b1, proposal).status() == 200
+    expect admin().get("/strips/{b2}").int_at("load_watts") == 200
+
+    expect admin().get("/strips/{site.b1}/proposal").status() == 404
+    for onto in [b2, 99] {
+      expect admin().get("/strips/{b2}/proposal?onto={onto}").text_at("field") == "onto"
+    }
+  })
+}
+
+test "a proposal that the rack has outgrown is refused" {
+  with_server(() => {
+    site = add_site()
+    _ = site.post_server("web", [(site.a1, 1)])
+    proposal = admin().get("/strips/{site.a1}/proposal")
+
+    late = site.post_server("late", [(site.a1, 2)]).int_at("id")
+    expect accept_proposal(site.a1, proposal).text_at("code") == "cords_left"
+    _ = admin().delete("/servers/{late}")
+    _ = site.post_server("heavy", [(site.a2, 3)], watts: 901)
+    expect accept_proposal(site.a1, proposal).text_at("code") == "overload"
   })
 }
 

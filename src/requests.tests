@@ -99,3 +99,7 @@ pub fn removal_of(moves: [(Int, Int, Int)]) -> Text {
 pub fn remove_strip(id: Int, moves: [(Int, Int, Int)]) -> Reply {
   admin().post("/strips/{id}/removal", removal_of(moves))
 }
+
+pub fn accept_proposal(strip_id: Int, proposal: Reply) -> Reply {
+  admin().post("/strips/{strip_id}/removal", "\{\"moves\":{proposal.json_at("moves")}}")
+}

@@ -1,15 +1,33 @@
 // The routes that retire a strip.
+import error
 import json { Json }
 import server/db { Tx }
 import server/http { Staff }
 import server/verbs { Verbs }
 import ./access
+import ./proposal { Proposal }
 import ./removal
 import ./stored_racks
 import ./wiring { Move }
 
 pub fn add_routes(edit router: http.Router<Text>) {
+  router.read("GET /strips/:id/proposal", propose)
   router.change("POST /strips/:id/removal", remove)
+}
+
+// To replace a strip, add the new one and name it in `onto`. By default any in the rack will do.
+data Choices is http.Query { onto: List<Int> = [] }
+
+// The search may take a moment, so it runs after the snapshot has ended, and lets others go on.
+fn propose(staff: Staff<Text>, request: http.Request, id: Int, choices: Choices) -> Proposal {
+  rack = db.snapshot(tx => stored_racks.load_around_strip(staff, edit tx, id))
+  others = rack.strips.keys().filter(other => other != id)
+  if not choices.onto.all(chosen => others.has(chosen)) {
+    fail error.with_field(error.bad_request("Name only other strips of the same rack."), "onto")
+  }
+
+  onto = others.filter(other => choices.onto.is_empty() or choices.onto.has(other))
+  request.compute(() => proposal.propose(rack, id, onto))
 }
 
 data Removal is Json { moves: List<Move> }

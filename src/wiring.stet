@@ -34,6 +34,7 @@ pub table Obstacle | explanation: Literal {
   same_supply      | "its server was promised two supplies, and would have only one"
   overload         | "the strip would be beyond its rated watts"
   loses_generator  | "it has a generator, and that strip has none"
+  no_free_outlet   | "the strip has no free outlet for its plug"
 }
 
 pub Obstacle is Json
@@ -152,6 +153,17 @@ pub spec fn is_on_generator(rack: Rack, cord: Cord) -> Bool {
 
 fn Rack.has_generator(self, strip_id: Int) -> Bool? { @strips.get(strip_id)?.has_generator }
 
+fn Rack.moved_cord(self, move: Move) -> Cord {
+  Cord { ..@cords[move.cord_id], strip_id: move.strip_id, outlet: move.outlet }
+}
+
+pub fn Rack.obstacle_to(self, move: Move, may_lose_generator: Bool = false) -> Obstacle? {
+  loses_generator =
+    @has_generator(@cords[move.cord_id].strip_id) == true and @has_generator(move.strip_id) == false
+  if loses_generator and not may_lose_generator { return :loses_generator }
+  @obstacle(move.cord_id, @moved_cord(move))
+}
+
 pub fn Rack.move(edit self, move: Move, may_lose_generator: Bool = false) {
   require @cords.has(move.cord_id)
 
@@ -164,11 +176,9 @@ pub fn Rack.move(edit self, move: Move, may_lose_generator: Bool = false) {
     succeeds == (is_safe(wanted) and (keeps_generator or may_lose_generator))
   }
 
-  cord = @cords[move.cord_id]
-  loses_generator = @has_generator(cord.strip_id) == true and @has_generator(move.strip_id) == false
-  if loses_generator and not may_lose_generator {
-    fail Refusal { cord_id: move.cord_id, obstacle: :loses_generator }
+  if @obstacle_to(move, may_lose_generator) is some(obstacle) {
+    fail Refusal { cord_id: move.cord_id, obstacle }
   }
 
-  @connect(move.cord_id, Cord { ..cord, strip_id: move.strip_id, outlet: move.outlet })
+  @cords[move.cord_id] = @moved_cord(move)
 }

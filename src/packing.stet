@@ -1,8 +1,9 @@
 // Shares cords out among strips, so that as few as possible are left over. That's a kind of bin
 // packing, so the cords are items here, and the strips are bins. Nothing depends on this being
 // right for safety, since removal.stet judges each move that comes of it.
-part exhaustive
+part annealing, exhaustive
 
+import random
 import ./wiring { Plug, Watts }
 
 // `allowed` has the positions of the bins that the item may go in, and `preferred` has some of
@@ -67,7 +68,7 @@ fn Layout.settle(edit self) {
 }
 
 // The search is limited by steps and not by time, so the same question always has the same answer.
-pub fn pack(items: [Item], bins: [Bin], max_steps: Int = 100_000_000) -> Packing {
+pub fn pack(items: [Item], bins: [Bin], max_steps: Int = 50_000_000) -> Packing {
   // Heavy items are the hardest to fit, so they go first. Equal items end up side by side.
   var order = List.filled_by(items.size, at => at)
   order.sort_by(at => (-items[at].watts, Int(items[at].plug), items[at].allowed[..]))
@@ -80,7 +81,10 @@ pub fn pack(items: [Item], bins: [Bin], max_steps: Int = 100_000_000) -> Packing
   var best = copy empty
   best.settle()
 
+  // A step of annealing costs about as much as ten of the exhaustive search's.
   var search = Exhaustive.new(empty, max_steps)
+  annealing_steps = min(2000 * items.size * items.size, max_steps / 10)
+  anneal(edit best, search.fewest_left_out(0), annealing_steps)
   is_best = search.improve(edit best)
   best.settle()
 

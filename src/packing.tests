@@ -87,6 +87,46 @@ test "it leaves out as few as brute force does" (seed: Int) {
 
     packing = pack(items, bins)
     expect packing.is_best and is_valid(items, bins, packing.places)
-    expect left_out(packing) == fewest_by_brute_force(items, bins)
+    fewest = fewest_by_brute_force(items, bins)
+    expect left_out(packing) == fewest
+
+    // Annealing finds most of these first, so the exhaustive search is tried by itself too.
+    empty = Layout {
+      items: items.sorted_by(each => -each.watts),
+      bins,
+      places: List.filled(items.size, none),
+    }
+
+    var search = Exhaustive.new(empty, 1_000_000), best = copy empty
+    expect search.improve(edit best) and best.left_out() == fewest
   }
+}
+
+// Deals items out to bins, and gives each bin just the outlets and the watts that its share needs,
+// plus `slack` watts. So every item can be placed.
+fn planted(seed: Int, item_count: Int, bin_count: Int, slack: Int) -> (List<Item>, List<Bin>) {
+  var rng = random.new(seed), bins = List.filled(bin_count, bin(slack, 0)), items = List<Item>()
+  for _ in 0..item_count {
+    (home, other_supply) = (rng.below(bin_count), rng.below(8))
+    added = Item {
+      watts: 80 + rng.below(700),
+      plug: if rng.chance(0.8) { :c14 } else { :c20 },
+      allowed: List
+        .filled_by(bin_count, at => at)
+        .filter(at => at == home or at % 4 != other_supply),
+    }
+
+    bins[home].spare_watts += added.watts
+    bins[home].free_outlets[Int(added.plug)] += 1
+    items.push(added)
+  }
+
+  (items, bins)
+}
+
+test "it fills every outlet of a large rack, with few watts to spare" {
+  (item_count, bin_count) = each((24, 3), (48, 6), (128, 8), (128, 31))
+  (items, bins) = planted(each(0..5), item_count, bin_count, slack: 20)
+  packing = pack(items, bins)
+  expect left_out(packing) == 0 and packing.is_best and is_valid(items, bins, packing.places)
 }

@@ -1,14 +1,17 @@
 // These tests run the real server beside an empty database, on a simulated network and clock.
 import error
+import json
 import keys { FakeKeys }
 import tasks
+import server/access_test { Customer }
 import server/db { Schema }
 import server/scenarios { Reply, anonymous }
 import server/test_db
 import ./requests {
-  accept_proposal, add_account, add_rack, add_site, add_supply, admin, admin_token, move_cord,
+  Site, accept_proposal, add_account, add_rack, add_site, add_supply, admin, admin_token, move_cord,
   names_in, post_strip, remove_strip, removal_of,
 }
+import ./wiring { Plug }
 
 with scenarios
 
@@ -23,6 +26,7 @@ fn with_server(scene: fn()) { test_db.run(main, database.Migrations.steps, scene
 test "only technicians hand out tokens, and a new token ends the last one" {
   with_server(() => {
     ann = add_account("ann")
+    expect admin().get("/accounts").json_at("items.1") == `{"id":2,"name":"ann","role":"customer"}`
     expect anonymous().post("/accounts/{ann.id}/token", "").status() == 401
     expect ann.client.post("/accounts/{ann.id}/token", "").status() == 403
     expect admin().post("/accounts/{ann.id}/token", "").status() == 201
@@ -408,4 +412,44 @@ test "the database refuses a write that would break a rule" {
       expect db.execute("update cord set strip_id = {site.a1} where id = 4") == 1
     }
   })
+}
+
+// ## Who may do what
+
+fn set_up_customer(name: Str) -> Customer {
+  account = add_account(name)
+  (rack, supply) = (add_rack("rack {account.id}"), add_supply("supply {account.id}"))
+  outlets = Plug.all.map(plug => json.object().put("plug", plug).put("count", 2).finish())
+  strip = post_strip("left", rack, supply, outlets: "[{outlets.join(",")}]").int_at("id")
+  site = Site { ann: account, rack, a: supply, b: supply, a1: strip, a2: strip, b1: strip }
+  for at, plug in Plug.all {
+    expect site.post_server("{name} {at}", [(strip, 2 * at + 1)], plug: plug.name).status() == 201
+  }
+
+  _ = admin().get("/strips/{strip}/proposal?onto={post_strip("right", rack, supply).int_at("id")}")
+  for list in ["/servers", "/blackout", "/supplies/{supply}/outage"] {
+    _ = account.client.get("{list}?after={account.client.get("{list}?limit=1").text_at("next")}")
+  }
+
+  Customer {
+    people: [account.client],
+    staff: [admin()],
+    staff_only: [
+      "/accounts/*",
+      "/racks/*",
+      "/strips/*",
+      "/cords/*",
+      "POST PATCH DELETE /supplies/*",
+      "POST PATCH DELETE /servers/*",
+    ],
+  }
+}
+
+// This finds each route by itself, and fails if one customer can see or change another's servers.
+test "each route keeps customers apart, and only technicians change anything" {
+  set_time_limit(5m)
+  access_test.run(with_server, set_up_customer, [
+    :shared("GET /supplies"),
+    :shared_input("GET /supplies/:id/outage", "id"),
+  ])
 }

@@ -7,6 +7,7 @@ import server/access_test { Customer }
 import server/db { Schema }
 import server/scenarios { Reply, anonymous }
 import server/test_db
+import ./model { Model }
 import ./requests {
   Site, accept_proposal, add_account, add_rack, add_site, add_supply, admin, admin_token, move_cord,
   names_in, post_strip, remove_strip, removal_of,
@@ -410,6 +411,20 @@ test "the database refuses a write that would break a rule" {
       expect db.execute("delete from cord where id = 2") fails error.Error { status: 409, .. }
 
       expect db.execute("update cord set strip_id = {site.a1} where id = 4") == 1
+    }
+  })
+}
+
+// ## Against a model
+
+test "the server agrees with a plain model of the rules" {
+  set_time_limit(5m)
+  seed = each(0..12)
+  with_server(() => {
+    var model = Model.new(seed)
+    for _ in 0..8 {
+      for _ in 0..10 { model.take_turn() }
+      model.expect_same_answers()
     }
   })
 }

@@ -16,7 +16,7 @@ data Destination is Json { strip_id: Int, outlet: Int, may_lose_generator: Bool 
 
 fn move_cord(staff: Staff<Text>, edit tx: Tx, id: Int, to: Destination) -> Move {
   rack_id = error.found(tx.one<Int>("select rack_id from {access.cords(staff)} where id = {id}"))
-  var rack = stored_racks.load(staff, edit tx, rack_id)
+  var rack = stored_racks.load_for_change(staff, edit tx, rack_id)
   move = Move { cord_id: id, strip_id: to.strip_id, outlet: to.outlet }
   rack.move(move, to.may_lose_generator) catch refusal { fail refusal.obstacle.as_error() }
 

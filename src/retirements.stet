@@ -11,7 +11,11 @@ import ./stored_racks
 import ./wiring { Move }
 
 pub fn add_routes(edit router: http.Router<Text>) {
-  router.read("GET /strips/:id/proposal", propose)
+  // The search gives up after about a second.
+  router.with(
+    http.Options { slow: :finish },
+    group => group.read("GET /strips/:id/proposal", propose),
+  )
   router.change("POST /strips/:id/removal", remove)
 }
 
@@ -20,7 +24,11 @@ data Choices is http.Query { onto: List<Int> = [] }
 
 // The search may take a moment, so it runs after the snapshot has ended, and lets others go on.
 fn propose(staff: Staff<Text>, request: http.Request, id: Int, choices: Choices) -> Proposal {
-  rack = db.snapshot(tx => stored_racks.load_around_strip(staff, edit tx, id))
+  rack = db.snapshot(tx => {
+    rack_id = stored_racks.rack_of_strip(staff, edit tx, id)
+    stored_racks.load(staff, edit tx, rack_id)
+  })
+
   others = rack.strips.keys().filter(other => other != id)
   if not choices.onto.all(chosen => others.has(chosen)) {
     fail error.with_field(error.bad_request("Name only other strips of the same rack."), "onto")
@@ -39,7 +47,8 @@ fn remove(staff: Staff<Text>, edit tx: Tx, id: Int, sent: Removal) -> Removal {
     any removal.remove_strip(_, removed, moves) returned _ { removed == id and moves.has(saved) }
   }
 
-  rack = stored_racks.load_around_strip(staff, edit tx, id)
+  rack_id = stored_racks.rack_of_strip(staff, edit tx, id)
+  rack = stored_racks.load_for_change(staff, edit tx, rack_id)
   _ = removal.remove_strip(rack, id, sent.moves) catch e { fail e.as_error() }
 
   for move in sent.moves { stored_racks.save_move(staff, edit tx, move) }

@@ -76,7 +76,7 @@ fn add_server(staff: Staff<Text>, edit tx: Tx, new: NewServer) -> Created<Server
     tx.one<Int>("select id from {access.racks(staff)} where id = {new.rack_id}"),
   )
 
-  var rack = stored_racks.load(staff, edit tx, new.rack_id)
+  var rack = stored_racks.load_for_change(staff, edit tx, new.rack_id)
   added = tx.execute_one<ServerRow>("""
     insert into {access.servers(staff)} (name, customer_id, rack_id, watts, needs_two_supplies)
     values ({new.name}, {new.customer_id}, {new.rack_id}, {new.watts}, {new.needs_two_supplies})
@@ -108,12 +108,18 @@ fn add_server(staff: Staff<Text>, edit tx: Tx, new: NewServer) -> Created<Server
   Created(added)
 }
 
+fn lock_rack_of(staff: Staff<Text>, edit tx: Tx, id: Int) {
+  server = error.found(tx.find<ServerRow>(access.servers(staff), id))
+  stored_racks.lock(staff, edit tx, server.rack_id)
+}
+
 data Terms is Json, Row { name: Name, watts: Watts, needs_two_supplies: Bool }
 data EditableServer is Row { id: Int, terms: Terms }
 
 // The database's rules answer with 409 if a strip can't take the watts, or the cords can't keep
 // the promise.
 fn change_server(staff: Staff<Text>, edit tx: Tx, id: Int, patch: http.Patch<Terms>) -> ServerRow {
+  lock_rack_of(staff, edit tx, id)
   servers = access.servers(staff)
   was = error.found(tx.find<EditableServer>(servers, id))
   tx.save(servers, was, EditableServer { id, terms: patch.applied_to(was.terms) })
@@ -122,5 +128,6 @@ fn change_server(staff: Staff<Text>, edit tx: Tx, id: Int, patch: http.Patch<Ter
 
 // Its cords go with it.
 fn delete_server(staff: Staff<Text>, edit tx: Tx, id: Int) {
+  lock_rack_of(staff, edit tx, id)
   tx.must_change("delete from {access.servers(staff)} where id = {id}")
 }

@@ -9,6 +9,17 @@ import ./wiring { Cord, Move, Rack, Strip }
 data StripWithId is Row { id: Int, strip: Strip }
 data CordWithId is Row { id: Int, cord: Cord }
 
+// The changes to one rack take turns. Serializable transactions would keep the rules without this,
+// but two removals that move cords onto each other's strips would deadlock.
+pub fn lock(staff: Staff<Text>, edit tx: Tx, rack_id: Int) {
+  _ = tx.one<Int>("select id from {access.racks(staff)} where id = {rack_id} for no key update")
+}
+
+pub fn load_for_change(staff: Staff<Text>, edit tx: Tx, rack_id: Int) -> Rack {
+  lock(staff, edit tx, rack_id)
+  load(staff, edit tx, rack_id)
+}
+
 pub fn load(staff: Staff<Text>, edit tx: Tx, rack_id: Int) -> Rack {
   strips = tx.all<StripWithId>("""
     select strip.id, strip.supply_id, supply.has_generator, strip.rated_watts,
@@ -31,9 +42,8 @@ pub fn load(staff: Staff<Text>, edit tx: Tx, rack_id: Int) -> Rack {
 }
 
 // Fails with 404 if there's no such strip.
-pub fn load_around_strip(staff: Staff<Text>, edit tx: Tx, strip_id: Int) -> Rack {
-  found = tx.one<Int>("select rack_id from {access.strips(staff)} where id = {strip_id}")
-  load(staff, edit tx, error.found(found))
+pub fn rack_of_strip(staff: Staff<Text>, edit tx: Tx, strip_id: Int) -> Int {
+  error.found(tx.one<Int>("select rack_id from {access.strips(staff)} where id = {strip_id}"))
 }
 
 pub fn save_move(staff: Staff<Text>, edit tx: Tx, move: Move) {

@@ -1,0 +1,139 @@
+#!/usr/bin/env python3
+# Runs two copies of the built server on one database. It retires a strip from the largest rack
+# that the limits allow, and then has technicians retire strips through both copies at once.
+import http.client
+import json
+import os
+import random
+import socket
+import subprocess
+import time
+from concurrent.futures import ThreadPoolExecutor
+
+PORTS = [int(os.environ["PORT"]), int(os.environ["PORT"]) + 1]
+TOKEN = "the-admin-token-for-this-script"
+
+
+def start(port, servers):
+    env = {**os.environ, "ADMIN_TOKEN": TOKEN, "PORT": str(port)}
+    with open(f"server-{port}.log", "w") as log:
+        server = subprocess.Popen([os.environ["PROGRAM"]], env=env, stdout=log, stderr=log)
+    servers.append(server)
+    while server.poll() is None:
+        try:
+            return socket.create_connection(("127.0.0.1", port)).close()
+        except ConnectionRefusedError:
+            time.sleep(0.05)
+    raise AssertionError("the server didn't start")
+
+
+def call(method, path, body=None, copy=0, statuses=(200, 201)):
+    connection = http.client.HTTPConnection("127.0.0.1", PORTS[copy], timeout=60)
+    headers = {"Content-Type": "application/json", "Authorization": f"Bearer {TOKEN}"}
+    connection.request(method, path, None if body is None else json.dumps(body), headers)
+    response = connection.getresponse()
+    reply = json.loads(response.read())
+    connection.close()
+    assert response.status in statuses, (method, path, response.status, reply)
+    return reply
+
+
+def add(path, **fields):
+    return call("POST", path, fields)["id"]
+
+
+def add_strip(rack, name, supply, rated_watts, count):
+    outlets = [{"plug": "c14", "count": count}]
+    return add("/strips", name=name, rack_id=rack, supply_id=supply, rated_watts=rated_watts, outlets=outlets)
+
+
+def add_server(customer, rack, name, watts, outlets, is_promised=False):
+    cords = [{"plug": "c14", "strip_id": strip, "outlet": outlet} for strip, outlet in outlets]
+    return add("/servers", name=name, customer_id=customer, rack_id=rack, watts=watts,
+               needs_two_supplies=is_promised, cords=cords)
+
+
+def timed(what, action):
+    began = time.monotonic()
+    result = action()
+    print(f"{what}: {time.monotonic() - began:.2f} s")
+    return result
+
+
+def retire_from_largest_rack(customer, supplies):
+    """32 strips have 128 outlets each. The first is full, and the rest only just have room for it."""
+    rng = random.Random(1)
+    rack = add("/racks", name="largest")
+    watts = [rng.randrange(80, 780) for _ in range(128)]
+    old = add_strip(rack, "old", supplies[0], 1_000_000, 128)
+    for at, each in enumerate(watts):
+        add_server(customer, rack, f"moving {at}", each, [(old, at + 1)])
+
+    for at in range(31):
+        share = watts[at::31]
+        used = 128 - len(share)
+        strip = add_strip(rack, f"other {at}", supplies[at % 3], used + sum(share) + 20, 128)
+        for first in range(1, used + 1, 8):
+            outlets = [(strip, outlet) for outlet in range(first, min(first + 8, used + 1))]
+            add_server(customer, rack, f"staying {at} {first}", 1, outlets)
+
+    # With one server a little heavier, the search can't finish, and has to give up in good time.
+    first_server = call("GET", f"/strips/{old}")["outlets"][0]["server_id"]
+    call("PATCH", f"/servers/{first_server}", {"watts": watts[0] + 31 * 20})
+    proposal = timed("hardest proposal", lambda: call("GET", f"/strips/{old}/proposal"))
+    assert not proposal["is_best"] and len(proposal["moves"]) + len(proposal["unplaced"]) == 128
+    call("PATCH", f"/servers/{first_server}", {"watts": watts[0]})
+
+    proposal = timed("proposal", lambda: call("GET", f"/strips/{old}/proposal"))
+    assert len(proposal["moves"]) == 128 and not proposal["unplaced"], proposal["unplaced"]
+    timed("removal", lambda: call("POST", f"/strips/{old}/removal", {"moves": proposal["moves"]}))
+    for strip in call("GET", f"/strips?rack_id={rack}", copy=1)["items"]:
+        shown = call("GET", f"/strips/{strip['id']}", copy=1)
+        assert shown["load_watts"] <= shown["rated_watts"]
+        assert all("cord_id" in outlet for outlet in shown["outlets"])
+
+
+def retire_at_once(customer, supplies):
+    """Each of 12 strips has two cords, and room for two more. Technicians try to retire them all."""
+    rack = add("/racks", name="busy")
+    strips = [add_strip(rack, f"strip {at}", supplies[at % 3], 400, 6) for at in range(12)]
+    servers = [
+        add_server(customer, rack, f"promised {at}", 100, [(strips[at], 1), (strips[at - 1], 2)], True)
+        for at in range(12)
+    ]
+
+    def retire(at):
+        for _ in range(5):
+            moves = call("GET", f"/strips/{strips[at]}/proposal", copy=at % 2)["moves"]
+            path = f"/strips/{strips[at]}/removal"
+            if "error" not in call("POST", path, {"moves": moves}, at % 2, statuses=(200, 409)):
+                return True
+        return False
+
+    with ThreadPoolExecutor(12) as pool:
+        removed = sum(pool.map(retire, range(12)))
+
+    left = [call("GET", f"/strips/{strip['id']}") for strip in call("GET", f"/strips?rack_id={rack}")["items"]]
+    assert removed >= 1 and len(left) == 12 - removed
+    assert sum(strip["load_watts"] for strip in left) == 2400
+    assert all(strip["load_watts"] <= 400 for strip in left)
+    for server in servers:
+        assert len({cord["supply_id"] for cord in call("GET", f"/servers/{server}")["cords"]}) == 2
+
+
+def main():
+    servers = []
+    try:
+        for port in PORTS:
+            start(port, servers)
+        customer = add("/accounts", name="ann", role="customer")
+        supplies = [add("/supplies", name=name, has_generator=True) for name in "ABC"]
+        retire_from_largest_rack(customer, supplies)
+        retire_at_once(customer, supplies)
+    finally:
+        for server in servers:
+            server.kill()
+            server.wait()
+
+
+main()

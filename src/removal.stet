@@ -68,6 +68,17 @@ pub fn remove_strip(rack: Rack, strip_id: Int, moves: [Move]) -> Rack {
     every _, cord in result.cords { cord.strip_id != strip_id }
   }
 
+  claim every other: Int {
+    if succeeds and other != strip_id { result.strips.get(other) == rack.strips.get(other) }
+  }
+
+  // Once the moves have been accepted, only a cord that's left can stop it.
+  claim if fails {
+    not after_moves returned _ or any after_moves(_, _, _) returned moved {
+      any _, cord in moved.cords { cord.strip_id == strip_id }
+    }
+  }
+
   var after = after_moves(rack, strip_id, moves)
   left = cords_on(after, strip_id)
   if not left.is_empty() { fail RemovalError.cords_left(left) }

@@ -6,6 +6,7 @@
 - **How much does each cord of a server draw?** Each is counted at the server's full watts, since any one may be left to carry it. That's so even for two cords on one strip.
 - **Which outlets suit a rack?** Only those in the server's own rack.
 - **When are two supplies independent?** Whenever they're two records. Nothing upstream of a supply is recorded.
+- **Can a server with more than two cords be promised two supplies?** No. The spec says "both cords", so a promise takes exactly two.
 
 ## Rules that must always hold
 1. An outlet holds one cord, whose plug it takes and whose server is in the same rack.
@@ -14,3 +15,16 @@
 4. A strip is removed only when every cord on it has been placed. A removal that's refused moves nothing.
 5. Removing a strip never takes a cord off a generator.
 6. A customer is told exactly which of their servers would stop, and never sees anyone else's.
+
+## Other rules
+- A proposal reserves nothing, and a removal is judged against the rack as it then is. So record the removal first, and then move the cords.
+- A proposal and a removal move only that strip's cords. To make room elsewhere, move other cords first.
+- A proposal places as many cords as it can, whatever their watts. It keeps a cord on its own supply if a strip there still has room.
+- A strip is replaced by adding the new one and removing the old. Its supply, rating and outlets can't be changed.
+- A supply can be deleted only once it feeds no strip. Recording that it has lost its generator is never refused.
+- A server is recorded with all of its cords plugged in, and deleting it frees their outlets. It belongs to a customer, and never to a technician.
+- An outlet takes one kind of plug, and goes by that plug's name: c14, c20, nema_5_15, nema_5_20, nema_l6_20, nema_l6_30, schuko or bs_1363. Outlets are numbered from 1, in the order that they were listed.
+- A strip may be loaded to exactly its rating.
+- Supplies and racks have unique names, as do a rack's strips and a customer's servers. Names are compared exactly.
+- A rack holds up to 32 strips, a strip up to 128 outlets, and a server up to 8 cords. Watts are whole numbers from 1 to 1,000,000, and a name has 1 to 100 characters.
+- Removed strips and earlier wiring aren't kept.

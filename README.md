@@ -1,3 +1,70 @@
 # Power register
 
-An HTTP service, on Postgres, that records a data center's power equipment. NOTES.md lists its rules.
+An HTTP service, on Postgres, that records how a data center's servers are wired through cords and outlets to power strips, and those to supplies. Before a technician removes a strip, it proposes a new outlet for each cord, or names the cords that it couldn't place. Customers can ask which of their servers a failed supply would stop. NOTES.md lists its rules.
+
+## Running it
+
+    stet build
+    export ADMIN_TOKEN=$(openssl rand -hex 16)
+    kit/bin/with-database tmp/main &
+
+That serves http://127.0.0.1:8080 on a development database, and needs Postgres 14 or later to be installed. To use a database of your own, set DATABASE_URL and run `tmp/main` by itself. HOST and PORT change the address. ADMIN_TOKEN is the first technician's token.
+
+Once it's listening, this wires a server to two supplies, and then replaces the strip on supply A:
+
+    api() { curl -s -w '\n' -H "Authorization: Bearer $ADMIN_TOKEN" "127.0.0.1:8080$@"; }
+    api /accounts --json '{"name":"Ann","role":"customer"}'
+    api /supplies --json '{"name":"A","has_generator":true}'
+    api /supplies --json '{"name":"B","has_generator":false}'
+    api /racks --json '{"name":"R1"}'
+    api /strips --json '{"name":"left","rack_id":1,"supply_id":1,"rated_watts":3600,"outlets":[{"plug":"c14","count":8}]}'
+    api /strips --json '{"name":"right","rack_id":1,"supply_id":2,"rated_watts":3600,"outlets":[{"plug":"c14","count":8}]}'
+    api /servers --json '{"name":"web","customer_id":2,"rack_id":1,"watts":400,"needs_two_supplies":true,
+      "cords":[{"plug":"c14","strip_id":1,"outlet":1},{"plug":"c14","strip_id":2,"outlet":1}]}'
+
+    api /strips/1/proposal    # Cord 1 is unplaced, since the other strip has no generator.
+    api /strips --json '{"name":"new left","rack_id":1,"supply_id":1,"rated_watts":7200,"outlets":[{"plug":"c14","count":24}]}'
+    api /strips/1/proposal    # {"moves":[{"cord_id":1,"strip_id":3,"outlet":1}],"unplaced":[],"is_best":true}
+    api /strips/1/removal --json '{"moves":[{"cord_id":1,"strip_id":3,"outlet":1}]}'
+    api /supplies/1/outage    # {"items":[]}, since the server still has supply B.
+
+## Routes
+
+| For anyone who's signed in | A customer sees only their own servers |
+|-|-|
+| `GET /supplies` | The supplies |
+| `GET /servers`, `GET /servers/:id` | The servers, or one with its cords and their supplies |
+| `GET /supplies/:id/outage` | The servers that would stop if that supply failed |
+| `GET /blackout` | The servers that would stop if only the generators ran |
+
+| For technicians | |
+|-|-|
+| `GET /strips/:id/proposal` | `moves` for its cords, and the `unplaced` ones, with why each strip can't take them. `?onto=3&onto=4` uses only those strips. `is_best` is false if the search gave up before it knew that no more could be placed |
+| `POST /strips/:id/removal` | Makes the `moves`, which needn't be the proposed ones, and removes the strip |
+| `POST /cords/:id/move` | Moves a cord to a `strip_id` and an `outlet`. To take it off a generator, add `"may_lose_generator":true` |
+| `POST /strips`, `GET /strips`, `GET /strips/:id` | The list takes `rack_id` and `supply_id`. One strip comes with its outlets, cords and load |
+| `POST /servers`, `PATCH` and `DELETE /servers/:id` | `name`, `watts` and `needs_two_supplies` can be changed |
+| `POST /supplies`, `PATCH` and `DELETE /supplies/:id` | `name` and `has_generator` can be changed |
+| `POST /racks`, `GET /racks` | |
+| `POST /accounts`, `GET /accounts` | A `role` is `customer` or `technician` |
+| `POST /accounts/:id/token` | Makes the account's bearer token, and ends its last one |
+
+A list has up to 100 `items`, and if there are more, a `next` to send as `?after=`. A write that's repeated with the same `idempotency-key` header is done once, unless it makes a token. A change that would break a rule gets 409, with the reason in `error`. If it's about placing a cord, `code` is one of `no_such_outlet`, `wrong_plug`, `outlet_taken`, `same_supply`, `overload`, `loses_generator`, `not_on_strip` and `cords_left`.
+
+## How sure it is
+
+A rack is *safe* if each cord is alone in an outlet that takes its plug, no strip is beyond its rating, and no promised server has both cords on one supply.
+
+**Proved,** of the code that decides on a rack once it has been loaded, and given that the rack was safe:
+- Plugging in or moving a cord is refused exactly when the rack would no longer be safe, or when a move would take the cord off a generator without permission.
+- An accepted removal leaves the rack safe, with no cord on the removed strip. No cord is lost or loses its generator, and no other strip's cords move. The route saves only moves from a removal that was accepted.
+
+**Checked on every call:**
+- Postgres refuses any commit that would leave a rack unsafe or delete a strip that has a cord, whoever sends it. That's also what refuses a bad change to a server's watts or promise. It doesn't check generators.
+- A proposal's moves go through the same rules as a removal's before they're shown, and it's proved that `unplaced` names just the cords that they leave.
+
+**Only tested:**
+- That the search places as many cords as can be placed. It's compared with brute force on small racks, and tried on large ones that are known to fit. It gives up after about a second, and can miss a fit that has almost no watts to spare.
+- Loading and saving racks, and the answers about outages, against a plain model.
+- That a removal is all or nothing through crashes and lost replies, and that technicians who act at once keep the rules, even through two copies of the server.
+- That customers are kept apart, and can change nothing.

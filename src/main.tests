@@ -291,6 +291,133 @@ test "a removal is all or nothing if the server crashes or a reply is lost, and 
   })
 }
 
+// ## Keeping a server's backup supply through a removal
+
+// Supplies A and B have generators. Strip a is on A, and strip b is on B. Servers draw 400 W.
+data Hall { site: Site, a: Int, b: Int }
+
+const eight_outlets: Str = `[{"plug":"c14","count":8}]`
+
+fn Hall.new(b_watts: Int = 9000, outlets: Str = eight_outlets, a_watts: Int = 3000) -> Hall {
+  (rack, on_a, on_b) = (add_rack("R1"), add_supply("A", true), add_supply("B", true))
+  a = post_strip("a", rack, on_a, a_watts, outlets).int_at("id")
+  b = post_strip("b", rack, on_b, b_watts, outlets).int_at("id")
+  Hall { site: Site { ann: add_account("ann"), rack, a: on_a, b: on_b, a1: a, a2: a, b1: b }, a, b }
+}
+
+// Adds strip c, on a third supply with a generator.
+fn Hall.add_c(self) -> Int {
+  post_strip("c", @site.rack, add_supply("E", true), 2000, eight_outlets).int_at("id")
+}
+
+fn Hall.add_server(self, cords: [(Int, Int)], is_promised: Bool = false, name: Str = "web") {
+  expect @site.post_server(name, cords, 400, is_promised).status() == 201
+}
+
+// Expects the proposal to make just these moves and leave no cord, and its removal to be accepted.
+fn Hall.expect_retired(self, moves: [(Int, Int, Int)], query: Str = "") {
+  proposal = admin().get("/strips/{@a}/proposal{query}")
+  expect "\{\"moves\":{proposal.json_at("moves")}}" == removal_of(moves)
+  expect proposal.json_at("unplaced") == "[]"
+  expect accept_proposal(@a, proposal).status() == 200
+}
+
+// Expects the proposal to have no moves, and to give this reason for each of these cords.
+fn Hall.expect_unplaced(self, cord_ids: [Int], reason: Str) {
+  proposal = admin().get("/strips/{@a}/proposal")
+  expect proposal.json_at("moves") == "[]" and proposal.json_at("is_best") == "true"
+  expect proposal.int_at("unplaced.size") == cord_ids.size
+  for at, id in cord_ids {
+    expect proposal.int_at("unplaced.{at}.cord_id") == id
+    expect proposal.json_at("unplaced.{at}.strips")
+      == "[\{\"strip_id\":{@b},\"reason\":\"{reason}\"}]"
+  }
+}
+
+fn Hall.expect_refused(self, moves: [(Int, Int, Int)], code: Str) {
+  (cords, strip) = (cord_rows(), admin().get("/strips/{@a}").body)
+  refused = remove_strip(@a, moves)
+  expect refused.status() == 409 and refused.text_at("code") == code
+  expect cord_rows() == cords and admin().get("/strips/{@a}").body == strip
+}
+
+test "a cord goes to a third supply, though its server's backup has more room" {
+  with_server(() => {
+    hall = Hall.new()
+    c = hall.add_c()
+    hall.add_server([(hall.a, 1), (hall.b, 1)])
+    hall.expect_retired([(1, c, 1)])
+    expect names_in(hall.site.ann.client.get("/supplies/{hall.site.b}/outage")).is_empty()
+  })
+}
+
+test "a removal can't put a cord on its server's backup, but a single move can" {
+  with_server(() => {
+    hall = Hall.new()
+    hall.add_server([(hall.a, 1), (hall.b, 1)])
+    hall.expect_unplaced([1], "loses_backup")
+    hall.expect_refused([(1, hall.b, 2)], "loses_backup")
+
+    expect move_cord(1, hall.b, 2).status() == 200
+    expect remove_strip(hall.a, []).status() == 200
+  })
+}
+
+test "a server with four cords keeps its backup, and a new strip on its own supply will do" {
+  with_server(() => {
+    hall = Hall.new()
+    hall.add_server([(hall.a, 1), (hall.a, 2), (hall.b, 1), (hall.b, 2)])
+    hall.expect_unplaced([1, 2], "loses_backup")
+
+    d = post_strip("d", hall.site.rack, hall.site.a, 3000, eight_outlets).int_at("id")
+    hall.expect_retired([(1, d, 1), (2, d, 2)])
+  })
+}
+
+test "ten servers with two cords on each supply aren't put wholly on their backup" {
+  with_server(() => {
+    hall = Hall.new(b_watts: 16_000, outlets: `[{"plug":"c14","count":40}]`, a_watts: 8000)
+    var on_a = List<Int>()
+    for at in 0..10 {
+      (low, high) = (2 * at + 1, 2 * at + 2)
+      hall.add_server([(hall.a, low), (hall.a, high), (hall.b, low), (hall.b, high)], name: "s{at}")
+      on_a.extend([4 * at + 1, 4 * at + 2])
+    }
+
+    hall.expect_unplaced(on_a, "loses_backup")
+  })
+}
+
+test "a server with two other supplies has no backup to keep clear of" {
+  with_server(() => {
+    hall = Hall.new()
+    hall.add_server([(hall.a, 1), (hall.b, 1), (hall.add_c(), 1)])
+    hall.expect_retired([(1, hall.b, 2)], "?onto={hall.b}")
+  })
+}
+
+test "a server that's wholly on the strip has no backup, even once a cord has moved" {
+  with_server(() => {
+    hall = Hall.new()
+    hall.add_server([(hall.a, 1), (hall.a, 2)])
+    hall.expect_retired([(1, hall.b, 1), (2, hall.b, 2)])
+  })
+}
+
+test "a move to the backup that breaks another rule too is given that rule's reason" {
+  reason = each("same_supply", "loses_generator", "overload")
+  with_server(() => {
+    hall = Hall.new(b_watts: if reason == "overload" { 700 } else { 9000 })
+    if reason == "loses_generator" {
+      expect admin().patch("/supplies/{hall.site.b}", `{"has_generator":false}`).status() == 200
+    }
+
+    hall.add_server([(hall.a, 1), (hall.b, 1)], is_promised: reason == "same_supply")
+    hall.expect_unplaced([1], reason)
+    hall.expect_refused([(1, hall.b, 2)], reason)
+  })
+}
+
 // ## Technicians who act at the same time
 
 // Sends both requests at once, and expects one to be accepted and the other refused.
@@ -307,7 +434,8 @@ test "only one gets the last outlet, or the last watts" {
   })
 }
 
-test "a promised server's cords can't both be moved to one supply" {
+test "two removals can't move both of a server's cords to one supply, promised or not" {
+  is_promised = each(true, false)
   with_server(() => {
     site = add_site()
     c = add_supply("C", has_generator: true)
@@ -315,7 +443,7 @@ test "a promised server's cords can't both be moved to one supply" {
       post_strip("c1", site.rack, c).int_at("id"),
       post_strip("c2", site.rack, c).int_at("id"),
     ]
-    _ = site.post_server("web", [(site.a1, 1), (site.b1, 1)], needs_two_supplies: true)
+    _ = site.post_server("web", [(site.a1, 1), (site.b1, 1)], needs_two_supplies: is_promised)
     race(at => remove_strip([site.a1, site.b1][at], [(at + 1, on_c[at], 1)]))
   })
 }

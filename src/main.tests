@@ -551,7 +551,7 @@ test "the server agrees with a plain model of the rules" {
   with_server(() => {
     var model = Model.new(seed)
     for _ in 0..8 {
-      for _ in 0..10 { model.take_turn() }
+      for _ in 0..12 { model.take_turn() }
       model.expect_same_answers()
     }
   })

@@ -3,7 +3,7 @@
 import random
 import server/scenarios { Reply }
 import ./requests {
-  Site, accept_proposal, add_site, add_supply, admin, move_cord, names_in, post_strip,
+  Site, accept_proposal, add_site, add_supply, admin, move_cord, names_in, post_strip, remove_strip,
 }
 
 // Every strip has 1000 watts, and four outlets, of which the first three take a c14.
@@ -29,6 +29,14 @@ fn Records.keeps_rules(self) -> Bool {
       server => not server.is_promised
         or Set.of(server.cords.filter_map(cord => @supply_of(cord))).size == 2
     )
+}
+
+// The backup of the server that has this cord, if the cord's strip were to be removed.
+fn Records.backup_of(self, cord: Cord) -> Int? {
+  server = try @servers.first_where(server => server.cords.has(cord))
+  others = server.cords.filter(other => other.strip != cord.strip)
+  [supply] = Set.of(others.filter_map(other => @supply_of(other))).keys() else return none
+  if supply == @supply_of(cord) { none } else { supply }
 }
 
 pub type Model { site: Site, supplies: List<Int>, records: Records, rng: random.Rng, turn: Int = 0 }
@@ -130,6 +138,27 @@ fn Model.add_strip(edit self) {
   })
 }
 
+fn Model.may_move_in_removal(self, was: Cord, moved: Cord) -> Bool {
+  (@has_generator(moved) or not @has_generator(was))
+    and @records.supply_of(moved) != @records.backup_of(was)
+}
+
+// Sends each of a strip's cords to an outlet that's chosen at random, with no proposal.
+fn Model.remove_by_hand(edit self) {
+  cords = @records.servers.flat_map(server => server.cords)
+  strip = @rng.choice(cords)?.strip else return
+  var after = copy @records, moves = List<(Int, Int, Int)>(), is_allowed = true
+  for was in cords.filter(cord => cord.strip == strip) {
+    moved = @any_outlet(was.id)
+    after.replace_cord(moved)
+    moves.push((moved.id, moved.strip, moved.outlet))
+    if not @may_move_in_removal(was, moved) { is_allowed = false }
+  }
+
+  after.strips.retain(each => each.id != strip)
+  _ = @expect_verdict(remove_strip(strip, moves), after, is_allowed)
+}
+
 fn Model.retire_strip(edit self) {
   strip = @rng.choice(@records.strips) else return
   proposal = admin().get("/strips/{strip.id}/proposal")
@@ -147,7 +176,7 @@ fn Model.retire_strip(edit self) {
       left.find_where(cord => cord.id == moved.id) else panic("it isn't on the strip")
     )
     after.replace_cord(moved)
-    expect after.keeps_rules() and (@has_generator(moved) or not @has_generator(was))
+    expect after.keeps_rules() and @may_move_in_removal(was, moved)
   }
 
   named =
@@ -159,11 +188,12 @@ fn Model.retire_strip(edit self) {
 
 pub fn Model.take_turn(edit self) {
   @turn += 1
-  match @rng.below(12) {
+  match @rng.below(14) {
     0..=4 => @add_server()
     5..=6 => @change_server()
     7..=8 => @move_cord()
     9 => @add_strip()
+    10..=11 => @remove_by_hand()
     else => @retire_strip()
   }
 }

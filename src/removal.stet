@@ -28,6 +28,38 @@ pub spec fn cords_are_kept(before: Rack, after: Rack, strip_id: Int) -> Bool {
   }
 }
 
+spec fn supply_of(rack: Rack, cord: Cord) -> Int? { rack.strips.get(cord.strip_id)?.supply_id }
+
+// The server has cords off the strip, they're all on this supply, and it isn't the strip's own.
+spec fn is_backup(rack: Rack, strip_id: Int, server_id: Int, supply_id: Int) -> Bool {
+  rack.strips.get(strip_id)?.supply_id != supply_id
+    and (any _, cord in rack.cords { cord.server_id == server_id and cord.strip_id != strip_id })
+    and every _, cord in rack.cords {
+      if cord.server_id == server_id and cord.strip_id != strip_id {
+        supply_of(rack, cord) == supply_id
+      }
+    }
+}
+
+// No cord that was on the strip has gone to its server's backup.
+spec fn backups_are_kept(before: Rack, after: Rack, strip_id: Int) -> Bool {
+  every id, was in before.cords {
+    if was.strip_id == strip_id
+        and after.cords.get(id) is some(now)
+        and supply_of(before, now) is some(supply_id) {
+      not is_backup(before, strip_id, was.server_id, supply_id)
+    }
+  }
+}
+
+spec fn has_two_supplies(rack: Rack, server_id: Int) -> Bool {
+  any _, a in rack.cords {
+    a.server_id == server_id and any _, b in rack.cords {
+      b.server_id == server_id and supply_of(rack, a) != supply_of(rack, b)
+    }
+  }
+}
+
 pub fn cords_on(rack: Rack, strip_id: Int) -> List<Int> {
   claim every id: Int { result.has(id) == (rack.cords.get(id)?.strip_id == strip_id) }
 
@@ -42,10 +74,13 @@ pub fn after_moves(rack: Rack, strip_id: Int, moves: [Move]) -> Rack {
     identical(result.strips, rack.strips) and cords_are_kept(rack, result, strip_id)
   }
 
+  claim if succeeds { backups_are_kept(rack, result, strip_id) }
+
   var after = copy rack
   for move in moves {
     invariant if is_safe(rack) { is_safe(after) }
     invariant identical(after.strips, rack.strips) and cords_are_kept(rack, after, strip_id)
+    invariant backups_are_kept(rack, after, strip_id)
 
     if after.cords.get(move.cord_id)?.strip_id != strip_id {
       fail RemovalError.not_on_strip(move.cord_id)
@@ -66,6 +101,15 @@ pub fn remove_strip(rack: Rack, strip_id: Int, moves: [Move]) -> Rack {
 
   claim if succeeds {
     every _, cord in result.cords { cord.strip_id != strip_id }
+  }
+
+  claim if succeeds { backups_are_kept(rack, result, strip_id) }
+
+  // A server that could outlast the failure of any one supply still can, promised or not.
+  claim every server_id: Int {
+    if succeeds and is_safe(rack) and has_two_supplies(rack, server_id) {
+      has_two_supplies(result, server_id)
+    }
   }
 
   claim every other: Int {

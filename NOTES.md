@@ -1,12 +1,7 @@
 # Notes
 
 ## Open questions about the spec
-- **What is a server's "backup supply"?** It could be its second supply or its generator, so both are kept. A promised server keeps two supplies, and a cord that has a generator keeps one. A server with no promise may end up with all of its cords on one supply.
-- **Does a supply that "fails" still have its generator?** Here it doesn't: a failed supply gives no power at all. A blackout, in which the generators run, is a separate question that customers can ask.
-- **How much does each cord of a server draw?** Each is counted at the server's full watts, since any one may be left to carry it. That's so even for two cords on one strip.
-- **Which outlets suit a rack?** Only those in the server's own rack.
-- **When are two supplies independent?** Whenever they're two records. Nothing upstream of a supply is recorded.
-- **Can a server with more than two cords be promised two supplies?** No. The spec says "both cords", so a promise takes exactly two.
+None.
 
 ## Rules that must always hold
 1. An outlet holds one cord, whose plug it takes and whose server is in the same rack.
@@ -15,8 +10,21 @@
 4. A strip is removed only when every cord on it has been placed. A removal that's refused moves nothing.
 5. Removing a strip never takes a cord off a generator.
 6. A customer is told exactly which of their servers would stop, and never sees anyone else's.
+7. A server that had two or more supplies before a removal has two or more after it, promised or not.
+8. A removal never moves a cord to its server's *backup*. Take the server's cords that aren't on the strip, as wired before the first move. If there are some, and they're all on one supply, and that isn't the strip's own, then it's the backup.
+9. A removal that keeps these rules is accepted.
 
 ## Other rules
+The owner has decided these readings of the spec:
+- A supply that fails gives no power at all, even if it has a generator. A blackout, in which the generators run, is a separate question that customers can ask.
+- Each cord is counted at its server's full watts, since any one may be left to carry it. That's so even for two cords on one strip.
+- Only outlets in a server's own rack suit it.
+- Two supplies are independent whenever they're two records. Nothing upstream of a supply is recorded.
+- A promise of two supplies takes exactly two cords.
+
+And besides those:
+- Moving a single cord doesn't keep a backup. That's how a technician deliberately puts a server with no promise on one supply.
+- A removal's moves are judged in the order sent, and the first that's refused gives the reason. That's `loses_backup` only if the move breaks no other rule. The same goes for a proposal's reason for a strip.
 - A proposal reserves nothing, and a removal is judged against the rack as it then is. So record the removal first, and then move the cords.
 - A proposal and a removal move only that strip's cords. To make room elsewhere, move other cords first.
 - A proposal places as many cords as it can, whatever their watts. It keeps a cord on its own supply if a strip there still has room.

@@ -49,7 +49,7 @@ Once it's listening, this wires a server to two supplies, and then replaces the 
 | `POST /accounts`, `GET /accounts` | A `role` is `customer` or `technician` |
 | `POST /accounts/:id/token` | Makes the account's bearer token, and ends its last one |
 
-A list has up to 100 `items`, and if there are more, a `next` to send as `?after=`. A write that's repeated with the same `idempotency-key` header is done once, unless it makes a token. A change that would break a rule gets 409, with the reason in `error`. If it's about placing a cord, `code` is one of `no_such_outlet`, `wrong_plug`, `outlet_taken`, `same_supply`, `overload`, `loses_generator`, `not_on_strip` and `cords_left`.
+A list has up to 100 `items`, and if there are more, a `next` to send as `?after=`. A write that's repeated with the same `idempotency-key` header is done once, unless it makes a token. A change that would break a rule gets 409, with the reason in `error`. If it's about placing a cord, `code` is one of `no_such_outlet`, `wrong_plug`, `outlet_taken`, `same_supply`, `overload`, `loses_generator`, `loses_backup`, `not_on_strip` and `cords_left`.
 
 ## How sure it is
 
@@ -58,9 +58,10 @@ A rack is *safe* if each cord is alone in an outlet that takes its plug, no stri
 **Proved,** of the code that decides on a rack once it has been loaded, and given that the rack was safe:
 - Plugging in or moving a cord is refused exactly when the rack would no longer be safe, or when a move would take the cord off a generator without permission.
 - An accepted removal leaves the rack safe, with no cord on the removed strip. No cord is lost or loses its generator, and no other strip's cords move. The route saves only moves from a removal that was accepted.
+- An accepted removal moves no cord to its server's backup, as NOTES.md defines it. A server that had two or more supplies still has two or more, promised or not.
 
 **Checked on every call:**
-- Postgres refuses any commit that would leave a rack unsafe or delete a strip that has a cord, whoever sends it. That's also what refuses a bad change to a server's watts or promise. It doesn't check generators.
+- Postgres refuses any commit that would leave a rack unsafe or delete a strip that has a cord, whoever sends it. That's also what refuses a bad change to a server's watts or promise. It doesn't check generators or backups.
 - A proposal's moves go through the same rules as a removal's before they're shown, and it's proved that `unplaced` names just the cords that they leave.
 
 **Only tested:**

@@ -27,9 +27,10 @@ fn Target.new(rack: Rack, id: Int) -> Target {
 }
 
 // Outlets that take the same plug are alike, so the first free one stands for them all.
-fn Target.obstacle(self, rack: Rack, cord_id: Int) -> Obstacle? {
+fn Target.obstacle(self, rack: Rack, cord_id: Int, backup: Int?) -> Obstacle? {
   outlet = @free_outlets[Int(rack.cords[cord_id].plug)].first() else return :no_free_outlet
   rack.obstacle_to(Move { cord_id, strip_id: @id, outlet })
+    else if rack.strips[@id].supply_id == backup { :loses_backup } else { none }
 }
 
 fn Target.as_bin(self, rack: Rack) -> Bin {
@@ -39,13 +40,16 @@ fn Target.as_bin(self, rack: Rack) -> Bin {
   }
 }
 
-// Each cord can be judged by itself, as a promised server has at most one on any strip. One that
-// stays on its own supply changes nothing for the customer, so it prefers those strips.
+// Each cord can be judged by itself, as a promised server has at most one on any strip, and a
+// backup is settled before the first move. One that stays on its own supply changes nothing for the
+// customer, so it prefers those strips.
 fn as_item(rack: Rack, cord_id: Int, targets: [Target]) -> Item {
   cord = rack.cords[cord_id]
   supply_id = rack.strips[cord.strip_id].supply_id
-  allowed =
-    List.filled_by(targets.size, at => at).filter(at => targets[at].obstacle(rack, cord_id) is none)
+  backup = removal.backup_of(rack, cord.strip_id, cord.server_id)
+  allowed = List
+    .filled_by(targets.size, at => at)
+    .filter(at => targets[at].obstacle(rack, cord_id, backup) is none)
   preferred = allowed.filter(at => rack.strips[targets[at].id].supply_id == supply_id)
   Item { watts: cord.watts, plug: cord.plug, allowed, preferred }
 }
@@ -67,10 +71,13 @@ fn find_moves(rack: Rack, strip_id: Int, onto: [Int]) -> (List<Move>, Bool) {
   (moves, packed.is_best)
 }
 
-fn explain(rack: Rack, cord_id: Int, targets: [Target]) -> List<Blocked> {
+fn explain(before: Rack, after: Rack, cord_id: Int, targets: [Target]) -> List<Blocked> {
+  cord = before.cords[cord_id]
+  backup = removal.backup_of(before, cord.strip_id, cord.server_id)
   targets.map(target => Blocked {
     strip_id: target.id,
-    reason: target.obstacle(rack, cord_id) else panic("a cord is left only if no strip has room"),
+    reason: target.obstacle(after, cord_id, backup)
+      else panic("a cord is left only if no strip can take it"),
   })
 }
 
@@ -92,7 +99,7 @@ pub fn propose(rack: Rack, strip_id: Int, onto: [Int]) -> Proposal {
   unplaced = removal.cords_on(after, strip_id).map(cord_id => Unplaced {
     cord_id,
     server_id: after.cords[cord_id].server_id,
-    strips: explain(after, cord_id, targets),
+    strips: explain(rack, after, cord_id, targets),
   })
 
   Proposal { moves, unplaced, is_best }

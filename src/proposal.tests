@@ -33,6 +33,18 @@ test "a cord that can't be placed is named, with what's wrong with each strip" {
     == [(2, :same_supply), (3, :loses_generator), (4, :overload), (5, :no_free_outlet)]
 }
 
+test "a backup stays barred after one of the server's cords has gone to a third supply" {
+  rack = Rack {
+    strips: Map.of_pairs([(1, strip(10)), (2, strip(20)), (3, strip(30, outlets: [:c14]))]),
+    cords: Map.of_pairs([(1, cord(7, 1, 1)), (2, cord(7, 1, 2)), (3, cord(7, 2, 1))]),
+  }
+
+  proposal = propose(rack, 1, [2, 3])
+  [left] = proposal.unplaced else panic("one cord is left")
+  expect proposal.moves == [Move { cord_id: 1, strip_id: 3, outlet: 1 }] and proposal.is_best
+  expect left.strips.map(blocked => blocked.reason) == [:loses_backup, :no_free_outlet]
+}
+
 // Strips 0 to 3 are on three supplies, and strip 0 gets the most cords.
 fn random_rack(edit rng: random.Rng, most_cords: Int) -> Rack {
   generators = List.filled_by(3, _ => rng.chance(0.6))

@@ -60,10 +60,42 @@ spec fn has_two_supplies(rack: Rack, server_id: Int) -> Bool {
   }
 }
 
+// Of two cords on different supplies, one is off the strip, and stays where it is. If its supply is
+// the backup, the other cord keeps clear of it. If not, a third cord is on another, and stays too.
+proof fn keeps_two_supplies(before: Rack, after: Rack, strip_id: Int, stays: Int, other: Int) {
+  require before.cords.has(stays) and before.cords.has(other)
+
+  spec (a, b) = (before.cords[stays], before.cords[other])
+
+  require a.server_id == b.server_id and supply_of(before, a) != supply_of(before, b)
+  require a.strip_id != strip_id and before.strips.has(a.strip_id)
+  require cords_are_kept(before, after, strip_id) and backups_are_kept(before, after, strip_id)
+  require every _, cord in after.cords { supply_of(after, cord) == supply_of(before, cord) }
+
+  claim has_two_supplies(after, a.server_id)
+
+  prove after.cords.get(stays) == a
+  prove after.cords.has(other) and after.cords[other].server_id == a.server_id
+}
+
 pub fn cords_on(rack: Rack, strip_id: Int) -> List<Int> {
   claim every id: Int { result.has(id) == (rack.cords.get(id)?.strip_id == strip_id) }
 
   rack.cords.keys().filter(id => rack.cords[id].strip_id == strip_id)
+}
+
+// Returns the supply that a server's cords may not go to when this strip is removed. `rack` has to
+// be as it was before the first move, since moving a cord can change the answer.
+pub fn backup_of(rack: Rack, strip_id: Int, server_id: Int) -> Int? {
+  claim every supply_id: Int {
+    (result == supply_id) == is_backup(rack, strip_id, server_id, supply_id)
+  }
+
+  others =
+    rack.cords.values().filter(cord => cord.server_id == server_id and cord.strip_id != strip_id)
+  supply_id = rack.strips[(try others.first()).strip_id].supply_id
+  is_only_one = others.all(cord => rack.strips[cord.strip_id].supply_id == supply_id)
+  if is_only_one and supply_id != rack.strips[strip_id].supply_id { supply_id } else { none }
 }
 
 // Returns the rack after these moves of the strip's cords. They're made one at a time, as a
@@ -87,6 +119,12 @@ pub fn after_moves(rack: Rack, strip_id: Int, moves: [Move]) -> Rack {
     }
 
     after.move(move) catch refusal { fail RemovalError.refused(refusal) }
+
+    // This comes last, so that a move that breaks another rule too is given that reason.
+    backup = backup_of(rack, strip_id, rack.cords[move.cord_id].server_id)
+    if rack.strips[move.strip_id].supply_id == backup {
+      fail RemovalError.refused(Refusal { cord_id: move.cord_id, obstacle: :loses_backup })
+    }
   }
 
   after
@@ -127,5 +165,18 @@ pub fn remove_strip(rack: Rack, strip_id: Int, moves: [Move]) -> Rack {
   left = cords_on(after, strip_id)
   if not left.is_empty() { fail RemovalError.cords_left(left) }
   after.strips.swap_remove(strip_id)
+  prove every stays, a in rack.cords {
+    every other, b in rack.cords {
+      if is_safe(rack)
+          and a.server_id == b.server_id
+          and a.strip_id != strip_id
+          and supply_of(rack, a) != supply_of(rack, b) {
+        has_two_supplies(after, a.server_id)
+      }
+    }
+  } by {
+    keeps_two_supplies(rack, after, strip_id, stays, other)
+  }
+
   after
 }

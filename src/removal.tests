@@ -43,3 +43,35 @@ test "each move is judged after the ones before it, and keeps its generator" {
     obstacle: :loses_generator,
   })
 }
+
+// Server 7 has cords 1 and 2 on strip 1. Strip 4 is on that strip's supply, and 5 is on strip 2's.
+fn with_other_cords_on(strip_ids: [Int]) -> Rack {
+  var rack = Rack {
+    strips: Map.of(
+      [(1, 10), (2, 20), (3, 30), (4, 10), (5, 20)],
+      ((id, supply)) => (id, strip(supply, outlets: [:c14; 3])),
+    ),
+    cords: Map.of_pairs([(1, cord(7, 1, 1)), (2, cord(7, 1, 2))]),
+  }
+
+  for at, strip_id in strip_ids { rack.connect(3 + at, cord(7, strip_id, 3)) }
+  rack
+}
+
+test "a backup is the one supply of a server's other cords, unless it's the strip's own" {
+  expect backup_of(with_other_cords_on([2]), 1, 7) == 20
+  expect backup_of(with_other_cords_on([2, 5]), 1, 7) == 20
+  expect backup_of(with_other_cords_on([]), 1, 7) is none
+  expect backup_of(with_other_cords_on([4]), 1, 7) is none
+  expect backup_of(with_other_cords_on([2, 3]), 1, 7) is none
+  expect backup_of(with_other_cords_on([2, 4]), 1, 7) is none
+}
+
+test "no cord may go to any strip of the backup, even if another has gone to a third supply" {
+  (to_backup, to_third) = (to(1, each(2, 5), 1), to(2, 3, 1))
+  moves: List<Move> = each([to_backup, to_third], [to_third, to_backup])
+  expect remove_strip(with_other_cords_on([2]), 1, moves) fails RemovalError.refused(Refusal {
+    cord_id: 1,
+    obstacle: :loses_backup,
+  })
+}

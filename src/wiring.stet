@@ -34,6 +34,7 @@ pub table Obstacle | explanation: Literal {
   same_supply      | "its server was promised two supplies, and would have only one"
   overload         | "the strip would be beyond its rated watts"
   loses_generator  | "it has a generator, and that strip has none"
+  loses_backup     | "that strip is on its server's backup supply"
   no_free_outlet   | "the strip has no free outlet for its plug"
 }
 

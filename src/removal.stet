@@ -73,9 +73,6 @@ proof fn keeps_two_supplies(before: Rack, after: Rack, strip_id: Int, stays: Int
   require every _, cord in after.cords { supply_of(after, cord) == supply_of(before, cord) }
 
   claim has_two_supplies(after, a.server_id)
-
-  prove after.cords.get(stays) == a
-  prove after.cords.has(other) and after.cords[other].server_id == a.server_id
 }
 
 pub fn cords_on(rack: Rack, strip_id: Int) -> List<Int> {

@@ -59,6 +59,7 @@ A rack is *safe* if each cord is alone in an outlet that takes its plug, no stri
 - Plugging in or moving a cord is refused exactly when the rack would no longer be safe, or when a move would take the cord off a generator without permission.
 - An accepted removal leaves the rack safe, with no cord on the removed strip. No cord is lost or loses its generator, and no other strip's cords move. The route saves only moves from a removal that was accepted.
 - An accepted removal moves no cord to its server's backup, as NOTES.md defines it. A server that had two or more supplies still has two or more, promised or not.
+- A removal is accepted exactly when it leaves no cord on the strip, and each move in turn takes a cord from that strip, leaves the rack safe, and keeps the cord's generator and its server's backup.
 
 **Checked on every call:**
 - Postgres refuses any commit that would leave a rack unsafe or delete a strip that has a cord, whoever sends it. That's also what refuses a bad change to a server's watts or promise. It doesn't check generators or backups.
@@ -66,6 +67,7 @@ A rack is *safe* if each cord is alone in an outlet that takes its plug, no stri
 
 **Only tested:**
 - That the search places as many cords as can be placed. It's compared with brute force on small racks, and tried on large ones that are known to fit. It gives up after about a second, and can miss a fit that has almost no watts to spare.
+- Which reason is given for a refusal or an unplaced cord.
 - Loading and saving racks, and the answers about outages, against a plain model.
 - That a removal is all or nothing through crashes and lost replies, and that technicians who act at once keep the rules, even through two copies of the server.
 - That customers are kept apart, and can change nothing.

@@ -75,6 +75,36 @@ proof fn keeps_two_supplies(before: Rack, after: Rack, strip_id: Int, stays: Int
   claim has_two_supplies(after, a.server_id)
 }
 
+fn with_move(rack: Rack, move: Move) -> Rack {
+  var changed = rack
+  if edit changed.cords.get(move.cord_id) is some(cord) {
+    cord = Cord { ..cord, strip_id: move.strip_id, outlet: move.outlet }
+  }
+
+  changed
+}
+
+// The rack after these moves, whether or not the rules allow them.
+spec fn rewired(rack: Rack, moves: [Move]) -> Rack {
+  move = moves.last() else return rack
+  with_move(rewired(rack, moves[..moves.size - 1]), move)
+}
+
+// The last of these moves takes a cord from the strip, leaves the rack safe, and keeps the cord's
+// generator and its server's backup.
+spec fn last_move_keeps_rules(rack: Rack, strip_id: Int, moves: [Move]) -> Bool {
+  move = moves.last() else return true
+  after = rewired(rack, moves)
+  rewired(rack, moves[..moves.size - 1]).cords.get(move.cord_id)?.strip_id == strip_id
+    and is_safe(after)
+    and cords_are_kept(rack, after, strip_id)
+    and backups_are_kept(rack, after, strip_id)
+}
+
+spec fn moves_keep_rules(rack: Rack, strip_id: Int, moves: [Move]) -> Bool {
+  every count in 1..=moves.size { last_move_keeps_rules(rack, strip_id, moves[..count]) }
+}
+
 pub fn cords_on(rack: Rack, strip_id: Int) -> List<Int> {
   claim every id: Int { result.has(id) == (rack.cords.get(id)?.strip_id == strip_id) }
 
@@ -104,15 +134,35 @@ pub fn after_moves(rack: Rack, strip_id: Int, moves: [Move]) -> Rack {
   }
 
   claim if succeeds { backups_are_kept(rack, result, strip_id) }
+  claim if succeeds { identical(result, rewired(rack, moves)) }
+  claim if is_safe(rack) { succeeds == moves_keep_rules(rack, strip_id, moves) }
 
+  proof maps_go_by_entries()
   var after = copy rack
-  for move in moves {
+  for at, move in moves {
+    invariant identical(after, rewired(rack, moves[..at]))
     invariant if is_safe(rack) { is_safe(after) }
     invariant identical(after.strips, rack.strips) and cords_are_kept(rack, after, strip_id)
     invariant backups_are_kept(rack, after, strip_id)
+    invariant if is_safe(rack) {
+      every count in 1..=at { last_move_keeps_rules(rack, strip_id, moves[..count]) }
+    }
+
+    prove if moves_keep_rules(rack, strip_id, moves) {
+      last_move_keeps_rules(rack, strip_id, moves[..at + 1])
+    }
 
     if after.cords.get(move.cord_id)?.strip_id != strip_id {
       fail RemovalError.not_on_strip(move.cord_id)
+    }
+
+    spec next = rewired(rack, moves[..at + 1])
+    spec now = Cord { ..after.cords[move.cord_id], strip_id: move.strip_id, outlet: move.outlet }
+    prove identical(next, with_move(after, move))
+    prove rack.cords.get(move.cord_id)?.strip_id == strip_id and next.cords.get(move.cord_id) == now
+    prove if cords_are_kept(rack, next, strip_id)
+        and is_on_generator(after, after.cords[move.cord_id]) {
+      is_on_generator(after, now)
     }
 
     after.move(move) catch refusal { fail RemovalError.refused(refusal) }
@@ -149,6 +199,13 @@ pub fn remove_strip(rack: Rack, strip_id: Int, moves: [Move]) -> Rack {
 
   claim every other: Int {
     if succeeds and other != strip_id { result.strips.get(other) == rack.strips.get(other) }
+  }
+
+  // It's accepted exactly when its moves keep the rules, and leave no cord on the strip.
+  claim if is_safe(rack) {
+    succeeds
+      == (moves_keep_rules(rack, strip_id, moves)
+        and every _, cord in rewired(rack, moves).cords { cord.strip_id != strip_id })
   }
 
   // Once the moves have been accepted, only a cord that's left can stop it.

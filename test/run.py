@@ -1,6 +1,7 @@
 #!/usr/bin/env python3
 # Runs two copies of the built server on one database. It retires a strip from the largest rack
-# that the limits allow, and then has technicians retire strips through both copies at once.
+# that the limits allow, without backups and with them, and then has technicians retire strips
+# through both copies at once.
 import http.client
 import json
 import os
@@ -93,6 +94,35 @@ def retire_from_largest_rack(customer, supplies):
         assert all("cord_id" in outlet for outlet in shown["outlets"])
 
 
+def retire_with_backups(customer, supplies):
+    """The same, but each server has a second cord on B or C, which bars a third of the strips."""
+    rng = random.Random(2)
+    rack = add("/racks", name="largest with backups")
+    watts = [rng.randrange(80, 780) for _ in range(128)]
+    old = add_strip(rack, "old", supplies[0], 1_000_000, 128)
+
+    # Server n fits on strip n % 31, so its backup is a strip on another supply than that one's.
+    backups = [rng.choice([at for at in range(31) if at % 3 not in (0, n % 31 % 3)]) for n in range(128)]
+    servers = []
+    for at in range(31):
+        share = watts[at::31]
+        backed = [n for n in range(128) if backups[n] == at]
+        used = 128 - len(share) - len(backed)
+        rated_watts = used + sum(share) + sum(watts[n] for n in backed) + 20
+        strip = add_strip(rack, f"other {at}", supplies[at % 3], rated_watts, 128)
+        for first in range(1, used + 1, 8):
+            outlets = [(strip, outlet) for outlet in range(first, min(first + 8, used + 1))]
+            add_server(customer, rack, f"beside {at} {first}", 1, outlets)
+        for outlet, n in enumerate(backed, used + 1):
+            servers.append(add_server(customer, rack, f"backed {n}", watts[n], [(old, n + 1), (strip, outlet)]))
+
+    proposal = timed("proposal with backups", lambda: call("GET", f"/strips/{old}/proposal"))
+    assert len(proposal["moves"]) == 128 and not proposal["unplaced"], proposal["unplaced"]
+    timed("removal with backups", lambda: call("POST", f"/strips/{old}/removal", {"moves": proposal["moves"]}))
+    for server in servers:
+        assert len({cord["supply_id"] for cord in call("GET", f"/servers/{server}")["cords"]}) == 2
+
+
 def retire_at_once(customer, supplies):
     """Each of 12 strips has two cords, and room for two more. Technicians try to retire them all."""
     rack = add("/racks", name="busy")
@@ -129,6 +159,7 @@ def main():
         customer = add("/accounts", name="ann", role="customer")
         supplies = [add("/supplies", name=name, has_generator=True) for name in "ABC"]
         retire_from_largest_rack(customer, supplies)
+        retire_with_backups(customer, supplies)
         retire_at_once(customer, supplies)
     finally:
         for server in servers:

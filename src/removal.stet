@@ -18,6 +18,9 @@ pub fn RemovalError.as_error(self) -> error.Error {
   }
 }
 
+// ## What a removal has to keep
+// Only claims use these, and they share no code with the checks below.
+
 // No cord is lost, added or altered, only those on the strip move, and none loses its generator.
 pub spec fn cords_are_kept(before: Rack, after: Rack, strip_id: Int) -> Bool {
   (every id, _ in after.cords { before.cords.has(id) }) and every id, was in before.cords {
@@ -75,6 +78,7 @@ proof fn keeps_two_supplies(before: Rack, after: Rack, strip_id: Int, stays: Int
   claim has_two_supplies(after, a.server_id)
 }
 
+// This isn't a spec function only because one can't edit a Map.
 fn with_move(rack: Rack, move: Move) -> Rack {
   var changed = rack
   if edit changed.cords.get(move.cord_id) is some(cord) {
@@ -104,6 +108,8 @@ spec fn last_move_keeps_rules(rack: Rack, strip_id: Int, moves: [Move]) -> Bool 
 spec fn moves_keep_rules(rack: Rack, strip_id: Int, moves: [Move]) -> Bool {
   every count in 1..=moves.size { last_move_keeps_rules(rack, strip_id, moves[..count]) }
 }
+
+// ## Judging a removal
 
 pub fn cords_on(rack: Rack, strip_id: Int) -> List<Int> {
   claim every id: Int { result.has(id) == (rack.cords.get(id)?.strip_id == strip_id) }
@@ -156,6 +162,8 @@ pub fn after_moves(rack: Rack, strip_id: Int, moves: [Move]) -> Rack {
       fail RemovalError.not_on_strip(move.cord_id)
     }
 
+    // `move` judges a generator by the cord as it is now, and the claim by the cord as it began.
+    // Both are on the strip, so they agree.
     spec next = rewired(rack, moves[..at + 1])
     spec now = Cord { ..after.cords[move.cord_id], strip_id: move.strip_id, outlet: move.outlet }
     prove identical(next, with_move(after, move))

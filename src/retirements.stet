@@ -4,7 +4,6 @@ import json { Json }
 import server/db { Tx }
 import server/http { Staff }
 import server/verbs { Verbs }
-import ./access
 import ./proposal { Proposal }
 import ./removal
 import ./stored_racks
@@ -42,9 +41,33 @@ data Removal is Json { moves: List<Move> }
 
 // The moves are judged against the rack as it is now, whoever chose them and however long ago.
 fn remove(staff: Staff<Text>, edit tx: Tx, id: Int, sent: Removal) -> Removal {
-  // Only a move that the rules accepted, as part of this strip's removal, is saved.
+  // What's judged is the removal that was sent, on this strip's rack as it's loaded for the change.
+  claim before removal.remove_strip(judged, strip_id, moves) {
+    strip_id == id
+      and moves == sent.moves
+      and any stored_racks.rack_of_strip(strip_id: asked) returned rack_id {
+        asked == id and stored_racks.was_loaded(rack_id, judged)
+      }
+  }
+
+  // Once it's accepted, its moves are saved in order, and after the last the strip is deleted.
   claim before stored_racks.save_move(move: saved) {
-    any removal.remove_strip(_, removed, moves) returned _ { removed == id and moves.has(saved) }
+    removal.remove_strip returned _ and sent.moves.get(stored_racks.save_move.calls.size) == saved
+  }
+
+  claim before stored_racks.delete_strip(strip_id: deleted) {
+    deleted == id
+      and removal.remove_strip returned _
+      and stored_racks.save_move.calls.size == sent.moves.size
+  }
+
+  claim if succeeds { stored_racks.delete_strip returned _ and result == sent }
+
+  // The route has no refusal of its own.
+  claim if fails {
+    stored_racks.rack_of_strip failed _
+      or stored_racks.load_for_change failed _
+      or removal.remove_strip failed _
   }
 
   rack_id = stored_racks.rack_of_strip(staff, edit tx, id)
@@ -52,6 +75,6 @@ fn remove(staff: Staff<Text>, edit tx: Tx, id: Int, sent: Removal) -> Removal {
   _ = removal.remove_strip(rack, id, sent.moves) catch e { fail e.as_error() }
 
   for move in sent.moves { stored_racks.save_move(staff, edit tx, move) }
-  tx.must_change("delete from {access.strips(staff)} where id = {id}")
+  stored_racks.delete_strip(staff, edit tx, id)
   sent
 }

@@ -16,8 +16,18 @@ pub fn lock(staff: Staff<Text>, edit tx: Tx, rack_id: Int) {
 }
 
 pub fn load_for_change(staff: Staff<Text>, edit tx: Tx, rack_id: Int) -> Rack {
+  claim before load(rack_id: loaded) { loaded == rack_id and lock(rack_id: rack_id) returned _ }
+  claim if succeeds { last load returned rack and identical(rack, result) }
+
   lock(staff, edit tx, rack_id)
   load(staff, edit tx, rack_id)
+}
+
+// For a route's claims: `rack` is what was loaded for this change, under that rack's lock.
+pub spec fn was_loaded(rack_id: Int, rack: Rack) -> Bool {
+  any load_for_change(rack_id: asked) returned loaded {
+    asked == rack_id and identical(loaded, rack)
+  }
 }
 
 pub fn load(staff: Staff<Text>, edit tx: Tx, rack_id: Int) -> Rack {
@@ -51,4 +61,8 @@ pub fn save_move(staff: Staff<Text>, edit tx: Tx, move: Move) {
     update {access.cords(staff)} set strip_id = {move.strip_id}, outlet = {move.outlet}
     where id = {move.cord_id}
     """)
+}
+
+pub fn delete_strip(staff: Staff<Text>, edit tx: Tx, strip_id: Int) {
+  tx.must_change("delete from {access.strips(staff)} where id = {strip_id}")
 }

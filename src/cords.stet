@@ -1,12 +1,10 @@
 // The route that moves one cord.
-import error
 import json { Json }
 import server/db { Tx }
 import server/http { Staff }
 import server/verbs { Verbs }
-import ./access
 import ./stored_racks
-import ./wiring { Move }
+import ./wiring { Move, Rack }
 
 pub fn add_routes(edit router: http.Router<Text>) {
   router.change("POST /cords/:id/move", move_cord)
@@ -15,7 +13,27 @@ pub fn add_routes(edit router: http.Router<Text>) {
 data Destination is Json { strip_id: Int, outlet: Int, may_lose_generator: Bool = false }
 
 fn move_cord(staff: Staff<Text>, edit tx: Tx, id: Int, to: Destination) -> Move {
-  rack_id = error.found(tx.one<Int>("select rack_id from {access.cords(staff)} where id = {id}"))
+  spec asked = Move { cord_id: id, strip_id: to.strip_id, outlet: to.outlet }
+
+  // What's judged is the move that was sent, on this cord's rack as it's loaded for the change.
+  claim before Rack.move(judged, judged_move, may_lose_generator) {
+    judged_move == asked
+      and may_lose_generator == to.may_lose_generator
+      and any stored_racks.rack_of_cord(cord_id: cord_id) returned rack_id {
+        cord_id == id and stored_racks.was_loaded(rack_id, judged)
+      }
+  }
+
+  // It's saved once it's accepted, and the route has no refusal of its own.
+  claim before stored_racks.save_move(move: saved) { saved == asked and Rack.move returned _ }
+  claim if succeeds { stored_racks.save_move returned _ and result == asked }
+  claim if fails {
+    stored_racks.rack_of_cord failed _
+      or stored_racks.load_for_change failed _
+      or Rack.move failed _
+  }
+
+  rack_id = stored_racks.rack_of_cord(staff, edit tx, id)
   var rack = stored_racks.load_for_change(staff, edit tx, rack_id)
   move = Move { cord_id: id, strip_id: to.strip_id, outlet: to.outlet }
   rack.move(move, to.may_lose_generator) catch refusal { fail refusal.obstacle.as_error() }

@@ -11,7 +11,7 @@ import server/verbs { Verbs }
 import ./access { Servers }
 import ./inputs { Name, Paging }
 import ./stored_racks
-import ./wiring { Cord, Plug, Watts }
+import ./wiring { Cord, Plug, Rack, Watts }
 
 pub fn add_routes(edit router: http.Router<Text>) {
   router.read("GET /servers", list_servers)
@@ -60,7 +60,45 @@ data NewServer is Json {
   cords: NewCords,
 }
 
+fn insert_server(staff: Staff<Text>, edit tx: Tx, new: NewServer) -> ServerRow {
+  tx.execute_one<ServerRow>("""
+    insert into {access.servers(staff)} (name, customer_id, rack_id, watts, needs_two_supplies)
+    values ({new.name}, {new.customer_id}, {new.rack_id}, {new.watts}, {new.needs_two_supplies})
+    on conflict (customer_id, name) do nothing returning *
+    """)
+    else fail error.conflict("That customer has another server of that name.", code: "name_taken")
+}
+
+// `cord` is the one that was sent at this position, for the server that has just been inserted.
+spec fn is_sent_cord(new: NewServer, at: Int, cord: Cord) -> Bool {
+  new.cords.get(at) is some(sent)
+    and (cord.plug, cord.strip_id, cord.outlet) == (sent.plug, sent.strip_id, sent.outlet)
+    and (cord.watts, cord.needs_two_supplies) == (new.watts, new.needs_two_supplies)
+    and any insert_server(new: inserted) returned row {
+      inserted == new and row.id.value == cord.server_id
+    }
+}
+
 fn add_server(staff: Staff<Text>, edit tx: Tx, new: NewServer) -> Created<ServerRow> {
+  // The first cord is judged on the server's rack as it's loaded for the change, and each later one
+  // on the rack that the one before it left.
+  claim before Rack.connect(judged, _, _) {
+    if Rack.connect called {
+      last Rack.connect(left, _, _) returned _ and identical(left, judged)
+    } else {
+      stored_racks.was_loaded(new.rack_id, judged)
+    }
+  }
+
+  // Each cord is saved just as it was sent and accepted, and none is left out.
+  claim before stored_racks.add_cord(rack_id: rack_id, id: id, cord: cord) {
+    rack_id == new.rack_id
+      and is_sent_cord(new, stored_racks.add_cord.calls.size, cord)
+      and last Rack.connect(_, id, cord) returned _
+  }
+
+  claim if succeeds { stored_racks.add_cord.calls.size == new.cords.size }
+
   if new.needs_two_supplies and new.cords.size != 2 {
     fail error.with_field(error.bad_request("A promise of two supplies takes two cords."), "cords")
   }
@@ -77,12 +115,7 @@ fn add_server(staff: Staff<Text>, edit tx: Tx, new: NewServer) -> Created<Server
   )
 
   var rack = stored_racks.load_for_change(staff, edit tx, new.rack_id)
-  added = tx.execute_one<ServerRow>("""
-    insert into {access.servers(staff)} (name, customer_id, rack_id, watts, needs_two_supplies)
-    values ({new.name}, {new.customer_id}, {new.rack_id}, {new.watts}, {new.needs_two_supplies})
-    on conflict (customer_id, name) do nothing returning *
-    """)
-    else fail error.conflict("That customer has another server of that name.", code: "name_taken")
+  added = insert_server(staff, edit tx, new)
 
   for at, sent in new.cords {
     id = db_group.next_id(edit tx, "cord (id)")
@@ -99,10 +132,7 @@ fn add_server(staff: Staff<Text>, edit tx: Tx, new: NewServer) -> Created<Server
       fail error.with_field(refusal.obstacle.as_error(), "cords[{at}]")
     }
 
-    tx.execute("""
-      insert into {access.cords(staff)} (id, server_id, rack_id, plug, strip_id, outlet)
-      values ({id}, {cord.server_id}, {new.rack_id}, {cord.plug}, {cord.strip_id}, {cord.outlet})
-      """)
+    stored_racks.add_cord(staff, edit tx, new.rack_id, id, cord)
   }
 
   Created(added)

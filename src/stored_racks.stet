@@ -56,6 +56,18 @@ pub fn rack_of_strip(staff: Staff<Text>, edit tx: Tx, strip_id: Int) -> Int {
   error.found(tx.one<Int>("select rack_id from {access.strips(staff)} where id = {strip_id}"))
 }
 
+// Fails with 404 if there's no such cord.
+pub fn rack_of_cord(staff: Staff<Text>, edit tx: Tx, cord_id: Int) -> Int {
+  error.found(tx.one<Int>("select rack_id from {access.cords(staff)} where id = {cord_id}"))
+}
+
+pub fn add_cord(staff: Staff<Text>, edit tx: Tx, rack_id: Int, id: Int, cord: Cord) {
+  tx.execute("""
+    insert into {access.cords(staff)} (id, server_id, rack_id, plug, strip_id, outlet)
+    values ({id}, {cord.server_id}, {rack_id}, {cord.plug}, {cord.strip_id}, {cord.outlet})
+    """)
+}
+
 pub fn save_move(staff: Staff<Text>, edit tx: Tx, move: Move) {
   tx.must_change("""
     update {access.cords(staff)} set strip_id = {move.strip_id}, outlet = {move.outlet}

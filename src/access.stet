@@ -96,7 +96,12 @@ pub Strips is row_ids.Table {
   fn column() -> row_ids.Column { Strips.whole().ids_in("id") }
 }
 
-pub fn strips(staff: Staff<Text>) -> sql.Writable<Strips, sql.Everyone> {
+pub fn strips(staff: Staff<Text>) -> sql.Rows<Strips> {
+  Strips.whole().for_staff(staff).read_only()
+}
+
+// main.stet says which functions may call this.
+pub fn writable_strips(staff: Staff<Text>) -> sql.Writable<Strips, sql.Everyone> {
   Strips.whole().for_staff(staff)
 }
 
@@ -139,11 +144,16 @@ Cords is tables.OfParent {
   parent_column = "server_id"
 }
 
-pub fn cords(staff: Staff<Text>) -> sql.Writable<Cords, sql.Everyone> {
+pub fn cords(staff: Staff<Text>) -> sql.Rows<Cords> {
+  Cords.whole(Servers.whole()).for_staff(staff).read_only()
+}
+
+// main.stet says which functions may call this.
+pub fn writable_cords(staff: Staff<Text>) -> sql.Writable<Cords, sql.Everyone> {
   Cords.whole(Servers.whole()).for_staff(staff)
 }
 
 pub fn visible_cords(user: MaybeStaff<Text>) -> sql.Rows<Cords> {
-  if user.staff is some(staff) { return cords(staff).read_only() }
+  if user.staff is some(staff) { return cords(staff) }
   Cords.under(Servers.as_parents(user.caller.owner())).readable()
 }

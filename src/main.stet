@@ -16,8 +16,18 @@ import ./outages
 import ./racks
 import ./retirements
 import ./servers
+import ./stored_racks
 import ./strips
 import ./supplies
+
+// Postgres can't keep a removal's rules about generators and backups, since the old wiring is gone
+// by the commit. So cords and strips are written only by way of the routes whose claims say that
+// they save what was judged. A new route that needs to write one has to make such claims too.
+claim never uses access.writable_cords except [stored_racks.add_cord, stored_racks.save_move]
+claim never uses access.writable_strips except [strips.add_strip, stored_racks.delete_strip]
+claim never uses stored_racks.add_cord except [servers.add_server]
+claim never uses stored_racks.save_move except [cords.move_cord, retirements.remove]
+claim never uses stored_racks.delete_strip except [retirements.remove]
 
 fn add_routes(edit router: http.Router<Text>) {
   accounts.add_routes(edit router)

@@ -63,18 +63,18 @@ pub fn rack_of_cord(staff: Staff<Text>, edit tx: Tx, cord_id: Int) -> Int {
 
 pub fn add_cord(staff: Staff<Text>, edit tx: Tx, rack_id: Int, id: Int, cord: Cord) {
   tx.execute("""
-    insert into {access.cords(staff)} (id, server_id, rack_id, plug, strip_id, outlet)
+    insert into {access.writable_cords(staff)} (id, server_id, rack_id, plug, strip_id, outlet)
     values ({id}, {cord.server_id}, {rack_id}, {cord.plug}, {cord.strip_id}, {cord.outlet})
     """)
 }
 
 pub fn save_move(staff: Staff<Text>, edit tx: Tx, move: Move) {
   tx.must_change("""
-    update {access.cords(staff)} set strip_id = {move.strip_id}, outlet = {move.outlet}
+    update {access.writable_cords(staff)} set strip_id = {move.strip_id}, outlet = {move.outlet}
     where id = {move.cord_id}
     """)
 }
 
 pub fn delete_strip(staff: Staff<Text>, edit tx: Tx, strip_id: Int) {
-  tx.must_change("delete from {access.strips(staff)} where id = {strip_id}")
+  tx.must_change("delete from {access.writable_strips(staff)} where id = {strip_id}")
 }

@@ -28,7 +28,7 @@ data StripRow is Json, Row {
 data Filter is http.Query { rack_id: Int? = none, supply_id: Int? = none }
 
 fn list_strips(staff: Staff<Text>, filter: Filter, paging: Paging) -> Page<StripRow> {
-  var rows = access.strips(staff).read_only()
+  var rows = access.strips(staff)
   if filter.rack_id is some(id) { rows = rows.where("rack_id = {id}") }
   if filter.supply_id is some(id) { rows = rows.where("supply_id = {id}") }
   db.page<StripRow>(rows, "id", paging.page())
@@ -90,7 +90,7 @@ fn add_strip(staff: Staff<Text>, edit tx: Tx, new: NewStrip) -> Created<StripRow
   )
 
   added = tx.execute_one<StripRow>("""
-    insert into {access.strips(staff)} (name, rack_id, supply_id, rated_watts)
+    insert into {access.writable_strips(staff)} (name, rack_id, supply_id, rated_watts)
     values ({new.name}, {new.rack_id}, {new.supply_id}, {new.rated_watts})
     on conflict (rack_id, name) do nothing returning *
     """)

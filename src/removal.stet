@@ -1,6 +1,6 @@
 // The rules for taking a strip out of its rack.
 import error
-import ./wiring { Cord, Move, Rack, Refusal, is_on_generator, is_safe }
+import ./wiring { Cord, Move, Obstacle, Rack, Refusal, is_on_generator, is_safe }
 
 pub type RemovalError = not_on_strip(Int) | refused(Refusal) | cords_left(List<Int>)
 
@@ -53,6 +53,13 @@ spec fn backups_are_kept(before: Rack, after: Rack, strip_id: Int) -> Bool {
       not is_backup(before, strip_id, was.server_id, supply_id)
     }
   }
+}
+
+// A removal's moves could have turned `before` into `now`.
+pub spec fn is_partway(before: Rack, now: Rack, strip_id: Int) -> Bool {
+  identical(now.strips, before.strips)
+    and cords_are_kept(before, now, strip_id)
+    and backups_are_kept(before, now, strip_id)
 }
 
 spec fn has_two_supplies(rack: Rack, server_id: Int) -> Bool {
@@ -109,6 +116,42 @@ spec fn moves_keep_rules(rack: Rack, strip_id: Int, moves: [Move]) -> Bool {
   every count in 1..=moves.size { last_move_keeps_rules(rack, strip_id, moves[..count]) }
 }
 
+// Why a removal can't make this move, once its earlier ones have turned `before` into `now`. It's
+// the backup only if the move breaks no other rule.
+pub spec fn reason_in_removal(before: Rack, now: Rack, strip_id: Int, move: Move) -> Obstacle? {
+  if wiring.reason_against_move(now, move, false) is some(reason) { return reason }
+  (cord, strip) = (try before.cords.get(move.cord_id), try before.strips.get(move.strip_id))
+  if is_backup(before, strip_id, cord.server_id, strip.supply_id) { :loses_backup } else { none }
+}
+
+// The error names this move's cord, and says what's wrong with the move.
+spec fn explains(
+  problem: RemovalError,
+  before: Rack,
+  now: Rack,
+  strip_id: Int,
+  move: Move,
+) -> Bool {
+  opaque
+
+  is_on_strip = now.cords.get(move.cord_id)?.strip_id == strip_id
+  match problem {
+    :not_on_strip(id) => id == move.cord_id and not is_on_strip
+    :refused(refusal) => is_on_strip
+      and refusal.cord_id == move.cord_id
+      and refusal.obstacle == reason_in_removal(before, now, strip_id, move)
+    :cords_left(_) => false
+  }
+}
+
+// The error is about the first move that breaks a rule.
+spec fn explains_first(problem: RemovalError, rack: Rack, strip_id: Int, moves: [Move]) -> Bool {
+  any at, move in moves {
+    moves_keep_rules(rack, strip_id, moves[..at])
+      and explains(problem, rack, rewired(rack, moves[..at]), strip_id, move)
+  }
+}
+
 // ## Judging a removal
 
 pub fn cords_on(rack: Rack, strip_id: Int) -> List<Int> {
@@ -131,6 +174,43 @@ pub fn backup_of(rack: Rack, strip_id: Int, server_id: Int) -> Int? {
   if is_only_one and supply_id != rack.strips[strip_id].supply_id { supply_id } else { none }
 }
 
+// `before` is the rack as the removal found it, and `rack` is what its moves so far have left.
+fn make_move(before: Rack, edit rack: Rack, strip_id: Int, move: Move) {
+  spec next = with_move(old rack, move)
+  spec was_partway = is_partway(before, old rack, strip_id)
+  spec is_on_strip = (old rack).cords.get(move.cord_id)?.strip_id == strip_id
+  claim if was_partway and succeeds { identical(rack, next) and is_partway(before, next, strip_id) }
+  claim if was_partway and is_safe(old rack) {
+    succeeds == (is_on_strip and is_safe(next) and is_partway(before, next, strip_id))
+  }
+
+  claim if was_partway and fails problem { explains(problem, before, old rack, strip_id, move) }
+
+  if rack.cords.get(move.cord_id)?.strip_id != strip_id {
+    fail RemovalError.not_on_strip(move.cord_id)
+  }
+
+  // `move` judges a generator by the cord as it is now, and the claim by the cord as it began.
+  // Both are on the strip, so they agree.
+  spec now = Cord { ..rack.cords[move.cord_id], strip_id: move.strip_id, outlet: move.outlet }
+  prove next.cords.get(move.cord_id) == now
+  prove if was_partway { before.cords.get(move.cord_id)?.strip_id == strip_id }
+  prove if was_partway
+      and cords_are_kept(before, next, strip_id)
+      and is_on_generator(rack, rack.cords[move.cord_id]) {
+    is_on_generator(rack, now)
+  }
+
+  proof maps_go_by_entries()
+  rack.move(move) catch refusal { fail RemovalError.refused(refusal) }
+
+  // This comes last, so that a move that breaks another rule too is given that reason.
+  backup = backup_of(before, strip_id, before.cords[move.cord_id].server_id)
+  if before.strips[move.strip_id].supply_id == backup {
+    fail RemovalError.refused(Refusal { cord_id: move.cord_id, obstacle: :loses_backup })
+  }
+}
+
 // Returns the rack after these moves of the strip's cords. They're made one at a time, as a
 // technician would make them, so the rack is safe in between too.
 pub fn after_moves(rack: Rack, strip_id: Int, moves: [Move]) -> Rack {
@@ -142,14 +222,13 @@ pub fn after_moves(rack: Rack, strip_id: Int, moves: [Move]) -> Rack {
   claim if succeeds { backups_are_kept(rack, result, strip_id) }
   claim if succeeds { identical(result, rewired(rack, moves)) }
   claim if is_safe(rack) { succeeds == moves_keep_rules(rack, strip_id, moves) }
+  claim if is_safe(rack) and fails problem { explains_first(problem, rack, strip_id, moves) }
 
-  proof maps_go_by_entries()
   var after = copy rack
   for at, move in moves {
     invariant identical(after, rewired(rack, moves[..at]))
     invariant if is_safe(rack) { is_safe(after) }
-    invariant identical(after.strips, rack.strips) and cords_are_kept(rack, after, strip_id)
-    invariant backups_are_kept(rack, after, strip_id)
+    invariant is_partway(rack, after, strip_id)
     invariant if is_safe(rack) {
       every count in 1..=at { last_move_keeps_rules(rack, strip_id, moves[..count]) }
     }
@@ -158,28 +237,9 @@ pub fn after_moves(rack: Rack, strip_id: Int, moves: [Move]) -> Rack {
       last_move_keeps_rules(rack, strip_id, moves[..at + 1])
     }
 
-    if after.cords.get(move.cord_id)?.strip_id != strip_id {
-      fail RemovalError.not_on_strip(move.cord_id)
-    }
-
-    // `move` judges a generator by the cord as it is now, and the claim by the cord as it began.
-    // Both are on the strip, so they agree.
-    spec next = rewired(rack, moves[..at + 1])
-    spec now = Cord { ..after.cords[move.cord_id], strip_id: move.strip_id, outlet: move.outlet }
-    prove identical(next, with_move(after, move))
-    prove rack.cords.get(move.cord_id)?.strip_id == strip_id and next.cords.get(move.cord_id) == now
-    prove if cords_are_kept(rack, next, strip_id)
-        and is_on_generator(after, after.cords[move.cord_id]) {
-      is_on_generator(after, now)
-    }
-
-    after.move(move) catch refusal { fail RemovalError.refused(refusal) }
-
-    // This comes last, so that a move that breaks another rule too is given that reason.
-    backup = backup_of(rack, strip_id, rack.cords[move.cord_id].server_id)
-    if rack.strips[move.strip_id].supply_id == backup {
-      fail RemovalError.refused(Refusal { cord_id: move.cord_id, obstacle: :loses_backup })
-    }
+    prove if is_safe(rack) { moves_keep_rules(rack, strip_id, moves[..at]) }
+    prove identical(rewired(rack, moves[..at + 1]), with_move(after, move))
+    make_move(rack, edit after, strip_id, move)
   }
 
   after
@@ -214,6 +274,17 @@ pub fn remove_strip(rack: Rack, strip_id: Int, moves: [Move]) -> Rack {
     succeeds
       == (moves_keep_rules(rack, strip_id, moves)
         and every _, cord in rewired(rack, moves).cords { cord.strip_id != strip_id })
+  }
+
+  // A refusal is about the first bad move, or if there's none, names just the cords that are left.
+  claim if is_safe(rack) and fails problem {
+    if moves_keep_rules(rack, strip_id, moves) {
+      problem is :cords_left(ids) and every id: Int {
+        ids.has(id) == (rewired(rack, moves).cords.get(id)?.strip_id == strip_id)
+      }
+    } else {
+      explains_first(problem, rack, strip_id, moves)
+    }
   }
 
   // Once the moves have been accepted, only a cord that's left can stop it.

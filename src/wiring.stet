@@ -87,6 +87,26 @@ pub spec fn is_safe(rack: Rack) -> Bool {
     and is_within_ratings(rack)
 }
 
+// Why the rack can't have `cord`, in place of any that has this id. If several reasons are true,
+// it's the first of them.
+spec fn reason_against(rack: Rack, id: Int, cord: Cord) -> Obstacle? {
+  strip = rack.strips.get(cord.strip_id) else return :no_such_outlet
+  if cord.outlet < 1 or cord.outlet > strip.outlets.size { return :no_such_outlet }
+  if not fits_outlet(rack, cord) { return :wrong_plug }
+  if any other_id, other in rack.cords { other_id != id and share_outlet(cord, other) } {
+    return :outlet_taken
+  }
+
+  if any other_id, other in rack.cords { other_id != id and break_promise(rack, cord, other) } {
+    return :same_supply
+  }
+
+  // A cord that's on the strip already isn't counted twice.
+  var watts = watts_on(rack, cord.strip_id) + cord.watts
+  if rack.cords.get(id) is some(was) and was.strip_id == cord.strip_id { watts -= was.watts }
+  if watts > strip.rated_watts { :overload } else { none }
+}
+
 // ## Plugging a cord in
 
 pub fn Rack.load(self, strip_id: Int) -> i128 {
@@ -106,6 +126,8 @@ fn Rack.would_share_supply(self, id: Int, cord: Cord, supply_id: Int) -> Bool {
 
 // Returns what keeps the rack from having `cord`, in place of any that has this id.
 fn Rack.obstacle(self, id: Int, cord: Cord) -> Obstacle? {
+  claim result == reason_against(self, id, cord)
+
   strip = @strips.get(cord.strip_id) else return :no_such_outlet
   if not (1 <= cord.outlet <= strip.outlets.size) { return :no_such_outlet }
   if strip.outlets[cord.outlet - 1] != cord.plug { return :wrong_plug }
@@ -139,6 +161,9 @@ pub fn Rack.connect(edit self, id: Int, cord: Cord) {
   // It's refused exactly when the rack would no longer be safe.
   claim if is_safe(old self) { succeeds == is_safe(with_cord(old self, id, cord)) }
   claim identical(self, if succeeds { with_cord(old self, id, cord) } else { old self })
+  claim if fails refusal {
+    refusal.cord_id == id and refusal.obstacle == reason_against(old self, id, cord)
+  }
 
   if @obstacle(id, cord) is some(obstacle) { fail Refusal { cord_id: id, obstacle } }
   @cords[id] = cord
@@ -152,6 +177,18 @@ pub spec fn is_on_generator(rack: Rack, cord: Cord) -> Bool {
   rack.strips.get(cord.strip_id) is some(strip) and strip.has_generator
 }
 
+// A lost generator comes before any other reason, if the move names one of the rack's strips.
+pub spec fn reason_against_move(rack: Rack, move: Move, may_lose_generator: Bool) -> Obstacle? {
+  was = try rack.cords.get(move.cord_id)
+  now = Cord { ..was, strip_id: move.strip_id, outlet: move.outlet }
+  loses_generator = is_on_generator(rack, was) and not is_on_generator(rack, now)
+  if loses_generator and not may_lose_generator and rack.strips.has(move.strip_id) {
+    return :loses_generator
+  }
+
+  reason_against(rack, move.cord_id, now)
+}
+
 fn Rack.has_generator(self, strip_id: Int) -> Bool? { @strips.get(strip_id)?.has_generator }
 
 fn Rack.moved_cord(self, move: Move) -> Cord {
@@ -159,6 +196,8 @@ fn Rack.moved_cord(self, move: Move) -> Cord {
 }
 
 pub fn Rack.obstacle_to(self, move: Move, may_lose_generator: Bool = false) -> Obstacle? {
+  claim result == reason_against_move(self, move, may_lose_generator)
+
   loses_generator =
     @has_generator(@cords[move.cord_id].strip_id) == true and @has_generator(move.strip_id) == false
   if loses_generator and not may_lose_generator { return :loses_generator }
@@ -175,6 +214,12 @@ pub fn Rack.move(edit self, move: Move, may_lose_generator: Bool = false) {
   claim identical(self, if succeeds { wanted } else { old self })
   claim if is_safe(old self) {
     succeeds == (is_safe(wanted) and (keeps_generator or may_lose_generator))
+  }
+
+  spec reason = reason_against_move(old self, move, may_lose_generator)
+  claim succeeds == (reason is none)
+  claim if fails refusal {
+    refusal.cord_id == move.cord_id and refusal.obstacle == reason
   }
 
   if @obstacle_to(move, may_lose_generator) is some(obstacle) {

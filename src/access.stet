@@ -1,6 +1,7 @@
 // Who is calling, and which rows they may reach. A statement takes each table from one of these
 // functions, and the library adds the owner's condition, so a handler can't forget it.
 
+import error
 import json { Json }
 import keys
 import sql { Row }
@@ -134,6 +135,21 @@ pub fn servers(staff: Staff<Text>) -> sql.Writable<Servers, sql.Everyone> {
 pub fn visible_servers(user: MaybeStaff<Text>) -> sql.Rows<Servers> {
   if user.staff is some(staff) { return servers(staff).read_only() }
   Servers.readable(user.caller.owner())
+}
+
+// For claims about what a reply shows.
+pub spec fn may_see(user: MaybeStaff<Text>, customer_id: Int) -> Bool {
+  user.staff is not none or user.caller.id == "{customer_id}"
+}
+
+// A proof can't see which rows a statement returns, so a server's owner is checked again before
+// it's shown. Only a bug in a statement can make this fail.
+pub fn check_owner(user: MaybeStaff<Text>, customer_id: Int) {
+  claim succeeds == may_see(user, customer_id)
+
+  if user.staff is none and user.caller.id != "{customer_id}" {
+    fail error.other("a statement returned another customer's server")
+  }
 }
 
 pub type Cords {}

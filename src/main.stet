@@ -29,7 +29,22 @@ claim never uses stored_racks.add_cord except [servers.add_server]
 claim never uses stored_racks.save_move except [cords.move_cord, retirements.remove]
 claim never uses stored_racks.delete_strip except [retirements.remove]
 
+// The routes that anyone but a technician can call. Each that shows servers claims that they're the
+// caller's own, and one that's added here needs such a claim too.
+spec fn is_for_customers(route: Str) -> Bool {
+  route == "GET /supplies"
+    or route == "GET /servers"
+    or route == "GET /servers/:id"
+    or route == "GET /supplies/:id/outage"
+    or route == "GET /blackout"
+}
+
 fn add_routes(edit router: http.Router<Text>) {
+  claim before http.Router.adds(_, route, _) { route.entry is :staff or not route.writes }
+  claim before http.Router.adds(_, route, _) {
+    route.entry is :staff or is_for_customers(route.text) or route.text == "GET /healthz"
+  }
+
   accounts.add_routes(edit router)
   supplies.add_routes(edit router)
   racks.add_routes(edit router)

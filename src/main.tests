@@ -5,12 +5,13 @@ import keys { FakeKeys }
 import tasks
 import server/access_test { Customer }
 import server/db { Schema }
-import server/scenarios { Reply, anonymous }
+import server/scenarios { Reply, TestClient, anonymous }
 import server/test_db
+import server/two_worlds
 import ./model { Model }
 import ./requests {
-  Site, accept_proposal, add_account, add_rack, add_site, add_supply, admin, admin_token, move_cord,
-  names_in, post_strip, remove_strip, removal_of,
+  Account, Site, accept_proposal, add_account, add_rack, add_site, add_supply, admin, admin_token,
+  move_cord, names_in, post_strip, remove_strip, removal_of,
 }
 import ./wiring { Plug }
 
@@ -495,6 +496,104 @@ test "a server stops when every one of its cords loses power" {
   })
 }
 
+// Follows a list to its last page.
+fn all_names(client: TestClient, path: Str, limit: Int) -> List<Text> {
+  var names = List<Text>(), after = ""
+  loop {
+    page = client.get("{path}?limit={limit}&after={after}")
+    names.append(names_in(page))
+    if not page.contains(`"next"`) { return names }
+    after = page.text_at("next")
+  }
+}
+
+// `feeds` has the position of each cord's supply.
+data Wired { name: Text, customer_id: Int, feeds: List<Int> }
+
+// Every way to share up to four cords among three supplies, and some ways to share all eight.
+fn every_wiring() -> List<List<Int>> {
+  var wirings: List<List<Int>> = [[0; 8], [0, 0, 0, 0, 0, 0, 0, 1], [1, 0, 0, 0, 0, 0, 0, 0]]
+  for code in 1..125 {
+    counts = [code % 5, code / 5 % 5, code / 25]
+    if counts.sum() <= 4 {
+      wirings.push([0, 1, 2].flat_map(at => List.filled(counts[at], at)))
+    }
+  }
+
+  wirings
+}
+
+// Gives each customer a server of each wiring. The racks are used in turn, and have two strips on
+// each supply.
+fn add_every_wiring(customers: [Account], supplies: [Int]) -> List<Wired> {
+  sites = ["R1", "R2"].map(name => Site {
+    ann: customers[0],
+    rack: add_rack(name),
+    a: 0,
+    b: 0,
+    a1: 0,
+    a2: 0,
+    b1: 0,
+  })
+
+  outlets = `[{"plug":"c14","count":128}]`
+  strips = sites.map(
+    site => List.filled_by(
+      6,
+      at => post_strip("s{at}", site.rack, supplies[at / 2], 100_000, outlets).int_at("id"),
+    )
+  )
+
+  var wired = List<Wired>(), used = Map<Int, Int>()
+  for feeds in every_wiring() {
+    for customer in customers {
+      (name, rack) = ("server {wired.size}", wired.size % 2)
+      var cords = List<(Int, Int)>()
+      for at, feed in feeds {
+        strip = strips[rack][2 * feed + at % 2]
+        used.increment(strip)
+        cords.push((strip, used[strip]))
+      }
+
+      expect sites[rack].post_server(name, cords, customer_id: customer.id).status() == 201
+      wired.push(Wired { name, customer_id: customer.id, feeds })
+    }
+  }
+
+  wired
+}
+
+test "each caller is told just which servers would stop, for every small wiring and every page" {
+  set_time_limit(5m)
+  with_server(() => {
+    customers = [add_account("ann"), add_account("bo"), add_account("cy")]
+    supplies = [add_supply("A"), add_supply("B"), add_supply("C")]
+    wired = add_every_wiring(customers, supplies)
+    expect wired.size > 100
+    views = [(admin(), 100, wired)] + customers.map(
+      customer => (customer.client, 3, wired.filter(server => server.customer_id == customer.id))
+    )
+
+    // Bit n says whether supply n has a generator.
+    for generators in 0..8 {
+      for at, supply in supplies {
+        body = "\{\"has_generator\":{(generators >> at) & 1 == 1}}"
+        expect admin().patch("/supplies/{supply}", body).status() == 200
+      }
+
+      for (client, limit, own) in views {
+        dark = own.filter(server => server.feeds.all(at => (generators >> at) & 1 == 0))
+        expect all_names(client, "/blackout", limit) == dark.map(server => server.name)
+        for failed, supply in supplies {
+          stopped = own.filter(server => server.feeds.all(at => at == failed))
+          expect all_names(client, "/supplies/{supply}/outage", limit)
+            == stopped.map(server => server.name)
+        }
+      }
+    }
+  })
+}
+
 // ## The database's own rules
 
 // No route sends these, so they stand for a later route's mistake, or for a write from psql.
@@ -595,4 +694,43 @@ test "each route keeps customers apart, and only technicians change anything" {
     :shared("GET /supplies"),
     :shared_input("GET /supplies/:id/outage", "id"),
   ])
+}
+
+// Each of these runs twice, and Bo has to be sent the same bytes by every route both times.
+fn keep_from_bo(secret: concurrent fn(edit two_worlds.Worlds, Site, Account)) {
+  two_worlds.run(with_server, worlds => {
+    (site, bo) = (add_site(), add_account("bo"))
+    for at in 1..=2 {
+      expect site.post_server("bo's {at}", [(site.b1, at)], customer_id: bo.id).status() == 201
+    }
+
+    secret(edit worlds, site, bo)
+    worlds.also_get(["/servers?limit=1", "/blackout?limit=1", "/supplies/{site.b}/outage?limit=2"])
+  })
+}
+
+test "a customer can't tell that another has a server, even on the same strip" {
+  set_time_limit(5m)
+  keep_from_bo((edit worlds, site, bo) => {
+    _ = worlds.secretly(
+      owner: site.ann.client,
+      outsiders: [bo.client, anonymous()],
+      () => site.post_server("secret", [(site.b1, 3)]),
+    )
+  })
+}
+
+// Ids come from one counter, so here Ann has a server in both worlds, and Bo gets a later one.
+test "a customer can't tell what another's server is called, what it draws or how it's wired" {
+  set_time_limit(5m)
+  keep_from_bo((edit worlds, site, bo) => {
+    _ = worlds.secretly_either(
+      owner: site.ann.client,
+      outsiders: [bo.client, anonymous()],
+      () => site.post_server("bo's 3", [(site.a1, 1), (site.b1, 3)], 700, needs_two_supplies: true),
+      () => site.post_server("secret", [(site.a1, 2), (site.a2, 2)]),
+    )
+
+    expect site.post_server("bo's 3", [(site.a1, 3)], customer_id: bo.id).status() == 201
+  })
 }

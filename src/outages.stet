@@ -19,6 +19,8 @@ fn stopped_by_supply(
   id: Int,
   paging: Paging,
 ) -> Page<ServerRow> {
+  claim if succeeds { servers.may_see_all(user, result) }
+
   // Otherwise a mistyped id would get the answer that nothing stops.
   _ = error.found(tx.find<Supply>(access.readable_supplies(), id))
 
@@ -28,11 +30,13 @@ fn stopped_by_supply(
       join {access.strip_feeds()} on strip.id = cord.strip_id
       where cord.server_id = server.id and strip.supply_id <> {id})
     """)
-  tx.page<ServerRow>(stopped, "id", paging.page())
+  servers.checked_page(user, tx.page<ServerRow>(stopped, "id", paging.page()))
 }
 
 // The grid fails, and only the supplies that have a generator go on.
 fn stopped_by_blackout(user: MaybeStaff<Text>, paging: Paging) -> Page<ServerRow> {
+  claim if succeeds { servers.may_see_all(user, result) }
+
   stopped = access.visible_servers(user).where("""
     not exists (
       select 1 from {access.visible_cords(user)}
@@ -40,5 +44,5 @@ fn stopped_by_blackout(user: MaybeStaff<Text>, paging: Paging) -> Page<ServerRow
       join {access.readable_supplies()} on supply.id = strip.supply_id
       where cord.server_id = server.id and supply.has_generator)
     """)
-  db.page<ServerRow>(stopped, "id", paging.page())
+  servers.checked_page(user, db.page<ServerRow>(stopped, "id", paging.page()))
 }

@@ -30,15 +30,32 @@ pub data ServerRow is Json, Row {
   needs_two_supplies: Bool,
 }
 
+pub spec fn may_see_all(user: MaybeStaff<Text>, page: Page<ServerRow>) -> Bool {
+  every server in page.items { access.may_see(user, server.customer_id) }
+}
+
+pub fn checked_page(user: MaybeStaff<Text>, take page: Page<ServerRow>) -> Page<ServerRow> {
+  claim succeeds == may_see_all(user, page)
+  claim if succeeds { identical(result, page) }
+
+  for server in page.items { access.check_owner(user, server.customer_id) }
+  page
+}
+
 fn list_servers(user: MaybeStaff<Text>, paging: Paging) -> Page<ServerRow> {
-  db.page<ServerRow>(access.visible_servers(user), "id", paging.page())
+  claim if succeeds { may_see_all(user, result) }
+
+  checked_page(user, db.page<ServerRow>(access.visible_servers(user), "id", paging.page()))
 }
 
 data CordView is Json, Row { id: Int, plug: Plug, strip_id: Int, outlet: Int, supply_id: Int }
 data ServerView is Json { server: format.Flat<ServerRow>, cords: List<CordView> }
 
 fn show_server(user: MaybeStaff<Text>, edit tx: Tx, id: Int) -> ServerView {
+  claim if succeeds { access.may_see(user, result.server.value.customer_id) }
+
   server = error.found(tx.find<ServerRow>(access.visible_servers(user), id))
+  access.check_owner(user, server.customer_id)
   cords = tx.all<CordView>("""
     select cord.id, cord.plug, cord.strip_id, cord.outlet, strip.supply_id
     from {access.visible_cords(user)} join {access.strip_feeds()} on strip.id = cord.strip_id

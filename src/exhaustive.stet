@@ -7,6 +7,8 @@ data Group { bins: List<Int>, items: List<Int> }
 type Exhaustive { layout: Layout, groups: List<Group>, steps_left: Int }
 
 fn Exhaustive.new(empty: Layout, max_steps: Int) -> Exhaustive {
+  claim identical(result.layout, empty)
+
   var bin_sets: List<List<Int>> = [List.filled_by(empty.bins.size, bin => bin)]
   for item in empty.items { bin_sets.push_unique(item.allowed) }
 
@@ -70,6 +72,13 @@ fn Layout.is_in_order(self, item: Int, bin: Int) -> Bool {
 // false if it ran out of steps.
 // allow(may-not-terminate): each call is for the next item, and a strip has at most 128 cords.
 fn Exhaustive.improve(edit self, edit best: Layout, first: Int = 0, left_out: Int = 0) -> Bool {
+  proved require best.is_like(@layout)
+  proved require 0 <= first
+    and every at in first..@layout.places.size { @layout.places[at] is none }
+  claim @layout.is_like(old @layout) and identical(@layout.places, old @layout.places)
+  claim best.is_like(old best)
+  claim if (old @layout).is_valid() and (old best).is_valid() { best.is_valid() }
+
   fewest = left_out + @fewest_left_out(first)
   if fewest >= best.left_out() { return true }
   if first == @layout.items.size {
@@ -79,6 +88,10 @@ fn Exhaustive.improve(edit self, edit best: Layout, first: Int = 0, left_out: In
 
   if @steps_left <= 0 { return false }
   for at in 0..@layout.items[first].allowed.size {
+    invariant @layout.is_like(old @layout) and identical(@layout.places, old @layout.places)
+    invariant best.is_like(old best)
+    invariant if (old @layout).is_valid() and (old best).is_valid() { best.is_valid() }
+
     bin = @layout.items[first].allowed[at]
     if not (@layout.has_room(first, bin) and @layout.is_in_order(first, bin)) { continue }
 

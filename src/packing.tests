@@ -91,12 +91,7 @@ test "it leaves out as few as brute force does" (seed: Int) {
     expect left_out(packing) == fewest
 
     // Annealing finds most of these first, so the exhaustive search is tried by itself too.
-    empty = Layout {
-      items: items.sorted_by(each => -each.watts),
-      bins,
-      places: List.filled(items.size, none),
-    }
-
+    empty = Layout.empty(items.sorted_by(each => -each.watts), bins)
     var search = Exhaustive.new(empty, 1_000_000), best = copy empty
     expect search.improve(edit best) and best.left_out() == fewest
   }

@@ -1,0 +1,117 @@
+// Lemmas about what the items in a bin use.
+part of packing
+
+// What an item in this place uses of a bin.
+pub spec fn share(item: Item, place: Int?, bin: Int, resource: Resource) -> Int {
+  if place == bin { need(item, resource) } else { 0 }
+}
+
+pub proof fn nothing_is_used(items: [Item], places: [Int?], bin: Int, resource: Resource) {
+  require every place in places { place is none }
+  claim used(items, places, bin, resource) == 0
+
+  unfold used(items, places, bin, resource)
+}
+
+pub proof fn one_item_moves(
+  items: [Item],
+  before: [Int?],
+  after: [Int?],
+  item: Int,
+  bin: Int,
+  resource: Resource,
+) {
+  require before.size == items.size and after.size == items.size and 0 <= item < items.size
+  require every at in 0..items.size { at == item or before[at] == after[at] }
+  claim used(items, after, bin, resource)
+    == used(items, before, bin, resource)
+      + share(items[item], after[item], bin, resource)
+      - share(items[item], before[item], bin, resource)
+
+  unfold used(items, before, bin, resource)
+  unfold used(items, after, bin, resource)
+  sum_differs_at(
+    range_list(0, items.size),
+    item,
+    at => if before.get(at) == some(some(bin)) { need(items[at], resource) } else { 0 },
+    at => if after.get(at) == some(some(bin)) { need(items[at], resource) } else { 0 },
+  )
+}
+
+// `order` has each position below `size` once.
+spec fn is_order(order: [Int], size: Int) -> Bool {
+  is_permutation(order, range_list(0, size))
+    and order.size == size
+    and (every at in order { 0 <= at < size })
+    and (every at in 0..size { order.has(at) })
+    and every j in 0..size {
+      every i in 0..j { order[i] != order[j] }
+    }
+}
+
+proof fn permutation_is_order(order: [Int], size: Int) {
+  require size >= 0 and is_permutation(order, range_list(0, size))
+  claim is_order(order, size)
+}
+
+spec fn is_reordered(
+  items: [Item],
+  places: [Int?],
+  sorted_items: [Item],
+  sorted_places: [Int?],
+  order: [Int],
+) -> Bool {
+  is_order(order, items.size)
+    and places.size == items.size
+    and sorted_items.size == items.size
+    and sorted_places.size == items.size
+    and every position, at in order {
+      identical(sorted_items[position], items[at]) and sorted_places[position] == places[at]
+    }
+}
+
+proof fn order_keeps_use(
+  items: [Item],
+  places: [Int?],
+  sorted_items: [Item],
+  sorted_places: [Int?],
+  order: [Int],
+  bin: Int,
+  resource: Resource,
+) {
+  require is_reordered(items, places, sorted_items, sorted_places, order)
+  claim used(items, places, bin, resource) == used(sorted_items, sorted_places, bin, resource)
+
+  unfold used(items, places, bin, resource)
+  unfold used(sorted_items, sorted_places, bin, resource)
+  permutation_sum(
+    order,
+    range_list(0, items.size),
+    at => if places.get(at) == some(some(bin)) and 0 <= at < items.size {
+      need(items[at], resource)
+    } else {
+      0
+    },
+  )
+}
+
+proof fn order_is_ignored(
+  items: [Item],
+  places: [Int?],
+  sorted_items: [Item],
+  sorted_places: [Int?],
+  order: [Int],
+  bins: [Bin],
+) {
+  require is_reordered(items, places, sorted_items, sorted_places, order)
+  claim fits(items, bins, places) == fits(sorted_items, bins, sorted_places)
+  claim if is_full(sorted_items, bins, sorted_places) { is_full(items, bins, places) }
+
+  prove every bin in 0..bins.size {
+    every resource: Resource {
+      used(items, places, bin, resource) == used(sorted_items, sorted_places, bin, resource)
+    }
+  } by {
+    order_keeps_use(items, places, sorted_items, sorted_places, order, bin, resource)
+  }
+}

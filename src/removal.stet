@@ -1,6 +1,8 @@
 // The rules for taking a strip out of its rack.
+part proofs/removal
+
 import error
-import ./wiring { Cord, Move, Obstacle, Rack, Refusal, is_on_generator, is_safe }
+import ./wiring { Cord, Move, Obstacle, Rack, Refusal, is_on_generator, is_safe, with_move }
 
 pub type RemovalError = not_on_strip(Int) | refused(Refusal) | cords_left(List<Int>)
 
@@ -34,7 +36,7 @@ pub spec fn cords_are_kept(before: Rack, after: Rack, strip_id: Int) -> Bool {
 spec fn supply_of(rack: Rack, cord: Cord) -> Int? { rack.strips.get(cord.strip_id)?.supply_id }
 
 // The server has cords off the strip, they're all on this supply, and it isn't the strip's own.
-spec fn is_backup(rack: Rack, strip_id: Int, server_id: Int, supply_id: Int) -> Bool {
+pub spec fn is_backup(rack: Rack, strip_id: Int, server_id: Int, supply_id: Int) -> Bool {
   rack.strips.get(strip_id)?.supply_id != supply_id
     and (any _, cord in rack.cords { cord.server_id == server_id and cord.strip_id != strip_id })
     and every _, cord in rack.cords {
@@ -70,33 +72,8 @@ spec fn has_two_supplies(rack: Rack, server_id: Int) -> Bool {
   }
 }
 
-// Of two cords on different supplies, one is off the strip, and stays where it is. If its supply is
-// the backup, the other cord keeps clear of it. If not, a third cord is on another, and stays too.
-proof fn keeps_two_supplies(before: Rack, after: Rack, strip_id: Int, stays: Int, other: Int) {
-  require before.cords.has(stays) and before.cords.has(other)
-
-  spec (a, b) = (before.cords[stays], before.cords[other])
-
-  require a.server_id == b.server_id and supply_of(before, a) != supply_of(before, b)
-  require a.strip_id != strip_id and before.strips.has(a.strip_id)
-  require cords_are_kept(before, after, strip_id) and backups_are_kept(before, after, strip_id)
-  require every _, cord in after.cords { supply_of(after, cord) == supply_of(before, cord) }
-
-  claim has_two_supplies(after, a.server_id)
-}
-
-// This isn't a spec function only because one can't edit a Map.
-fn with_move(rack: Rack, move: Move) -> Rack {
-  var changed = rack
-  if edit changed.cords.get(move.cord_id) is some(cord) {
-    cord = Cord { ..cord, strip_id: move.strip_id, outlet: move.outlet }
-  }
-
-  changed
-}
-
 // The rack after these moves, whether or not the rules allow them.
-spec fn rewired(rack: Rack, moves: [Move]) -> Rack {
+pub spec fn rewired(rack: Rack, moves: [Move]) -> Rack {
   move = moves.last() else return rack
   with_move(rewired(rack, moves[..moves.size - 1]), move)
 }
@@ -112,7 +89,7 @@ spec fn last_move_keeps_rules(rack: Rack, strip_id: Int, moves: [Move]) -> Bool 
     and backups_are_kept(rack, after, strip_id)
 }
 
-spec fn moves_keep_rules(rack: Rack, strip_id: Int, moves: [Move]) -> Bool {
+pub spec fn moves_keep_rules(rack: Rack, strip_id: Int, moves: [Move]) -> Bool {
   every count in 1..=moves.size { last_move_keeps_rules(rack, strip_id, moves[..count]) }
 }
 
@@ -156,6 +133,7 @@ spec fn explains_first(problem: RemovalError, rack: Rack, strip_id: Int, moves: 
 
 pub fn cords_on(rack: Rack, strip_id: Int) -> List<Int> {
   claim every id: Int { result.has(id) == (rack.cords.get(id)?.strip_id == strip_id) }
+  claim result.all_distinct(id => id)
 
   rack.cords.keys().filter(id => rack.cords[id].strip_id == strip_id)
 }
@@ -201,7 +179,6 @@ fn make_move(before: Rack, edit rack: Rack, strip_id: Int, move: Move) {
     is_on_generator(rack, now)
   }
 
-  proof maps_go_by_entries()
   rack.move(move) catch refusal { fail RemovalError.refused(refusal) }
 
   // This comes last, so that a move that breaks another rule too is given that reason.

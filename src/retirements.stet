@@ -7,7 +7,7 @@ import server/verbs { Verbs }
 import ./proposal { Proposal }
 import ./removal
 import ./stored_racks
-import ./wiring { Move }
+import ./wiring { Move, Rack }
 
 pub fn add_routes(edit router: http.Router<Text>) {
   // The search gives up after about a second.
@@ -21,20 +21,47 @@ pub fn add_routes(edit router: http.Router<Text>) {
 // To replace a strip, add the new one and name it in `onto`. By default any in the rack will do.
 data Choices is http.Query { onto: List<Int> = [] }
 
+fn Choices.strips_beside(self, rack: Rack, strip_id: Int) -> List<Int> {
+  rack.strips.keys().filter(id => id != strip_id and (@onto.is_empty() or @onto.has(id)))
+}
+
 // The search may take a moment, so it runs after the snapshot has ended, and lets others go on.
 fn propose(staff: Staff<Text>, request: http.Request, id: Int, choices: Choices) -> Proposal {
+  // The search is for this strip, and is given just the strips that were named, or else all the
+  // rest.
+  claim before proposal.propose(rack, strip_id, onto) {
+    strip_id == id and every other: Int {
+      onto.has(other)
+        == if choices.onto.is_empty() {
+          other != id and rack.strips.has(other)
+        } else {
+          choices.onto.has(other)
+        }
+    }
+  }
+
+  claim before proposal.propose(rack, _, _) {
+    any stored_racks.rack_of_strip(strip_id: asked) returned found {
+      asked == id and any stored_racks.load(rack_id: rack_id) returned loaded {
+        rack_id == found and identical(loaded, rack)
+      }
+    }
+  }
+
+  claim if succeeds {
+    any proposal.propose(_, _, _) returned found { found == result }
+  }
+
   rack = db.snapshot(tx => {
     rack_id = stored_racks.rack_of_strip(staff, edit tx, id)
     stored_racks.load(staff, edit tx, rack_id)
   })
 
-  others = rack.strips.keys().filter(other => other != id)
-  if not choices.onto.all(chosen => others.has(chosen)) {
+  if not choices.onto.all(chosen => chosen != id and rack.strips.has(chosen)) {
     fail error.with_field(error.bad_request("Name only other strips of the same rack."), "onto")
   }
 
-  onto = others.filter(other => choices.onto.is_empty() or choices.onto.has(other))
-  request.compute(() => proposal.propose(rack, id, onto))
+  request.compute(() => proposal.propose(rack, id, choices.strips_beside(rack, id)))
 }
 
 data Removal is Json { moves: List<Move> }

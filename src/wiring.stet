@@ -57,13 +57,13 @@ spec fn fits_outlet(rack: Rack, cord: Cord) -> Bool {
 
 spec fn share_outlet(a: Cord, b: Cord) -> Bool { a.strip_id == b.strip_id and a.outlet == b.outlet }
 
-spec fn break_promise(rack: Rack, a: Cord, b: Cord) -> Bool {
+pub spec fn break_promise(rack: Rack, a: Cord, b: Cord) -> Bool {
   a.server_id == b.server_id
     and (a.needs_two_supplies or b.needs_two_supplies)
     and rack.strips.get(a.strip_id)?.supply_id == rack.strips.get(b.strip_id)?.supply_id
 }
 
-spec fn watts_on(rack: Rack, strip_id: Int) -> Int {
+pub spec fn watts_on(rack: Rack, strip_id: Int) -> Int {
   rack.cords.values().sum(cord => if cord.strip_id == strip_id { Int(cord.watts) } else { 0 })
 }
 
@@ -89,7 +89,7 @@ pub spec fn is_safe(rack: Rack) -> Bool {
 
 // Why the rack can't have `cord`, in place of any that has this id. If several reasons are true,
 // it's the first of them.
-spec fn reason_against(rack: Rack, id: Int, cord: Cord) -> Obstacle? {
+pub spec fn reason_against(rack: Rack, id: Int, cord: Cord) -> Obstacle? {
   strip = rack.strips.get(cord.strip_id) else return :no_such_outlet
   if cord.outlet < 1 or cord.outlet > strip.outlets.size { return :no_such_outlet }
   if not fits_outlet(rack, cord) { return :wrong_plug }
@@ -177,6 +177,16 @@ pub spec fn is_on_generator(rack: Rack, cord: Cord) -> Bool {
   rack.strips.get(cord.strip_id) is some(strip) and strip.has_generator
 }
 
+// This isn't a spec function only because one can't edit a Map.
+pub fn with_move(rack: Rack, move: Move) -> Rack {
+  var changed = rack
+  if edit changed.cords.get(move.cord_id) is some(cord) {
+    cord = Cord { ..cord, strip_id: move.strip_id, outlet: move.outlet }
+  }
+
+  changed
+}
+
 // A lost generator comes before any other reason, if the move names one of the rack's strips.
 pub spec fn reason_against_move(rack: Rack, move: Move, may_lose_generator: Bool) -> Obstacle? {
   was = try rack.cords.get(move.cord_id)
@@ -209,7 +219,7 @@ pub fn Rack.move(edit self, move: Move, may_lose_generator: Bool = false) {
 
   spec was = (old @cords)[move.cord_id]
   spec now = Cord { ..was, strip_id: move.strip_id, outlet: move.outlet }
-  spec wanted = with_cord(old self, move.cord_id, now)
+  spec wanted = with_move(old self, move)
   spec keeps_generator = if is_on_generator(old self, was) { is_on_generator(old self, now) }
   claim identical(self, if succeeds { wanted } else { old self })
   claim if is_safe(old self) {
@@ -226,5 +236,7 @@ pub fn Rack.move(edit self, move: Move, may_lose_generator: Bool = false) {
     fail Refusal { cord_id: move.cord_id, obstacle }
   }
 
-  @cords[move.cord_id] = @moved_cord(move)
+  moved = @moved_cord(move)
+  edit cord = @cords[move.cord_id]
+  cord = moved
 }

@@ -38,6 +38,41 @@ pub proof fn one_item_moves(
   )
 }
 
+pub proof fn use_is_not_negative(items: [Item], places: [Int?], bin: Int, resource: Resource) {
+  claim used(items, places, bin, resource) >= 0
+
+  unfold used(items, places, bin, resource)
+}
+
+pub proof fn fewer_items_use_less(
+  items: [Item],
+  few: [Int?],
+  all: [Int?],
+  bin: Int,
+  resource: Resource,
+) {
+  require few.size == all.size and every at, place in few { place is none or place == all[at] }
+  claim used(items, few, bin, resource) <= used(items, all, bin, resource)
+
+  unfold used(items, few, bin, resource)
+  unfold used(items, all, bin, resource)
+}
+
+pub proof fn one_more_fits(items: [Item], bins: [Bin], places: [Int?], item: Int, bin: Int) {
+  require fits(items, bins, places) and 0 <= item < items.size and places[item] is none
+  require items[item].allowed.has(bin) and has_room_for(items[item], items, bins, places, bin)
+  claim fits(items, bins, places.with_item_at(item, some(bin)))
+
+  spec after = places.with_item_at(item, some(bin))
+  prove every at in 0..bins.size {
+    every resource: Resource {
+      used(items, after, at, resource) <= spare(bins[at], resource)
+    }
+  } by {
+    one_item_moves(items, places, after, item, at, resource)
+  }
+}
+
 // `order` has each position below `size` once.
 spec fn is_order(order: [Int], size: Int) -> Bool {
   is_permutation(order, range_list(0, size))

@@ -1,0 +1,73 @@
+// Lemmas about a removal's moves.
+part of removal
+
+// Of two cords on different supplies, one is off the strip, and stays where it is. If its supply is
+// the backup, the other cord keeps clear of it. If not, a third cord is on another, and stays too.
+proof fn keeps_two_supplies(before: Rack, after: Rack, strip_id: Int, stays: Int, other: Int) {
+  require before.cords.has(stays) and before.cords.has(other)
+
+  spec (a, b) = (before.cords[stays], before.cords[other])
+
+  require a.server_id == b.server_id and supply_of(before, a) != supply_of(before, b)
+  require a.strip_id != strip_id and before.strips.has(a.strip_id)
+  require cords_are_kept(before, after, strip_id) and backups_are_kept(before, after, strip_id)
+  require every _, cord in after.cords { supply_of(after, cord) == supply_of(before, cord) }
+
+  claim has_two_supplies(after, a.server_id)
+}
+
+// A move keeps the rules exactly when there's no reason against it.
+proof fn reason_decides(before: Rack, now: Rack, strip_id: Int, move: Move) {
+  require is_safe(now) and is_partway(before, now, strip_id)
+  require now.cords.get(move.cord_id)?.strip_id == strip_id
+
+  spec next = with_move(now, move)
+  claim (reason_in_removal(before, now, strip_id, move) is none)
+    == (is_safe(next) and is_partway(before, next, strip_id))
+
+  spec cord = Cord { ..now.cords[move.cord_id], strip_id: move.strip_id, outlet: move.outlet }
+  prove next.cords.get(move.cord_id) == cord
+  prove before.cords.get(move.cord_id)?.strip_id == strip_id
+  prove if cords_are_kept(before, next, strip_id)
+      and is_on_generator(now, now.cords[move.cord_id]) {
+    is_on_generator(now, cord)
+  }
+
+  prove (wiring.reason_against(now, move.cord_id, cord) is none) == is_safe(next)
+}
+
+proof fn strips_stay(rack: Rack, moves: [Move]) {
+  claim identical(rewired(rack, moves).strips, rack.strips)
+}
+
+pub proof fn good_moves_leave_it_safe(rack: Rack, strip_id: Int, moves: [Move]) {
+  require is_safe(rack) and moves_keep_rules(rack, strip_id, moves)
+  claim is_safe(rewired(rack, moves)) and is_partway(rack, rewired(rack, moves), strip_id)
+
+  strips_stay(rack, moves)
+  if moves.size > 0 {
+    prove last_move_keeps_rules(rack, strip_id, moves[..moves.size])
+  }
+}
+
+pub proof fn one_more_move(rack: Rack, strip_id: Int, moves: [Move], move: Move) {
+  require is_safe(rack)
+
+  spec now = rewired(rack, moves)
+  claim identical(rewired(rack, moves + [move]), with_move(now, move))
+  claim moves_keep_rules(rack, strip_id, moves + [move])
+    == (moves_keep_rules(rack, strip_id, moves)
+      and now.cords.get(move.cord_id)?.strip_id == strip_id
+      and reason_in_removal(rack, now, strip_id, move) is none)
+
+  spec all = moves + [move]
+  prove every count in 1..=moves.size { identical(all[..count], moves[..count]) }
+  prove identical(all[..moves.size], moves) and identical(all[..moves.size + 1], all)
+  prove identical(rewired(rack, all), with_move(now, move))
+  prove moves_keep_rules(rack, strip_id, all)
+    == (moves_keep_rules(rack, strip_id, moves) and last_move_keeps_rules(rack, strip_id, all))
+  if moves_keep_rules(rack, strip_id, moves) and now.cords.get(move.cord_id)?.strip_id == strip_id {
+    good_moves_leave_it_safe(rack, strip_id, moves)
+    reason_decides(rack, now, strip_id, move)
+  }
+}

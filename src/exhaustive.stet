@@ -6,13 +6,58 @@ data Group { bins: List<Int>, items: List<Int> }
 
 type Exhaustive { layout: Layout, groups: List<Group>, steps_left: Int }
 
+spec fn is_heaviest_first(items: [Item]) -> Bool {
+  every later in 0..items.size {
+    every earlier in 0..later { items[earlier].watts >= items[later].watts }
+  }
+}
+
+spec fn is_falling(numbers: [Int]) -> Bool {
+  every later in 0..numbers.size {
+    every earlier in 0..later { numbers[earlier] > numbers[later] }
+  }
+}
+
+spec fn Group.is_of(self, items: [Item]) -> Bool {
+  is_falling(@items) and every at in @items {
+    items.get(at) is some(item) and every bin in item.allowed { @bins.has(bin) }
+  }
+}
+
+// `rival` is a way to finish a layout that has placed only the items before `first`.
+spec fn completes(items: [Item], bins: [Bin], places: [Int?], first: Int, rival: [Int?]) -> Bool {
+  0 <= first <= items.size
+    and places.size == items.size
+    and fits(items, bins, rival)
+    and every at, place in places {
+      place == if at < first { rival[at] } else { none }
+    }
+}
+
+// However the items from `first` on are placed, at least `count` of them are left out.
+spec fn Layout.must_leave_out(self, first: Int, count: Int) -> Bool {
+  every rival: Rival {
+    if completes(@items, @empty_bins, @places, first, rival.places) {
+      count_left_out(rival.places[first..]) >= count
+    }
+  }
+}
+
+spec fn Exhaustive.is_sound(self) -> Bool {
+  is_problem(@layout.items, @layout.empty_bins)
+    and is_heaviest_first(@layout.items)
+    and every group in @groups { group.is_of(@layout.items) }
+}
+
 fn Exhaustive.new(empty: Layout, max_steps: Int) -> Exhaustive {
   claim identical(result.layout, empty)
+  claim every group in result.groups { group.is_of(empty.items) }
 
   var bin_sets: List<List<Int>> = [List.filled_by(empty.bins.size, bin => bin)]
   for item in empty.items { bin_sets.push_unique(item.allowed) }
 
   lightest_first = List.filled_by(empty.items.size, item => item).reversed()
+  prove is_falling(lightest_first)
   groups = bin_sets.map(bins => Group {
     bins,
     items: lightest_first.filter(item => empty.items[item].allowed.all(bin => bins.has(bin))),
@@ -24,21 +69,55 @@ fn Exhaustive.new(empty: Layout, max_steps: Int) -> Exhaustive {
 // Returns how many of a group's items, from `first` on, have to be left out. It's generous about
 // what fits, as if the group's bins could pool their watts and their outlets.
 fn Layout.shortfall(self, group: Group, first: Int) -> Int {
+  claim if is_problem(@items, @empty_bins) and is_heaviest_first(@items) and group.is_of(@items) {
+    @must_leave_out(first, result)
+  }
+
   items = group.items[..group.items.partition_point(item => item >= first)]
   lightest = @items[items.first() else return 0].watts
 
   var watts = 0, most_items = 0, outlets = List.filled(Plug.all.size, 0)
-  for at in group.bins {
+  for done, at in group.bins {
+    invariant watts == pooled(@bins, group.bins[..done], lightest, some(:watts))
+    invariant most_items == pooled(@bins, group.bins[..done], lightest, none)
+    invariant outlets.size == Plug.all.size
+    invariant every plug: Plug {
+      outlets[Int(plug)] == pooled(@bins, group.bins[..done], lightest, some(:outlets(plug)))
+    }
+
     bin = @bins[at]
     room = min(bin.free_outlets.sum(), bin.spare_watts / lightest)
     if room == 0 { continue }
     most_items += room
     watts += bin.spare_watts
-    for plug, free in bin.free_outlets { outlets[plug] += free }
+    spec before = outlets
+    for plug, free in bin.free_outlets {
+      invariant outlets.size == before.size and every each, count in outlets {
+        count == before[each] + if each < plug { bin.free_outlets[each] } else { 0 }
+      }
+
+      outlets[plug] += free
+    }
+  }
+
+  spec candidates = pick(@items, items)
+  spec most = greedy(candidates, watts, outlets, most_items)
+  prove every rival: Rival {
+    if is_problem(@items, @empty_bins)
+        and is_heaviest_first(@items)
+        and group.is_of(@items)
+        and completes(@items, @empty_bins, @places, first, rival.places) {
+      count_left_out(rival.places[first..]) >= items.size - most
+    }
+  } by {
+    pool_is_generous(self, first, Group { bins: group.bins, items }, outlets, rival.places)
   }
 
   var placed = 0
-  for at in items {
+  for done, at in items {
+    invariant outlets.size == Plug.all.size
+    invariant placed + greedy(candidates[done..], watts, outlets, most_items - placed) == most
+
     item = @items[at]
     if placed == most_items or item.watts > watts { break }
     if outlets[Int(item.plug)] == 0 { continue }
@@ -52,8 +131,13 @@ fn Layout.shortfall(self, group: Group, first: Int) -> Int {
 
 // However the items from `first` on are placed, at least this many of them are left out.
 fn Exhaustive.fewest_left_out(edit self, first: Int) -> Int {
+  claim identical(@layout, old @layout) and identical(@groups, old @groups)
+  claim result >= 0 and if @is_sound() { @layout.must_leave_out(first, result) }
+
   var fewest = 0
   for group in @groups {
+    invariant fewest >= 0 and if @is_sound() { @layout.must_leave_out(first, fewest) }
+
     fewest = max(fewest, @layout.shortfall(group, first))
     @steps_left -= group.items.size + group.bins.size * Plug.all.size
   }

@@ -1,7 +1,7 @@
 // Shares cords out among strips, so that as few as possible are left over. That's a kind of bin
 // packing, so the cords are items here, and the strips are bins. Nothing depends on this being
 // right for safety, since removal.stet judges each move that comes of it.
-part annealing, exhaustive, proofs/packing
+part annealing, exhaustive, proofs/packing, proofs/shortfall
 
 import random
 import ./wiring { Plug, Watts }
@@ -51,7 +51,8 @@ pub spec fn is_problem(items: [Item], bins: [Bin]) -> Bool {
       and every bin in item.preferred { item.allowed.has(bin) }
   })
     and every bin in bins {
-      every resource: Resource { spare(bin, resource) >= 0 }
+      bin.free_outlets.size == Plug.all.size
+        and every resource: Resource { spare(bin, resource) >= 0 }
     }
 }
 
@@ -83,6 +84,11 @@ pub spec fn is_full(items: [Item], bins: [Bin], places: [Int?]) -> Bool {
   }
 }
 
+pub spec fn count_left_out(places: [Int?]) -> Int { places.count(place => place is none) }
+
+// Any other packing that a result might be compared with. As a spec type, it can be of any size.
+pub spec data Rival { places: List<Int?> }
+
 // ## Layouts
 
 // The bins have the room that's left beside the items that are in them.
@@ -93,6 +99,7 @@ type Layout {
   empty_bins: ProofOnly<List<Bin>>,
 }
   claim @places.size == @items.size and @empty_bins.size == @bins.size
+  claim every at, bin in @bins { bin.free_outlets.size == @empty_bins[at].free_outlets.size }
   claim every at, bin in @bins {
     every resource: Resource {
       spare(bin, resource) == spare(@empty_bins[at], resource) - used(@items, @places, at, resource)

@@ -137,7 +137,8 @@ fn Target.take_outlet(edit self, plug: Plug) -> Int {
 
 fn Target.as_bin(self, rack: Rack) -> Bin {
   claim if @describes(rack) {
-    every resource: Resource { packing.spare(result, resource) == room(rack, @id, resource) }
+    result.free_outlets.size == Plug.all.size
+      and every resource: Resource { packing.spare(result, resource) == room(rack, @id, resource) }
   }
 
   proof unfold room

@@ -247,7 +247,7 @@ spec fn Model.is_faithful(self) -> Bool {
     and (every at, item in @items { is_item_for(item, @rack, @cord_ids[at], @onto) })
     and @bins.size == @onto.size
     and every at, bin in @bins {
-      every resource: Resource {
+      bin.free_outlets.size == Plug.all.size and every resource: Resource {
         packing.spare(bin, resource) == room(@rack, @onto[at], resource)
       }
     }

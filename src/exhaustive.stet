@@ -152,18 +152,41 @@ fn Layout.is_in_order(self, item: Int, bin: Int) -> Bool {
   @places[item - 1] is some(earlier) and earlier <= bin
 }
 
+// Whether `rival` is one of the layouts that a search from `first` on has to consider.
+spec fn is_candidate(layout: Layout, first: Int, rival: Rival) -> Bool {
+  completes(layout.items, layout.empty_bins, layout.places, first, rival.places)
+    and is_orderly(layout.items, rival.places)
+}
+
 // Looks for a layout that beats `best`, with the items before `first` where they are now. Returns
 // false if it ran out of steps.
 // allow(may-not-terminate): each call is for the next item, and a strip has at most 128 cords.
 fn Exhaustive.improve(edit self, edit best: Layout, first: Int = 0, left_out: Int = 0) -> Bool {
   proved require best.is_like(@layout)
-  proved require 0 <= first
+  proved require 0 <= first <= @layout.places.size
     and every at in first..@layout.places.size { @layout.places[at] is none }
-  claim @layout.is_like(old @layout) and identical(@layout.places, old @layout.places)
-  claim best.is_like(old best)
-  claim if (old @layout).is_valid() and (old best).is_valid() { best.is_valid() }
 
+  proved require left_out == count_left_out(@layout.places[..first])
+  claim @layout.is_like(old @layout) and identical(@layout.places, old @layout.places)
+  claim identical(@groups, old @groups)
+  claim best.is_like(old best) and count_left_out(best.places) <= count_left_out(old best.places)
+  claim if (old @layout).is_valid() and (old best).is_valid() { best.is_valid() }
+  claim every rival: Rival {
+    if result and (old self).is_sound() and is_candidate(old @layout, first, rival) {
+      count_left_out(rival.places) >= count_left_out(best.places)
+    }
+  }
+
+  spec (start, is_sound) = (@layout, @is_sound())
   fewest = left_out + @fewest_left_out(first)
+  prove every rival: Rival {
+    if is_sound and is_candidate(start, first, rival) { count_left_out(rival.places) >= fewest }
+  } by {
+    prove identical(rival.places[..first], start.places[..first])
+    prove count_left_out(rival.places)
+      == count_left_out(rival.places[..first]) + count_left_out(rival.places[first..])
+  }
+
   if fewest >= best.left_out() { return true }
   if first == @layout.items.size {
     best = copy @layout
@@ -171,20 +194,55 @@ fn Exhaustive.improve(edit self, edit best: Layout, first: Int = 0, left_out: In
   }
 
   if @steps_left <= 0 { return false }
+  spec allowed = start.items[first].allowed
   for at in 0..@layout.items[first].allowed.size {
     invariant @layout.is_like(old @layout) and identical(@layout.places, old @layout.places)
+    invariant identical(@groups, old @groups)
     invariant best.is_like(old best)
+      and count_left_out(best.places) <= count_left_out(old best.places)
     invariant if (old @layout).is_valid() and (old best).is_valid() { best.is_valid() }
+    invariant every rival: Rival {
+      if is_sound
+          and is_candidate(start, first, rival)
+          and any tried in 0..at { rival.places[first] == allowed[tried] } {
+        count_left_out(rival.places) >= count_left_out(best.places)
+      }
+    }
 
     bin = @layout.items[first].allowed[at]
+    prove every rival: Rival {
+      if is_sound and is_candidate(start, first, rival) and rival.places[first] == bin {
+        has_room_for(start.items[first], start.items, start.empty_bins, start.places, bin)
+          and keeps_order(start.items, rival.places, first)
+      }
+    } by {
+      next_item_has_room(start.items, start.empty_bins, start.places, rival.places, first, bin)
+    }
+
     if not (@layout.has_room(first, bin) and @layout.is_in_order(first, bin)) { continue }
 
     @layout.put(first, bin)
+    prove identical(@layout.places[..first + 1], start.places[..first] + [some(bin)])
+    prove every rival: Rival {
+      if is_candidate(start, first, rival) and rival.places[first] == bin {
+        is_candidate(@layout, first + 1, rival)
+      }
+    }
+
+    prove is_sound == @is_sound()
     is_finished = @improve(edit best, first + 1, left_out)
     @layout.put(first, none)
     if fewest >= best.left_out() { return true }
     if not is_finished { return false }
   }
 
+  prove every rival: Rival {
+    if is_sound and is_candidate(start, first, rival) {
+      is_candidate(@layout, first + 1, rival)
+        or count_left_out(rival.places) >= count_left_out(best.places)
+    }
+  }
+
+  prove is_sound == @is_sound()
   @improve(edit best, first + 1, left_out + 1)
 }

@@ -1,7 +1,7 @@
 // Shares cords out among strips, so that as few as possible are left over. That's a kind of bin
 // packing, so the cords are items here, and the strips are bins. Nothing depends on this being
 // right for safety, since removal.stet judges each move that comes of it.
-part annealing, exhaustive, proofs/packing, proofs/shortfall
+part annealing, exhaustive, proofs/equal_items, proofs/packing, proofs/shortfall
 
 import random
 import ./wiring { Plug, Watts }
@@ -88,6 +88,12 @@ pub spec fn count_left_out(places: [Int?]) -> Int { places.count(place => place 
 
 // Any other packing that a result might be compared with. As a spec type, it can be of any size.
 pub spec data Rival { places: List<Int?> }
+
+pub spec fn cannot_be_beaten(items: [Item], bins: [Bin], places: [Int?]) -> Bool {
+  every rival: Rival {
+    if fits(items, bins, rival.places) { count_left_out(rival.places) >= count_left_out(places) }
+  }
+}
 
 // ## Layouts
 
@@ -198,18 +204,20 @@ fn Layout.better_place(self, item: Int) -> Int? {
 
 // Moves items one at a time until none has a better place. Each moves at most twice.
 fn Layout.settle(edit self) {
-  claim @is_like(old self)
+  claim @is_like(old self) and count_left_out(@places) <= count_left_out(old @places)
   claim if (old self).is_valid() { @is_valid() }
   claim is_full(@items, @empty_bins, @places)
 
   var has_moved = true
   while has_moved {
     invariant @is_like(old self) and if (old self).is_valid() { @is_valid() }
+    invariant count_left_out(@places) <= count_left_out(old @places)
     invariant has_moved or is_full(@items, @empty_bins, @places)
 
     has_moved = false
     for item in 0..@items.size {
       invariant @is_like(old self) and if (old self).is_valid() { @is_valid() }
+      invariant count_left_out(@places) <= count_left_out(old @places)
       invariant has_moved or every at in 0..item {
         if @places[at] is none {
           every bin in @items[at].allowed {
@@ -232,11 +240,18 @@ pub fn pack(items: [Item], bins: [Bin], max_steps: Int = 50_000_000) -> Packing 
     fits(items, bins, result.places) and is_full(items, bins, result.places)
   }
 
+  claim if is_problem(items, bins) and result.is_best {
+    cannot_be_beaten(items, bins, result.places)
+  }
+
   // Heavy items are the hardest to fit, so they go first. Equal items end up side by side.
   var order = List.filled_by(items.size, at => at)
   order.sort_by(at => (-items[at].watts, Int(items[at].plug), items[at].allowed[..]))
   prove is_order(order, items.size) by { permutation_is_order(order, items.size) }
   empty = Layout.empty(order.map(at => items[at]), bins)
+
+  prove is_heaviest_first(empty.items)
+  prove if is_problem(items, bins) { is_problem(empty.items, bins) }
 
   var best = copy empty
   best.settle()
@@ -247,6 +262,13 @@ pub fn pack(items: [Item], bins: [Bin], max_steps: Int = 50_000_000) -> Packing 
   anneal(edit best, search.fewest_left_out(0), annealing_steps)
   is_best = search.improve(edit best)
   best.settle()
+  prove every rival: Rival {
+    if is_problem(items, bins) and is_best and fits(best.items, bins, rival.places) {
+      count_left_out(rival.places) >= count_left_out(best.places)
+    }
+  } by {
+    orderly_is_enough(best.items, bins, rival, count_left_out(best.places))
+  }
 
   var places: List<Int?> = List.filled(items.size, none)
   for position, at in order {
@@ -257,5 +279,14 @@ pub fn pack(items: [Item], bins: [Bin], max_steps: Int = 50_000_000) -> Packing 
   }
 
   proof order_is_ignored(items, places, best.items, best.places, order, bins)
+  prove every rival: Rival {
+    if is_problem(items, bins) and is_best and fits(items, bins, rival.places) {
+      count_left_out(rival.places) >= count_left_out(places)
+    }
+  } by {
+    spec sorted = Rival { places: order.map(at => rival.places.get(at) else none) }
+    order_is_ignored(items, rival.places, best.items, sorted.places, order, bins)
+  }
+
   Packing { places, is_best }
 }

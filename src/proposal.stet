@@ -212,7 +212,8 @@ fn find_moves(rack: Rack, strip_id: Int, onto: [Int]) -> (List<Move>, Bool) {
     bin = packed.places[at] else continue
     spec (now, placed) = (rewired(rack, moves), first_places(packed.places, at))
     proof if is_safe(rack) {
-      next_place_has_room(items, bins, packed.places, at, bin)
+      packing.next_item_has_room(items, bins, placed, packed.places, at, bin)
+      prove identical(first_places(packed.places, at + 1), placed.with_item_at(at, some(bin)))
       room_agrees(model, moves, placed, at, bin)
     }
 

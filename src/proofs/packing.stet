@@ -44,7 +44,7 @@ pub proof fn use_is_not_negative(items: [Item], places: [Int?], bin: Int, resour
   unfold used(items, places, bin, resource)
 }
 
-pub proof fn fewer_items_use_less(
+proof fn fewer_items_use_less(
   items: [Item],
   few: [Int?],
   all: [Int?],
@@ -71,6 +71,32 @@ pub proof fn one_more_fits(items: [Item], bins: [Bin], places: [Int?], item: Int
   } by {
     one_item_moves(items, places, after, item, at, resource)
   }
+}
+
+// An item of a packing has room beside any of the others.
+pub proof fn next_item_has_room(
+  items: [Item],
+  bins: [Bin],
+  few: [Int?],
+  all: [Int?],
+  at: Int,
+  bin: Int,
+) {
+  require is_problem(items, bins) and fits(items, bins, all)
+  require few.size == all.size and every each, place in few { place is none or place == all[each] }
+  require 0 <= at < all.size and all[at] == bin and few[at] is none
+  claim items[at].allowed.has(bin) and has_room_for(items[at], items, bins, few, bin)
+
+  spec more = few.with_item_at(at, some(bin))
+  prove every resource: Resource {
+    used(items, few, bin, resource) + need(items[at], resource) <= used(items, all, bin, resource)
+  } by {
+    one_item_moves(items, few, more, at, bin, resource)
+    fewer_items_use_less(items, more, all, bin, resource)
+  }
+
+  prove need(items[at], :watts) == items[at].watts
+  prove need(items[at], :outlets(items[at].plug)) == 1
 }
 
 // `order` has each position below `size` once.
@@ -141,7 +167,12 @@ proof fn order_is_ignored(
   require is_reordered(items, places, sorted_items, sorted_places, order)
   claim fits(items, bins, places) == fits(sorted_items, bins, sorted_places)
   claim if is_full(sorted_items, bins, sorted_places) { is_full(items, bins, places) }
+  claim count_left_out(places) == count_left_out(sorted_places)
 
+  permutation_sum(order, range_list(0, items.size), at => Int(places.get(at) == some(none)))
+  prove count_left_out(places)
+    == range_list(0, items.size).sum(at => Int(places.get(at) == some(none)))
+  prove count_left_out(sorted_places) == order.sum(at => Int(places.get(at) == some(none)))
   prove every bin in 0..bins.size {
     every resource: Resource {
       used(items, places, bin, resource) == used(sorted_items, sorted_places, bin, resource)

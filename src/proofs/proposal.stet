@@ -366,27 +366,6 @@ proof fn tracks_next_move(
   }
 }
 
-// The next item of a packing has room beside the ones before it.
-proof fn next_place_has_room(items: [Item], bins: [Bin], places: [Int?], at: Int, bin: Int) {
-  require packing.is_problem(items, bins) and packing.fits(items, bins, places)
-  require 0 <= at < places.size and places[at] == bin
-
-  spec (before, after) = (first_places(places, at), first_places(places, at + 1))
-  claim items[at].allowed.has(bin) and packing.has_room_for(items[at], items, bins, before, bin)
-  claim identical(after, before.with_item_at(at, some(bin)))
-
-  prove every resource: Resource {
-    packing.used(items, before, bin, resource) + packing.need(items[at], resource)
-      <= packing.used(items, places, bin, resource)
-  } by {
-    packing.one_item_moves(items, before, after, at, bin, resource)
-    packing.fewer_items_use_less(items, after, places, bin, resource)
-  }
-
-  prove packing.need(items[at], :watts) == items[at].watts
-  prove packing.need(items[at], :outlets(items[at].plug)) == 1
-}
-
 // No strip of `onto` can take a cord that the moves leave.
 spec fn leaves_none_that_fits(rack: Rack, strip_id: Int, onto: [Int], moves: [Move]) -> Bool {
   after = rewired(rack, moves)

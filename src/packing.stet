@@ -244,6 +244,8 @@ pub fn pack(items: [Item], bins: [Bin], max_steps: Int = 50_000_000) -> Packing 
     cannot_be_beaten(items, bins, result.places)
   }
 
+  claim if count_left_out(result.places) == 0 { result.is_best }
+
   // Heavy items are the hardest to fit, so they go first. Equal items end up side by side.
   var order = List.filled_by(items.size, at => at)
   order.sort_by(at => (-items[at].watts, Int(items[at].plug), items[at].allowed[..]))
@@ -260,14 +262,17 @@ pub fn pack(items: [Item], bins: [Bin], max_steps: Int = 50_000_000) -> Packing 
   var search = Exhaustive.new(empty, max_steps)
   annealing_steps = min(2000 * items.size * items.size, max_steps / 10)
   anneal(edit best, search.fewest_left_out(0), annealing_steps)
-  is_best = search.improve(edit best)
+  is_finished = search.improve(edit best)
   best.settle()
+  is_best = is_finished or best.left_out() == 0
   prove every rival: Rival {
     if is_problem(items, bins) and is_best and fits(best.items, bins, rival.places) {
       count_left_out(rival.places) >= count_left_out(best.places)
     }
   } by {
-    orderly_is_enough(best.items, bins, rival, count_left_out(best.places))
+    if is_finished {
+      orderly_is_enough(best.items, bins, rival, count_left_out(best.places))
+    }
   }
 
   var places: List<Int?> = List.filled(items.size, none)

@@ -71,6 +71,18 @@ test "a search that runs out of steps says so" {
   expect pack(items, bins).is_best
 }
 
+test "a search that runs out of steps is still the best if the last item then fits" {
+  items = [
+    item(366, [0]),
+    item(672),
+    Item { ..item(299), plug: :c20 },
+    item(669),
+    Item { ..item(147), plug: :c20 },
+  ]
+  packing = pack(items, [bin(1581, 2, 2), bin(772, 1)], max_steps: 20)
+  expect left_out(packing) == 0 and packing.is_best
+}
+
 test "it leaves out as few as brute force does" (seed: Int) {
   var rng = random.new(seed)
   for _ in 0..10 {

@@ -53,8 +53,24 @@ spec fn are_other_strips(onto: [Int], rack: Rack, strip_id: Int) -> Bool {
   onto.all_distinct(id => id) and every id in onto { id != strip_id and rack.strips.has(id) }
 }
 
+spec fn empties(rack: Rack, strip_id: Int, moves: [Move]) -> Bool {
+  every _, cord in rewired(rack, moves).cords { cord.strip_id != strip_id }
+}
+
 spec fn go_onto(moves: [Move], onto: [Int]) -> Bool {
   every move in moves { onto.has(move.strip_id) }
+}
+
+// Any other moves that a proposal's might be compared with. As a spec type, it can be of any size.
+spec data Alternative { moves: List<Move> }
+
+// No removal could move more than `count` of the strip's cords onto those strips.
+spec fn is_the_most(count: Int, rack: Rack, strip_id: Int, onto: [Int]) -> Bool {
+  every other: Alternative {
+    if moves_keep_rules(rack, strip_id, other.moves) and go_onto(other.moves, onto) {
+      other.moves.size <= count
+    }
+  }
 }
 
 // ## Finding the moves
@@ -180,6 +196,9 @@ fn find_moves(rack: Rack, strip_id: Int, onto: [Int]) -> (List<Move>, Bool) {
       and leaves_none_that_fits(rack, strip_id, onto, result.0)
   }
 
+  claim if is_safe(rack) and result.1 { is_the_most(result.0.size, rack, strip_id, onto) }
+  claim if is_safe(rack) and empties(rack, strip_id, result.0) { result.1 }
+
   var targets = onto.map(id => Target.new(rack, id))
   cord_ids = removal.cords_on(rack, strip_id).sorted_by(id => rack.cords[id].outlet)
   items = cord_ids.map(id => as_item(rack, id, targets))
@@ -235,7 +254,11 @@ fn find_moves(rack: Rack, strip_id: Int, onto: [Int]) -> (List<Move>, Bool) {
   }
 
   prove identical(first_places(packed.places, cord_ids.size), packed.places)
-  proof if is_safe(rack) { full_packing_leaves_none(model, moves, packed.places) }
+  proof if is_safe(rack) {
+    full_packing_leaves_none(model, moves, packed.places)
+    best_packing_moves_most(model, moves, packed.places)
+  }
+
   (moves, packed.is_best)
 }
 
@@ -281,6 +304,15 @@ pub fn propose(rack: Rack, strip_id: Int, onto: [Int]) -> Proposal {
   claim go_onto(result.moves, onto)
   claim every left in result.unplaced {
     is_explained(left, rack, rewired(rack, result.moves), onto)
+  }
+
+  // If it says that it's the best then it is, and it says so whenever it has placed every cord.
+  claim if is_safe(rack) and result.is_best { is_the_most(result.moves.size, rack, strip_id, onto) }
+  claim if is_safe(rack) and result.unplaced.is_empty() { result.is_best }
+
+  // One that names no unplaced cord can be carried out as it stands.
+  claim if is_safe(rack) and result.unplaced.is_empty() {
+    removal.remove_strip(rack, strip_id, result.moves) succeeds
   }
 
   // The search never breaks a rule, or leaves out a cord that still fits.

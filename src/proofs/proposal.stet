@@ -399,3 +399,70 @@ proof fn full_packing_leaves_none(model: Model, moves: [Move], places: [Int?]) {
     if cord.strip_id == model.strip_id { model.cord_ids.has(cord_id) }
   }
 }
+
+// ## Any good moves are a packing
+
+spec fn Model.places_of(self, moves: [Move]) -> [Int?] {
+  claim result.size == @cord_ids.size
+
+  move = moves.last() else return @cord_ids.map(_ => none)
+  places = @places_of(moves[..moves.size - 1])
+  at = @cord_ids.find(move.cord_id) else return places
+  places.with_item_at(at, @onto.find(move.strip_id))
+}
+
+proof fn tracks_any_moves(model: Model, moves: [Move]) {
+  require model.is_faithful()
+  require moves_keep_rules(model.rack, model.strip_id, moves) and go_onto(moves, model.onto)
+  decreases moves.size
+  claim model.tracks(moves, model.places_of(moves))
+
+  if moves.last() is some(move) {
+    spec earlier = moves[..moves.size - 1]
+    spec (now, places) = (rewired(model.rack, earlier), model.places_of(earlier))
+    prove identical(earlier + [move], moves)
+    removal.one_more_move(model.rack, model.strip_id, earlier, move)
+    tracks_any_moves(model, earlier)
+    removal.good_moves_leave_it_safe(model.rack, model.strip_id, earlier)
+    prove model.cord_ids.has(move.cord_id) and model.onto.has(move.strip_id)
+    if model.cord_ids.find(move.cord_id) is some(at)
+        and model.onto.find(move.strip_id) is some(bin) {
+      prove places.get(at) == some(none) by { unfold model.tracks(earlier, places) }
+      room_agrees(model, earlier, places, at, bin)
+      moves_are_independent(model.rack, now, model.strip_id, move)
+      some_outlet_is_free(now, move.strip_id, model.items[at].plug)
+      tracks_next_move(model, earlier, places, move, at, bin)
+    }
+  } else {
+    tracks_no_moves(model, model.places_of(moves))
+  }
+}
+
+proof fn best_packing_moves_most(model: Model, moves: [Move], places: [Int?]) {
+  require model.is_faithful() and model.tracks(moves, places)
+  claim if packing.cannot_be_beaten(model.items, model.bins, places) {
+    is_the_most(moves.size, model.rack, model.strip_id, model.onto)
+  }
+
+  claim if empties(model.rack, model.strip_id, moves) { packing.count_left_out(places) == 0 }
+
+  unfold model.tracks(moves, places)
+  prove every other: Alternative {
+    if packing.cannot_be_beaten(model.items, model.bins, places)
+        and moves_keep_rules(model.rack, model.strip_id, other.moves)
+        and go_onto(other.moves, model.onto) {
+      other.moves.size <= moves.size
+    }
+  } by {
+    spec rival = packing.Rival { places: model.places_of(other.moves) }
+    tracks_any_moves(model, other.moves)
+    unfold model.tracks(other.moves, rival.places)
+    prove packing.fits(model.items, model.bins, rival.places)
+  }
+
+  prove every at, place in places {
+    if place is none {
+      rewired(model.rack, moves).cords.get(model.cord_ids[at])?.strip_id == model.strip_id
+    }
+  }
+}

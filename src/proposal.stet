@@ -75,6 +75,9 @@ spec fn is_the_most(count: Int, rack: Rack, strip_id: Int, onto: [Int]) -> Bool 
 
 // ## Finding the moves
 
+// `propose` claims that this never happens to a rack that's safe.
+fn search_went_wrong(how: Literal) -> never { panic(how) }
+
 // A strip that may take cords, with the numbers of its free outlets for each plug, lowest first.
 data Target { id: Int, free_outlets: List<List<Int>> }
 
@@ -148,7 +151,9 @@ fn Target.obstacle(self, rack: Rack, cord_id: Int, backup: Int?) -> Obstacle? {
 fn Target.take_outlet(edit self, plug: Plug) -> Int {
   claim @has_given(old self, plug, result)
 
-  @free_outlets[Int(plug)].remove(0)
+  edit numbers = @free_outlets[Int(plug)]
+  if numbers.is_empty() { search_went_wrong("the search ran a strip out of outlets") }
+  numbers.remove(0)
 }
 
 fn Target.as_bin(self, rack: Rack) -> Bin {
@@ -199,6 +204,8 @@ fn find_moves(rack: Rack, strip_id: Int, onto: [Int]) -> (List<Move>, Bool) {
   claim if is_safe(rack) and result.1 { is_the_most(result.0.size, rack, strip_id, onto) }
   claim if is_safe(rack) and empties(rack, strip_id, result.0) { result.1 }
 
+  claim before search_went_wrong(_) { not is_safe(rack) }
+
   var targets = onto.map(id => Target.new(rack, id))
   cord_ids = removal.cords_on(rack, strip_id).sorted_by(id => rack.cords[id].outlet)
   items = cord_ids.map(id => as_item(rack, id, targets))
@@ -234,6 +241,7 @@ fn find_moves(rack: Rack, strip_id: Int, onto: [Int]) -> (List<Move>, Bool) {
       packing.next_item_has_room(items, bins, placed, packed.places, at, bin)
       prove identical(first_places(packed.places, at + 1), placed.with_item_at(at, some(bin)))
       room_agrees(model, moves, placed, at, bin)
+      unfold room(now, onto[bin], :outlets(items[at].plug))
     }
 
     spec was = targets
@@ -261,9 +269,6 @@ fn find_moves(rack: Rack, strip_id: Int, onto: [Int]) -> (List<Move>, Bool) {
 
   (moves, packed.is_best)
 }
-
-// `propose` claims that this never happens to a rack that's safe.
-fn search_went_wrong(how: Literal) -> never { panic(how) }
 
 fn explain(before: Rack, after: Rack, cord_id: Int, targets: [Target]) -> Unplaced {
   spec onto = targets.map(target => target.id)

@@ -85,7 +85,6 @@ fn anneal(edit best: Layout, fewest: Int, steps: Int) {
   highest = best.items.sum(item => Int(item.watts)) / best.items.size / 40
   period = steps / 8 + 1
   for step in 0..steps {
-    invariant best.is_like(old best) and annealing.layout.is_like(old best)
     invariant if (old best).is_valid() { best.is_valid() and annealing.is_sound() }
 
     annealing.step(annealing.rng.below(1 + highest * (period - step % period) / period))

@@ -136,8 +136,6 @@ fn Exhaustive.fewest_left_out(edit self, first: Int) -> Int {
 
   var fewest = 0
   for group in @groups {
-    invariant fewest >= 0 and if @is_sound() { @layout.must_leave_out(first, fewest) }
-
     fewest = max(fewest, @layout.shortfall(group, first))
     @steps_left -= group.items.size + group.bins.size * Plug.all.size
   }
@@ -179,13 +177,6 @@ fn Exhaustive.improve(edit self, edit best: Layout, first: Int = 0, left_out: In
 
   spec (start, is_sound) = (@layout, @is_sound())
   fewest = left_out + @fewest_left_out(first)
-  prove every rival: Rival {
-    if is_sound and is_candidate(start, first, rival) { count_left_out(rival.places) >= fewest }
-  } by {
-    prove identical(rival.places[..first], start.places[..first])
-    prove count_left_out(rival.places)
-      == count_left_out(rival.places[..first]) + count_left_out(rival.places[first..])
-  }
 
   if fewest >= best.left_out() { return true }
   if first == @layout.items.size {
@@ -197,7 +188,6 @@ fn Exhaustive.improve(edit self, edit best: Layout, first: Int = 0, left_out: In
   spec allowed = start.items[first].allowed
   for at in 0..@layout.items[first].allowed.size {
     invariant @layout.is_like(old @layout) and identical(@layout.places, old @layout.places)
-    invariant identical(@groups, old @groups)
     invariant best.is_like(old best)
       and count_left_out(best.places) <= count_left_out(old best.places)
     invariant if (old @layout).is_valid() and (old best).is_valid() { best.is_valid() }
@@ -223,24 +213,11 @@ fn Exhaustive.improve(edit self, edit best: Layout, first: Int = 0, left_out: In
 
     @layout.put(first, bin)
     prove identical(@layout.places[..first + 1], start.places[..first] + [some(bin)])
-    prove every rival: Rival {
-      if is_candidate(start, first, rival) and rival.places[first] == bin {
-        is_candidate(@layout, first + 1, rival)
-      }
-    }
 
-    prove is_sound == @is_sound()
     is_finished = @improve(edit best, first + 1, left_out)
     @layout.put(first, none)
     if fewest >= best.left_out() { return true }
     if not is_finished { return false }
-  }
-
-  prove every rival: Rival {
-    if is_sound and is_candidate(start, first, rival) {
-      is_candidate(@layout, first + 1, rival)
-        or count_left_out(rival.places) >= count_left_out(best.places)
-    }
   }
 
   prove is_sound == @is_sound()

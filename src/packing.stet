@@ -127,11 +127,6 @@ fn Layout.empty(take items: List<Item>, bins: [Bin]) -> Layout {
   claim if is_problem(items, bins) { result.is_valid() }
 
   places: List<Int?> = List.filled(items.size, none)
-  prove every at in 0..bins.size {
-    every resource: Resource { used(items, places, at, resource) == 0 }
-  } by {
-    nothing_is_used(items, places, at, resource)
-  }
 
   Layout { items, bins: copy bins, places, empty_bins: proof_only(bins) }
 }
@@ -210,14 +205,9 @@ fn Layout.settle(edit self) {
 
   var has_moved = true
   while has_moved {
-    invariant @is_like(old self) and if (old self).is_valid() { @is_valid() }
-    invariant count_left_out(@places) <= count_left_out(old @places)
-    invariant has_moved or is_full(@items, @empty_bins, @places)
-
     has_moved = false
     for item in 0..@items.size {
       invariant @is_like(old self) and if (old self).is_valid() { @is_valid() }
-      invariant count_left_out(@places) <= count_left_out(old @places)
       invariant has_moved or every at in 0..item {
         if @places[at] is none {
           every bin in @items[at].allowed {
@@ -249,11 +239,10 @@ pub fn pack(items: [Item], bins: [Bin], max_steps: Int = 50_000_000) -> Packing 
   // Heavy items are the hardest to fit, so they go first. Equal items end up side by side.
   var order = List.filled_by(items.size, at => at)
   order.sort_by(at => (-items[at].watts, Int(items[at].plug), items[at].allowed[..]))
-  prove is_order(order, items.size) by { permutation_is_order(order, items.size) }
+  prove is_order(order, items.size)
   empty = Layout.empty(order.map(at => items[at]), bins)
 
   prove is_heaviest_first(empty.items)
-  prove if is_problem(items, bins) { is_problem(empty.items, bins) }
 
   var best = copy empty
   best.settle()
@@ -276,12 +265,7 @@ pub fn pack(items: [Item], bins: [Bin], max_steps: Int = 50_000_000) -> Packing 
   }
 
   var places: List<Int?> = List.filled(items.size, none)
-  for position, at in order {
-    invariant places.size == items.size
-    invariant every done in 0..position { places[order[done]] == best.places[done] }
-
-    places[at] = best.places[position]
-  }
+  for position, at in order { places[at] = best.places[position] }
 
   proof order_is_ignored(items, places, best.items, best.places, order, bins)
   prove every rival: Rival {

@@ -92,13 +92,7 @@ fn Target.new(rack: Rack, id: Int) -> Target {
 
   var free_outlets = List.filled(Plug.all.size, List<Int>())
   for at, plug in rack.strips[id].outlets {
-    invariant free_outlets.size == Plug.all.size
     invariant every each: Plug { lists_free(free_outlets[Int(each)], rack, id, each, at) }
-
-    prove every each: Plug {
-      free_among(rack, id, each, at + 1)
-        == free_among(rack, id, each, at) + Int(is_free(rack, id, at + 1, each))
-    }
 
     if not taken.has(at + 1) { free_outlets[Int(plug)].push(at + 1) }
   }
@@ -129,10 +123,7 @@ fn Target.obstacle(self, rack: Rack, cord_id: Int, backup: Int?) -> Obstacle? {
     }
   }
 
-  proof if rack.cords.get(cord_id) is some(cord) {
-    some_outlet_is_free(rack, @id, cord.plug)
-    unfold room(rack, @id, :outlets(cord.plug))
-  }
+  proof if rack.cords.get(cord_id) is some(cord) { some_outlet_is_free(rack, @id, cord.plug) }
 
   outlet = @free_outlets[Int(rack.cords[cord_id].plug)].first() else return :no_free_outlet
   spec plug = rack.cords[cord_id].plug
@@ -162,7 +153,6 @@ fn Target.as_bin(self, rack: Rack) -> Bin {
       and every resource: Resource { packing.spare(result, resource) == room(rack, @id, resource) }
   }
 
-  proof unfold room
   Bin {
     spare_watts: Int(rack.strips[@id].rated_watts - rack.load(@id)),
     free_outlets: @free_outlets.map(numbers => numbers.size),

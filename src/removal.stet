@@ -204,17 +204,13 @@ pub fn after_moves(rack: Rack, strip_id: Int, moves: [Move]) -> Rack {
   var after = copy rack
   for at, move in moves {
     invariant identical(after, rewired(rack, moves[..at]))
-    invariant if is_safe(rack) { is_safe(after) }
-    invariant is_partway(rack, after, strip_id)
+
+    // Each move starts from a rack that the ones before it have left in order.
+    invariant is_partway(rack, after, strip_id) and if is_safe(rack) { is_safe(after) }
     invariant if is_safe(rack) {
       every count in 1..=at { last_move_keeps_rules(rack, strip_id, moves[..count]) }
     }
 
-    prove if moves_keep_rules(rack, strip_id, moves) {
-      last_move_keeps_rules(rack, strip_id, moves[..at + 1])
-    }
-
-    prove if is_safe(rack) { moves_keep_rules(rack, strip_id, moves[..at]) }
     prove identical(rewired(rack, moves[..at + 1]), with_move(after, move))
     make_move(rack, edit after, strip_id, move)
   }

@@ -84,8 +84,5 @@ proof fn orderly_is_enough(items: [Item], bins: [Bin], rival: Rival, count: Int)
     swap_still_fits(items, bins, rival.places, at)
     swap_lowers_disorder(rival.places, at, bins.size)
     orderly_is_enough(items, bins, Rival { places: swapped(rival.places, at) }, count)
-  } else {
-    prove every at in 0..items.size { range_list(0, items.size)[at] == at }
-    prove is_orderly(items, rival.places)
   }
 }

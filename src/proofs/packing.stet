@@ -9,8 +9,6 @@ pub spec fn share(item: Item, place: Int?, bin: Int, resource: Resource) -> Int 
 pub proof fn nothing_is_used(items: [Item], places: [Int?], bin: Int, resource: Resource) {
   require every place in places { place is none }
   claim used(items, places, bin, resource) == 0
-
-  unfold used(items, places, bin, resource)
 }
 
 pub proof fn one_item_moves(
@@ -27,35 +25,10 @@ pub proof fn one_item_moves(
     == used(items, before, bin, resource)
       + share(items[item], after[item], bin, resource)
       - share(items[item], before[item], bin, resource)
-
-  unfold used(items, before, bin, resource)
-  unfold used(items, after, bin, resource)
-  sum_differs_at(
-    range_list(0, items.size),
-    item,
-    at => if before.get(at) == some(some(bin)) { need(items[at], resource) } else { 0 },
-    at => if after.get(at) == some(some(bin)) { need(items[at], resource) } else { 0 },
-  )
 }
 
 pub proof fn use_is_not_negative(items: [Item], places: [Int?], bin: Int, resource: Resource) {
   claim used(items, places, bin, resource) >= 0
-
-  unfold used(items, places, bin, resource)
-}
-
-proof fn fewer_items_use_less(
-  items: [Item],
-  few: [Int?],
-  all: [Int?],
-  bin: Int,
-  resource: Resource,
-) {
-  require few.size == all.size and every at, place in few { place is none or place == all[at] }
-  claim used(items, few, bin, resource) <= used(items, all, bin, resource)
-
-  unfold used(items, few, bin, resource)
-  unfold used(items, all, bin, resource)
 }
 
 pub proof fn one_more_fits(items: [Item], bins: [Bin], places: [Int?], item: Int, bin: Int) {
@@ -92,11 +65,7 @@ pub proof fn next_item_has_room(
     used(items, few, bin, resource) + need(items[at], resource) <= used(items, all, bin, resource)
   } by {
     one_item_moves(items, few, more, at, bin, resource)
-    fewer_items_use_less(items, more, all, bin, resource)
   }
-
-  prove need(items[at], :watts) == items[at].watts
-  prove need(items[at], :outlets(items[at].plug)) == 1
 }
 
 // `order` has each position below `size` once.
@@ -108,11 +77,6 @@ spec fn is_order(order: [Int], size: Int) -> Bool {
     and every j in 0..size {
       every i in 0..j { order[i] != order[j] }
     }
-}
-
-proof fn permutation_is_order(order: [Int], size: Int) {
-  require size >= 0 and is_permutation(order, range_list(0, size))
-  claim is_order(order, size)
 }
 
 spec fn is_reordered(
@@ -170,8 +134,6 @@ proof fn order_is_ignored(
   claim count_left_out(places) == count_left_out(sorted_places)
 
   permutation_sum(order, range_list(0, items.size), at => Int(places.get(at) == some(none)))
-  prove count_left_out(places)
-    == range_list(0, items.size).sum(at => Int(places.get(at) == some(none)))
   prove count_left_out(sorted_places) == order.sum(at => Int(places.get(at) == some(none)))
   prove every bin in 0..bins.size {
     every resource: Resource {

@@ -47,7 +47,6 @@ proof fn some_outlet_is_free(rack: Rack, strip_id: Int, plug: Plug) {
   claim (room(rack, strip_id, :outlets(plug)) > 0)
     == any outlet: Int { is_free(rack, strip_id, outlet, plug) }
 
-  unfold room(rack, strip_id, :outlets(plug))
   if rack.strips.get(strip_id) is some(strip) {
     count_range(range_list(0, strip.outlets.size), at => is_free(rack, strip_id, at + 1, plug))
     prove every outlet in 1..=strip.outlets.size {
@@ -71,11 +70,6 @@ proof fn move_takes_outlet(rack: Rack, move: Move, strip_id: Int, plug: Plug) {
       == (is_free(rack, strip_id, outlet, plug)
         and (strip_id != move.strip_id or outlet != move.outlet))
   }
-
-  spec next = with_move(rack, move)
-  prove next.cords.get(move.cord_id)
-    == Cord { ..rack.cords[move.cord_id], strip_id: move.strip_id, outlet: move.outlet }
-  prove every id, cord in rack.cords { id == move.cord_id or next.cords.get(id) == cord }
 }
 
 proof fn move_takes_room(rack: Rack, move: Move, strip_id: Int, resource: Resource) {
@@ -90,8 +84,6 @@ proof fn move_takes_room(rack: Rack, move: Move, strip_id: Int, resource: Resour
     == room(rack, strip_id, resource)
       - if strip_id == move.strip_id { draw(cord, resource) } else { 0 }
 
-  unfold room(rack, strip_id, resource)
-  unfold room(next, strip_id, resource)
   if resource is :outlets(plug) and rack.strips.get(strip_id) is some(strip) {
     move_takes_outlet(rack, move, strip_id, plug)
     spec all = range_list(0, strip.outlets.size)
@@ -99,12 +91,6 @@ proof fn move_takes_room(rack: Rack, move: Move, strip_id: Int, resource: Resour
       count_differs_at(
         all,
         move.outlet - 1,
-        at => is_free(rack, strip_id, at + 1, plug),
-        at => is_free(next, strip_id, at + 1, plug),
-      )
-    } else {
-      count_same(
-        all,
         at => is_free(rack, strip_id, at + 1, plug),
         at => is_free(next, strip_id, at + 1, plug),
       )
@@ -137,10 +123,7 @@ proof fn target_follows_move(was: Target, target: Target, rack: Rack, move: Move
   prove every plug: Plug {
     lists_free(target.free_outlets[Int(plug)], next, was.id, plug, rack.strips[was.id].outlets.size)
   } by {
-    move_takes_outlet(rack, move, was.id, plug)
     move_takes_room(rack, move, was.id, :outlets(plug))
-    unfold room(rack, was.id, :outlets(plug))
-    unfold room(next, was.id, :outlets(plug))
   }
 }
 
@@ -289,18 +272,6 @@ proof fn tracks_no_moves(model: Model, places: [Int?]) {
   claim packing.is_problem(model.items, model.bins) and model.tracks([], places)
 
   unfold model.tracks([], places)
-  prove every bin, id in model.onto {
-    every resource: Resource {
-      packing.used(model.items, places, bin, resource) == 0 and room(model.rack, id, resource) >= 0
-    }
-  } by {
-    packing.nothing_is_used(model.items, places, bin, resource)
-    if resource is :outlets(plug) {
-      some_outlet_is_free(model.rack, id, plug)
-    } else {
-      unfold room(model.rack, id, resource)
-    }
-  }
 }
 
 // A strip can take a cord that's still to be moved exactly when its bin can take the item.
@@ -317,9 +288,7 @@ proof fn room_agrees(model: Model, moves: [Move], places: [Int?], at: Int, bin: 
     == (item.allowed.has(bin) and packing.has_room_for(item, model.items, model.bins, places, bin))
 
   unfold model.tracks(moves, places)
-  removal.good_moves_leave_it_safe(model.rack, model.strip_id, moves)
   packing.use_is_not_negative(model.items, places, bin, :watts)
-  packing.use_is_not_negative(model.items, places, bin, :outlets(item.plug))
 }
 
 proof fn tracks_next_move(
@@ -427,13 +396,13 @@ proof fn tracks_any_moves(model: Model, moves: [Move]) {
     prove model.cord_ids.has(move.cord_id) and model.onto.has(move.strip_id)
     if model.cord_ids.find(move.cord_id) is some(at)
         and model.onto.find(move.strip_id) is some(bin) {
-      prove places.get(at) == some(none) by { unfold model.tracks(earlier, places) }
       room_agrees(model, earlier, places, at, bin)
       moves_are_independent(model.rack, now, model.strip_id, move)
       some_outlet_is_free(now, move.strip_id, model.items[at].plug)
       tracks_next_move(model, earlier, places, move, at, bin)
     }
   } else {
+    // The induction starts from the packing that leaves everything out.
     tracks_no_moves(model, model.places_of(moves))
   }
 }
@@ -446,7 +415,6 @@ proof fn best_packing_moves_most(model: Model, moves: [Move], places: [Int?]) {
 
   claim if empties(model.rack, model.strip_id, moves) { packing.count_left_out(places) == 0 }
 
-  unfold model.tracks(moves, places)
   prove every other: Alternative {
     if packing.cannot_be_beaten(model.items, model.bins, places)
         and moves_keep_rules(model.rack, model.strip_id, other.moves)
@@ -454,10 +422,7 @@ proof fn best_packing_moves_most(model: Model, moves: [Move], places: [Int?]) {
       other.moves.size <= moves.size
     }
   } by {
-    spec rival = packing.Rival { places: model.places_of(other.moves) }
     tracks_any_moves(model, other.moves)
-    unfold model.tracks(other.moves, rival.places)
-    prove packing.fits(model.items, model.bins, rival.places)
   }
 
   prove every at, place in places {

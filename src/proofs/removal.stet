@@ -36,18 +36,9 @@ proof fn reason_decides(before: Rack, now: Rack, strip_id: Int, move: Move) {
   prove (wiring.reason_against(now, move.cord_id, cord) is none) == is_safe(next)
 }
 
-proof fn strips_stay(rack: Rack, moves: [Move]) {
-  claim identical(rewired(rack, moves).strips, rack.strips)
-}
-
 pub proof fn good_moves_leave_it_safe(rack: Rack, strip_id: Int, moves: [Move]) {
   require is_safe(rack) and moves_keep_rules(rack, strip_id, moves)
   claim is_safe(rewired(rack, moves)) and is_partway(rack, rewired(rack, moves), strip_id)
-
-  strips_stay(rack, moves)
-  if moves.size > 0 {
-    prove last_move_keeps_rules(rack, strip_id, moves[..moves.size])
-  }
 }
 
 pub proof fn one_more_move(rack: Rack, strip_id: Int, moves: [Move], move: Move) {
@@ -60,12 +51,6 @@ pub proof fn one_more_move(rack: Rack, strip_id: Int, moves: [Move], move: Move)
       and now.cords.get(move.cord_id)?.strip_id == strip_id
       and reason_in_removal(rack, now, strip_id, move) is none)
 
-  spec all = moves + [move]
-  prove every count in 1..=moves.size { identical(all[..count], moves[..count]) }
-  prove identical(all[..moves.size], moves) and identical(all[..moves.size + 1], all)
-  prove identical(rewired(rack, all), with_move(now, move))
-  prove moves_keep_rules(rack, strip_id, all)
-    == (moves_keep_rules(rack, strip_id, moves) and last_move_keeps_rules(rack, strip_id, all))
   if moves_keep_rules(rack, strip_id, moves) and now.cords.get(move.cord_id)?.strip_id == strip_id {
     good_moves_leave_it_safe(rack, strip_id, moves)
     reason_decides(rack, now, strip_id, move)

@@ -76,8 +76,6 @@ proof fn greedy_is_best(items: [Item], choices: [Choice], watts: Int, outlets: [
 
   if choices.find_where(choice => choice.is_taken) is some(taken) {
     spec (item, plug) = (items[0], Int(items[0].plug))
-    total_without(choices, taken)
-    prove item.watts <= watts and slots > 0
     if outlets[plug] == 0 {
       total_of_rest(choices)
       prove total(choices[1..], some(:outlets(item.plug))) >= 0
@@ -94,8 +92,6 @@ proof fn greedy_is_best(items: [Item], choices: [Choice], watts: Int, outlets: [
       prove fits_pool(others[1..], watts - item.watts, fewer, slots - 1)
       greedy_is_best(items[1..], others[1..], watts - item.watts, fewer, slots - 1)
     }
-  } else {
-    prove total(choices, none) == 0
   }
 }
 
@@ -119,8 +115,6 @@ proof fn count_is_within_outlets(choices: [Choice], outlets: [Int]) {
 
   if choices.first() is some(choice) {
     spec plug = Int(choice.item.plug)
-    total_of_rest(choices)
-    prove total(choices[1..], some(:outlets(choice.item.plug))) >= 0
     count_is_within_outlets(
       choices[1..],
       outlets.with_item_at(plug, outlets[plug] - Int(choice.is_taken)),
@@ -133,10 +127,7 @@ proof fn count_is_within_watts(choices: [Choice], lightest: Watts) {
   decreases choices.size
   claim total(choices, none) * lightest <= total(choices, some(:watts))
 
-  if choices.size > 0 {
-    total_of_rest(choices)
-    count_is_within_watts(choices[1..], lightest)
-  }
+  if choices.size > 0 { count_is_within_watts(choices[1..], lightest) }
 }
 
 proof fn bin_is_generous(choices: [Choice], bin: Bin, lightest: Watts, measure: Measure) {
@@ -149,19 +140,11 @@ proof fn bin_is_generous(choices: [Choice], bin: Bin, lightest: Watts, measure: 
     total(choices, some(:outlets(plug))) <= bin.free_outlets[Int(plug)]
   }
 
-  prove every at, plug in Plug.all {
-    Int(plug) == at and total(choices, some(:outlets(plug))) >= 0
-  }
-
   count_is_within_outlets(choices, bin.free_outlets)
   count_is_within_watts(choices, lightest)
-  prove total(choices, some(:watts)) <= bin.spare_watts
+
+  // So a bin that has no slots holds none of them, and its watts and outlets needn't be pooled.
   prove total(choices, none) <= slots_in(bin, lightest)
-  if choices.find_where(choice => choice.is_taken) is some(taken) {
-    total_without(choices, taken)
-  } else {
-    prove total(choices, measure) == 0
-  }
 }
 
 // ## A group

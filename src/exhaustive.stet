@@ -6,49 +6,6 @@ data Group { bins: List<Int>, items: List<Int> }
 
 type Exhaustive { layout: Layout, groups: List<Group>, steps_left: Int }
 
-spec fn is_heaviest_first(items: [Item]) -> Bool {
-  every later in 0..items.size {
-    every earlier in 0..later { items[earlier].watts >= items[later].watts }
-  }
-}
-
-spec fn is_falling(numbers: [Int]) -> Bool {
-  every later in 0..numbers.size {
-    every earlier in 0..later { numbers[earlier] > numbers[later] }
-  }
-}
-
-spec fn Group.is_of(self, items: [Item]) -> Bool {
-  is_falling(@items) and every at in @items {
-    items.get(at) is some(item) and every bin in item.allowed { @bins.has(bin) }
-  }
-}
-
-// `rival` is a way to finish a layout that has placed only the items before `first`.
-spec fn completes(items: [Item], bins: [Bin], places: [Int?], first: Int, rival: [Int?]) -> Bool {
-  0 <= first <= items.size
-    and places.size == items.size
-    and fits(items, bins, rival)
-    and every at, place in places {
-      place == if at < first { rival[at] } else { none }
-    }
-}
-
-// However the items from `first` on are placed, at least `count` of them are left out.
-spec fn Layout.must_leave_out(self, first: Int, count: Int) -> Bool {
-  every rival: Rival {
-    if completes(@items, @empty_bins, @places, first, rival.places) {
-      count_left_out(rival.places[first..]) >= count
-    }
-  }
-}
-
-spec fn Exhaustive.is_sound(self) -> Bool {
-  is_problem(@layout.items, @layout.empty_bins)
-    and is_heaviest_first(@layout.items)
-    and every group in @groups { group.is_of(@layout.items) }
-}
-
 fn Exhaustive.new(empty: Layout, max_steps: Int) -> Exhaustive {
   claim identical(result.layout, empty)
   claim every group in result.groups { group.is_of(empty.items) }
@@ -150,12 +107,6 @@ fn Layout.is_in_order(self, item: Int, bin: Int) -> Bool {
   @places[item - 1] is some(earlier) and earlier <= bin
 }
 
-// Whether `rival` is one of the layouts that a search from `first` on has to consider.
-spec fn is_candidate(layout: Layout, first: Int, rival: Rival) -> Bool {
-  completes(layout.items, layout.empty_bins, layout.places, first, rival.places)
-    and is_orderly(layout.items, rival.places)
-}
-
 // Looks for a layout that beats `best`, with the items before `first` where they are now. Returns
 // false if it ran out of steps.
 // allow(may-not-terminate): each call is for the next item, and a strip has at most 128 cords.
@@ -177,7 +128,6 @@ fn Exhaustive.improve(edit self, edit best: Layout, first: Int = 0, left_out: In
 
   spec (start, is_sound) = (@layout, @is_sound())
   fewest = left_out + @fewest_left_out(first)
-
   if fewest >= best.left_out() { return true }
   if first == @layout.items.size {
     best = copy @layout

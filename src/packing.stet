@@ -127,7 +127,6 @@ fn Layout.empty(take items: List<Item>, bins: [Bin]) -> Layout {
   claim if is_problem(items, bins) { result.is_valid() }
 
   places: List<Int?> = List.filled(items.size, none)
-
   Layout { items, bins: copy bins, places, empty_bins: proof_only(bins) }
 }
 
@@ -143,14 +142,6 @@ fn Layout.has_room(self, item: Int, bin: Int) -> Bool {
 // Puts an item in a bin whether or not there's room, or with none leaves it out.
 fn Layout.put(edit self, item: Int, place: Int?) {
   claim @is_like(old self) and identical(@places, (old @places).with_item_at(item, place))
-  claim every bin in 0..@bins.size {
-    every resource: Resource {
-      used(@items, @places, bin, resource)
-        == used(@items, old @places, bin, resource)
-          + share(@items[item], place, bin, resource)
-          - share(@items[item], (old @places)[item], bin, resource)
-    }
-  }
 
   spec before = @places
   (plug, watts) = (Int(@items[item].plug), @items[item].watts)
@@ -178,15 +169,6 @@ fn Layout.put(edit self, item: Int, place: Int?) {
 }
 
 fn Layout.roomiest(self, item: Int, bins: [Int]) -> Int? {
-  claim match result {
-    some(bin) => bins.has(bin)
-      and 0 <= item < @items.size
-      and has_room_for(@items[item], @items, @empty_bins, @places, bin)
-    none => every bin in bins {
-      0 <= item < @items.size and not has_room_for(@items[item], @items, @empty_bins, @places, bin)
-    }
-  }
-
   bins.filter(bin => @has_room(item, bin)).max_by(bin => @bins[bin].spare_watts)
 }
 
@@ -241,7 +223,6 @@ pub fn pack(items: [Item], bins: [Bin], max_steps: Int = 50_000_000) -> Packing 
   order.sort_by(at => (-items[at].watts, Int(items[at].plug), items[at].allowed[..]))
   prove is_order(order, items.size)
   empty = Layout.empty(order.map(at => items[at]), bins)
-
   prove is_heaviest_first(empty.items)
 
   var best = copy empty

@@ -126,13 +126,8 @@ fn Target.obstacle(self, rack: Rack, cord_id: Int, backup: Int?) -> Obstacle? {
   proof if rack.cords.get(cord_id) is some(cord) { some_outlet_is_free(rack, @id, cord.plug) }
 
   outlet = @free_outlets[Int(rack.cords[cord_id].plug)].first() else return :no_free_outlet
-  spec plug = rack.cords[cord_id].plug
-  prove if @describes(rack) { is_free(rack, @id, outlet, plug) }
-  prove every other: Int {
-    if is_free(rack, @id, outlet, plug) and is_free(rack, @id, other, plug) {
-      wiring.reason_against_move(rack, Move { cord_id, strip_id: @id, outlet: other }, false)
-        == wiring.reason_against_move(rack, Move { cord_id, strip_id: @id, outlet }, false)
-    }
+  proof if @describes(rack) {
+    free_outlets_are_alike(rack, Move { cord_id, strip_id: @id, outlet })
   }
 
   rack.obstacle_to(Move { cord_id, strip_id: @id, outlet })
@@ -193,7 +188,6 @@ fn find_moves(rack: Rack, strip_id: Int, onto: [Int]) -> (List<Move>, Bool) {
 
   claim if is_safe(rack) and result.1 { is_the_most(result.0.size, rack, strip_id, onto) }
   claim if is_safe(rack) and empties(rack, strip_id, result.0) { result.1 }
-
   claim before search_went_wrong(_) { not is_safe(rack) }
 
   var targets = onto.map(id => Target.new(rack, id))
@@ -202,6 +196,7 @@ fn find_moves(rack: Rack, strip_id: Int, onto: [Int]) -> (List<Move>, Bool) {
   bins = targets.map(target => target.as_bin(rack))
   packed = packing.pack(items, bins)
 
+  // The proof follows the rack and the packing side by side, one move at a time.
   spec model = Model { rack, strip_id, onto, cord_ids, items, bins }
   prove identical(targets.map(target => target.id), onto)
   prove cord_ids.all_distinct(id => id)
@@ -221,20 +216,9 @@ fn find_moves(rack: Rack, strip_id: Int, onto: [Int]) -> (List<Move>, Bool) {
       every target in targets { target.describes(rewired(rack, moves)) }
     }
 
-    prove if packed.places[at] is none {
-      identical(first_places(packed.places, at + 1), first_places(packed.places, at))
-    }
-
+    proof if is_safe(rack) { next_place_is_open(model, moves, packed.places, at) }
     bin = packed.places[at] else continue
-    spec (now, placed) = (rewired(rack, moves), first_places(packed.places, at))
-    proof if is_safe(rack) {
-      packing.next_item_has_room(items, bins, placed, packed.places, at, bin)
-      prove identical(first_places(packed.places, at + 1), placed.with_item_at(at, some(bin)))
-      room_agrees(model, moves, placed, at, bin)
-      unfold room(now, onto[bin], :outlets(items[at].plug))
-    }
-
-    spec was = targets
+    spec (now, was) = (rewired(rack, moves), targets)
     move = Move {
       cord_id,
       strip_id: targets[bin].id,
@@ -242,7 +226,7 @@ fn find_moves(rack: Rack, strip_id: Int, onto: [Int]) -> (List<Move>, Bool) {
     }
 
     proof if is_safe(rack) {
-      tracks_next_move(model, moves, placed, move, at, bin)
+      tracks_next_move(model, moves, first_places(packed.places, at), move, at, bin)
       prove every other, target in targets { target.describes(with_move(now, move)) } by {
         target_follows_move(was[other], target, now, move)
       }

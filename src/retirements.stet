@@ -27,8 +27,7 @@ fn Choices.strips_beside(self, rack: Rack, strip_id: Int) -> List<Int> {
 
 // The search may take a moment, so it runs after the snapshot has ended, and lets others go on.
 fn propose(staff: Staff<Text>, request: http.Request, id: Int, choices: Choices) -> Proposal {
-  // The search is for this strip, and is given just the strips that were named, or else all the
-  // rest.
+  // The search is given just the strips that were named, or else all the others.
   claim before proposal.propose(rack, strip_id, onto) {
     strip_id == id and every other: Int {
       onto.has(other)
@@ -40,6 +39,7 @@ fn propose(staff: Staff<Text>, request: http.Request, id: Int, choices: Choices)
     }
   }
 
+  // It's given this strip's rack as it was loaded, and its answer is the reply.
   claim before proposal.propose(rack, _, _) {
     any stored_racks.rack_of_strip(strip_id: asked) returned found {
       asked == id and any stored_racks.load(rack_id: rack_id) returned loaded {

@@ -12,6 +12,12 @@ spec fn is_orderly(items: [Item], places: [Int?]) -> Bool {
   every at in 0..items.size { keeps_order(items, places, at) }
 }
 
+// Whether `rival` is one of the layouts that a search from `first` on has to consider.
+spec fn is_candidate(layout: Layout, first: Int, rival: Rival) -> Bool {
+  completes(layout.items, layout.empty_bins, layout.places, first, rival.places)
+    and is_orderly(layout.items, rival.places)
+}
+
 // Being left out comes after every bin.
 spec fn rank(places: [Int?], at: Int, bin_count: Int) -> Int {
   claim result >= 0

@@ -55,6 +55,17 @@ proof fn some_outlet_is_free(rack: Rack, strip_id: Int, plug: Plug) {
   }
 }
 
+proof fn free_outlets_are_alike(rack: Rack, move: Move) {
+  require rack.cords.get(move.cord_id) is some(cord)
+    and is_free(rack, move.strip_id, move.outlet, cord.plug)
+  claim every outlet: Int {
+    if is_free(rack, move.strip_id, outlet, rack.cords[move.cord_id].plug) {
+      wiring.reason_against_move(rack, Move { ..move, outlet }, false)
+        == wiring.reason_against_move(rack, move, false)
+    }
+  }
+}
+
 // What a cord uses up on its strip.
 spec fn draw(cord: Cord, resource: Resource) -> Int {
   match resource {
@@ -332,6 +343,30 @@ proof fn tracks_next_move(
 
   prove every other, id in model.cord_ids {
     (next.cords.get(id)?.strip_id == model.strip_id) == (placed.get(other) == some(none))
+  }
+}
+
+// The strip that a packing gives the next cord can take it, after the moves for the ones before.
+proof fn next_place_is_open(model: Model, moves: [Move], places: [Int?], at: Int) {
+  require model.is_faithful() and packing.is_problem(model.items, model.bins)
+  require packing.fits(model.items, model.bins, places) and 0 <= at < places.size
+
+  spec (now, placed) = (rewired(model.rack, moves), first_places(places, at))
+
+  require model.tracks(moves, placed)
+
+  claim identical(first_places(places, at + 1), placed.with_item_at(at, places[at]))
+  claim if places[at] is some(bin) {
+    model.onto.get(bin) is some(id)
+      and can_take(model.rack, now, model.cord_ids[at], id)
+      and now.cords.get(model.cord_ids[at]) is some(cord)
+      and cord.strip_id == model.strip_id
+      and cord.plug == model.items[at].plug
+  }
+
+  if places[at] is some(bin) {
+    packing.next_item_has_room(model.items, model.bins, placed, places, at, bin)
+    room_agrees(model, moves, placed, at, bin)
   }
 }
 

@@ -2,6 +2,53 @@
 // pool, and nothing gets more items into a pool than taking the lightest first.
 part of packing
 
+// ## What the search relies on
+
+spec fn is_heaviest_first(items: [Item]) -> Bool {
+  every later in 0..items.size {
+    every earlier in 0..later { items[earlier].watts >= items[later].watts }
+  }
+}
+
+spec fn is_falling(numbers: [Int]) -> Bool {
+  every later in 0..numbers.size {
+    every earlier in 0..later { numbers[earlier] > numbers[later] }
+  }
+}
+
+spec fn Group.is_of(self, items: [Item]) -> Bool {
+  is_falling(@items) and every at in @items {
+    items.get(at) is some(item) and every bin in item.allowed { @bins.has(bin) }
+  }
+}
+
+// `rival` is a way to finish a layout that has placed only the items before `first`.
+spec fn completes(items: [Item], bins: [Bin], places: [Int?], first: Int, rival: [Int?]) -> Bool {
+  0 <= first <= items.size
+    and places.size == items.size
+    and fits(items, bins, rival)
+    and every at, place in places {
+      place == if at < first { rival[at] } else { none }
+    }
+}
+
+// However the items from `first` on are placed, at least `count` of them are left out.
+spec fn Layout.must_leave_out(self, first: Int, count: Int) -> Bool {
+  every rival: Rival {
+    if completes(@items, @empty_bins, @places, first, rival.places) {
+      count_left_out(rival.places[first..]) >= count
+    }
+  }
+}
+
+spec fn Exhaustive.is_sound(self) -> Bool {
+  is_problem(@layout.items, @layout.empty_bins)
+    and is_heaviest_first(@layout.items)
+    and every group in @groups { group.is_of(@layout.items) }
+}
+
+// ## Lightest first is best
+
 // What's being added up: one of the resources, or with none the items themselves.
 type Measure = Resource?
 
@@ -10,8 +57,6 @@ spec fn weight(item: Item, measure: Measure) -> Int {
 
   if measure is some(resource) { need(item, resource) } else { 1 }
 }
-
-// ## Lightest first is best
 
 // How many items a pool takes, if it takes each in turn that it has an outlet for.
 spec fn greedy(items: [Item], watts: Int, outlets: [Int], slots: Int) -> Int {

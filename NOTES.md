@@ -1,7 +1,7 @@
 # Notes
 
 ## Open questions about the spec
-None.
+May a customer tell how many servers others have added? Servers and cords each take their ids from one counter, so a customer whose servers are 4 and 9 can tell that four ids went to someone else's, or to refused requests. The gap says nothing of whose they are, or how they're wired. We've taken rule 6 to allow that. Hiding it would take random ids, and lists in another order.
 
 ## Rules that must always hold
 1. An outlet holds one cord, whose plug it takes and whose server is in the same rack.
@@ -24,7 +24,8 @@ The owner has decided these readings of the spec:
 
 And besides those:
 - Moving a single cord doesn't keep a backup. That's how a technician deliberately puts a server with no promise on one supply.
-- A removal's moves are judged in the order sent, and the first that's refused gives the reason. That's `loses_backup` only if the move breaks no other rule. The same goes for a proposal's reason for a strip.
+- If a cord can't go somewhere for several reasons, the one given is the first of `not_on_strip`, `loses_generator`, `no_such_outlet`, `wrong_plug`, `outlet_taken`, `same_supply`, `overload` and `loses_backup`. A strip that isn't in the rack is `no_such_outlet`, with or without a generator. A proposal's reason for a strip follows the same order, after `no_free_outlet`.
+- A removal's moves are judged in the order sent, and the first that's refused gives the reason.
 - A proposal reserves nothing, and a removal is judged against the rack as it then is. So record the removal first, and then move the cords.
 - A proposal and a removal move only that strip's cords. To make room elsewhere, move other cords first.
 - A proposal places as many cords as it can, whatever their watts. It keeps a cord on its own supply if a strip there still has room.

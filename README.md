@@ -57,17 +57,31 @@ A rack is *safe* if each cord is alone in an outlet that takes its plug, no stri
 
 **Proved,** of the code that decides on a rack once it has been loaded, and given that the rack was safe:
 - Plugging in or moving a cord is refused exactly when the rack would no longer be safe, or when a move would take the cord off a generator without permission.
-- An accepted removal leaves the rack safe, with no cord on the removed strip. No cord is lost or loses its generator, and no other strip's cords move. The route saves only moves from a removal that was accepted.
+- An accepted removal leaves the rack safe, with no cord on the removed strip. No cord is lost or loses its generator, and no other strip's cords move.
 - An accepted removal moves no cord to its server's backup, as NOTES.md defines it. A server that had two or more supplies still has two or more, promised or not.
 - A removal is accepted exactly when it leaves no cord on the strip, and each move in turn takes a cord from that strip, leaves the rack safe, and keeps the cord's generator and its server's backup.
+- A refusal's reason is true, and is the first in NOTES.md's order. A removal's is about its first bad move, and it's `cords_left` only if no move is bad.
+- A proposal's moves keep a removal's rules, and go only to the strips in `onto`. `unplaced` names just the cords that they leave, and if there are none, that removal is accepted on the same rack.
+- None of those strips could still take an unplaced cord, and the reason given for each is the one that a removal would get at any of its free outlets for that plug. It's `no_free_outlet` if it has none.
+- If `is_best` is true, no moves that keep the rules place more cords on those strips. It's true whenever every cord is placed.
+- So the panics for a search that breaks a rule, or leaves out a cord that fits, can't be reached.
+
+**Proved of the routes.** These proofs stop at the functions that send SQL. They show what each is given and when, but not which rows it reads or changes.
+- A removal, a move and a new server are judged as they were sent, on the rack that was looked up for that strip, cord or server, and loaded after its lock was taken. A proposal is made for the rack that was loaded for its strip.
+- Only what was accepted is saved, and all of it is. A removal saves its moves in order, and deletes the strip after the last.
+- A removal or a move has no refusal of its own. It fails only if the rules refuse it, or looking up or loading its rack does. The database can still refuse its writes.
+- No other route can write to cords or delete a strip, except that deleting a server takes its cords with it. The one function that adds strips is trusted to do only that.
+- Only a technician can call a route that writes. Anyone else is refused by all but the five in the first table, and `GET /healthz`. Signing in is only tested.
 
 **Checked on every call:**
-- Postgres refuses any commit that would leave a rack unsafe or delete a strip that has a cord, whoever sends it. That's also what refuses a bad change to a server's watts or promise. It doesn't check generators or backups.
-- A proposal's moves go through the same rules as a removal's before they're shown, and it's proved that `unplaced` names just the cords that they leave.
+- Postgres refuses any commit that would leave a rack unsafe or delete a strip that has a cord, whoever sends it. That's also what refuses a bad change to a server's watts or promise. It doesn't check generators or backups, so a write from psql can break those two rules.
+- Each server that's shown to a customer is checked to be theirs, and the request fails if it isn't. It's proved that the four routes that show servers can't answer without that.
+- A proposal's moves still go through the same rules as a removal's before they're shown.
 
 **Only tested:**
-- That the search places as many cords as can be placed. It's compared with brute force on small racks, and tried on large ones that are known to fit. It gives up after about a second, and can miss a fit that has almost no watts to spare.
-- Which reason is given for a refusal or an unplaced cord.
-- Loading and saving racks, and the answers about outages, against a plain model.
+- Which servers an outage or a blackout would stop, since SQL works that out. It's tried for every way to share up to four cords among three supplies, with every choice of generators, for three customers and a technician, through every page.
+- That a customer learns nothing else of another's servers. Every route has to send them the same bytes whether or not another's server exists, and whatever its name, watts and wiring. Gaps in ids are the exception (see NOTES.md).
+- Loading and saving racks, and that a valid new server is accepted, against a plain model. Turning a reason into the reply's `code` and words is only tested too.
+- How many cords a proposal places when `is_best` is false, how often that happens, and that it prefers a cord's own supply. The search is tried on large racks that are known to fit. It gives up after about a second, and can miss a fit that has almost no watts to spare.
+- That the search ends, and that no index or sum in it goes out of range.
 - That a removal is all or nothing through crashes and lost replies, and that technicians who act at once keep the rules, even through two copies of the server.
-- That customers are kept apart, and can change nothing.

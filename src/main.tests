@@ -36,6 +36,14 @@ test "only technicians hand out tokens, and a new token ends the last one" {
   })
 }
 
+test "the admin's token is a setting, so the admin can't be given another" {
+  with_server(() => {
+    refused = add_account("tom", "technician").client.post("/accounts/1/token", "")
+    expect refused.status() == 409 and refused.text_at("code") == "token_is_a_setting"
+    expect admin().get("/accounts").status() == 200
+  })
+}
+
 // ## Supplies
 
 test "a technician adds supplies, each with its own name" {

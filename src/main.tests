@@ -2,16 +2,17 @@
 import error
 import json
 import keys { FakeKeys }
+import sql
 import tasks
 import server/access_test { Customer }
 import server/db { Schema }
-import server/scenarios { Reply, TestClient, anonymous }
+import server/scenarios { Reply, TestClient, anonymous, start }
 import server/test_db
 import server/two_worlds
 import ./model { Model }
 import ./requests {
   Account, Site, accept_proposal, add_account, add_rack, add_site, add_supply, admin, admin_token,
-  move_cord, names_in, post_strip, remove_strip, removal_of,
+  move_cord, names_in, post_strip, remove_strip, removal_of, with_token,
 }
 import ./wiring { Plug }
 
@@ -41,6 +42,33 @@ test "the admin's token is a setting, so the admin can't be given another" {
     refused = add_account("tom", "technician").client.post("/accounts/1/token", "")
     expect refused.status() == 409 and refused.text_at("code") == "token_is_a_setting"
     expect admin().get("/accounts").status() == 200
+  })
+}
+
+test "each account has one token that works, whoever has tried to replace it" {
+  with_server(() => {
+    (ann, tom) = (add_account("ann"), add_account("tom", "technician"))
+    accounts = [Account { id: 1, client: admin() }, ann, copy tom]
+    (account, by) = (accounts[each(0..3)], each(admin(), tom.client))
+
+    reply = by.post("/accounts/{account.id}/token", "")
+    is_replaced = reply.status() == 201
+    expect account.client.get("/supplies").status() == if is_replaced { 401 } else { 200 }
+    if is_replaced {
+      expect with_token("new", reply.text_at("token")).get("/supplies").status() == 200
+    }
+  })
+}
+
+test "a new ADMIN_TOKEN is the only way in as the admin, even if an older build stored another" {
+  steps = database.Migrations.steps
+  stored: Sql = "update account set token_hash = sha256('a stored token')"
+  test_db.run(main, steps[..9], inserts: [stored], () => {
+    Keys.put("ADMIN_TOKEN", "the admin's second token".bytes)
+    start([])
+    expect with_token("new", "the admin's second token").get("/accounts").status() == 200
+    expect admin().get("/accounts").status() == 401
+    expect with_token("stored", "a stored token").get("/accounts").status() == 401
   })
 }
 

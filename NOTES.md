@@ -13,6 +13,7 @@ May a customer tell how many servers others have added? Servers and cords each t
 7. A server that had two or more supplies before a removal has two or more after it, promised or not.
 8. A removal never moves a cord to its server's *backup*. Take the server's cords that aren't on the strip, as wired before the first move. If there are some, and they're all on one supply, and that isn't the strip's own, then it's the backup.
 9. A removal that keeps these rules is accepted.
+10. An account has at most one token that works, and the admin's is ADMIN_TOKEN.
 
 ## Other rules
 The owner has decided these readings of the spec:

@@ -8,7 +8,7 @@ An HTTP service, on Postgres, that records how a data center's servers are wired
     export ADMIN_TOKEN=$(openssl rand -hex 16)
     kit/bin/with-database tmp/main &
 
-That serves http://127.0.0.1:8080 on a development database, and needs Postgres 14 or later to be installed. To use a database of your own, set DATABASE_URL and run `tmp/main` by itself. HOST and PORT change the address. ADMIN_TOKEN is the first technician's token.
+That serves http://127.0.0.1:8080 on a development database, and needs Postgres 14 or later to be installed. To use a database of your own, set DATABASE_URL and run `tmp/main` by itself. HOST and PORT change the address. ADMIN_TOKEN is the token of account 1, the first technician. To replace it, change it and restart.
 
 Once it's listening, this wires a server to two supplies, and then replaces the strip on supply A:
 
@@ -47,7 +47,7 @@ Once it's listening, this wires a server to two supplies, and then replaces the 
 | `POST /supplies`, `PATCH` and `DELETE /supplies/:id` | `name` and `has_generator` can be changed |
 | `POST /racks`, `GET /racks` | |
 | `POST /accounts`, `GET /accounts` | A `role` is `customer` or `technician` |
-| `POST /accounts/:id/token` | Makes the account's bearer token, and ends its last one |
+| `POST /accounts/:id/token` | Makes the account's bearer token, and ends its last one. It's refused for account 1 |
 
 A list has up to 100 `items`, and if there are more, a `next` to send as `?after=`. A write that's repeated with the same `idempotency-key` header is done once, unless it makes a token. A change that would break a rule gets 409, with the reason in `error`. If it's about placing a cord, `code` is one of `no_such_outlet`, `wrong_plug`, `outlet_taken`, `same_supply`, `overload`, `loses_generator`, `loses_backup`, `not_on_strip` and `cords_left`.
 

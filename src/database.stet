@@ -113,5 +113,15 @@ pub Migrations is db.Schema {
         """,
       message: "A promise of two supplies takes two cords, each on its own supply.",
     ),
+
+    // The admin's token is ADMIN_TOKEN. A stored one would outlast a change to that.
+    db.step(
+      "admin_has_no_stored_token",
+      """
+        update account set token_hash = null where id = 1;
+        alter table account
+          add constraint admin_has_no_stored_token check (id <> 1 or token_hash is null)
+        """,
+    ),
   ]
 }

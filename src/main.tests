@@ -61,9 +61,9 @@ test "each account has one token that works, whoever has tried to replace it" {
 }
 
 test "a new ADMIN_TOKEN is the only way in as the admin, even if an older build stored another" {
-  steps = database.Migrations.steps
+  older_steps = database.Migrations.steps[..9]
   stored: Sql = "update account set token_hash = sha256('a stored token')"
-  test_db.run(main, steps[..9], inserts: [stored], () => {
+  test_db.run(main, older_steps, inserts: [stored], () => {
     Keys.put("ADMIN_TOKEN", "the admin's second token".bytes)
     start([])
     expect with_token("new", "the admin's second token").get("/accounts").status() == 200
@@ -672,6 +672,10 @@ test "the database refuses a write that would break a rule" {
         "update strip set supply_id = {site.a} where id = {site.b1}"
       ) fails error.Error { status: 409, .. }
       expect db.execute("delete from cord where id = 2") fails error.Error { status: 409, .. }
+
+      expect db.execute(
+        "update account set token_hash = sha256('x') where id = 1"
+      ) fails error.Error { cause: :constraint("admin_has_no_stored_token"), .. }
 
       expect db.execute("update cord set strip_id = {site.a1} where id = 4") == 1
     }

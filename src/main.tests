@@ -6,7 +6,7 @@ import sql
 import tasks
 import server/access_test { Customer }
 import server/db { Schema }
-import server/scenarios { Reply, TestClient, anonymous, start }
+import server/scenarios { Reply, TestClient, anonymous, start, wait }
 import server/test_db
 import server/two_worlds
 import ./model { Model }
@@ -69,6 +69,31 @@ test "a new ADMIN_TOKEN is the only way in as the admin, even if an older build 
     expect with_token("new", "the admin's second token").get("/accounts").status() == 200
     expect admin().get("/accounts").status() == 401
     expect with_token("stored", "a stored token").get("/accounts").status() == 401
+  })
+}
+
+// Gives the account a new token while `request` is under way. Returns the request's reply, and then
+// the one that has the new token.
+fn replace_token_during(
+  account: Account,
+  request: concurrent fn(TestClient) -> Reply,
+) -> (Reply, Reply) {
+  tasks.all(
+    () => request(account.client.with_slow_body(1s)),
+    () => {
+      wait(300ms)
+      admin().post("/accounts/{account.id}/token", "")
+    },
+  )
+}
+
+test "a technician whose token is replaced can't take the account back with a slow request" {
+  with_server(() => {
+    tom = add_account("tom", "technician")
+    (late, replaced) =
+      replace_token_during(tom, client => client.post("/accounts/{tom.id}/token", `{  }`))
+    expect late.status() == 401
+    expect with_token("new", replaced.text_at("token")).get("/accounts").status() == 200
   })
 }
 

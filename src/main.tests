@@ -6,7 +6,7 @@ import sql
 import tasks
 import server/access_test { Customer }
 import server/db { Schema }
-import server/scenarios { Reply, TestClient, anonymous, start, wait }
+import server/scenarios { Reply, TestClient, anonymous, set_peer, start, wait }
 import server/test_db
 import server/two_worlds
 import ./model { Model }
@@ -72,28 +72,89 @@ test "a new ADMIN_TOKEN is the only way in as the admin, even if an older build 
   })
 }
 
-// Gives the account a new token while `request` is under way. Returns the request's reply, and then
-// the one that has the new token.
-fn replace_token_during(
-  account: Account,
-  request: concurrent fn(TestClient) -> Reply,
-) -> (Reply, Reply) {
-  tasks.all(
-    () => request(account.client.with_slow_body(1s)),
-    () => {
-      wait(300ms)
-      admin().post("/accounts/{account.id}/token", "")
-    },
-  )
+fn all_rows() -> List<List<Text?>> {
+  test_db.rows("""
+    select account::text from account union all select supply::text from supply
+    union all select rack::text from rack union all select strip::text from strip
+    union all select server::text from server union all select cord::text from cord
+    order by 1
+    """)
+}
+
+// Gives the account a new token while `request` is under way, and expects nothing to be saved
+// once that has been answered. Returns the request's reply, and a client that has the new token.
+fn replace_token_during(account: Account, request: fn() -> Reply) -> (Reply, TestClient) {
+  (reply, (token, rows)) = tasks.all(request, () => {
+    wait(300ms)
+    replaced = admin().post("/accounts/{account.id}/token", "")
+    (replaced.text_at("token"), all_rows())
+  })
+
+  expect all_rows() == rows
+  (reply, with_token("renewed", token))
 }
 
 test "a technician whose token is replaced can't take the account back with a slow request" {
   with_server(() => {
     tom = add_account("tom", "technician")
-    (late, replaced) =
-      replace_token_during(tom, client => client.post("/accounts/{tom.id}/token", `{  }`))
+    slow = tom.client.with_slow_body(1s)
+    (late, renewed) = replace_token_during(tom, () => slow.post("/accounts/{tom.id}/token", "\{}"))
+    expect late.status() == 401 and renewed.get("/accounts").status() == 200
+  })
+}
+
+// One request to each route that writes. They suit `add_site`, with a server on a1.
+const every_write: List<(Str, Str, Str)> = [
+  ("POST", "/accounts", `{"name":"accomplice","role":"technician"}`),
+  ("POST", "/accounts/2/token", "\{}"),
+  ("POST", "/supplies", `{"name":"D","has_generator":true}`),
+  ("PATCH", "/supplies/1", `{"has_generator":false}`),
+  ("DELETE", "/supplies/3", "\{}"),
+  ("POST", "/racks", `{"name":"R2"}`),
+  (
+    "POST",
+    "/strips",
+    `{"name":"c","rack_id":1,"supply_id":1,"rated_watts":9,"outlets":[{"plug":"c14","count":1}]}`,
+  ),
+  ("POST", "/strips/1/removal", `{"moves":[{"cord_id":1,"strip_id":2,"outlet":1}]}`),
+  (
+    "POST",
+    "/servers",
+    `{"name":"db","customer_id":2,"rack_id":1,"watts":9,"needs_two_supplies":false,`
+      + `"cords":[{"plug":"c14","strip_id":1,"outlet":2}]}`,
+  ),
+  ("PATCH", "/servers/1", `{"watts":9}`),
+  ("DELETE", "/servers/1", "\{}"),
+  ("POST", "/cords/1/move", `{"strip_id":2,"outlet":1}`),
+]
+
+test "no route saves a request whose token was replaced while it was being sent" {
+  (method, path, body) = every_write[each(0..every_write.size)]
+  with_server(() => {
+    _ = add_site().post_server("web", [(1, 1)])
+    _ = add_supply("C")
+    tom = add_account("tom", "technician")
+    slow = tom.client.with_slow_body(1s)
+    (late, renewed) = replace_token_during(tom, () => slow.call(method, path, body))
     expect late.status() == 401
-    expect with_token("new", replaced.text_at("token")).get("/accounts").status() == 200
+    expect renewed.call(method, path, body).status() is 200 | 201 | 204
+  })
+}
+
+// Each cord takes a round trip to the database, so this write is slower than replacing a token.
+test "a write that has begun is saved before its token is replaced, and not after" {
+  with_server(() => {
+    (site, tom) = (add_site(), add_account("tom", "technician"))
+    strip = post_strip("wide", site.rack, site.a, outlets: eight_outlets).int_at("id")
+    cords = List.filled_by(8, at => "\{\"plug\":\"c14\",\"strip_id\":{strip},\"outlet\":{at + 1}}")
+    body = """
+      \{"name":"web","customer_id":{site.ann.id},"rack_id":{site.rack},"watts":100,
+      "needs_two_supplies":false,"cords":[{cords.join(",")}]}
+      """
+
+    set_peer("sql", :slow(50ms))
+    (added, _) = replace_token_during(tom, () => tom.client.post("/servers", body))
+    expect added.status() == 201
   })
 }
 

@@ -6,9 +6,11 @@ import json { Json }
 import keys
 import sql { Row }
 import server/auth
+import server/db { Tx }
 import server/http { MaybeStaff, SignedIn, Staff }
 import server/row_ids { Id }
 import server/tables
+import server/verbs
 
 // ## Callers
 
@@ -38,6 +40,15 @@ pub fn sign_in(request: http.SignInRequest, admin_token: keys.Key) -> auth.SignI
   })
 }
 
+// A technician who was let in during a change's own transaction. It takes one to write to any
+// table.
+pub check Writer { pub readonly staff: Staff<Text> }
+
+pub Writer is verbs.Caller<Text> {
+  checks = ["writer"]
+  fn admit(take staff: Staff<Text>, _given: (), edit _tx: Tx) -> Writer { Writer { staff } }
+}
+
 // ## Tables
 
 pub type Accounts {}
@@ -47,8 +58,12 @@ Accounts is tables.OfMember {
   member_column = "id"
 }
 
-pub fn accounts(staff: Staff<Text>) -> sql.Writable<Accounts, sql.Everyone> {
-  Accounts.whole().for_staff(staff)
+pub fn accounts(staff: Staff<Text>) -> sql.Rows<Accounts> {
+  Accounts.whole().for_staff(staff).read_only()
+}
+
+pub fn writable_accounts(writer: Writer) -> sql.Writable<Accounts, sql.Everyone> {
+  Accounts.whole().for_staff(writer.staff)
 }
 
 pub type Supplies {}
@@ -64,8 +79,12 @@ pub Supplies is row_ids.Table {
   fn column() -> row_ids.Column { Supplies.whole().ids_in("id") }
 }
 
-pub fn supplies(staff: Staff<Text>) -> sql.Writable<Supplies, sql.Everyone> {
-  Supplies.whole().for_staff(staff)
+pub fn supplies(staff: Staff<Text>) -> sql.Rows<Supplies> {
+  Supplies.whole().for_staff(staff).read_only()
+}
+
+pub fn writable_supplies(writer: Writer) -> sql.Writable<Supplies, sql.Everyone> {
+  Supplies.whole().for_staff(writer.staff)
 }
 
 pub fn readable_supplies() -> sql.Rows<Supply> { Supplies.readable() }
@@ -78,8 +97,10 @@ pub Racks is row_ids.Table {
   fn column() -> row_ids.Column { Racks.whole().ids_in("id") }
 }
 
-pub fn racks(staff: Staff<Text>) -> sql.Writable<Racks, sql.Everyone> {
-  Racks.whole().for_staff(staff)
+pub fn racks(staff: Staff<Text>) -> sql.Rows<Racks> { Racks.whole().for_staff(staff).read_only() }
+
+pub fn writable_racks(writer: Writer) -> sql.Writable<Racks, sql.Everyone> {
+  Racks.whole().for_staff(writer.staff)
 }
 
 pub type Strips {}
@@ -102,8 +123,8 @@ pub fn strips(staff: Staff<Text>) -> sql.Rows<Strips> {
 }
 
 // main.stet says which functions may call this.
-pub fn writable_strips(staff: Staff<Text>) -> sql.Writable<Strips, sql.Everyone> {
-  Strips.whole().for_staff(staff)
+pub fn writable_strips(writer: Writer) -> sql.Writable<Strips, sql.Everyone> {
+  Strips.whole().for_staff(writer.staff)
 }
 
 pub fn strip_feeds() -> sql.Rows<StripFeed> { Strips.readable() }
@@ -111,8 +132,12 @@ pub fn strip_feeds() -> sql.Rows<StripFeed> { Strips.readable() }
 pub type Outlets {}
 Outlets is tables.Unowned { name = "outlet" }
 
-pub fn outlets(staff: Staff<Text>) -> sql.Writable<Outlets, sql.Everyone> {
-  Outlets.whole().for_staff(staff)
+pub fn outlets(staff: Staff<Text>) -> sql.Rows<Outlets> {
+  Outlets.whole().for_staff(staff).read_only()
+}
+
+pub fn writable_outlets(writer: Writer) -> sql.Writable<Outlets, sql.Everyone> {
+  Outlets.whole().for_staff(writer.staff)
 }
 
 pub type Servers {}
@@ -127,13 +152,17 @@ pub Servers is row_ids.Table {
   fn column() -> row_ids.Column { Servers.whole().ids_in("id") }
 }
 
-pub fn servers(staff: Staff<Text>) -> sql.Writable<Servers, sql.Everyone> {
-  Servers.whole().for_staff(staff)
+pub fn servers(staff: Staff<Text>) -> sql.Rows<Servers> {
+  Servers.whole().for_staff(staff).read_only()
+}
+
+pub fn writable_servers(writer: Writer) -> sql.Writable<Servers, sql.Everyone> {
+  Servers.whole().for_staff(writer.staff)
 }
 
 // Technicians see everyone's servers, and a customer only their own.
 pub fn visible_servers(user: MaybeStaff<Text>) -> sql.Rows<Servers> {
-  if user.staff is some(staff) { return servers(staff).read_only() }
+  if user.staff is some(staff) { return servers(staff) }
   Servers.readable(user.caller.owner())
 }
 
@@ -165,8 +194,8 @@ pub fn cords(staff: Staff<Text>) -> sql.Rows<Cords> {
 }
 
 // main.stet says which functions may call this.
-pub fn writable_cords(staff: Staff<Text>) -> sql.Writable<Cords, sql.Everyone> {
-  Cords.whole(Servers.whole()).for_staff(staff)
+pub fn writable_cords(writer: Writer) -> sql.Writable<Cords, sql.Everyone> {
+  Cords.whole(Servers.whole()).for_staff(writer.staff)
 }
 
 pub fn visible_cords(user: MaybeStaff<Text>) -> sql.Rows<Cords> {

@@ -7,7 +7,7 @@ import server/db { Page, Tx }
 import server/http { Created, Staff }
 import server/row
 import server/verbs { Verbs }
-import ./access { Role }
+import ./access { Role, Writer }
 import ./inputs { Name, Paging }
 
 pub fn add_routes(edit router: http.Router<Text>) {
@@ -27,15 +27,15 @@ fn list_accounts(staff: Staff<Text>, paging: Paging) -> Page<Account> {
 data NewAccount is Json { name: Name, role: Role }
 data Added is Json, Row { id: Int }
 
-fn add_account(staff: Staff<Text>, edit tx: Tx, new: NewAccount) -> Created<Added> {
+fn add_account(writer: Writer, edit tx: Tx, new: NewAccount) -> Created<Added> {
   Created(row.required(tx.execute_one<Added>("""
-    insert into {access.accounts(staff)} (name, role) values ({new.name}, {new.role})
+    insert into {access.writable_accounts(writer)} (name, role) values ({new.name}, {new.role})
     returning *
     """)))
 }
 
 // The account's last token stops working. `must_change` fails with 404 if no row matches.
-fn replace_token(staff: Staff<Text>, edit tx: Tx, id: Int) -> http.Response {
+fn replace_token(writer: Writer, edit tx: Tx, id: Int) -> http.Response {
   if id == access.admin_id {
     fail error.conflict(
       "The admin's token is ADMIN_TOKEN. To replace it, change that and restart the server.",
@@ -44,6 +44,8 @@ fn replace_token(staff: Staff<Text>, edit tx: Tx, id: Int) -> http.Response {
   }
 
   token = auth.new_token()
-  tx.must_change("update {access.accounts(staff)} set token_hash = {token.hash} where id = {id}")
+  tx.must_change(
+    "update {access.writable_accounts(writer)} set token_hash = {token.hash} where id = {id}"
+  )
   http.json_with_token(201, "token", token)
 }

@@ -1,8 +1,9 @@
 // The route that moves one cord.
 import json { Json }
 import server/db { Tx }
-import server/http { Staff }
+import server/http
 import server/verbs { Verbs }
+import ./access { Writer }
 import ./stored_racks
 import ./wiring { Move, Rack }
 
@@ -12,7 +13,7 @@ pub fn add_routes(edit router: http.Router<Text>) {
 
 data Destination is Json { strip_id: Int, outlet: Int, may_lose_generator: Bool = false }
 
-fn move_cord(staff: Staff<Text>, edit tx: Tx, id: Int, to: Destination) -> Move {
+fn move_cord(writer: Writer, edit tx: Tx, id: Int, to: Destination) -> Move {
   spec asked = Move { cord_id: id, strip_id: to.strip_id, outlet: to.outlet }
 
   // What's judged is the move that was sent, on this cord's rack as it's loaded for the change.
@@ -33,11 +34,11 @@ fn move_cord(staff: Staff<Text>, edit tx: Tx, id: Int, to: Destination) -> Move 
       or Rack.move failed _
   }
 
-  rack_id = stored_racks.rack_of_cord(staff, edit tx, id)
-  var rack = stored_racks.load_for_change(staff, edit tx, rack_id)
+  rack_id = stored_racks.rack_of_cord(writer.staff, edit tx, id)
+  var rack = stored_racks.load_for_change(writer, edit tx, rack_id)
   move = Move { cord_id: id, strip_id: to.strip_id, outlet: to.outlet }
   rack.move(move, to.may_lose_generator) catch refusal { fail refusal.obstacle.as_error() }
 
-  stored_racks.save_move(staff, edit tx, move)
+  stored_racks.save_move(writer, edit tx, move)
   move
 }

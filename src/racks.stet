@@ -6,7 +6,7 @@ import server/db { Page, Tx }
 import server/http { Created, Staff }
 import server/row_ids { Id }
 import server/verbs { Verbs }
-import ./access { Racks }
+import ./access { Racks, Writer }
 import ./inputs { Name, Paging }
 
 pub fn add_routes(edit router: http.Router<Text>) {
@@ -22,9 +22,9 @@ fn list_racks(staff: Staff<Text>, paging: Paging) -> Page<RackRow> {
 
 data NewRack is Json { name: Name }
 
-fn add_rack(staff: Staff<Text>, edit tx: Tx, new: NewRack) -> Created<RackRow> {
+fn add_rack(writer: Writer, edit tx: Tx, new: NewRack) -> Created<RackRow> {
   added = tx.execute_one<RackRow>("""
-    insert into {access.racks(staff)} (name) values ({new.name})
+    insert into {access.writable_racks(writer)} (name) values ({new.name})
     on conflict (name) do nothing returning *
     """)
     else fail error.conflict("Another rack has that name.", code: "name_taken")

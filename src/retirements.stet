@@ -4,6 +4,7 @@ import json { Json }
 import server/db { Tx }
 import server/http { Staff }
 import server/verbs { Verbs }
+import ./access { Writer }
 import ./proposal { Proposal }
 import ./removal
 import ./stored_racks
@@ -67,7 +68,7 @@ fn propose(staff: Staff<Text>, request: http.Request, id: Int, choices: Choices)
 data Removal is Json { moves: List<Move> }
 
 // The moves are judged against the rack as it is now, whoever chose them and however long ago.
-fn remove(staff: Staff<Text>, edit tx: Tx, id: Int, sent: Removal) -> Removal {
+fn remove(writer: Writer, edit tx: Tx, id: Int, sent: Removal) -> Removal {
   // What's judged is the removal that was sent, on this strip's rack as it's loaded for the change.
   claim before removal.remove_strip(judged, strip_id, moves) {
     strip_id == id
@@ -97,11 +98,11 @@ fn remove(staff: Staff<Text>, edit tx: Tx, id: Int, sent: Removal) -> Removal {
       or removal.remove_strip failed _
   }
 
-  rack_id = stored_racks.rack_of_strip(staff, edit tx, id)
-  rack = stored_racks.load_for_change(staff, edit tx, rack_id)
+  rack_id = stored_racks.rack_of_strip(writer.staff, edit tx, id)
+  rack = stored_racks.load_for_change(writer, edit tx, rack_id)
   _ = removal.remove_strip(rack, id, sent.moves) catch e { fail e.as_error() }
 
-  for move in sent.moves { stored_racks.save_move(staff, edit tx, move) }
-  stored_racks.delete_strip(staff, edit tx, id)
+  for move in sent.moves { stored_racks.save_move(writer, edit tx, move) }
+  stored_racks.delete_strip(writer, edit tx, id)
   sent
 }

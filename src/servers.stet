@@ -5,10 +5,10 @@ import json { Json }
 import sql { Row }
 import server/db { Page, Tx }
 import server/db_group
-import server/http { Created, MaybeStaff, Staff }
+import server/http { Created, MaybeStaff }
 import server/row_ids { Id }
 import server/verbs { Verbs }
-import ./access { Servers }
+import ./access { Servers, Writer }
 import ./inputs { Name, Paging }
 import ./stored_racks
 import ./wiring { Cord, Plug, Rack, Watts }
@@ -77,9 +77,10 @@ data NewServer is Json {
   cords: NewCords,
 }
 
-fn insert_server(staff: Staff<Text>, edit tx: Tx, new: NewServer) -> ServerRow {
+fn insert_server(writer: Writer, edit tx: Tx, new: NewServer) -> ServerRow {
   tx.execute_one<ServerRow>("""
-    insert into {access.servers(staff)} (name, customer_id, rack_id, watts, needs_two_supplies)
+    insert into {access.writable_servers(writer)}
+      (name, customer_id, rack_id, watts, needs_two_supplies)
     values ({new.name}, {new.customer_id}, {new.rack_id}, {new.watts}, {new.needs_two_supplies})
     on conflict (customer_id, name) do nothing returning *
     """)
@@ -96,7 +97,7 @@ spec fn is_sent_cord(new: NewServer, at: Int, cord: Cord) -> Bool {
     }
 }
 
-fn add_server(staff: Staff<Text>, edit tx: Tx, new: NewServer) -> Created<ServerRow> {
+fn add_server(writer: Writer, edit tx: Tx, new: NewServer) -> Created<ServerRow> {
   // The first cord is judged on the server's rack as it's loaded for the change, and each later one
   // on the rack that the one before it left.
   claim before Rack.connect(judged, _, _) {
@@ -120,19 +121,17 @@ fn add_server(staff: Staff<Text>, edit tx: Tx, new: NewServer) -> Created<Server
     fail error.with_field(error.bad_request("A promise of two supplies takes two cords."), "cords")
   }
 
-  inputs.must_exist(
-    "customer_id",
-    tx.one<Int>(
-      "select id from {access.accounts(staff)} where id = {new.customer_id} and role = 'customer'"
-    ),
-  )
+  inputs.must_exist("customer_id", tx.one<Int>("""
+    select id from {access.accounts(writer.staff)}
+    where id = {new.customer_id} and role = 'customer'
+    """))
   inputs.must_exist(
     "rack_id",
-    tx.one<Int>("select id from {access.racks(staff)} where id = {new.rack_id}"),
+    tx.one<Int>("select id from {access.racks(writer.staff)} where id = {new.rack_id}"),
   )
 
-  var rack = stored_racks.load_for_change(staff, edit tx, new.rack_id)
-  added = insert_server(staff, edit tx, new)
+  var rack = stored_racks.load_for_change(writer, edit tx, new.rack_id)
+  added = insert_server(writer, edit tx, new)
 
   for at, sent in new.cords {
     id = db_group.next_id(edit tx, "cord (id)")
@@ -149,15 +148,15 @@ fn add_server(staff: Staff<Text>, edit tx: Tx, new: NewServer) -> Created<Server
       fail error.with_field(refusal.obstacle.as_error(), "cords[{at}]")
     }
 
-    stored_racks.add_cord(staff, edit tx, new.rack_id, id, cord)
+    stored_racks.add_cord(writer, edit tx, new.rack_id, id, cord)
   }
 
   Created(added)
 }
 
-fn lock_rack_of(staff: Staff<Text>, edit tx: Tx, id: Int) {
-  server = error.found(tx.find<ServerRow>(access.servers(staff), id))
-  stored_racks.lock(staff, edit tx, server.rack_id)
+fn lock_rack_of(writer: Writer, edit tx: Tx, id: Int) {
+  server = error.found(tx.find<ServerRow>(access.servers(writer.staff), id))
+  stored_racks.lock(writer, edit tx, server.rack_id)
 }
 
 data Terms is Json, Row { name: Name, watts: Watts, needs_two_supplies: Bool }
@@ -165,16 +164,16 @@ data EditableServer is Row { id: Int, terms: Terms }
 
 // The database's rules answer with 409 if a strip can't take the watts, or the cords can't keep
 // the promise.
-fn change_server(staff: Staff<Text>, edit tx: Tx, id: Int, patch: http.Patch<Terms>) -> ServerRow {
-  lock_rack_of(staff, edit tx, id)
-  servers = access.servers(staff)
+fn change_server(writer: Writer, edit tx: Tx, id: Int, patch: http.Patch<Terms>) -> ServerRow {
+  lock_rack_of(writer, edit tx, id)
+  servers = access.writable_servers(writer)
   was = error.found(tx.find<EditableServer>(servers, id))
   tx.save(servers, was, EditableServer { id, terms: patch.applied_to(was.terms) })
   error.found(tx.find<ServerRow>(servers, id))
 }
 
 // Its cords go with it.
-fn delete_server(staff: Staff<Text>, edit tx: Tx, id: Int) {
-  lock_rack_of(staff, edit tx, id)
-  tx.must_change("delete from {access.servers(staff)} where id = {id}")
+fn delete_server(writer: Writer, edit tx: Tx, id: Int) {
+  lock_rack_of(writer, edit tx, id)
+  tx.must_change("delete from {access.writable_servers(writer)} where id = {id}")
 }

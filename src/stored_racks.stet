@@ -3,7 +3,7 @@ import error
 import sql { Row }
 import server/db { Tx }
 import server/http { Staff }
-import ./access
+import ./access { Writer }
 import ./wiring { Cord, Move, Rack, Strip }
 
 data StripWithId is Row { id: Int, strip: Strip }
@@ -11,16 +11,18 @@ data CordWithId is Row { id: Int, cord: Cord }
 
 // The changes to one rack take turns. Serializable transactions would keep the rules without this,
 // but two removals that move cords onto each other's strips would deadlock.
-pub fn lock(staff: Staff<Text>, edit tx: Tx, rack_id: Int) {
-  _ = tx.one<Int>("select id from {access.racks(staff)} where id = {rack_id} for no key update")
+pub fn lock(writer: Writer, edit tx: Tx, rack_id: Int) {
+  _ = tx.one<Int>(
+    "select id from {access.writable_racks(writer)} where id = {rack_id} for no key update"
+  )
 }
 
-pub fn load_for_change(staff: Staff<Text>, edit tx: Tx, rack_id: Int) -> Rack {
+pub fn load_for_change(writer: Writer, edit tx: Tx, rack_id: Int) -> Rack {
   claim before load(rack_id: loaded) { loaded == rack_id and lock(rack_id: rack_id) returned _ }
   claim if succeeds { last load returned rack and identical(rack, result) }
 
-  lock(staff, edit tx, rack_id)
-  load(staff, edit tx, rack_id)
+  lock(writer, edit tx, rack_id)
+  load(writer.staff, edit tx, rack_id)
 }
 
 // For a route's claims: `rack` is what was loaded for this change, under that rack's lock.
@@ -61,20 +63,20 @@ pub fn rack_of_cord(staff: Staff<Text>, edit tx: Tx, cord_id: Int) -> Int {
   error.found(tx.one<Int>("select rack_id from {access.cords(staff)} where id = {cord_id}"))
 }
 
-pub fn add_cord(staff: Staff<Text>, edit tx: Tx, rack_id: Int, id: Int, cord: Cord) {
+pub fn add_cord(writer: Writer, edit tx: Tx, rack_id: Int, id: Int, cord: Cord) {
   tx.execute("""
-    insert into {access.writable_cords(staff)} (id, server_id, rack_id, plug, strip_id, outlet)
+    insert into {access.writable_cords(writer)} (id, server_id, rack_id, plug, strip_id, outlet)
     values ({id}, {cord.server_id}, {rack_id}, {cord.plug}, {cord.strip_id}, {cord.outlet})
     """)
 }
 
-pub fn save_move(staff: Staff<Text>, edit tx: Tx, move: Move) {
+pub fn save_move(writer: Writer, edit tx: Tx, move: Move) {
   tx.must_change("""
-    update {access.writable_cords(staff)} set strip_id = {move.strip_id}, outlet = {move.outlet}
+    update {access.writable_cords(writer)} set strip_id = {move.strip_id}, outlet = {move.outlet}
     where id = {move.cord_id}
     """)
 }
 
-pub fn delete_strip(staff: Staff<Text>, edit tx: Tx, strip_id: Int) {
-  tx.must_change("delete from {access.writable_strips(staff)} where id = {strip_id}")
+pub fn delete_strip(writer: Writer, edit tx: Tx, strip_id: Int) {
+  tx.must_change("delete from {access.writable_strips(writer)} where id = {strip_id}")
 }

@@ -7,7 +7,7 @@ import server/db { Page, Tx }
 import server/http { Created, Staff }
 import server/row_ids { Id }
 import server/verbs { Verbs }
-import ./access { Strips }
+import ./access { Strips, Writer }
 import ./inputs { Name, Paging }
 import ./wiring { Plug, Watts }
 
@@ -79,18 +79,18 @@ data NewStrip is Json {
 
 data NewOutlet is Row { strip_id: Int, number: Int, plug: Plug }
 
-fn add_strip(staff: Staff<Text>, edit tx: Tx, new: NewStrip) -> Created<StripRow> {
+fn add_strip(writer: Writer, edit tx: Tx, new: NewStrip) -> Created<StripRow> {
   inputs.must_exist(
     "rack_id",
-    tx.one<Int>("select id from {access.racks(staff)} where id = {new.rack_id}"),
+    tx.one<Int>("select id from {access.racks(writer.staff)} where id = {new.rack_id}"),
   )
   inputs.must_exist(
     "supply_id",
-    tx.one<Int>("select id from {access.supplies(staff)} where id = {new.supply_id}"),
+    tx.one<Int>("select id from {access.supplies(writer.staff)} where id = {new.supply_id}"),
   )
 
   added = tx.execute_one<StripRow>("""
-    insert into {access.writable_strips(staff)} (name, rack_id, supply_id, rated_watts)
+    insert into {access.writable_strips(writer)} (name, rack_id, supply_id, rated_watts)
     values ({new.name}, {new.rack_id}, {new.supply_id}, {new.rated_watts})
     on conflict (rack_id, name) do nothing returning *
     """)
@@ -107,6 +107,6 @@ fn add_strip(staff: Staff<Text>, edit tx: Tx, new: NewStrip) -> Created<StripRow
     }
   }
 
-  _ = tx.insert_all(access.outlets(staff), outlets)
+  _ = tx.insert_all(access.writable_outlets(writer), outlets)
   Created(added)
 }

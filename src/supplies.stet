@@ -3,9 +3,9 @@ import error
 import json { Json }
 import sql { Row }
 import server/db { Page, Tx }
-import server/http { Created, SignedIn, Staff }
+import server/http { Created, SignedIn }
 import server/verbs { Verbs }
-import ./access { Supply }
+import ./access { Supply, Writer }
 import ./inputs { Name, Paging }
 
 pub fn add_routes(edit router: http.Router<Text>) {
@@ -21,9 +21,9 @@ fn list_supplies(_: SignedIn<Text>, paging: Paging) -> Page<Supply> {
 
 data Details is Json, Row { name: Name, has_generator: Bool }
 
-fn add_supply(staff: Staff<Text>, edit tx: Tx, new: Details) -> Created<Supply> {
+fn add_supply(writer: Writer, edit tx: Tx, new: Details) -> Created<Supply> {
   added = tx.execute_one<Supply>("""
-    insert into {access.supplies(staff)} (name, has_generator)
+    insert into {access.writable_supplies(writer)} (name, has_generator)
     values ({new.name}, {new.has_generator})
     on conflict (name) do nothing returning *
     """)
@@ -35,18 +35,18 @@ fn add_supply(staff: Staff<Text>, edit tx: Tx, new: Details) -> Created<Supply> 
 data EditableSupply is Row { id: Int, details: Details }
 
 // A generator that has broken down is a fact to record, so that's never refused.
-fn change_supply(staff: Staff<Text>, edit tx: Tx, id: Int, patch: http.Patch<Details>) -> Supply {
-  supplies = access.supplies(staff)
+fn change_supply(writer: Writer, edit tx: Tx, id: Int, patch: http.Patch<Details>) -> Supply {
+  supplies = access.writable_supplies(writer)
   was = error.found(tx.find<EditableSupply>(supplies, id))
   tx.save(supplies, was, EditableSupply { id, details: patch.applied_to(was.details) })
   error.found(tx.find<Supply>(supplies, id))
 }
 
-fn delete_supply(staff: Staff<Text>, edit tx: Tx, id: Int) {
-  if tx.one<Int>("select id from {access.strips(staff)} where supply_id = {id} limit 1")
+fn delete_supply(writer: Writer, edit tx: Tx, id: Int) {
+  if tx.one<Int>("select id from {access.strips(writer.staff)} where supply_id = {id} limit 1")
       is not none {
     fail error.conflict("It still feeds a strip.", code: "in_use")
   }
 
-  tx.must_change("delete from {access.supplies(staff)} where id = {id}")
+  tx.must_change("delete from {access.writable_supplies(writer)} where id = {id}")
 }

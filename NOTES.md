@@ -14,6 +14,7 @@ May a customer tell how many servers others have added? Servers and cords each t
 8. A removal never moves a cord to its server's *backup*. Take the server's cords that aren't on the strip, as wired before the first move. If there are some, and they're all on one supply, and that isn't the strip's own, then it's the backup.
 9. A removal that keeps these rules is accepted.
 10. An account has at most one token that works, and the admin's is ADMIN_TOKEN.
+11. Once a token has been replaced, nothing more is saved under it, even by a request that had already been sent.
 
 ## Other rules
 The owner has decided these readings of the spec:
@@ -37,4 +38,5 @@ And besides those:
 - A strip may be loaded to exactly its rating.
 - Supplies and racks have unique names, as do a rack's strips and a customer's servers. Names are compared exactly.
 - A rack holds up to 32 strips, a strip up to 128 outlets, and a server up to 8 cords. Watts are whole numbers from 1 to 1,000,000, and a name has 1 to 100 characters.
+- A technician's writes take turns, and replacing their token waits for the one that's running. A read that had already been let in is still answered.
 - Removed strips and earlier wiring aren't kept.

@@ -22,31 +22,65 @@ pub Role is Row
 // The first migration adds this account, which is a technician.
 pub const admin_id = 1
 
+// Who sent a request, and with which stored token. The admin has none.
+pub type User { pub readonly account_id: Int, token_hash: [u8; 32]? }
+
+// The library knows a caller by this, as when it finds their rows or their idempotency keys.
+fn User.name(self) -> Text { "{@account_id}" }
+
 data TokenOwner is Row { id: Int, role: Role }
 
 // The admin's token is a setting. Every other is stored, as its hash.
-pub fn sign_in(request: http.SignInRequest, admin_token: keys.Key) -> auth.SignIn<Text> {
+pub fn sign_in(request: http.SignInRequest, admin_token: keys.Key) -> auth.SignIn<User> {
   proof = auth.verify_key("ADMIN_TOKEN", request.bearer(), admin_token) catch e {
     return auth.key_unavailable(e)
   }
 
   if proof is not none {
-    return auth.by_proof_lookup(proof, _ => :found("{admin_id}", Int(Role.technician)))
+    admin = User { account_id: admin_id, token_hash: none }
+    return auth.by_proof_lookup_with_id(
+      proof,
+      _ => :found(admin, Int(Role.technician)),
+      user => user.name(),
+    )
   }
 
-  auth.by_hash(request.bearer(), hash => {
-    owner = Accounts.whole().find_by_token<TokenOwner>("token_hash", hash) else return :unknown
-    :found("{owner.id}", Int(owner.role))
-  })
+  auth.by_hash_with_id(
+    request.bearer(),
+    hash => {
+      owner = Accounts.whole().find_by_token<TokenOwner>("token_hash", hash) else return :unknown
+      :found(User { account_id: owner.id, token_hash: hash }, Int(owner.role))
+    },
+    user => user.name(),
+  )
 }
 
-// A technician who was let in during a change's own transaction. It takes one to write to any
+// A technician whose token can't be replaced until this change ends. It takes one to write to any
 // table.
-pub check Writer { pub readonly staff: Staff<Text> }
+pub check Writer { pub readonly staff: Staff<User> }
 
-pub Writer is verbs.Caller<Text> {
-  checks = ["writer"]
-  fn admit(take staff: Staff<Text>, _given: (), edit _tx: Tx) -> Writer { Writer { staff } }
+pub Writer is verbs.Caller<User> {
+  checks = ["token_is_current"]
+
+  // The token may have been replaced since `sign_in` saw it. The lock isn't a shared one, since a
+  // stream of those could keep the replacement waiting.
+  fn admit(take staff: Staff<User>, _given: (), edit tx: Tx) -> Writer {
+    if staff.id.token_hash is some(hash) and can_save(edit tx) {
+      _ = tx.one<Int>("""
+        select id from {Accounts.whole().for_staff(staff)} where token_hash = {hash}
+        for no key update
+        """)
+        else fail error.new(401, "That token has been replaced.", code: "token_replaced")
+    }
+
+    Writer { staff }
+  }
+}
+
+// Before it refuses a body that's too large, the library admits its caller in a snapshot, where
+// Postgres allows no locks.
+fn can_save(edit tx: Tx) -> Bool {
+  tx.one<Text>("select current_setting('transaction_read_only')") != "on"
 }
 
 // ## Tables
@@ -58,7 +92,7 @@ Accounts is tables.OfMember {
   member_column = "id"
 }
 
-pub fn accounts(staff: Staff<Text>) -> sql.Rows<Accounts> {
+pub fn accounts(staff: Staff<User>) -> sql.Rows<Accounts> {
   Accounts.whole().for_staff(staff).read_only()
 }
 
@@ -79,7 +113,7 @@ pub Supplies is row_ids.Table {
   fn column() -> row_ids.Column { Supplies.whole().ids_in("id") }
 }
 
-pub fn supplies(staff: Staff<Text>) -> sql.Rows<Supplies> {
+pub fn supplies(staff: Staff<User>) -> sql.Rows<Supplies> {
   Supplies.whole().for_staff(staff).read_only()
 }
 
@@ -97,7 +131,7 @@ pub Racks is row_ids.Table {
   fn column() -> row_ids.Column { Racks.whole().ids_in("id") }
 }
 
-pub fn racks(staff: Staff<Text>) -> sql.Rows<Racks> { Racks.whole().for_staff(staff).read_only() }
+pub fn racks(staff: Staff<User>) -> sql.Rows<Racks> { Racks.whole().for_staff(staff).read_only() }
 
 pub fn writable_racks(writer: Writer) -> sql.Writable<Racks, sql.Everyone> {
   Racks.whole().for_staff(writer.staff)
@@ -118,7 +152,7 @@ pub Strips is row_ids.Table {
   fn column() -> row_ids.Column { Strips.whole().ids_in("id") }
 }
 
-pub fn strips(staff: Staff<Text>) -> sql.Rows<Strips> {
+pub fn strips(staff: Staff<User>) -> sql.Rows<Strips> {
   Strips.whole().for_staff(staff).read_only()
 }
 
@@ -132,7 +166,7 @@ pub fn strip_feeds() -> sql.Rows<StripFeed> { Strips.readable() }
 pub type Outlets {}
 Outlets is tables.Unowned { name = "outlet" }
 
-pub fn outlets(staff: Staff<Text>) -> sql.Rows<Outlets> {
+pub fn outlets(staff: Staff<User>) -> sql.Rows<Outlets> {
   Outlets.whole().for_staff(staff).read_only()
 }
 
@@ -152,7 +186,7 @@ pub Servers is row_ids.Table {
   fn column() -> row_ids.Column { Servers.whole().ids_in("id") }
 }
 
-pub fn servers(staff: Staff<Text>) -> sql.Rows<Servers> {
+pub fn servers(staff: Staff<User>) -> sql.Rows<Servers> {
   Servers.whole().for_staff(staff).read_only()
 }
 
@@ -161,22 +195,22 @@ pub fn writable_servers(writer: Writer) -> sql.Writable<Servers, sql.Everyone> {
 }
 
 // Technicians see everyone's servers, and a customer only their own.
-pub fn visible_servers(user: MaybeStaff<Text>) -> sql.Rows<Servers> {
+pub fn visible_servers(user: MaybeStaff<User>) -> sql.Rows<Servers> {
   if user.staff is some(staff) { return servers(staff) }
   Servers.readable(user.caller.owner())
 }
 
 // For claims about what a reply shows.
-pub spec fn may_see(user: MaybeStaff<Text>, customer_id: Int) -> Bool {
-  user.staff is not none or user.caller.id == "{customer_id}"
+pub spec fn may_see(user: MaybeStaff<User>, customer_id: Int) -> Bool {
+  user.staff is not none or user.caller.id.account_id == customer_id
 }
 
 // A proof can't see which rows a statement returns, so a server's owner is checked again before
 // it's shown. Only a bug in a statement can make this fail.
-pub fn check_owner(user: MaybeStaff<Text>, customer_id: Int) {
+pub fn check_owner(user: MaybeStaff<User>, customer_id: Int) {
   claim succeeds == may_see(user, customer_id)
 
-  if user.staff is none and user.caller.id != "{customer_id}" {
+  if user.staff is none and user.caller.id.account_id != customer_id {
     fail error.other("a statement returned another customer's server")
   }
 }
@@ -189,7 +223,7 @@ Cords is tables.OfParent {
   parent_column = "server_id"
 }
 
-pub fn cords(staff: Staff<Text>) -> sql.Rows<Cords> {
+pub fn cords(staff: Staff<User>) -> sql.Rows<Cords> {
   Cords.whole(Servers.whole()).for_staff(staff).read_only()
 }
 
@@ -198,7 +232,7 @@ pub fn writable_cords(writer: Writer) -> sql.Writable<Cords, sql.Everyone> {
   Cords.whole(Servers.whole()).for_staff(writer.staff)
 }
 
-pub fn visible_cords(user: MaybeStaff<Text>) -> sql.Rows<Cords> {
+pub fn visible_cords(user: MaybeStaff<User>) -> sql.Rows<Cords> {
   if user.staff is some(staff) { return cords(staff) }
   Cords.under(Servers.as_parents(user.caller.owner())).readable()
 }

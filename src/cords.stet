@@ -3,11 +3,11 @@ import json { Json }
 import server/db { Tx }
 import server/http
 import server/verbs { Verbs }
-import ./access { Writer }
+import ./access { User, Writer }
 import ./stored_racks
 import ./wiring { Move, Rack }
 
-pub fn add_routes(edit router: http.Router<Text>) {
+pub fn add_routes(edit router: http.Router<User>) {
   router.change("POST /cords/:id/move", move_cord)
 }
 

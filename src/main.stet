@@ -8,7 +8,7 @@ import system
 import server/config
 import server/db { Db }
 import server/http
-import ./access { Role }
+import ./access { Role, User }
 import ./accounts
 import ./cords
 import ./database
@@ -39,7 +39,7 @@ spec fn is_for_customers(route: Str) -> Bool {
     or route == "GET /blackout"
 }
 
-fn add_routes(edit router: http.Router<Text>) {
+fn add_routes(edit router: http.Router<User>) {
   claim before http.Router.adds(_, route, _) { route.entry is :staff or not route.writes }
   claim before http.Router.adds(_, route, _) {
     route.entry is :staff or is_for_customers(route.text) or route.text == "GET /healthz"

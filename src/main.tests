@@ -141,6 +141,14 @@ test "no route saves a request whose token was replaced while it was being sent"
   })
 }
 
+test "a technician can send the largest body, and gets 413 for a larger one" {
+  with_server(() => {
+    tom = add_account("tom", "technician").client
+    expect tom.post("/racks", `{"name":"R1"}`.pad_end(65_536)).status() == 201
+    expect tom.post("/racks", `{"name":"R2"}`.pad_end(65_537)).status() == 413
+  })
+}
+
 // Each cord takes a round trip to the database, so this write is slower than replacing a token.
 test "a write that has begun is saved before its token is replaced, and not after" {
   with_server(() => {
@@ -587,6 +595,19 @@ test "a strip isn't removed while a cord is being plugged into it" {
     } else {
       remove_strip(site.a2, [])
     })
+  })
+}
+
+test "of two technicians who replace each other's tokens, only one is shut out" {
+  with_server(() => {
+    pair = [add_account("tom", "technician"), add_account("una", "technician")]
+    replies =
+      tasks.map_index(2, at => pair[at].client.post("/accounts/{pair[1 - at].id}/token", ""))
+    expect replies.map(reply => reply.status()).sorted() == [201, 401]
+    for at, reply in replies {
+      expect pair[at].client.get("/accounts").status()
+        == if reply.status() == 201 { 200 } else { 401 }
+    }
   })
 }
 

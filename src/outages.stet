@@ -3,18 +3,18 @@ import error
 import server/db { Page, Tx }
 import server/http { MaybeStaff }
 import server/verbs { Verbs }
-import ./access { Supply }
+import ./access { Supply, User }
 import ./inputs { Paging }
 import ./servers { ServerRow }
 
-pub fn add_routes(edit router: http.Router<Text>) {
+pub fn add_routes(edit router: http.Router<User>) {
   router.query("GET /supplies/:id/outage", stopped_by_supply)
   router.read("GET /blackout", stopped_by_blackout)
 }
 
 // The supply gives no power at all, even if it has a generator.
 fn stopped_by_supply(
-  user: MaybeStaff<Text>,
+  user: MaybeStaff<User>,
   edit tx: Tx,
   id: Int,
   paging: Paging,
@@ -34,7 +34,7 @@ fn stopped_by_supply(
 }
 
 // The grid fails, and only the supplies that have a generator go on.
-fn stopped_by_blackout(user: MaybeStaff<Text>, paging: Paging) -> Page<ServerRow> {
+fn stopped_by_blackout(user: MaybeStaff<User>, paging: Paging) -> Page<ServerRow> {
   claim if succeeds { servers.may_see_all(user, result) }
 
   stopped = access.visible_servers(user).where("""

@@ -6,17 +6,17 @@ import server/db { Page, Tx }
 import server/http { Created, Staff }
 import server/row_ids { Id }
 import server/verbs { Verbs }
-import ./access { Racks, Writer }
+import ./access { Racks, User, Writer }
 import ./inputs { Name, Paging }
 
-pub fn add_routes(edit router: http.Router<Text>) {
+pub fn add_routes(edit router: http.Router<User>) {
   router.read("GET /racks", list_racks)
   router.change("POST /racks", add_rack)
 }
 
 data RackRow is Json, Row { id: Id<Racks>, name: Text }
 
-fn list_racks(staff: Staff<Text>, paging: Paging) -> Page<RackRow> {
+fn list_racks(staff: Staff<User>, paging: Paging) -> Page<RackRow> {
   db.page<RackRow>(access.racks(staff), "id", paging.page())
 }
 

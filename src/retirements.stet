@@ -4,13 +4,13 @@ import json { Json }
 import server/db { Tx }
 import server/http { Staff }
 import server/verbs { Verbs }
-import ./access { Writer }
+import ./access { User, Writer }
 import ./proposal { Proposal }
 import ./removal
 import ./stored_racks
 import ./wiring { Move, Rack }
 
-pub fn add_routes(edit router: http.Router<Text>) {
+pub fn add_routes(edit router: http.Router<User>) {
   // The search gives up after about a second.
   router.with(
     http.Options { slow: :finish },
@@ -27,7 +27,7 @@ fn Choices.strips_beside(self, rack: Rack, strip_id: Int) -> List<Int> {
 }
 
 // The search may take a moment, so it runs after the snapshot has ended, and lets others go on.
-fn propose(staff: Staff<Text>, request: http.Request, id: Int, choices: Choices) -> Proposal {
+fn propose(staff: Staff<User>, request: http.Request, id: Int, choices: Choices) -> Proposal {
   // The search is given just the strips that were named, or else all the others.
   claim before proposal.propose(rack, strip_id, onto) {
     strip_id == id and every other: Int {

@@ -8,12 +8,12 @@ import server/db_group
 import server/http { Created, MaybeStaff }
 import server/row_ids { Id }
 import server/verbs { Verbs }
-import ./access { Servers, Writer }
+import ./access { Servers, User, Writer }
 import ./inputs { Name, Paging }
 import ./stored_racks
 import ./wiring { Cord, Plug, Rack, Watts }
 
-pub fn add_routes(edit router: http.Router<Text>) {
+pub fn add_routes(edit router: http.Router<User>) {
   router.read("GET /servers", list_servers)
   router.query("GET /servers/:id", show_server)
   router.change("POST /servers", add_server)
@@ -30,11 +30,11 @@ pub data ServerRow is Json, Row {
   needs_two_supplies: Bool,
 }
 
-pub spec fn may_see_all(user: MaybeStaff<Text>, page: Page<ServerRow>) -> Bool {
+pub spec fn may_see_all(user: MaybeStaff<User>, page: Page<ServerRow>) -> Bool {
   every server in page.items { access.may_see(user, server.customer_id) }
 }
 
-pub fn checked_page(user: MaybeStaff<Text>, take page: Page<ServerRow>) -> Page<ServerRow> {
+pub fn checked_page(user: MaybeStaff<User>, take page: Page<ServerRow>) -> Page<ServerRow> {
   claim succeeds == may_see_all(user, page)
   claim if succeeds { identical(result, page) }
 
@@ -42,7 +42,7 @@ pub fn checked_page(user: MaybeStaff<Text>, take page: Page<ServerRow>) -> Page<
   page
 }
 
-fn list_servers(user: MaybeStaff<Text>, paging: Paging) -> Page<ServerRow> {
+fn list_servers(user: MaybeStaff<User>, paging: Paging) -> Page<ServerRow> {
   claim if succeeds { may_see_all(user, result) }
 
   checked_page(user, db.page<ServerRow>(access.visible_servers(user), "id", paging.page()))
@@ -51,7 +51,7 @@ fn list_servers(user: MaybeStaff<Text>, paging: Paging) -> Page<ServerRow> {
 data CordView is Json, Row { id: Int, plug: Plug, strip_id: Int, outlet: Int, supply_id: Int }
 data ServerView is Json { server: format.Flat<ServerRow>, cords: List<CordView> }
 
-fn show_server(user: MaybeStaff<Text>, edit tx: Tx, id: Int) -> ServerView {
+fn show_server(user: MaybeStaff<User>, edit tx: Tx, id: Int) -> ServerView {
   claim if succeeds { access.may_see(user, result.server.value.customer_id) }
 
   server = error.found(tx.find<ServerRow>(access.visible_servers(user), id))

@@ -3,7 +3,7 @@ import error
 import sql { Row }
 import server/db { Tx }
 import server/http { Staff }
-import ./access { Writer }
+import ./access { User, Writer }
 import ./wiring { Cord, Move, Rack, Strip }
 
 data StripWithId is Row { id: Int, strip: Strip }
@@ -32,7 +32,7 @@ pub spec fn was_loaded(rack_id: Int, rack: Rack) -> Bool {
   }
 }
 
-pub fn load(staff: Staff<Text>, edit tx: Tx, rack_id: Int) -> Rack {
+pub fn load(staff: Staff<User>, edit tx: Tx, rack_id: Int) -> Rack {
   strips = tx.all<StripWithId>("""
     select strip.id, strip.supply_id, supply.has_generator, strip.rated_watts,
       array(select outlet.plug from {access.outlets(staff)}
@@ -54,12 +54,12 @@ pub fn load(staff: Staff<Text>, edit tx: Tx, rack_id: Int) -> Rack {
 }
 
 // Fails with 404 if there's no such strip.
-pub fn rack_of_strip(staff: Staff<Text>, edit tx: Tx, strip_id: Int) -> Int {
+pub fn rack_of_strip(staff: Staff<User>, edit tx: Tx, strip_id: Int) -> Int {
   error.found(tx.one<Int>("select rack_id from {access.strips(staff)} where id = {strip_id}"))
 }
 
 // Fails with 404 if there's no such cord.
-pub fn rack_of_cord(staff: Staff<Text>, edit tx: Tx, cord_id: Int) -> Int {
+pub fn rack_of_cord(staff: Staff<User>, edit tx: Tx, cord_id: Int) -> Int {
   error.found(tx.one<Int>("select rack_id from {access.cords(staff)} where id = {cord_id}"))
 }
 

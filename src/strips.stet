@@ -7,11 +7,11 @@ import server/db { Page, Tx }
 import server/http { Created, Staff }
 import server/row_ids { Id }
 import server/verbs { Verbs }
-import ./access { Strips, Writer }
+import ./access { Strips, User, Writer }
 import ./inputs { Name, Paging }
 import ./wiring { Plug, Watts }
 
-pub fn add_routes(edit router: http.Router<Text>) {
+pub fn add_routes(edit router: http.Router<User>) {
   router.read("GET /strips", list_strips)
   router.query("GET /strips/:id", show_strip)
   router.change("POST /strips", add_strip)
@@ -27,7 +27,7 @@ data StripRow is Json, Row {
 
 data Filter is http.Query { rack_id: Int? = none, supply_id: Int? = none }
 
-fn list_strips(staff: Staff<Text>, filter: Filter, paging: Paging) -> Page<StripRow> {
+fn list_strips(staff: Staff<User>, filter: Filter, paging: Paging) -> Page<StripRow> {
   var rows = access.strips(staff)
   if filter.rack_id is some(id) { rows = rows.where("rack_id = {id}") }
   if filter.supply_id is some(id) { rows = rows.where("supply_id = {id}") }
@@ -45,7 +45,7 @@ data OutletView is Json, Row {
 
 data StripView is Json { strip: format.Flat<StripRow>, load_watts: Int, outlets: List<OutletView> }
 
-fn show_strip(staff: Staff<Text>, edit tx: Tx, id: Int) -> StripView {
+fn show_strip(staff: Staff<User>, edit tx: Tx, id: Int) -> StripView {
   strip = error.found(tx.find<StripRow>(access.strips(staff), id))
   outlets = tx.all<OutletView>("""
     select outlet.number, outlet.plug, cord.id as cord_id, cord.server_id, server.watts

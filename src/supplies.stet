@@ -5,17 +5,17 @@ import sql { Row }
 import server/db { Page, Tx }
 import server/http { Created, SignedIn }
 import server/verbs { Verbs }
-import ./access { Supply, Writer }
+import ./access { Supply, User, Writer }
 import ./inputs { Name, Paging }
 
-pub fn add_routes(edit router: http.Router<Text>) {
+pub fn add_routes(edit router: http.Router<User>) {
   router.read("GET /supplies", list_supplies)
   router.change("POST /supplies", add_supply)
   router.change("PATCH /supplies/:id", change_supply)
   router.change("DELETE /supplies/:id", delete_supply)
 }
 
-fn list_supplies(_: SignedIn<Text>, paging: Paging) -> Page<Supply> {
+fn list_supplies(_: SignedIn<User>, paging: Paging) -> Page<Supply> {
   db.page<Supply>(access.readable_supplies(), "id", paging.page())
 }
 

@@ -1,7 +1,10 @@
 # Notes
 
 ## Open questions about the spec
-May a customer tell how many servers others have added? Servers and cords each take their ids from one counter, so a customer whose servers are 4 and 9 can tell that four ids went to someone else's, or to refused requests. The gap says nothing of whose they are, or how they're wired. We've taken rule 6 to allow that. Hiding it would take random ids, and lists in another order.
+- **May a customer tell how many servers others have added?** Servers and cords each take their ids from one counter, so a customer whose servers are 4 and 9 can tell that four ids went to someone else's, or to refused requests. The gap in their cords' ids tells how many cords those have, though not whose they are or where they're plugged in. We've taken rule 6 to allow that. Hiding it would take random ids, and lists in another order.
+- **Is it enough that a proposal says when it may have missed a fit?** Its search can give up and name a cord as unplaced, with `is_best` false, even though every strip has 10% of its watts to spare. In generated racks that were known to fit with 3% to 20% to spare, that happened about once in 200. We've taken the spec's "names the cords it could not place" to allow that. Tuning the search made it about six times rarer in a trial, but no quick search can rule it out.
+- **Should a strip be replaceable in a rack that has 32?** The new strip has to be added before the old is removed, so there it's refused until another strip has been emptied and removed. For the same reason it can't take the old one's name, and a strip can't be renamed. The alternative is one request that adds the new strip and removes the old.
+- **Will anything but this service write to the database?** We've assumed not. Postgres keeps rules 1 to 4 for every writer, but a write from psql can take a cord off its generator or put it on its backup. Deleting one of a strip's outlets there also makes the service misnumber the rest.
 
 ## Rules that must always hold
 1. An outlet holds one cord, whose plug it takes and whose server is in the same rack.
@@ -30,7 +33,7 @@ And besides those:
 - A removal's moves are judged in the order sent, and the first that's refused gives the reason.
 - A proposal reserves nothing, and a removal is judged against the rack as it then is. So record the removal first, and then move the cords.
 - A proposal and a removal move only that strip's cords. To make room elsewhere, move other cords first.
-- A proposal places as many cords as it can, whatever their watts. It keeps a cord on its own supply if a strip there still has room.
+- A proposal places as many cords as its search can, whatever their watts. It keeps a cord on its own supply if a strip there still has room.
 - A strip is replaced by adding the new one and removing the old. Its supply, rating and outlets can't be changed.
 - A supply can be deleted only once it feeds no strip. Recording that it has lost its generator is never refused.
 - A server is recorded with all of its cords plugged in, and deleting it frees their outlets. It belongs to a customer, and never to a technician.

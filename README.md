@@ -49,7 +49,7 @@ Once it's listening, this wires a server to two supplies, and then replaces the 
 | `POST /accounts`, `GET /accounts` | A `role` is `customer` or `technician` |
 | `POST /accounts/:id/token` | Makes the account's bearer token, and ends its last one. It's refused for account 1 |
 
-A list has up to 100 `items`, and if there are more, a `next` to send as `?after=`. A write that's repeated with the same `idempotency-key` header is done once, unless it makes a token. A change that would break a rule gets 409, with the reason in `error`. If it's about placing a cord, `code` is one of `no_such_outlet`, `wrong_plug`, `outlet_taken`, `same_supply`, `overload`, `loses_generator`, `loses_backup`, `not_on_strip` and `cords_left`.
+A list has up to 100 `items`, and if there are more, a `next` to send as `?after=`. A write that's repeated with the same `idempotency-key` header within a day is done once, unless it makes a token. A change that would break a rule gets 409, with the reason in `error`. If it's about placing a cord, `code` is one of `no_such_outlet`, `wrong_plug`, `outlet_taken`, `same_supply`, `overload`, `loses_generator`, `loses_backup`, `not_on_strip` and `cords_left`.
 
 ## How sure it is
 
@@ -69,9 +69,9 @@ A rack is *safe* if each cord is alone in an outlet that takes its plug, no stri
 **Proved of the routes.** These proofs stop at the functions that send SQL. They show what each is given and when, but not which rows it reads or changes.
 - A removal, a move and a new server are judged as they were sent, on the rack that was looked up for that strip, cord or server, and loaded after its lock was taken. A proposal is made for the rack that was loaded for its strip.
 - Only what was accepted is saved, and all of it is. A removal saves its moves in order, and deletes the strip after the last.
-- A removal or a move has no refusal of its own. It fails only if the rules refuse it, or looking up or loading its rack does. The database can still refuse its writes.
+- Once its caller is let in, a removal or a move fails only if the rules refuse it, or looking up or loading its rack does. The database can still refuse its writes.
 - No other route can write to cords or delete a strip, except that deleting a server takes its cords with it. The one function that adds strips is trusted to do only that.
-- Only a technician can call a route that writes. Anyone else is refused by all but the five in the first table, and `GET /healthz`. Signing in is only tested.
+- Only a technician can call a route that writes. Anyone else is refused by all but the five in the first table, and `GET /healthz`. Signing in, which decides who's a technician, is only tested.
 
 **Checked on every call:**
 - Postgres refuses any commit that would leave a rack unsafe or delete a strip that has a cord, whoever sends it. That's also what refuses a bad change to a server's watts or promise. It doesn't check generators or backups, so a write from psql can break those two rules.
@@ -82,6 +82,7 @@ A rack is *safe* if each cord is alone in an outlet that takes its plug, no stri
 - Which servers an outage or a blackout would stop, since SQL works that out. It's tried for every way to share up to four cords among three supplies, with every choice of generators, for three customers and a technician, through every page.
 - That a customer learns nothing else of another's servers. Every route has to send them the same bytes whether or not another's server exists, and whatever its name, watts and wiring. Gaps in ids are the exception (see NOTES.md).
 - Loading and saving racks, and that a valid new server is accepted, against a plain model. Turning a reason into the reply's `code` and words is only tested too.
-- How many cords a proposal places when `is_best` is false, how often that happens, and that it prefers a cord's own supply. The search is tried on large racks that are known to fit. It gives up after about a second, and can miss a fit that has almost no watts to spare.
+- How many cords a proposal places when `is_best` is false, how often that happens, and that it prefers a cord's own supply. The search is tried on large racks that are known to fit. It gives up after about a second, and can miss a fit even if every strip has a tenth of its watts to spare (see NOTES.md).
+- That an account has one token that works, and that nothing is saved under one that has been replaced. The compiler does see that every write goes through that check.
 - That the search ends, and that no index or sum in it goes out of range.
 - That a removal is all or nothing through crashes and lost replies, and that technicians who act at once keep the rules, even through two copies of the server.

@@ -1,10 +1,7 @@
 # Notes
 
 ## Open questions about the spec
-- **May a customer tell how many servers others have added?** Servers and cords each take their ids from one counter, so a customer whose servers are 4 and 9 can tell that four ids went to someone else's, or to refused requests. The gap in their cords' ids tells how many cords those have, though not whose they are or where they're plugged in. We've taken rule 6 to allow that. Hiding it would take random ids, and lists in another order.
-- **Is it enough that a proposal says when it may have missed a fit?** Its search can give up and name a cord as unplaced, with `is_best` false, even though every strip has 10% of its watts to spare. In generated racks that were known to fit with 3% to 20% to spare, that happened about once in 200. We've taken the spec's "names the cords it could not place" to allow that. Tuning the search made it about six times rarer in a trial, but no quick search can rule it out.
-- **Should a strip be replaceable in a rack that has 32?** The new strip has to be added before the old is removed, so there it's refused until another strip has been emptied and removed. For the same reason it can't take the old one's name, and a strip can't be renamed. The alternative is one request that adds the new strip and removes the old.
-- **Will anything but this service write to the database?** We've assumed not. Postgres keeps rules 1 to 4 for every writer, but a write from psql can take a cord off its generator or put it on its backup. Deleting one of a strip's outlets there also makes the service misnumber the rest.
+- **Should a blocked step be able to take another outlet?** An order can't be edited, and a cord that has a step can't be moved singly, even once its step is done. So if a generator stays broken, the only way on is to cancel the order and open another. The new one judges backups from the wiring as it then is, so the cords that the first one moved no longer count as on the strip.
 
 ## Rules that must always hold
 1. An outlet holds one cord, whose plug it takes and whose server is in the same rack.
@@ -15,9 +12,14 @@
 6. A customer is told exactly which of their servers would stop, and never sees anyone else's.
 7. A server that had two or more supplies before a removal has two or more after it, promised or not.
 8. A removal never moves a cord to its server's *backup*. Take the server's cords that aren't on the strip, as wired before the first move. If there are some, and they're all on one supply, and that isn't the strip's own, then it's the backup.
-9. A removal that keeps these rules is accepted.
+9. A removal that keeps these rules is accepted, unless its rack has an open work order.
 10. An account has at most one token that works, and the admin's is ADMIN_TOKEN.
 11. Once a token has been replaced, nothing more is saved under it, even by a request that had already been sent.
+12. An open work order can be finished, whatever else has been accepted since it was opened. Each step that isn't blocked is accepted, in any order, and once all are done, so is finishing.
+13. An order keeps a removal's rules on outlets, watts, promises, generators and backups, at every step. For its backups, a cord whose step is done counts as still on the strip.
+14. The register shows just the steps that have been done, and a refused request changes nothing.
+15. A rack has at most one open order. While it has one, none of its strips gets a proposal or a removal.
+16. A closed order never changes, and never stops anything being deleted.
 
 ## Other rules
 The owner has decided these readings of the spec:
@@ -26,12 +28,16 @@ The owner has decided these readings of the spec:
 - Only outlets in a server's own rack suit it.
 - Two supplies are independent whenever they're two records. Nothing upstream of a supply is recorded.
 - A promise of two supplies takes exactly two cords.
+- Gaps in ids may show a customer how many servers and cords others have added.
+- A proposal may miss a fit, if its `is_best` is false.
+- A rack's limit of 32 strips stays, though a full rack then can't take a replacement strip.
+- Nothing but this service writes to the database.
 
 And besides those:
 - Moving a single cord doesn't keep a backup. That's how a technician deliberately puts a server with no promise on one supply.
 - If a cord can't go somewhere for several reasons, the one given is the first of `not_on_strip`, `loses_generator`, `no_such_outlet`, `wrong_plug`, `outlet_taken`, `same_supply`, `overload` and `loses_backup`. A strip that isn't in the rack is `no_such_outlet`, with or without a generator. A proposal's reason for a strip follows the same order, after `no_free_outlet`.
 - A removal's moves are judged in the order sent, and the first that's refused gives the reason.
-- A proposal reserves nothing, and a removal is judged against the rack as it then is. So record the removal first, and then move the cords.
+- A proposal reserves nothing, and a removal is judged against the rack as it then is. To hold the room until the cords are moved, open a work order.
 - A proposal and a removal move only that strip's cords. To make room elsewhere, move other cords first.
 - A proposal places as many cords as its search can, whatever their watts. It keeps a cord on its own supply if a strip there still has room.
 - A strip is replaced by adding the new one and removing the old. Its supply, rating and outlets can't be changed.
@@ -42,4 +48,12 @@ And besides those:
 - Supplies and racks have unique names, as do a rack's strips and a customer's servers. Names are compared exactly.
 - A rack holds up to 32 strips, a strip up to 128 outlets, and a server up to 8 cords. Watts are whole numbers from 1 to 1,000,000, and a name has 1 to 100 characters.
 - A technician's writes take turns, and replacing their token waits for the one that's running. A read that had already been let in is still answered.
-- Removed strips and earlier wiring aren't kept.
+- Removed strips and earlier wiring aren't kept, except as a work order's steps show them.
+
+And of work orders:
+- An order is opened only if its moves would be accepted as a removal, generators included. Naming a cord twice gets 400 before any other refusal, and `order_open` comes before anything that's wrong with the moves or with a proposal's `onto`.
+- While it's open, a new server, a single move or a change to a server gets `reserved` if the remaining steps would then no longer be accepted as a removal, generators aside. So does a single move of a cord that has a step, done or not. Any other refusal comes first.
+- Deleting a server drops its remaining steps from an open order. Its steps that are done stay, and repeating one is still answered with 200.
+- A remaining step is blocked while its strip has a generator and its destination has none, whichever of them changed. It keeps its room. A step that's done is never blocked.
+- `order_closed` comes before `no_such_step`, and is also the answer to repeating a step of a closed order.
+- `reserved_watts` counts each server at its watts as they now are. An outlet that isn't reserved has no `reserved_for`.

@@ -236,3 +236,30 @@ pub fn visible_cords(user: MaybeStaff<User>) -> sql.Rows<Cords> {
   if user.staff is some(staff) { return cords(staff) }
   Cords.under(Servers.as_parents(user.caller.owner())).readable()
 }
+
+pub type WorkOrders {}
+WorkOrders is tables.Unowned { name = "work_order" }
+
+pub WorkOrders is row_ids.Table {
+  Key = Int
+  fn column() -> row_ids.Column { WorkOrders.whole().ids_in("id") }
+}
+
+pub fn work_orders(staff: Staff<User>) -> sql.Rows<WorkOrders> {
+  WorkOrders.whole().for_staff(staff).read_only()
+}
+
+pub fn writable_work_orders(writer: Writer) -> sql.Writable<WorkOrders, sql.Everyone> {
+  WorkOrders.whole().for_staff(writer.staff)
+}
+
+pub type WorkSteps {}
+WorkSteps is tables.Unowned { name = "work_step" }
+
+pub fn work_steps(staff: Staff<User>) -> sql.Rows<WorkSteps> {
+  WorkSteps.whole().for_staff(staff).read_only()
+}
+
+pub fn writable_work_steps(writer: Writer) -> sql.Writable<WorkSteps, sql.Everyone> {
+  WorkSteps.whole().for_staff(writer.staff)
+}

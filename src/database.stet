@@ -123,5 +123,34 @@ pub Migrations is db.Schema {
           add constraint admin_has_no_stored_token check (id <> 1 or token_hash is null)
         """,
     ),
+
+    // An order outlasts its strips, servers and cords, so it copies their names and has no foreign
+    // keys to them.
+    db.step(
+      "create_work_order",
+      """
+        create table work_order (
+          id bigserial primary key,
+          rack_id bigint not null references rack,
+          strip_id bigint not null,
+          strip_name text not null,
+          state text not null check (state in ('open', 'finished', 'cancelled')));
+        create unique index rack_has_one_open_order on work_order (rack_id) where state = 'open';
+        create index work_order_by_rack on work_order (rack_id, id);
+        create index work_order_by_state on work_order (state, id);
+        create table work_step (
+          order_id bigint not null references work_order,
+          number bigint not null,
+          cord_id bigint not null,
+          server_id bigint not null,
+          server_name text not null,
+          from_outlet bigint not null,
+          strip_id bigint not null,
+          strip_name text not null,
+          outlet bigint not null,
+          done boolean not null default false,
+          primary key (order_id, cord_id))
+        """,
+    ),
   ]
 }

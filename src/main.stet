@@ -19,6 +19,7 @@ import ./servers
 import ./stored_racks
 import ./strips
 import ./supplies
+import ./work_orders
 
 // Postgres can't keep a removal's rules about generators and backups, since the old wiring is gone
 // by the commit. So cords and strips are written only by way of the routes whose claims say that
@@ -53,6 +54,7 @@ fn add_routes(edit router: http.Router<User>) {
   outages.add_routes(edit router)
   cords.add_routes(edit router)
   retirements.add_routes(edit router)
+  work_orders.add_routes(edit router)
   router.health("/healthz", () => true)
 }
 

@@ -828,6 +828,7 @@ fn set_up_customer(name: Str) -> Customer {
       "/racks/*",
       "/strips/*",
       "/cords/*",
+      "/work-orders/*",
       "POST PATCH DELETE /supplies/*",
       "POST PATCH DELETE /servers/*",
     ],

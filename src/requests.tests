@@ -103,3 +103,7 @@ pub fn remove_strip(id: Int, moves: [(Int, Int, Int)]) -> Reply {
 pub fn accept_proposal(strip_id: Int, proposal: Reply) -> Reply {
   admin().post("/strips/{strip_id}/removal", "\{\"moves\":{proposal.json_at("moves")}}")
 }
+
+pub fn post_order(strip_id: Int, moves: [(Int, Int, Int)]) -> Reply {
+  admin().post("/strips/{strip_id}/work-order", removal_of(moves))
+}

@@ -7,6 +7,7 @@ import server/verbs { Verbs }
 import ./access { User, Writer }
 import ./proposal { Proposal }
 import ./removal
+import ./stored_orders
 import ./stored_racks
 import ./wiring { Move, Rack }
 
@@ -55,6 +56,7 @@ fn propose(staff: Staff<User>, request: http.Request, id: Int, choices: Choices)
 
   rack = db.snapshot(tx => {
     rack_id = stored_racks.rack_of_strip(staff, edit tx, id)
+    stored_orders.check_none_open(staff, edit tx, rack_id)
     stored_racks.load(staff, edit tx, rack_id)
   })
 
@@ -95,11 +97,13 @@ fn remove(writer: Writer, edit tx: Tx, id: Int, sent: Removal) -> Removal {
   claim if fails {
     stored_racks.rack_of_strip failed _
       or stored_racks.load_for_change failed _
+      or stored_orders.check_none_open failed _
       or removal.remove_strip failed _
   }
 
   rack_id = stored_racks.rack_of_strip(writer.staff, edit tx, id)
   rack = stored_racks.load_for_change(writer, edit tx, rack_id)
+  stored_orders.check_none_open(writer.staff, edit tx, rack_id)
   _ = removal.remove_strip(rack, id, sent.moves) catch e { fail e.as_error() }
 
   for move in sent.moves { stored_racks.save_move(writer, edit tx, move) }

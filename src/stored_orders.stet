@@ -1,0 +1,83 @@
+// Reads and writes the rows of work orders and their steps.
+import error
+import json { Json }
+import sql { Row }
+import server/db { Tx }
+import server/http { Staff }
+import server/row
+import server/row_ids { Id }
+import ./access { User, WorkOrders, Writer }
+import ./wiring { Move }
+
+pub type State = open | finished | cancelled
+pub State is Json
+pub State is Row
+
+pub data OrderRow is Json, Row {
+  id: Id<WorkOrders>,
+  rack_id: Int,
+  strip_id: Int,
+  strip_name: Text,
+  state: State,
+}
+
+// The strip and the outlet are the cord's destination.
+pub data StepRow is Json, Row {
+  cord_id: Int,
+  server_id: Int,
+  server_name: Text,
+  from_outlet: Int,
+  strip_id: Int,
+  strip_name: Text,
+  outlet: Int,
+  done: Bool,
+}
+
+// Fails with 404 if there's no such order.
+pub fn find(staff: Staff<User>, edit tx: Tx, id: Int) -> OrderRow {
+  error.found(tx.find<OrderRow>(access.work_orders(staff), id))
+}
+
+pub fn steps_of(staff: Staff<User>, edit tx: Tx, order_id: Int) -> List<StepRow> {
+  tx.all<StepRow>(
+    "select * from {access.work_steps(staff)} where order_id = {order_id} order by number"
+  )
+}
+
+fn find_open(staff: Staff<User>, edit tx: Tx, rack_id: Int) -> OrderRow? {
+  tx.one<OrderRow>(
+    "select * from {access.work_orders(staff)} where rack_id = {rack_id} and state = 'open'"
+  )
+}
+
+// Nobody should work on two strips of a rack at once.
+pub fn check_none_open(staff: Staff<User>, edit tx: Tx, rack_id: Int) {
+  if find_open(staff, edit tx, rack_id) is some(order) {
+    fail error.conflict("Work order {order.id.value} is open in that rack.", code: "order_open")
+  }
+}
+
+// Returns the new order's id.
+pub fn add(writer: Writer, edit tx: Tx, strip_id: Int, moves: [Move]) -> Int {
+  staff = writer.staff
+  id = row.required(tx.execute_one<Int>("""
+    insert into {access.writable_work_orders(writer)} (rack_id, strip_id, strip_name, state)
+    select rack_id, id, name, 'open' from {access.strips(staff)} where id = {strip_id}
+    returning id
+    """))
+
+  for number, move in moves {
+    tx.must_change("""
+      insert into {access.writable_work_steps(writer)}
+        (order_id, number, cord_id, server_id, server_name, from_outlet, strip_id, strip_name, outlet)
+      select {id}, {number}, cord.id, server.id, server.name, cord.outlet,
+        strip.id, strip.name, {move.outlet}
+      from {access.cords(staff)}
+      join {access.servers(staff)} on server.id = cord.server_id
+      join {access.strips(staff)} on strip.id = {move.strip_id}
+      where cord.id = {move.cord_id}
+      """)
+  }
+
+  id
+}

@@ -1,0 +1,148 @@
+// These tests run the real server beside an empty database, as those in main.tests do.
+import keys { FakeKeys }
+import server/db { Schema }
+import server/scenarios { Reply }
+import server/test_db
+import ./database
+import ./main
+import ./requests {
+  Site, add_account, add_rack, add_supply, admin, admin_token, post_order, post_strip, remove_strip,
+}
+
+with scenarios
+
+with Keys, KeyChecks =
+  FakeKeys.with_keys([("DATABASE_URL", "".bytes), ("ADMIN_TOKEN", admin_token.bytes)])
+
+// Strips a and b have 3000 W, and c has 1000 W. Each has eight outlets, and its own supply with a
+// generator. Servers draw 400 W.
+data Bay { site: Site, a: Int, b: Int, c: Int }
+
+// The supplies' ids.
+const supply_a = 1
+const supply_b = 2
+const supply_e = 3
+
+fn with_bay(scene: fn(Bay)) {
+  test_db.run(main.main, database.Migrations.steps, () => {
+    expect ["A", "B", "E"].map(name => add_supply(name, true)) == [supply_a, supply_b, supply_e]
+    (rack, outlets) = (add_rack("R1"), `[{"plug":"c14","count":8}]`)
+    a = post_strip("a", rack, supply_a, 3000, outlets).int_at("id")
+    b = post_strip("b", rack, supply_b, 3000, outlets).int_at("id")
+    c = post_strip("c", rack, supply_e, 1000, outlets).int_at("id")
+    site = Site { ann: add_account("ann"), rack, a: supply_a, b: supply_b, a1: a, a2: a, b1: b }
+    scene(Bay { site, a, b, c })
+  })
+}
+
+fn Bay.add_server(self, name: Str, cords: [(Int, Int)], is_promised: Bool = false) {
+  expect @site.post_server(name, cords, 400, is_promised).status() == 201
+}
+
+// The ids that `wire_as_usual` gives.
+const web_server = 1
+const db_server = 2
+const web_on_a = 1
+const web_on_b = 2
+const db_on_a = 3
+
+fn Bay.wire_as_usual(self) {
+  @add_server("web", [(@a, 1), (@b, 1)], is_promised: true)
+  @add_server("db", [(@a, 2)])
+}
+
+fn Bay.usual_moves(self) -> List<(Int, Int, Int)> { [(web_on_a, @c, 1), (db_on_a, @c, 2)] }
+
+// Returns the order's id.
+fn Bay.open(self, moves: [(Int, Int, Int)]) -> Int {
+  opened = post_order(@a, moves)
+  expect opened.status() == 201
+  opened.int_at("id")
+}
+
+fn Bay.open_usual(self) -> Int {
+  @wire_as_usual()
+  @open(@usual_moves())
+}
+
+fn all_rows() -> List<List<Text?>> {
+  test_db.rows("""
+    select strip::text from strip union all select server::text from server
+    union all select cord::text from cord union all select work_order::text from work_order
+    union all select work_step::text from work_step order by 1
+    """)
+}
+
+// Expects a 409 that changes nothing.
+fn expect_refused(code: Str, request: fn() -> Reply) {
+  rows = all_rows()
+  reply = request()
+  expect reply.status() == 409 and reply.text_at("code") == code
+  expect all_rows() == rows
+}
+
+// ## Opening an order
+
+test "an order shows its steps in the order sent, with their names at opening, and moves nothing" {
+  with_bay(bay => {
+    bay.wire_as_usual()
+    cords = test_db.rows("select * from cord order by id")
+    opened = post_order(bay.a, [(db_on_a, bay.b, 5), (web_on_a, bay.c, 3)])
+    expect opened.status() == 201
+    expect opened.body
+      == `{"id":1,"rack_id":1,"strip_id":1,"strip_name":"a","state":"open","steps":[`
+        + `{"cord_id":3,"server_id":2,"server_name":"db","from_outlet":2,`
+        + `"strip_id":2,"strip_name":"b","outlet":5,"done":false},`
+        + `{"cord_id":1,"server_id":1,"server_name":"web","from_outlet":1,`
+        + `"strip_id":3,"strip_name":"c","outlet":3,"done":false}]}`
+    expect test_db.rows("select * from cord order by id") == cords
+
+    expect admin().patch("/servers/{db_server}", `{"name":"renamed"}`).status() == 200
+    expect admin().get("/work-orders/1").body == opened.body
+    expect admin().get("/work-orders/2").status() == 404
+  })
+}
+
+test "an order is refused as its removal would be, except that naming a cord twice gets 400" {
+  with_bay(bay => {
+    bay.wire_as_usual()
+    (b, c) = (bay.b, bay.c)
+    refusals: List<(Str, List<(Int, Int, Int)>)> = [
+      ("same_supply", [(web_on_a, b, 2), (db_on_a, c, 2)]),
+      ("cords_left", [(web_on_a, c, 1)]),
+      ("cords_left", [(web_on_a, c, 1), (db_on_a, bay.a, 3)]),
+      ("outlet_taken", [(web_on_a, c, 1), (db_on_a, c, 1)]),
+      ("no_such_outlet", [(web_on_a, c, 9)]),
+      ("not_on_strip", [(web_on_b, c, 1)]),
+    ]
+
+    for (code, moves) in refusals {
+      expect_refused(code, () => post_order(bay.a, moves))
+      expect post_order(bay.a, moves).body == remove_strip(bay.a, moves).body
+    }
+
+    twice = post_order(bay.a, [(web_on_a, bay.a, 3)] + bay.usual_moves())
+    expect twice.status() == 400 and twice.text_at("field") == "moves"
+    expect post_order(99, []).status() == 404
+
+    expect admin().patch("/supplies/{supply_e}", `{"has_generator":false}`).status() == 200
+    expect_refused("loses_generator", () => post_order(bay.a, bay.usual_moves()))
+  })
+}
+
+test "an open order stops proposals, removals and orders in its own rack alone" {
+  with_bay(bay => {
+    _ = bay.open_usual()
+    expect_refused("order_open", () => admin().get("/strips/{bay.b}/proposal"))
+    expect_refused("order_open", () => remove_strip(bay.c, []))
+    expect_refused("order_open", () => remove_strip(bay.a, []))
+    expect_refused("order_open", () => post_order(bay.a, bay.usual_moves()))
+    expect_refused("order_open", () => post_order(bay.c, []))
+
+    rack = add_rack("R2")
+    far = ["x", "y"].map(name => post_strip(name, rack, supply_a).int_at("id"))
+    expect admin().get("/strips/{far[0]}/proposal").status() == 200
+    expect remove_strip(far[0], []).status() == 200
+    expect post_order(far[1], []).status() == 201
+  })
+}

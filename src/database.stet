@@ -152,5 +152,16 @@ pub Migrations is db.Schema {
           primary key (order_id, cord_id))
         """,
     ),
+    db_rules.on_update("closed_order_is_final", "work_order", "old.state = 'open'"),
+    db_rules.on_update(
+      "closed_step_is_final",
+      "work_step",
+      "exists (select 1 from work_order where id = old.order_id and state = 'open')",
+    ),
+    db_rules.on_delete(
+      "closed_step_is_kept",
+      "work_step",
+      "exists (select 1 from work_order where id = old.order_id and state = 'open')",
+    ),
   ]
 }

@@ -107,3 +107,5 @@ pub fn accept_proposal(strip_id: Int, proposal: Reply) -> Reply {
 pub fn post_order(strip_id: Int, moves: [(Int, Int, Int)]) -> Reply {
   admin().post("/strips/{strip_id}/work-order", removal_of(moves))
 }
+
+pub fn post_cancel(id: Int) -> Reply { admin().post("/work-orders/{id}/cancel", "") }

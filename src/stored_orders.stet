@@ -38,6 +38,15 @@ pub fn find(staff: Staff<User>, edit tx: Tx, id: Int) -> OrderRow {
   error.found(tx.find<OrderRow>(access.work_orders(staff), id))
 }
 
+pub fn must_be_open(staff: Staff<User>, edit tx: Tx, id: Int) -> OrderRow {
+  order = find(staff, edit tx, id)
+  if order.state != :open {
+    fail error.conflict("That work order has been {order.state}.", code: "order_closed")
+  }
+
+  order
+}
+
 pub fn steps_of(staff: Staff<User>, edit tx: Tx, order_id: Int) -> List<StepRow> {
   tx.all<StepRow>(
     "select * from {access.work_steps(staff)} where order_id = {order_id} order by number"
@@ -80,4 +89,8 @@ pub fn add(writer: Writer, edit tx: Tx, strip_id: Int, moves: [Move]) -> Int {
   }
 
   id
+}
+
+pub fn close(writer: Writer, edit tx: Tx, id: Int, state: State) {
+  tx.must_change("update {access.writable_work_orders(writer)} set state = {state} where id = {id}")
 }

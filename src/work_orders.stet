@@ -1,19 +1,31 @@
 // The routes for work orders. An order is a removal whose cords are moved one at a time.
 import format
 import json { Json }
-import server/db { Tx }
+import server/db { Page, Tx }
 import server/http { Created, Staff }
 import server/row_ids
 import server/verbs { Verbs }
 import ./access { User, Writer }
+import ./inputs { Paging }
 import ./removal
-import ./stored_orders { OrderRow, StepRow }
+import ./stored_orders { OrderRow, State, StepRow }
 import ./stored_racks
 import ./wiring { Move }
 
 pub fn add_routes(edit router: http.Router<User>) {
+  router.read("GET /work-orders", list_orders)
   router.query("GET /work-orders/:id", show_order)
   router.change("POST /strips/:id/work-order", open_order)
+  router.change("POST /work-orders/:id/cancel", cancel_order)
+}
+
+data Filter is http.Query { rack_id: Int? = none, state: State? = none }
+
+fn list_orders(staff: Staff<User>, filter: Filter, paging: Paging) -> Page<OrderRow> {
+  var rows = access.work_orders(staff)
+  if filter.rack_id is some(id) { rows = rows.where("rack_id = {id}") }
+  if filter.state is some(state) { rows = rows.where("state = {state}") }
+  db.page<OrderRow>(rows, "id", paging.page())
 }
 
 data OrderView is Json { order: format.Flat<OrderRow>, steps: List<StepRow> }
@@ -39,4 +51,11 @@ fn open_order(writer: Writer, edit tx: Tx, id: Int, sent: NewOrder) -> Created<O
 
   order_id = stored_orders.add(writer, edit tx, id, sent.moves)
   Created(show_order(writer.staff, edit tx, order_id))
+}
+
+fn cancel_order(writer: Writer, edit tx: Tx, id: Int) -> OrderView {
+  order = stored_orders.must_be_open(writer.staff, edit tx, id)
+  stored_racks.lock(writer, edit tx, order.rack_id)
+  stored_orders.close(writer, edit tx, id, :cancelled)
+  show_order(writer.staff, edit tx, id)
 }

@@ -1,4 +1,5 @@
 // These tests run the real server beside an empty database, as those in main.tests do.
+import error
 import keys { FakeKeys }
 import server/db { Schema }
 import server/scenarios { Reply }
@@ -6,7 +7,8 @@ import server/test_db
 import ./database
 import ./main
 import ./requests {
-  Site, add_account, add_rack, add_supply, admin, admin_token, post_order, post_strip, remove_strip,
+  Site, add_account, add_rack, add_supply, admin, admin_token, post_cancel, post_order, post_strip,
+  remove_strip,
 }
 
 with scenarios
@@ -144,5 +146,74 @@ test "an open order stops proposals, removals and orders in its own rack alone" 
     expect admin().get("/strips/{far[0]}/proposal").status() == 200
     expect remove_strip(far[0], []).status() == 200
     expect post_order(far[1], []).status() == 201
+  })
+}
+
+// ## Cancelling and listing
+
+test "a cancelled order frees its rack, and is kept whatever is deleted afterward" {
+  with_bay(bay => {
+    order = bay.open_usual()
+    cancelled = post_cancel(order)
+    expect cancelled.status() == 200 and cancelled.text_at("state") == "cancelled"
+    expect cancelled.int_at("steps.size") == 2
+    expect_refused("order_closed", () => post_cancel(order))
+    expect post_cancel(99).status() == 404
+
+    for id in [web_server, db_server] { expect admin().delete("/servers/{id}").status() == 204 }
+    for id in [bay.a, bay.c] { expect remove_strip(id, []).status() == 200 }
+    for id in [supply_a, supply_e] { expect admin().delete("/supplies/{id}").status() == 204 }
+    expect admin().get("/work-orders/{order}").body == cancelled.body
+  })
+}
+
+fn listed(query: Str) -> List<Int> {
+  page = admin().get("/work-orders{query}")
+  List.filled_by(page.int_at("items.size"), at => page.int_at("items.{at}.id"))
+}
+
+test "orders are listed oldest first without their steps, by rack and by state" {
+  with_bay(bay => {
+    expect listed("?rack_id={bay.site.rack}").is_empty()
+    expect post_cancel(bay.open_usual()).status() == 200
+    rack = add_rack("R2")
+    expect post_order(post_strip("far", rack, supply_a).int_at("id"), []).status() == 201
+    _ = bay.open(bay.usual_moves())
+
+    expect listed("") == [1, 2, 3] and listed("?rack_id={bay.site.rack}") == [1, 3]
+    expect listed("?state=open") == [2, 3] and listed("?state=open&rack_id={rack}") == [2]
+    expect listed("?state=cancelled") == [1] and listed("?state=finished").is_empty()
+    expect admin().get("/work-orders?state=closed").status() == 400
+
+    first = admin().get("/work-orders?limit=1")
+    expect first.json_at("items")
+      == `[{"id":1,"rack_id":1,"strip_id":1,"strip_name":"a","state":"cancelled"}]`
+    expect listed("?after={first.text_at("next")}") == [2, 3]
+  })
+}
+
+// No route sends these, so they stand for a later route's mistake.
+test "the database refuses a second open order in a rack, and any change to a closed one" {
+  with_bay(bay => {
+    expect post_cancel(bay.open_usual()).status() == 200
+    _ = bay.open(bay.usual_moves())
+
+    with db.Pool = db.new_pool(), db.Db = test_db.of_scene() {
+      expect db.execute(
+        "insert into work_order (rack_id, strip_id, strip_name, state) values (1, 2, 'b', 'open')"
+      ) fails error.Error { cause: :duplicate("rack_has_one_open_order"), .. }
+      expect db.execute("update work_order set state = 'finished' where id = 1") fails error.Error {
+        ..,
+      }
+
+      expect db.execute("update work_step set done = true where order_id = 1") fails error.Error {
+        ..,
+      }
+
+      expect db.execute("delete from work_step where order_id = 1") fails error.Error { .. }
+
+      expect db.execute("update work_step set done = true where order_id = 2") == 2
+      expect db.execute("delete from work_step where order_id = 2") == 2
+    }
   })
 }

@@ -27,8 +27,14 @@ import ./work_orders
 claim never uses access.writable_cords except [stored_racks.add_cord, stored_racks.save_move]
 claim never uses access.writable_strips except [strips.add_strip, stored_racks.delete_strip]
 claim never uses stored_racks.add_cord except [servers.add_server]
-claim never uses stored_racks.save_move except [cords.move_cord, retirements.remove]
-claim never uses stored_racks.delete_strip except [retirements.remove]
+
+claim never uses stored_racks.save_move except [
+  cords.move_cord,
+  retirements.remove,
+  work_orders.do_step,
+]
+
+claim never uses stored_racks.delete_strip except [retirements.remove, work_orders.finish_order]
 
 // The routes that anyone but a technician can call. Each that shows servers claims that they're the
 // caller's own, and one that's added here needs such a claim too.

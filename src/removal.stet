@@ -153,7 +153,7 @@ pub fn backup_of(rack: Rack, strip_id: Int, server_id: Int) -> Int? {
 }
 
 // `before` is the rack as the removal found it, and `rack` is what its moves so far have left.
-fn make_move(before: Rack, edit rack: Rack, strip_id: Int, move: Move) {
+pub fn make_move(before: Rack, edit rack: Rack, strip_id: Int, move: Move) {
   spec next = with_move(old rack, move)
   spec was_partway = is_partway(before, old rack, strip_id)
   spec is_on_strip = (old rack).cords.get(move.cord_id)?.strip_id == strip_id

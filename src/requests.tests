@@ -108,4 +108,10 @@ pub fn post_order(strip_id: Int, moves: [(Int, Int, Int)]) -> Reply {
   admin().post("/strips/{strip_id}/work-order", removal_of(moves))
 }
 
+pub fn post_done(id: Int, cord_id: Int) -> Reply {
+  admin().post("/work-orders/{id}/done", json.object().put("cord_id", cord_id).finish())
+}
+
+pub fn post_finish(id: Int) -> Reply { admin().post("/work-orders/{id}/finish", "") }
+
 pub fn post_cancel(id: Int) -> Reply { admin().post("/work-orders/{id}/cancel", "") }

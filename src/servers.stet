@@ -10,6 +10,7 @@ import server/row_ids { Id }
 import server/verbs { Verbs }
 import ./access { Servers, User, Writer }
 import ./inputs { Name, Paging }
+import ./stored_orders
 import ./stored_racks
 import ./wiring { Cord, Plug, Rack, Watts }
 
@@ -154,9 +155,11 @@ fn add_server(writer: Writer, edit tx: Tx, new: NewServer) -> Created<ServerRow>
   Created(added)
 }
 
-fn lock_rack_of(writer: Writer, edit tx: Tx, id: Int) {
+// Returns the rack's id.
+fn lock_rack_of(writer: Writer, edit tx: Tx, id: Int) -> Int {
   server = error.found(tx.find<ServerRow>(access.servers(writer.staff), id))
   stored_racks.lock(writer, edit tx, server.rack_id)
+  server.rack_id
 }
 
 data Terms is Json, Row { name: Name, watts: Watts, needs_two_supplies: Bool }
@@ -165,15 +168,16 @@ data EditableServer is Row { id: Int, terms: Terms }
 // The database's rules answer with 409 if a strip can't take the watts, or the cords can't keep
 // the promise.
 fn change_server(writer: Writer, edit tx: Tx, id: Int, patch: http.Patch<Terms>) -> ServerRow {
-  lock_rack_of(writer, edit tx, id)
+  _ = lock_rack_of(writer, edit tx, id)
   servers = access.writable_servers(writer)
   was = error.found(tx.find<EditableServer>(servers, id))
   tx.save(servers, was, EditableServer { id, terms: patch.applied_to(was.terms) })
   error.found(tx.find<ServerRow>(servers, id))
 }
 
-// Its cords go with it.
+// Its cords go with it, and so do the steps that would have moved them.
 fn delete_server(writer: Writer, edit tx: Tx, id: Int) {
-  lock_rack_of(writer, edit tx, id)
+  rack_id = lock_rack_of(writer, edit tx, id)
+  stored_orders.drop_steps(writer, edit tx, rack_id, id)
   tx.must_change("delete from {access.writable_servers(writer)} where id = {id}")
 }

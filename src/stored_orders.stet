@@ -7,6 +7,7 @@ import server/http { Staff }
 import server/row
 import server/row_ids { Id }
 import ./access { User, WorkOrders, Writer }
+import ./plans { Plan }
 import ./wiring { Move }
 
 pub type State = open | finished | cancelled
@@ -33,6 +34,10 @@ pub data StepRow is Json, Row {
   done: Bool,
 }
 
+pub fn StepRow.move(self) -> Move {
+  Move { cord_id: @cord_id, strip_id: @strip_id, outlet: @outlet }
+}
+
 // Fails with 404 if there's no such order.
 pub fn find(staff: Staff<User>, edit tx: Tx, id: Int) -> OrderRow {
   error.found(tx.find<OrderRow>(access.work_orders(staff), id))
@@ -51,6 +56,15 @@ pub fn steps_of(staff: Staff<User>, edit tx: Tx, order_id: Int) -> List<StepRow>
   tx.all<StepRow>(
     "select * from {access.work_steps(staff)} where order_id = {order_id} order by number"
   )
+}
+
+pub fn plan_of(staff: Staff<User>, edit tx: Tx, order: OrderRow) -> Plan {
+  steps = steps_of(staff, edit tx, order.id.value)
+  Plan {
+    strip_id: order.strip_id,
+    remaining: steps.filter(step => not step.done).map(step => step.move()),
+    done: steps.filter(step => step.done).map(step => step.cord_id),
+  }
 }
 
 fn find_open(staff: Staff<User>, edit tx: Tx, rack_id: Int) -> OrderRow? {
@@ -89,6 +103,22 @@ pub fn add(writer: Writer, edit tx: Tx, strip_id: Int, moves: [Move]) -> Int {
   }
 
   id
+}
+
+pub fn mark_done(writer: Writer, edit tx: Tx, order_id: Int, cord_id: Int) {
+  tx.must_change("""
+    update {access.writable_work_steps(writer)} set done = true
+    where order_id = {order_id} and cord_id = {cord_id}
+    """)
+}
+
+// Drops the server's remaining steps from its rack's open order, if there is one.
+pub fn drop_steps(writer: Writer, edit tx: Tx, rack_id: Int, server_id: Int) {
+  order = find_open(writer.staff, edit tx, rack_id) else return
+  tx.execute("""
+    delete from {access.writable_work_steps(writer)}
+    where order_id = {order.id} and server_id = {server_id} and not done
+    """)
 }
 
 pub fn close(writer: Writer, edit tx: Tx, id: Int, state: State) {

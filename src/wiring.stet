@@ -201,6 +201,10 @@ pub spec fn reason_against_move(rack: Rack, move: Move, may_lose_generator: Bool
 
 fn Rack.has_generator(self, strip_id: Int) -> Bool? { @strips.get(strip_id)?.has_generator }
 
+pub fn Rack.loses_generator(self, move: Move) -> Bool {
+  @has_generator(@cords[move.cord_id].strip_id) == true and @has_generator(move.strip_id) == false
+}
+
 fn Rack.moved_cord(self, move: Move) -> Cord {
   Cord { ..@cords[move.cord_id], strip_id: move.strip_id, outlet: move.outlet }
 }
@@ -208,9 +212,7 @@ fn Rack.moved_cord(self, move: Move) -> Cord {
 pub fn Rack.obstacle_to(self, move: Move, may_lose_generator: Bool = false) -> Obstacle? {
   claim result == reason_against_move(self, move, may_lose_generator)
 
-  loses_generator =
-    @has_generator(@cords[move.cord_id].strip_id) == true and @has_generator(move.strip_id) == false
-  if loses_generator and not may_lose_generator { return :loses_generator }
+  if @loses_generator(move) and not may_lose_generator { return :loses_generator }
   @obstacle(move.cord_id, @moved_cord(move))
 }
 

@@ -16,6 +16,8 @@ pub fn add_routes(edit router: http.Router<User>) {
   router.read("GET /work-orders", list_orders)
   router.query("GET /work-orders/:id", show_order)
   router.change("POST /strips/:id/work-order", open_order)
+  router.change("POST /work-orders/:id/done", do_step)
+  router.change("POST /work-orders/:id/finish", finish_order)
   router.change("POST /work-orders/:id/cancel", cancel_order)
 }
 
@@ -28,14 +30,21 @@ fn list_orders(staff: Staff<User>, filter: Filter, paging: Paging) -> Page<Order
   db.page<OrderRow>(rows, "id", paging.page())
 }
 
-data OrderView is Json { order: format.Flat<OrderRow>, steps: List<StepRow> }
+data StepView is Json { step: format.Flat<StepRow>, blocked: Bool }
+data OrderView is Json { order: format.Flat<OrderRow>, steps: List<StepView> }
 
 // The steps' names are the order's own copies, so they outlast their rows.
 OrderView is row_ids.Searchable { skip steps }
 
 fn show_order(staff: Staff<User>, edit tx: Tx, id: Int) -> OrderView {
   order = stored_orders.find(staff, edit tx, id)
-  OrderView { order: format.Flat(order), steps: stored_orders.steps_of(staff, edit tx, id) }
+  rack = if order.state == :open { stored_racks.load(staff, edit tx, order.rack_id) } else { none }
+  steps = stored_orders.steps_of(staff, edit tx, id).map(step => StepView {
+    step: format.Flat(step),
+    blocked: not step.done and rack is some(now) and now.loses_generator(step.move()),
+  })
+
+  OrderView { order: format.Flat(order), steps }
 }
 
 type DistinctMoves = List<Move>
@@ -51,6 +60,33 @@ fn open_order(writer: Writer, edit tx: Tx, id: Int, sent: NewOrder) -> Created<O
 
   order_id = stored_orders.add(writer, edit tx, id, sent.moves)
   Created(show_order(writer.staff, edit tx, order_id))
+}
+
+data DoneStep is Json { cord_id: Int }
+
+fn do_step(writer: Writer, edit tx: Tx, id: Int, sent: DoneStep) -> OrderView {
+  order = stored_orders.must_be_open(writer.staff, edit tx, id)
+  rack = stored_racks.load_for_change(writer, edit tx, order.rack_id)
+  plan = stored_orders.plan_of(writer.staff, edit tx, order)
+  to_save = plan.judge_step(rack, sent.cord_id) catch e { fail e.as_error() }
+
+  if to_save is some(move) {
+    stored_racks.save_move(writer, edit tx, move)
+    stored_orders.mark_done(writer, edit tx, id, move.cord_id)
+  }
+
+  show_order(writer.staff, edit tx, id)
+}
+
+// The strip's cords are just those of the remaining steps, so this is a removal with no moves.
+fn finish_order(writer: Writer, edit tx: Tx, id: Int) -> OrderView {
+  order = stored_orders.must_be_open(writer.staff, edit tx, id)
+  rack = stored_racks.load_for_change(writer, edit tx, order.rack_id)
+  _ = removal.remove_strip(rack, order.strip_id, []) catch e { fail e.as_error() }
+
+  stored_racks.delete_strip(writer, edit tx, order.strip_id)
+  stored_orders.close(writer, edit tx, id, :finished)
+  show_order(writer.staff, edit tx, id)
 }
 
 fn cancel_order(writer: Writer, edit tx: Tx, id: Int) -> OrderView {

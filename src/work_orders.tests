@@ -2,13 +2,13 @@
 import error
 import keys { FakeKeys }
 import server/db { Schema }
-import server/scenarios { Reply }
+import server/scenarios { Reply, kill, start }
 import server/test_db
 import ./database
 import ./main
 import ./requests {
-  Site, add_account, add_rack, add_supply, admin, admin_token, post_cancel, post_order, post_strip,
-  remove_strip,
+  Site, add_account, add_rack, add_supply, admin, admin_token, names_in, post_cancel, post_done,
+  post_finish, post_order, post_strip, remove_strip,
 }
 
 with scenarios
@@ -67,6 +67,10 @@ fn Bay.open_usual(self) -> Int {
   @open(@usual_moves())
 }
 
+fn set_generator(supply_id: Int, has_one: Bool) {
+  expect admin().patch("/supplies/{supply_id}", "\{\"has_generator\":{has_one}}").status() == 200
+}
+
 fn all_rows() -> List<List<Text?>> {
   test_db.rows("""
     select strip::text from strip union all select server::text from server
@@ -94,9 +98,9 @@ test "an order shows its steps in the order sent, with their names at opening, a
     expect opened.body
       == `{"id":1,"rack_id":1,"strip_id":1,"strip_name":"a","state":"open","steps":[`
         + `{"cord_id":3,"server_id":2,"server_name":"db","from_outlet":2,`
-        + `"strip_id":2,"strip_name":"b","outlet":5,"done":false},`
+        + `"strip_id":2,"strip_name":"b","outlet":5,"done":false,"blocked":false},`
         + `{"cord_id":1,"server_id":1,"server_name":"web","from_outlet":1,`
-        + `"strip_id":3,"strip_name":"c","outlet":3,"done":false}]}`
+        + `"strip_id":3,"strip_name":"c","outlet":3,"done":false,"blocked":false}]}`
     expect test_db.rows("select * from cord order by id") == cords
 
     expect admin().patch("/servers/{db_server}", `{"name":"renamed"}`).status() == 200
@@ -127,7 +131,7 @@ test "an order is refused as its removal would be, except that naming a cord twi
     expect twice.status() == 400 and twice.text_at("field") == "moves"
     expect post_order(99, []).status() == 404
 
-    expect admin().patch("/supplies/{supply_e}", `{"has_generator":false}`).status() == 200
+    set_generator(supply_e, false)
     expect_refused("loses_generator", () => post_order(bay.a, bay.usual_moves()))
   })
 }
@@ -146,6 +150,109 @@ test "an open order stops proposals, removals and orders in its own rack alone" 
     expect admin().get("/strips/{far[0]}/proposal").status() == 200
     expect remove_strip(far[0], []).status() == 200
     expect post_order(far[1], []).status() == 201
+  })
+}
+
+// ## Doing steps and finishing
+
+// Each step's `done` or `blocked`.
+fn flags(order: Reply, name: Str) -> List<Bool> {
+  List.filled_by(order.int_at("steps.size"), at => order.json_at("steps.{at}.{name}") == "true")
+}
+
+fn shown(order: Int) -> Reply { admin().get("/work-orders/{order}") }
+
+fn Bay.stopped_by(self, supply_id: Int) -> List<Text> {
+  names_in(@site.ann.client.get("/supplies/{supply_id}/outage"))
+}
+
+fn expect_finished(order: Int, cord_ids: [Int]) {
+  for id in cord_ids { expect post_done(order, id).status() == 200 }
+  expect post_finish(order).text_at("state") == "finished"
+}
+
+test "the register follows an order's steps, and the order outlasts its strip" {
+  with_bay(bay => {
+    order = bay.open_usual()
+    expect bay.stopped_by(supply_a) == ["db"]
+    expect_refused("cords_left", () => post_finish(order))
+
+    first = post_done(order, db_on_a)
+    expect first.status() == 200 and flags(first, "done") == [false, true]
+    expect bay.stopped_by(supply_a).is_empty() and bay.stopped_by(supply_e) == ["db"]
+    expect_refused("cords_left", () => post_finish(order))
+
+    rows = all_rows()
+    again = post_done(order, db_on_a)
+    expect again.status() == 200 and again.body == first.body and all_rows() == rows
+
+    expect_finished(order, [web_on_a])
+    expect admin().get("/strips/{bay.a}").status() == 404
+    expect admin().delete("/supplies/{supply_a}").status() == 204
+    finished = shown(order)
+    expect finished.text_at("state") == "finished" and finished.text_at("strip_name") == "a"
+    expect flags(finished, "done") == [true, true]
+
+    expect_refused("order_closed", () => post_cancel(order))
+    expect_refused("order_closed", () => post_finish(order))
+    for id in [db_on_a, web_on_b] { expect_refused("order_closed", () => post_done(order, id)) }
+    expect post_done(99, db_on_a).status() == 404 and post_finish(99).status() == 404
+  })
+}
+
+test "an order with no moves can be finished at once" {
+  with_bay(bay => expect_finished(bay.open([]), []))
+}
+
+test "a server that was wholly on the strip gets no backup from a step that's done" {
+  with_bay(bay => {
+    bay.add_server("web", [(bay.a, 1), (bay.a, 2)])
+    expect_finished(bay.open([(1, bay.b, 1), (2, bay.b, 2)]), each([1, 2], [2, 1]))
+  })
+}
+
+test "a step is blocked while it would take its cord off a generator" {
+  with_bay(bay => {
+    order = bay.open_usual()
+    set_generator(supply_e, false)
+    expect flags(shown(order), "blocked") == [true, true]
+    for id in [web_on_a, db_on_a] {
+      expect_refused("loses_generator", () => post_done(order, id))
+    }
+
+    set_generator(supply_e, true)
+    expect flags(shown(order), "blocked") == [false, false]
+    expect_finished(order, [web_on_a, db_on_a])
+  })
+}
+
+test "a generator that the strip gains blocks a step too, unless it's done or its order is closed" {
+  with_bay(bay => {
+    for id in [supply_a, supply_e] { set_generator(id, false) }
+    order = bay.open_usual()
+    expect post_done(order, web_on_a).status() == 200
+
+    set_generator(supply_a, true)
+    expect flags(post_done(order, web_on_a), "blocked") == [false, true]
+    expect_refused("loses_generator", () => post_done(order, db_on_a))
+    expect flags(post_cancel(order), "blocked") == [false, false]
+  })
+}
+
+test "an order outlasts a restart, and loses only the remaining steps of a deleted server" {
+  with_bay(bay => {
+    order = bay.open_usual()
+    before = post_done(order, web_on_a)
+    expect_refused("no_such_step", () => post_done(order, web_on_b))
+
+    kill()
+    start([])
+    expect shown(order).body == before.body
+
+    for id in [web_server, db_server] { expect admin().delete("/servers/{id}").status() == 204 }
+    expect shown(order).json_at("steps") == "[{before.json_at("steps.0")}]"
+    expect_refused("no_such_step", () => post_done(order, db_on_a))
+    expect_finished(order, [web_on_a])
   })
 }
 

@@ -4,6 +4,8 @@ import server/db { Tx }
 import server/http
 import server/verbs { Verbs }
 import ./access { User, Writer }
+import ./plans { Plan }
+import ./stored_orders
 import ./stored_racks
 import ./wiring { Move, Rack }
 
@@ -32,12 +34,17 @@ fn move_cord(writer: Writer, edit tx: Tx, id: Int, to: Destination) -> Move {
     stored_racks.rack_of_cord failed _
       or stored_racks.load_for_change failed _
       or Rack.move failed _
+      or stored_orders.open_plan failed _
+      or Plan.check_move failed _
   }
 
   rack_id = stored_racks.rack_of_cord(writer.staff, edit tx, id)
   var rack = stored_racks.load_for_change(writer, edit tx, rack_id)
   move = Move { cord_id: id, strip_id: to.strip_id, outlet: to.outlet }
   rack.move(move, to.may_lose_generator) catch refusal { fail refusal.obstacle.as_error() }
+  if stored_orders.open_plan(writer.staff, edit tx, rack_id) is some(plan) {
+    plan.check_move(rack, id)
+  }
 
   stored_racks.save_move(writer, edit tx, move)
   move

@@ -25,6 +25,35 @@ fn Plan.rewound(self, rack: Rack) -> Rack {
   before
 }
 
+// Whether the remaining steps would be accepted as a removal, generators aside.
+fn Plan.fits(self, rack: Rack) -> Bool {
+  before = @rewound(rack)
+  var after = copy rack
+  for move in @remaining {
+    removal.make_move(before, edit after, @strip_id, move, may_lose_generator: true) catch _ {
+      return false
+    }
+  }
+
+  removal.cords_on(after, @strip_id).is_empty()
+}
+
+// `changed` is the rack as a change that keeps every other rule would leave it.
+pub fn Plan.check_change(self, changed: Rack) {
+  if not @fits(changed) {
+    fail error.conflict("The rack's open work order could no longer be finished.", code: "reserved")
+  }
+}
+
+// The same, for a change that's a single move of this cord.
+pub fn Plan.check_move(self, changed: Rack, cord_id: Int) {
+  if @done.has(cord_id) or @remaining.any(move => move.cord_id == cord_id) {
+    fail error.conflict("That cord has a step in an open work order.", code: "reserved")
+  }
+
+  @check_change(changed)
+}
+
 // Returns the move to save for this cord, or none if its step has been done already.
 pub fn Plan.judge_step(self, rack: Rack, cord_id: Int) -> Move? {
   if @done.has(cord_id) { return none }

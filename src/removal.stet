@@ -153,9 +153,15 @@ pub fn backup_of(rack: Rack, strip_id: Int, server_id: Int) -> Int? {
 }
 
 // `before` is the rack as the removal found it, and `rack` is what its moves so far have left.
-pub fn make_move(before: Rack, edit rack: Rack, strip_id: Int, move: Move) {
+pub fn make_move(
+  before: Rack,
+  edit rack: Rack,
+  strip_id: Int,
+  move: Move,
+  may_lose_generator: Bool = false,
+) {
   spec next = with_move(old rack, move)
-  spec was_partway = is_partway(before, old rack, strip_id)
+  spec was_partway = is_partway(before, old rack, strip_id) and not may_lose_generator
   spec is_on_strip = (old rack).cords.get(move.cord_id)?.strip_id == strip_id
   claim if was_partway and succeeds { identical(rack, next) and is_partway(before, next, strip_id) }
   claim if was_partway and is_safe(old rack) {
@@ -179,7 +185,7 @@ pub fn make_move(before: Rack, edit rack: Rack, strip_id: Int, move: Move) {
     is_on_generator(rack, now)
   }
 
-  rack.move(move) catch refusal { fail RemovalError.refused(refusal) }
+  rack.move(move, may_lose_generator) catch refusal { fail RemovalError.refused(refusal) }
 
   // This comes last, so that a move that breaks another rule too is given that reason.
   backup = backup_of(before, strip_id, before.cords[move.cord_id].server_id)

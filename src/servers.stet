@@ -152,6 +152,10 @@ fn add_server(writer: Writer, edit tx: Tx, new: NewServer) -> Created<ServerRow>
     stored_racks.add_cord(writer, edit tx, new.rack_id, id, cord)
   }
 
+  if stored_orders.open_plan(writer.staff, edit tx, new.rack_id) is some(plan) {
+    plan.check_change(rack)
+  }
+
   Created(added)
 }
 
@@ -168,10 +172,16 @@ data EditableServer is Row { id: Int, terms: Terms }
 // The database's rules answer with 409 if a strip can't take the watts, or the cords can't keep
 // the promise.
 fn change_server(writer: Writer, edit tx: Tx, id: Int, patch: http.Patch<Terms>) -> ServerRow {
-  _ = lock_rack_of(writer, edit tx, id)
+  rack_id = lock_rack_of(writer, edit tx, id)
   servers = access.writable_servers(writer)
   was = error.found(tx.find<EditableServer>(servers, id))
   tx.save(servers, was, EditableServer { id, terms: patch.applied_to(was.terms) })
+  if stored_orders.open_plan(writer.staff, edit tx, rack_id) is some(plan) {
+    // The database's rules would otherwise wait for the commit, and their refusals come first.
+    tx.execute("set constraints all immediate")
+    plan.check_change(stored_racks.load(writer.staff, edit tx, rack_id))
+  }
+
   error.found(tx.find<ServerRow>(servers, id))
 }
 

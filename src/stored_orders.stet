@@ -73,6 +73,10 @@ fn find_open(staff: Staff<User>, edit tx: Tx, rack_id: Int) -> OrderRow? {
   )
 }
 
+pub fn open_plan(staff: Staff<User>, edit tx: Tx, rack_id: Int) -> Plan? {
+  plan_of(staff, edit tx, try find_open(staff, edit tx, rack_id))
+}
+
 // Nobody should work on two strips of a rack at once.
 pub fn check_none_open(staff: Staff<User>, edit tx: Tx, rack_id: Int) {
   if find_open(staff, edit tx, rack_id) is some(order) {

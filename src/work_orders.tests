@@ -7,8 +7,8 @@ import server/test_db
 import ./database
 import ./main
 import ./requests {
-  Site, add_account, add_rack, add_supply, admin, admin_token, names_in, post_cancel, post_done,
-  post_finish, post_order, post_strip, remove_strip,
+  Site, add_account, add_rack, add_supply, admin, admin_token, move_cord, names_in, post_cancel,
+  post_done, post_finish, post_order, post_strip, remove_strip,
 }
 
 with scenarios
@@ -256,7 +256,125 @@ test "an order outlasts a restart, and loses only the remaining steps of a delet
   })
 }
 
+// ## Holding the room
+
+fn Bay.post_small(self, strip_id: Int, outlet: Int, watts: Int = 200) -> Reply {
+  @site.post_server("small {strip_id} {outlet}", [(strip_id, outlet)], watts)
+}
+
+fn patch_server(id: Int, body: Str) -> Reply { admin().patch("/servers/{id}", body) }
+
+test "an order holds its outlets, its watts and its strip, and leaves the rest free" {
+  with_bay(bay => {
+    order = bay.open_usual()
+    expect_refused("reserved", () => bay.post_small(bay.c, 1))
+    expect_refused("reserved", () => bay.post_small(bay.a, 3))
+    expect_refused("reserved", () => bay.post_small(bay.c, 3, 201))
+    expect_refused("reserved", () => patch_server(db_server, `{"watts":601}`))
+    expect_refused("reserved", () => move_cord(web_on_b, bay.c, 3))
+    expect_refused("overload", () => bay.post_small(bay.c, 3, 1001))
+    expect_refused("outlet_taken", () => bay.post_small(bay.a, 1))
+
+    expect bay.post_small(bay.c, 3).status() == 201
+    expect_finished(order, [web_on_a, db_on_a])
+    expect admin().get("/strips/{bay.c}").int_at("load_watts") == 1000
+  })
+}
+
+test "a cord that has a step can't be moved singly, even along its strip or once it's done" {
+  with_bay(bay => {
+    order = bay.open_usual()
+    for (strip, outlet) in [(bay.b, 2), (bay.a, 3), (bay.a, 2), (bay.c, 2)] {
+      expect_refused("reserved", () => move_cord(db_on_a, strip, outlet))
+    }
+
+    expect post_done(order, db_on_a).status() == 200
+    expect_refused("reserved", () => move_cord(db_on_a, bay.b, 2))
+    expect_finished(order, [web_on_a])
+    expect move_cord(db_on_a, bay.b, 2).status() == 200
+  })
+}
+
+fn Bay.send_bad_changes(self) -> List<(Int, Text)> {
+  [
+    patch_server(1, `{"watts":1501}`),
+    patch_server(1, `{"needs_two_supplies":true}`),
+    patch_server(1, `{"watts":501,"name":"db"}`),
+    @site.post_server("db", [(@c, 1)]),
+    @site.post_server("late", [(@c, 1), (@b, 1)]),
+    move_cord(1, @b, 1),
+  ].map(reply => (reply.status(), reply.body))
+}
+
+test "a change that an older rule refuses too gets the reply that it would get with no order" {
+  with_bay(bay => {
+    bay.add_server("web", [(bay.a, 1), (bay.a, 2)])
+    bay.add_server("db", [(bay.b, 1)])
+    without_order = bay.send_bad_changes()
+    expect without_order.all(((status, _)) => status == 409)
+    _ = bay.open([(1, bay.c, 1), (2, bay.c, 2)])
+    rows = all_rows()
+    expect bay.send_bad_changes() == without_order and all_rows() == rows
+  })
+}
+
+test "a server can't be promised two supplies that the remaining steps would take away" {
+  with_bay(bay => {
+    bay.add_server("web", [(bay.a, 1), (bay.a, 2)])
+    order = bay.open([(1, bay.b, 1), (2, bay.b, 2)])
+    expect post_done(order, 1).status() == 200
+    expect_refused("reserved", () => patch_server(1, `{"needs_two_supplies":true}`))
+    expect_finished(order, [2])
+  })
+}
+
+test "a single move can't make a step's destination its server's backup" {
+  with_bay(bay => {
+    bay.add_server("web", [(bay.a, 1), (bay.b, 1), (bay.c, 1)])
+    order = bay.open([(1, bay.b, 2)])
+    expect_refused("reserved", () => move_cord(3, bay.b, 3))
+    expect move_cord(3, bay.c, 2).status() == 200
+    expect_finished(order, [1])
+  })
+}
+
+test "a cord whose step is done doesn't hide its server's backup" {
+  with_bay(bay => {
+    bay.add_server("web", [(bay.a, 1), (bay.a, 2), (bay.b, 1), (bay.c, 1)])
+    order = bay.open([(1, bay.c, 2), (2, bay.b, 2)])
+    expect post_done(order, 1).status() == 200
+    expect_refused("reserved", () => move_cord(4, bay.b, 3))
+  })
+}
+
+test "a blocked step keeps its room, and stops nothing else" {
+  with_bay(bay => {
+    _ = bay.open_usual()
+    set_generator(supply_e, false)
+    expect_refused("reserved", () => bay.post_small(bay.c, 1))
+    expect_refused("reserved", () => bay.post_small(bay.c, 3, 201))
+    expect bay.post_small(bay.c, 3).status() == 201
+    expect patch_server(db_server, `{"watts":300}`).status() == 200
+    expect move_cord(web_on_b, bay.b, 2).status() == 200
+  })
+}
+
 // ## Cancelling and listing
+
+test "cancelling releases the room, and keeps the moves that were done" {
+  with_bay(bay => {
+    order = bay.open_usual()
+    expect post_done(order, web_on_a).status() == 200
+    expect flags(post_cancel(order), "done") == [true, false]
+    expect_refused("order_closed", () => post_done(order, db_on_a))
+    for (strip, at, cord_id) in [(bay.c, 0, web_on_a), (bay.b, 0, web_on_b), (bay.a, 1, db_on_a)] {
+      expect admin().get("/strips/{strip}").int_at("outlets.{at}.cord_id") == cord_id
+    }
+
+    expect bay.post_small(bay.c, 2).status() == 201
+    expect admin().get("/strips/{bay.a}/proposal").status() == 200
+  })
+}
 
 test "a cancelled order frees its rack, and is kept whatever is deleted afterward" {
   with_bay(bay => {

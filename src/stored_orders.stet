@@ -77,6 +77,23 @@ pub fn open_plan(staff: Staff<User>, edit tx: Tx, rack_id: Int) -> Plan? {
   plan_of(staff, edit tx, try find_open(staff, edit tx, rack_id))
 }
 
+pub data Reservation is Row { outlet: Int, cord_id: Int, watts: Int }
+
+// The strip's outlets that the remaining steps of its rack's open order will take.
+pub fn reservations(
+  staff: Staff<User>,
+  edit tx: Tx,
+  rack_id: Int,
+  strip_id: Int,
+) -> List<Reservation> {
+  order = find_open(staff, edit tx, rack_id) else return []
+  tx.all<Reservation>("""
+    select work_step.outlet, work_step.cord_id, server.watts
+    from {access.work_steps(staff)} join {access.servers(staff)} on server.id = work_step.server_id
+    where work_step.order_id = {order.id} and work_step.strip_id = {strip_id} and not work_step.done
+    """)
+}
+
 // Nobody should work on two strips of a rack at once.
 pub fn check_none_open(staff: Staff<User>, edit tx: Tx, rack_id: Int) {
   if find_open(staff, edit tx, rack_id) is some(order) {

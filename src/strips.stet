@@ -9,6 +9,7 @@ import server/row_ids { Id }
 import server/verbs { Verbs }
 import ./access { Strips, User, Writer }
 import ./inputs { Name, Paging }
+import ./stored_orders
 import ./wiring { Plug, Watts }
 
 pub fn add_routes(edit router: http.Router<User>) {
@@ -34,29 +35,40 @@ fn list_strips(staff: Staff<User>, filter: Filter, paging: Paging) -> Page<Strip
   db.page<StripRow>(rows, "id", paging.page())
 }
 
-// The last three are left out if the outlet is free.
+// A free outlet has none of the optional fields, and a reserved one has only `reserved_for`.
 data OutletView is Json, Row {
   number: Int,
   plug: Plug,
   cord_id: Int?,
   server_id: Int?,
   watts: Int?,
+  reserved_for: Int?,
 }
 
-data StripView is Json { strip: format.Flat<StripRow>, load_watts: Int, outlets: List<OutletView> }
+data StripView is Json {
+  strip: format.Flat<StripRow>,
+  load_watts: Int,
+  reserved_watts: Int,
+  outlets: List<OutletView>,
+}
 
 fn show_strip(staff: Staff<User>, edit tx: Tx, id: Int) -> StripView {
   strip = error.found(tx.find<StripRow>(access.strips(staff), id))
-  outlets = tx.all<OutletView>("""
-    select outlet.number, outlet.plug, cord.id as cord_id, cord.server_id, server.watts
+  var outlets = tx.all<OutletView>("""
+    select outlet.number, outlet.plug, cord.id as cord_id, cord.server_id, server.watts,
+      null::bigint as reserved_for
     from {access.outlets(staff)}
     left join {access.cords(staff)} on cord.strip_id = outlet.strip_id and cord.outlet = outlet.number
     left join {access.servers(staff)} on server.id = cord.server_id
     where outlet.strip_id = {id} order by outlet.number
     """)
 
+  reservations = stored_orders.reservations(staff, edit tx, strip.rack_id, id)
+  for each in reservations { outlets[each.outlet - 1].reserved_for = each.cord_id }
+  reserved_watts = reservations.sum(each => each.watts)
+
   load_watts = outlets.filter_map(outlet => outlet.watts).sum()
-  StripView { strip: format.Flat(strip), load_watts, outlets }
+  StripView { strip: format.Flat(strip), load_watts, reserved_watts, outlets }
 }
 
 const max_outlets = 128

@@ -162,6 +162,12 @@ fn flags(order: Reply, name: Str) -> List<Bool> {
 
 fn shown(order: Int) -> Reply { admin().get("/work-orders/{order}") }
 
+// Strip c's `load_watts` and `reserved_watts`.
+fn Bay.watts_on_c(self) -> (Int, Int) {
+  strip = admin().get("/strips/{@c}")
+  (strip.int_at("load_watts"), strip.int_at("reserved_watts"))
+}
+
 fn Bay.stopped_by(self, supply_id: Int) -> List<Text> {
   names_in(@site.ann.client.get("/supplies/{supply_id}/outage"))
 }
@@ -174,12 +180,13 @@ fn expect_finished(order: Int, cord_ids: [Int]) {
 test "the register follows an order's steps, and the order outlasts its strip" {
   with_bay(bay => {
     order = bay.open_usual()
-    expect bay.stopped_by(supply_a) == ["db"]
+    expect bay.stopped_by(supply_a) == ["db"] and bay.watts_on_c() == (0, 800)
     expect_refused("cords_left", () => post_finish(order))
 
     first = post_done(order, db_on_a)
     expect first.status() == 200 and flags(first, "done") == [false, true]
     expect bay.stopped_by(supply_a).is_empty() and bay.stopped_by(supply_e) == ["db"]
+    expect bay.watts_on_c() == (400, 400)
     expect_refused("cords_left", () => post_finish(order))
 
     rows = all_rows()
@@ -247,10 +254,12 @@ test "an order outlasts a restart, and loses only the remaining steps of a delet
 
     kill()
     start([])
-    expect shown(order).body == before.body
+    expect shown(order).body == before.body and bay.watts_on_c() == (400, 400)
+    expect admin().get("/strips/{bay.c}").int_at("outlets.1.reserved_for") == db_on_a
 
     for id in [web_server, db_server] { expect admin().delete("/servers/{id}").status() == 204 }
     expect shown(order).json_at("steps") == "[{before.json_at("steps.0")}]"
+    expect bay.watts_on_c() == (0, 0)
     expect_refused("no_such_step", () => post_done(order, db_on_a))
     expect_finished(order, [web_on_a])
   })
@@ -263,6 +272,30 @@ fn Bay.post_small(self, strip_id: Int, outlet: Int, watts: Int = 200) -> Reply {
 }
 
 fn patch_server(id: Int, body: Str) -> Reply { admin().patch("/servers/{id}", body) }
+
+test "a strip shows which cords its outlets are reserved for, and what they draw now" {
+  with_bay(bay => {
+    order = bay.open_usual()
+    expect admin()
+      .get("/strips/{bay.c}")
+      .json_at("outlets")
+      .starts_with(
+        `[{"number":1,"plug":"c14","reserved_for":1},{"number":2,"plug":"c14","reserved_for":3},`
+          + `{"number":3,"plug":"c14"},`
+      )
+
+    for id in [bay.a, bay.b] {
+      strip = admin().get("/strips/{id}")
+      expect strip.int_at("reserved_watts") == 0 and not strip.contains("reserved_for")
+    }
+
+    expect patch_server(db_server, `{"watts":600}`).status() == 200
+    expect bay.watts_on_c() == (0, 1000)
+    expect post_done(order, web_on_a).status() == 200
+    expect admin().get("/strips/{bay.c}").json_at("outlets.0")
+      == `{"number":1,"plug":"c14","cord_id":1,"server_id":1,"watts":400}`
+  })
+}
 
 test "an order holds its outlets, its watts and its strip, and leaves the rest free" {
   with_bay(bay => {
@@ -365,7 +398,7 @@ test "cancelling releases the room, and keeps the moves that were done" {
   with_bay(bay => {
     order = bay.open_usual()
     expect post_done(order, web_on_a).status() == 200
-    expect flags(post_cancel(order), "done") == [true, false]
+    expect flags(post_cancel(order), "done") == [true, false] and bay.watts_on_c() == (400, 0)
     expect_refused("order_closed", () => post_done(order, db_on_a))
     for (strip, at, cord_id) in [(bay.c, 0, web_on_a), (bay.b, 0, web_on_b), (bay.a, 1, db_on_a)] {
       expect admin().get("/strips/{strip}").int_at("outlets.{at}.cord_id") == cord_id

@@ -803,6 +803,19 @@ test "the server agrees with a plain model of the rules" {
   })
 }
 
+test "the server agrees with the model while work orders come and go" {
+  set_time_limit(5m)
+  seed = each(0..12)
+  with_server(() => {
+    var model = Model.new(seed)
+    for _ in 0..25 {
+      for _ in 0..8 { model.take_turn_with_orders() }
+      model.expect_same_order()
+      model.expect_same_answers()
+    }
+  })
+}
+
 // ## Who may do what
 
 fn set_up_customer(name: Str) -> Customer {

@@ -3,14 +3,24 @@
 import random
 import server/scenarios { Reply }
 import ./requests {
-  Site, accept_proposal, add_site, add_supply, admin, move_cord, names_in, post_strip, remove_strip,
+  Site, accept_proposal, add_site, add_supply, admin, move_cord, names_in, post_cancel, post_done,
+  post_finish, post_order, post_strip, remove_strip,
 }
 
 // Every strip has 1000 watts, and four outlets, of which the first three take a c14.
 data Strip { id: Int, supply: Int }
 data Cord { id: Int, strip: Int, outlet: Int }
 data Server { id: Int, name: Text, watts: Int, is_promised: Bool, cords: List<Cord> }
-data Records { strips: List<Strip>, servers: List<Server> = [] }
+data Step { from: Cord, to: Cord, is_done: Bool = false }
+data Order { id: Int, strip: Int, steps: List<Step> }
+
+// `generators` has the supplies that have one, and `order` is the one that's open.
+data Records {
+  strips: List<Strip>,
+  generators: Set<Int>,
+  servers: List<Server> = [],
+  order: Order? = none,
+}
 
 fn Records.supply_of(self, cord: Cord) -> Int? {
   @strips.first_where(strip => strip.id == cord.strip)?.supply
@@ -31,12 +41,27 @@ fn Records.keeps_rules(self) -> Bool {
     )
 }
 
-// The backup of the server that has this cord, if the cord's strip were to be removed.
+fn Records.has_step(self, cord: Cord) -> Bool {
+  @order is some(order) and order.steps.any(step => step.from.id == cord.id)
+}
+
+// The backup of the server that has this cord, if the cord's strip were to be removed. A cord that
+// an open order has moved counts as still on it.
 fn Records.backup_of(self, cord: Cord) -> Int? {
   server = try @servers.first_where(server => server.cords.has(cord))
-  others = server.cords.filter(other => other.strip != cord.strip)
+  others = server.cords.filter(other => other.strip != cord.strip and not @has_step(other))
   [supply] = Set.of(others.filter_map(other => @supply_of(other))).keys() else return none
   if supply == @supply_of(cord) { none } else { supply }
+}
+
+// Whether the remaining steps would be accepted as a removal, generators aside.
+fn Records.leaves_room(self) -> Bool {
+  order = @order else return true
+  remaining = order.steps.filter(step => not step.is_done)
+  var after = copy self
+  for step in remaining { after.replace_cord(step.to) }
+  after.strips.retain(strip => strip.id != order.strip)
+  after.keeps_rules() and remaining.all(step => @supply_of(step.to) != @backup_of(step.from))
 }
 
 pub type Model { site: Site, supplies: List<Int>, records: Records, rng: random.Rng, turn: Int = 0 }
@@ -50,14 +75,15 @@ pub fn Model.new(seed: Int) -> Model {
 
   Model {
     supplies: [site.a, site.b, add_supply("C")],
-    records: Records { strips },
+    records: Records { strips, generators: Set.of([site.a]) },
     rng: random.new(seed),
     site,
   }
 }
 
-// Only supply A has a generator.
-fn Model.has_generator(self, cord: Cord) -> Bool { @records.supply_of(cord) == @site.a }
+fn Model.has_generator(self, cord: Cord) -> Bool {
+  @records.supply_of(cord) is some(supply) and @records.generators.has(supply)
+}
 
 fn Model.any_outlet(edit self, id: Int) -> Cord {
   strip = @rng.choice(@records.strips)?.id else 0
@@ -70,8 +96,11 @@ fn Model.expect_verdict(
   reply: Reply,
   take after: Records,
   is_allowed: Bool = true,
+  has_step: Bool = false,
 ) -> Bool {
-  is_accepted = is_allowed and after.keeps_rules()
+  keeps_older_rules = is_allowed and after.keeps_rules()
+  is_accepted = keeps_older_rules and after.leaves_room() and not has_step
+  expect reply.contains(`"reserved"`) == (keeps_older_rules and not is_accepted)
   expect if is_accepted { reply.status() is 200 | 201 | 204 } else { reply.status() == 409 }
   if is_accepted { @records = after }
   is_accepted
@@ -98,8 +127,12 @@ fn Model.change_server(edit self) {
   at = @rng.below(after.servers.size)
   path = "/servers/{after.servers[at].id}"
   if @rng.chance(0.2) {
-    after.servers.remove(at)
-    _ = @expect_verdict(admin().delete(path), after)
+    deleted = after.servers.remove(at)
+    if edit after.order is some(order) {
+      order.steps.retain(step => step.is_done or not deleted.cords.has(step.from))
+    }
+
+    expect @expect_verdict(admin().delete(path), after)
     return
   }
 
@@ -127,6 +160,7 @@ fn Model.move_cord(edit self) {
     move_cord(was.id, moved.strip, moved.outlet, may_lose_generator),
     after,
     is_allowed,
+    has_step: @records.has_step(was),
   )
 }
 
@@ -197,6 +231,98 @@ pub fn Model.take_turn(edit self) {
     else => @retire_strip()
   }
 }
+
+// ## Work orders
+
+fn Model.switch_generator(edit self) {
+  supply = @supplies[@rng.below(@supplies.size)]
+  has_one = not @records.generators.has(supply)
+  expect admin().patch("/supplies/{supply}", "\{\"has_generator\":{has_one}}").status() == 200
+  if has_one { @records.generators.add(supply) } else { @records.generators.swap_remove(supply) }
+}
+
+// Sends each of a strip's cords to a free outlet that's chosen at random.
+fn Model.open_order(edit self) {
+  cords = @records.servers.flat_map(server => server.cords)
+  strip = @rng.choice(cords)?.strip else return
+  var free = @records.strips
+    .flat_map(each => [1, 2, 3].map(outlet => (each.id, outlet)))
+    .filter(place => place.0 != strip and not cords.any(cord => (cord.strip, cord.outlet) == place))
+  @rng.shuffle(edit free)
+
+  var steps = List<Step>()
+  for from in cords.filter(cord => cord.strip == strip) {
+    (to, outlet) = free.pop() else break
+    steps.push(Step { from, to: Cord { id: from.id, strip: to, outlet } })
+  }
+
+  reply = post_order(strip, steps.map(step => (step.to.id, step.to.strip, step.to.outlet)))
+  id = if reply.status() == 201 { reply.int_at("id") } else { 0 }
+  after = Records { ..@records, order: Order { id, strip, steps } }
+  is_allowed = after.leaves_room() and not steps.any(step => @is_blocked(step))
+  _ = @expect_verdict(reply, after, is_allowed)
+}
+
+fn Model.is_blocked(self, step: Step) -> Bool {
+  not step.is_done and @has_generator(step.from) and not @has_generator(step.to)
+}
+
+// Only a blocked step may be refused, whatever has happened since the order was opened.
+fn Model.do_step(edit self, order: Order) {
+  if order.steps.is_empty() { return }
+  at = @rng.below(order.steps.size)
+  step = order.steps[at]
+  var after = copy @records
+  after.replace_cord(step.to)
+  if edit after.order is some(changed) { changed.steps[at].is_done = true }
+  is_free = not @is_blocked(step)
+  expect @expect_verdict(post_done(order.id, step.to.id), after, is_free) == is_free
+}
+
+fn Model.finish_order(edit self, order: Order) {
+  strips = @records.strips.filter(strip => strip.id != order.strip)
+  expect @expect_verdict(post_finish(order.id), Records { ..@records, strips, order: none })
+    == order.steps.all(step => step.is_done)
+}
+
+pub fn Model.take_turn_with_orders(edit self) {
+  @turn += 1
+  if @records.strips.size < 5 { return @add_strip() }
+  order = copy @records.order
+  match @rng.below(20) {
+    0..=3 => @add_server()
+    4..=6 => @change_server()
+    7..=11 => @move_cord()
+    12 => @switch_generator()
+    _ if order is none => @open_order()
+    13..=16 => @do_step(order else return)
+    17..=18 => @finish_order(order else return)
+    else => expect @expect_verdict(post_cancel(order?.id else return), Records {
+      ..@records,
+      order: none,
+    })
+  }
+}
+
+pub fn Model.expect_same_order(self) {
+  order = @records.order else return
+  shown = admin().get("/work-orders/{order.id}")
+  expect shown.int_at("steps.size") == order.steps.size
+  for at, step in order.steps {
+    expect shown.int_at("steps.{at}.cord_id") == step.from.id
+    expect shown.json_at("steps.{at}.done") == "{step.is_done}"
+    expect shown.json_at("steps.{at}.blocked") == "{@is_blocked(step)}"
+  }
+
+  for strip in @records.strips {
+    coming = order.steps.filter(step => not step.is_done and step.to.strip == strip.id)
+    expect admin().get("/strips/{strip.id}").int_at("reserved_watts") == @records.servers.sum(
+      server => server.watts * coming.count(step => server.cords.has(step.from))
+    )
+  }
+}
+
+// ## Comparing the answers
 
 fn Model.stopped(self, is_dead: fn(Cord) -> Bool) -> List<Text> {
   @records.servers.filter(server => server.cords.all(is_dead)).map(server => server.name)

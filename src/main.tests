@@ -12,7 +12,7 @@ import server/two_worlds
 import ./model { Model }
 import ./requests {
   Account, Site, accept_proposal, add_account, add_rack, add_site, add_supply, admin, admin_token,
-  move_cord, names_in, post_strip, remove_strip, removal_of, with_token,
+  move_cord, names_in, post_done, post_order, post_strip, remove_strip, removal_of, with_token,
 }
 import ./wiring { Plug }
 
@@ -77,6 +77,7 @@ fn all_rows() -> List<List<Text?>> {
     select account::text from account union all select supply::text from supply
     union all select rack::text from rack union all select strip::text from strip
     union all select server::text from server union all select cord::text from cord
+    union all select work_order::text from work_order union all select work_step::text from work_step
     order by 1
     """)
 }
@@ -103,7 +104,8 @@ test "a technician whose token is replaced can't take the account back with a sl
   })
 }
 
-// One request to each route that writes. They suit `add_site`, with a server on a1.
+// One request to each route that writes. They suit `add_site`, with a server on a1, and
+// `add_order_elsewhere`.
 const every_write: List<(Str, Str, Str)> = [
   ("POST", "/accounts", `{"name":"accomplice","role":"technician"}`),
   ("POST", "/accounts/2/token", "\{}"),
@@ -126,12 +128,27 @@ const every_write: List<(Str, Str, Str)> = [
   ("PATCH", "/servers/1", `{"watts":9}`),
   ("DELETE", "/servers/1", "\{}"),
   ("POST", "/cords/1/move", `{"strip_id":2,"outlet":1}`),
+  ("POST", "/strips/1/work-order", `{"moves":[{"cord_id":1,"strip_id":2,"outlet":1}]}`),
+  ("POST", "/work-orders/1/done", `{"cord_id":2}`),
+  ("POST", "/work-orders/1/finish", "\{}"),
+  ("POST", "/work-orders/1/cancel", "\{}"),
 ]
+
+// Opens order 1 in a rack of its own, and does its only step.
+fn add_order_elsewhere(site: Site) {
+  rack = add_rack("elsewhere")
+  strips = ["x", "y"].map(name => post_strip(name, rack, site.a).int_at("id"))
+  _ = Site { ..site, rack }.post_server("far", [(strips[0], 1)])
+  expect post_order(strips[0], [(2, strips[1], 1)]).status() == 201
+  expect post_done(1, 2).status() == 200
+}
 
 test "no route saves a request whose token was replaced while it was being sent" {
   (method, path, body) = every_write[each(0..every_write.size)]
   with_server(() => {
-    _ = add_site().post_server("web", [(1, 1)])
+    site = add_site()
+    _ = site.post_server("web", [(1, 1)])
+    add_order_elsewhere(site)
     _ = add_supply("C")
     tom = add_account("tom", "technician")
     slow = tom.client.with_slow_body(1s)

@@ -1,6 +1,7 @@
 // These tests run the real server beside an empty database, as those in main.tests do.
 import error
 import keys { FakeKeys }
+import tasks
 import server/db { Schema }
 import server/scenarios { Reply, kill, start }
 import server/test_db
@@ -8,7 +9,7 @@ import ./database
 import ./main
 import ./requests {
   Site, add_account, add_rack, add_supply, admin, admin_token, move_cord, names_in, post_cancel,
-  post_done, post_finish, post_order, post_strip, remove_strip,
+  post_done, post_finish, post_order, post_strip, remove_strip, removal_of,
 }
 
 with scenarios
@@ -473,5 +474,132 @@ test "the database refuses a second open order in a rack, and any change to a cl
       expect db.execute("update work_step set done = true where order_id = 2") == 2
       expect db.execute("delete from work_step where order_id = 2") == 2
     }
+  })
+}
+
+// ## Who may use an order
+
+test "a customer gets 403 from every route, even for an order that moves their own server" {
+  with_bay(bay => {
+    (order, ann) = (bay.open_usual(), bay.site.ann.client)
+    rows = all_rows()
+    replies = [
+      ann.post("/strips/{bay.a}/work-order", removal_of(bay.usual_moves())),
+      ann.post("/work-orders/{order}/done", `{"cord_id":1}`),
+      ann.post("/work-orders/{order}/finish", ""),
+      ann.post("/work-orders/{order}/cancel", ""),
+      ann.get("/work-orders/{order}"),
+      ann.get("/work-orders"),
+      ann.get("/strips/{bay.c}"),
+    ]
+
+    expect replies.all(reply => reply.status() == 403) and all_rows() == rows
+  })
+}
+
+// ## Technicians who act at the same time
+
+// Sends the requests at once, and returns whether each was accepted.
+fn at_once(first: concurrent fn() -> Reply, second: concurrent fn() -> Reply) -> (Bool, Bool) {
+  (a, b) = tasks.all(() => first().status(), () => second().status())
+  expect a is 200 | 201 | 204 | 409 and b is 200 | 201 | 204 | 409
+  (a != 409, b != 409)
+}
+
+test "an order isn't opened beside another order, or a change that takes its room" {
+  rival = each(0..5)
+  with_bay(bay => {
+    bay.wire_as_usual()
+    (is_open, rival_won) = at_once(
+      () => post_order(bay.a, bay.usual_moves()),
+      () => match rival {
+        0 => post_order(bay.b, [(web_on_b, bay.c, 3)])
+        1 => remove_strip(bay.c, [])
+        2 => bay.post_small(bay.c, 1)
+        3 => patch_server(db_server, `{"watts":601}`)
+        else => move_cord(db_on_a, bay.b, 2)
+      },
+    )
+
+    expect is_open != rival_won
+    if is_open { expect_finished(listed("")[0], [web_on_a, db_on_a]) }
+  })
+}
+
+test "an order that's opened as a server is deleted has no step for it" {
+  with_bay(bay => {
+    bay.wire_as_usual()
+    (is_open, is_deleted) = at_once(
+      () => post_order(bay.a, bay.usual_moves()),
+      () => admin().delete("/servers/{db_server}"),
+    )
+    expect is_deleted
+    if is_open { expect_finished(listed("")[0], [web_on_a]) }
+  })
+}
+
+test "steps that are done at once are all accepted, even if one is sent twice" {
+  with_bay(bay => {
+    order = bay.open_usual()
+    cord_ids = [web_on_a, db_on_a, db_on_a]
+    expect tasks.map_index(3, at => post_done(order, cord_ids[at]).status()) == [200, 200, 200]
+    expect bay.watts_on_c() == (800, 0)
+
+    (is_finished, is_cancelled) = at_once(() => post_finish(order), () => post_cancel(order))
+    expect is_finished != is_cancelled
+    expect admin().get("/strips/{bay.a}").status() == if is_finished { 404 } else { 200 }
+  })
+}
+
+test "a step is done before its order is cancelled, or not at all" {
+  with_bay(bay => {
+    order = bay.open_usual()
+    (done, cancelled) = tasks.all(() => post_done(order, db_on_a), () => post_cancel(order))
+    is_done = done.status() == 200
+    expect is_done or done.text_at("code") == "order_closed"
+    expect flags(cancelled, "done") == [false, is_done] and shown(order).body == cancelled.body
+    expect bay.stopped_by(if is_done { supply_e } else { supply_a }) == ["db"]
+  })
+}
+
+// ## Crashes and lost replies
+
+// This runs many times, with a different fault each time.
+test "each of an order's writes is all or nothing, and can be retried" {
+  set_time_limit(5m)
+  faulty = each(0..3)
+  with_bay(bay => {
+    bay.add_server("web", [(bay.a, 1)])
+    for at, name in ["work-order", "done", "finish"] {
+      client = admin().with_header("idempotency-key", name)
+      path = if at == 0 { "/strips/{bay.a}/{name}" } else { "/work-orders/{listed("")[0]}/{name}" }
+      body = [removal_of([(1, bay.c, 1)]), `{"cord_id":1}`, ""][at]
+      if at == faulty { _ = simulate(() => client.post(path, body)) }
+
+      // Each pair has to agree: orders and steps, steps done and cords moved, finished and removed.
+      expect test_db.rows("""
+        select 1 where (select count(*) from work_order) = (select count(*) from work_step)
+          and (select count(*) from work_step where done)
+            = (select count(*) from cord where strip_id = {bay.c})
+          and (select count(*) from work_order where state = 'finished')
+            = 3 - (select count(*) from strip)
+        """).size
+        == 1
+      expect client.post(path, body).status() == if at == 0 { 201 } else { 200 }
+    }
+
+    expect listed("?state=finished").size == 1 and bay.watts_on_c() == (400, 0)
+  })
+}
+
+test "a repeat under the same key gets the first reply, even once the strip and server are gone" {
+  with_bay(bay => {
+    bay.wire_as_usual()
+    client = admin().with_header("idempotency-key", "k")
+    (path, body) = ("/strips/{bay.a}/work-order", removal_of(bay.usual_moves()))
+    first = client.post(path, body)
+    expect admin().delete("/servers/{db_server}").status() == 204
+    expect_finished(first.int_at("id"), [web_on_a])
+    expect client.post(path, body).body == first.body
   })
 }

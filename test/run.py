@@ -1,7 +1,7 @@
 #!/usr/bin/env python3
 # Runs two copies of the built server on one database. It retires a strip from the largest rack
 # that the limits allow, without backups and with them, and then has technicians retire strips
-# through both copies at once.
+# through both copies at once. They also carry out a work order in the largest rack.
 import http.client
 import json
 import os
@@ -94,10 +94,10 @@ def retire_from_largest_rack(customer, supplies):
         assert all("cord_id" in outlet for outlet in shown["outlets"])
 
 
-def retire_with_backups(customer, supplies):
+def add_rack_with_backups(name, customer, supplies):
     """The same, but each server has a second cord on B or C, which bars a third of the strips."""
     rng = random.Random(2)
-    rack = add("/racks", name="largest with backups")
+    rack = add("/racks", name=name)
     watts = [rng.randrange(80, 780) for _ in range(128)]
     old = add_strip(rack, "old", supplies[0], 1_000_000, 128)
 
@@ -115,10 +115,52 @@ def retire_with_backups(customer, supplies):
             add_server(customer, rack, f"beside {at} {first}", 1, outlets)
         for outlet, n in enumerate(backed, used + 1):
             servers.append(add_server(customer, rack, f"backed {n}", watts[n], [(old, n + 1), (strip, outlet)]))
+    return rack, old, servers
 
+
+def retire_with_backups(customer, supplies):
+    _, old, servers = add_rack_with_backups("largest with backups", customer, supplies)
     proposal = timed("proposal with backups", lambda: call("GET", f"/strips/{old}/proposal"))
     assert len(proposal["moves"]) == 128 and not proposal["unplaced"], proposal["unplaced"]
     timed("removal with backups", lambda: call("POST", f"/strips/{old}/removal", {"moves": proposal["moves"]}))
+    for server in servers:
+        assert len({cord["supply_id"] for cord in call("GET", f"/servers/{server}")["cords"]}) == 2
+
+
+def work_through_largest_order(owner, supplies):
+    """Sixteen technicians do 128 steps through both copies, and try to take each step's outlet."""
+    rack, old, servers = add_rack_with_backups("largest with an order", owner, supplies)
+    moves = call("GET", f"/strips/{old}/proposal")["moves"]
+    order = timed("opening", lambda: call("POST", f"/strips/{old}/work-order", {"moves": moves}))
+    path = f"/work-orders/{order['id']}"
+    assert len(timed("showing", lambda: call("GET", path, copy=1))["steps"]) == 128
+
+    def intrude(move, copy=0):
+        cords = [{"plug": "c14", "strip_id": move["strip_id"], "outlet": move["outlet"]}]
+        body = {"name": "intruder", "customer_id": owner, "rack_id": rack, "watts": 1,
+                "needs_two_supplies": False, "cords": cords}
+        return call("POST", "/servers", body, copy, statuses=(409,))["code"]
+
+    # Each of these is judged by trying all of the steps.
+    assert timed("new server", lambda: intrude(moves[-1])) == "reserved"
+    timed("change to a server", lambda: call("PATCH", f"/servers/{servers[0]}", {"watts": 1}))
+    strip = timed("strip", lambda: call("GET", f"/strips/{moves[0]['strip_id']}"))
+    staying = strip["outlets"][0]["cord_id"]
+    timed("single move", lambda: call("POST", f"/cords/{staying}/move", {"strip_id": strip["id"], "outlet": 1}))
+    timed("step", lambda: call("POST", f"{path}/done", {"cord_id": moves[0]["cord_id"]}))
+
+    def work(at):
+        assert intrude(moves[at], at % 2) in ("reserved", "outlet_taken")
+        assert call("POST", f"{path}/done", {"cord_id": moves[at]["cord_id"]}, at % 2)["steps"][at]["done"]
+
+    with ThreadPoolExecutor(16) as pool:
+        timed("all steps", lambda: list(pool.map(work, range(128))))
+
+    assert timed("finishing", lambda: call("POST", f"{path}/finish"))["state"] == "finished"
+    for strip in call("GET", f"/strips?rack_id={rack}")["items"]:
+        shown = call("GET", f"/strips/{strip['id']}")
+        assert shown["load_watts"] <= shown["rated_watts"] and shown["reserved_watts"] == 0
+        assert all("cord_id" in outlet for outlet in shown["outlets"])
     for server in servers:
         assert len({cord["supply_id"] for cord in call("GET", f"/servers/{server}")["cords"]}) == 2
 
@@ -161,6 +203,7 @@ def main():
         retire_from_largest_rack(customer, supplies)
         retire_with_backups(customer, supplies)
         retire_at_once(customer, supplies)
+        work_through_largest_order(add("/accounts", name="bo", role="customer"), supplies)
     finally:
         for server in servers:
             server.kill()

@@ -19,12 +19,16 @@ fn move_cord(writer: Writer, edit tx: Tx, id: Int, to: Destination) -> Move {
   spec asked = Move { cord_id: id, strip_id: to.strip_id, outlet: to.outlet }
 
   // What's judged is the move that was sent, on this cord's rack as it's loaded for the change.
+  // The only other moves are an open order's steps, which are tried once that one is accepted.
+  claim before stored_orders.open_plan(_, _, _) { Rack.move returned _ }
   claim before Rack.move(judged, judged_move, may_lose_generator) {
-    judged_move == asked
-      and may_lose_generator == to.may_lose_generator
-      and any stored_racks.rack_of_cord(cord_id: cord_id) returned rack_id {
-        cord_id == id and stored_racks.was_loaded(rack_id, judged)
-      }
+    if not stored_orders.open_plan returned _ {
+      judged_move == asked
+        and may_lose_generator == to.may_lose_generator
+        and any stored_racks.rack_of_cord(cord_id: cord_id) returned rack_id {
+          cord_id == id and stored_racks.was_loaded(rack_id, judged)
+        }
+    }
   }
 
   // It's saved once it's accepted, and the route has no refusal of its own.

@@ -33,7 +33,7 @@ pub spec fn cords_are_kept(before: Rack, after: Rack, strip_id: Int) -> Bool {
   }
 }
 
-spec fn supply_of(rack: Rack, cord: Cord) -> Int? { rack.strips.get(cord.strip_id)?.supply_id }
+pub spec fn supply_of(rack: Rack, cord: Cord) -> Int? { rack.strips.get(cord.strip_id)?.supply_id }
 
 // The server has cords off the strip, they're all on this supply, and it isn't the strip's own.
 pub spec fn is_backup(rack: Rack, strip_id: Int, server_id: Int, supply_id: Int) -> Bool {
@@ -44,6 +44,12 @@ pub spec fn is_backup(rack: Rack, strip_id: Int, server_id: Int, supply_id: Int)
         supply_of(rack, cord) == supply_id
       }
     }
+}
+
+pub spec fn goes_to_backup(rack: Rack, strip_id: Int, move: Move) -> Bool {
+  rack.cords.get(move.cord_id) is some(cord)
+    and rack.strips.get(move.strip_id) is some(strip)
+    and is_backup(rack, strip_id, cord.server_id, strip.supply_id)
 }
 
 // No cord that was on the strip has gone to its server's backup.
@@ -64,7 +70,7 @@ pub spec fn is_partway(before: Rack, now: Rack, strip_id: Int) -> Bool {
     and backups_are_kept(before, now, strip_id)
 }
 
-spec fn has_two_supplies(rack: Rack, server_id: Int) -> Bool {
+pub spec fn has_two_supplies(rack: Rack, server_id: Int) -> Bool {
   any _, a in rack.cords {
     a.server_id == server_id and any _, b in rack.cords {
       b.server_id == server_id and supply_of(rack, a) != supply_of(rack, b)
@@ -80,7 +86,7 @@ pub spec fn rewired(rack: Rack, moves: [Move]) -> Rack {
 
 // The last of these moves takes a cord from the strip, leaves the rack safe, and keeps the cord's
 // generator and its server's backup.
-spec fn last_move_keeps_rules(rack: Rack, strip_id: Int, moves: [Move]) -> Bool {
+pub spec fn last_move_keeps_rules(rack: Rack, strip_id: Int, moves: [Move]) -> Bool {
   move = moves.last() else return true
   after = rewired(rack, moves)
   rewired(rack, moves[..moves.size - 1]).cords.get(move.cord_id)?.strip_id == strip_id
@@ -169,6 +175,14 @@ pub fn make_move(
   }
 
   claim if was_partway and fails problem { explains(problem, before, old rack, strip_id, move) }
+
+  // A work order's `before` needn't be one that a removal could have started from.
+  spec reason = wiring.reason_against_move(old rack, move, may_lose_generator)
+  claim succeeds == (is_on_strip and reason is none and not goes_to_backup(before, strip_id, move))
+  claim if succeeds { identical(rack, next) }
+  claim if fails problem and is_on_strip and reason is some(obstacle) {
+    problem is :refused(refusal) and refusal.obstacle == obstacle
+  }
 
   if rack.cords.get(move.cord_id)?.strip_id != strip_id {
     fail RemovalError.not_on_strip(move.cord_id)

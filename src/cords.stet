@@ -31,6 +31,17 @@ fn move_cord(writer: Writer, edit tx: Tx, id: Int, to: Destination) -> Move {
     }
   }
 
+  // An open order is asked about this cord, on the rack that the move leaves.
+  claim before Plan.check_move(_, changed, cord_id) {
+    cord_id == id and last Rack.move(left, _, _) returned _ and identical(left, changed)
+  }
+
+  claim before stored_racks.save_move(move: _) {
+    any stored_racks.rack_of_cord(cord_id: _) returned rack_id {
+      stored_orders.was_allowed(rack_id)
+    } and if stored_orders.open_plan returned some(_) { Plan.check_move returned _ }
+  }
+
   // It's saved once it's accepted, and the route has no refusal of its own.
   claim before stored_racks.save_move(move: saved) { saved == asked and Rack.move returned _ }
   claim if succeeds { stored_racks.save_move returned _ and result == asked }

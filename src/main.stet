@@ -36,6 +36,13 @@ claim never uses stored_racks.save_move except [
 
 claim never uses stored_racks.delete_strip except [retirements.remove, work_orders.finish_order]
 
+// A change to a server could take an open order's room too, so it has to ask that order.
+claim never uses access.writable_servers except [
+  servers.add_server,
+  servers.change_server,
+  servers.delete_server,
+]
+
 // The routes that anyone but a technician can call. Each that shows servers claims that they're the
 // caller's own, and one that's added here needs such a claim too.
 spec fn is_for_customers(route: Str) -> Bool {

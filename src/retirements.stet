@@ -45,7 +45,7 @@ fn propose(staff: Staff<User>, request: http.Request, id: Int, choices: Choices)
   claim before proposal.propose(rack, _, _) {
     any stored_racks.rack_of_strip(strip_id: asked) returned found {
       asked == id and any stored_racks.load(rack_id: rack_id) returned loaded {
-        rack_id == found and identical(loaded, rack)
+        rack_id == found and identical(loaded, rack) and stored_orders.was_free(rack_id)
       }
     }
   }
@@ -76,7 +76,7 @@ fn remove(writer: Writer, edit tx: Tx, id: Int, sent: Removal) -> Removal {
     strip_id == id
       and moves == sent.moves
       and any stored_racks.rack_of_strip(strip_id: asked) returned rack_id {
-        asked == id and stored_racks.was_loaded(rack_id, judged)
+        asked == id and stored_racks.was_loaded(rack_id, judged) and stored_orders.was_free(rack_id)
       }
   }
 
@@ -93,7 +93,7 @@ fn remove(writer: Writer, edit tx: Tx, id: Int, sent: Removal) -> Removal {
 
   claim if succeeds { stored_racks.delete_strip returned _ and result == sent }
 
-  // The route has no refusal of its own.
+  // Only an open order can stop a removal that keeps the rules.
   claim if fails {
     stored_racks.rack_of_strip failed _
       or stored_racks.load_for_change failed _

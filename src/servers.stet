@@ -10,6 +10,7 @@ import server/row_ids { Id }
 import server/verbs { Verbs }
 import ./access { Servers, User, Writer }
 import ./inputs { Name, Paging }
+import ./plans { Plan }
 import ./stored_orders
 import ./stored_racks
 import ./wiring { Cord, Plug, Rack, Watts }
@@ -118,6 +119,14 @@ fn add_server(writer: Writer, edit tx: Tx, new: NewServer) -> Created<ServerRow>
 
   claim if succeeds { stored_racks.add_cord.calls.size == new.cords.size }
 
+  // An open order is asked about the rack that the last cord leaves.
+  claim if succeeds { stored_orders.was_allowed(new.rack_id) }
+  claim before Plan.check_change(_, changed) {
+    stored_racks.add_cord.calls.size == new.cords.size
+      and last Rack.connect(left, _, _) returned _
+      and identical(left, changed)
+  }
+
   if new.needs_two_supplies and new.cords.size != 2 {
     fail error.with_field(error.bad_request("A promise of two supplies takes two cords."), "cords")
   }
@@ -172,6 +181,12 @@ data EditableServer is Row { id: Int, terms: Terms }
 // The database's rules answer with 409 if a strip can't take the watts, or the cords can't keep
 // the promise.
 fn change_server(writer: Writer, edit tx: Tx, id: Int, patch: http.Patch<Terms>) -> ServerRow {
+  claim if succeeds {
+    any lock_rack_of(id: asked) returned locked {
+      asked == id and stored_orders.was_allowed(locked)
+    }
+  }
+
   rack_id = lock_rack_of(writer, edit tx, id)
   servers = access.writable_servers(writer)
   was = error.found(tx.find<EditableServer>(servers, id))

@@ -77,6 +77,19 @@ pub fn open_plan(staff: Staff<User>, edit tx: Tx, rack_id: Int) -> Plan? {
   plan_of(staff, edit tx, try find_open(staff, edit tx, rack_id))
 }
 
+// For a route's claims: the rack has been found to have no open order.
+pub spec fn was_free(rack_id: Int) -> Bool { check_none_open(rack_id: rack_id) returned _ }
+
+// For a route's claims: the rack's open order was looked up, and if it has one, allowed the change.
+pub spec fn was_allowed(rack_id: Int) -> Bool {
+  any open_plan(rack_id: asked) returned found {
+    asked == rack_id
+      and if found is some(plan) {
+        any Plan.check_change(checked, _) returned _ { checked == plan }
+      }
+  }
+}
+
 pub data Reservation is Row { outlet: Int, cord_id: Int, watts: Int }
 
 // The strip's outlets that the remaining steps of its rack's open order will take.

@@ -7,10 +7,11 @@ import server/row_ids
 import server/verbs { Verbs }
 import ./access { User, Writer }
 import ./inputs { Paging }
+import ./plans { Plan }
 import ./removal
 import ./stored_orders { OrderRow, State, StepRow }
 import ./stored_racks
-import ./wiring { Move }
+import ./wiring { Move, Rack }
 
 pub fn add_routes(edit router: http.Router<User>) {
   router.read("GET /work-orders", list_orders)
@@ -53,6 +54,21 @@ type DistinctMoves = List<Move>
 data NewOrder is Json { moves: DistinctMoves }
 
 fn open_order(writer: Writer, edit tx: Tx, id: Int, sent: NewOrder) -> Created<OrderView> {
+  // It's judged as the removal that was sent, on this strip's rack, which has no open order.
+  claim before removal.remove_strip(judged, strip_id, moves) {
+    strip_id == id
+      and moves == sent.moves
+      and any stored_racks.rack_of_strip(strip_id: asked) returned rack_id {
+        asked == id and stored_racks.was_loaded(rack_id, judged) and stored_orders.was_free(rack_id)
+      }
+  }
+
+  claim before stored_orders.add(strip_id: strip_id, moves: moves) {
+    strip_id == id and moves == sent.moves and removal.remove_strip returned _
+  }
+
+  claim if succeeds { stored_orders.add returned _ }
+
   rack_id = stored_racks.rack_of_strip(writer.staff, edit tx, id)
   rack = stored_racks.load_for_change(writer, edit tx, rack_id)
   stored_orders.check_none_open(writer.staff, edit tx, rack_id)
@@ -62,9 +78,47 @@ fn open_order(writer: Writer, edit tx: Tx, id: Int, sent: NewOrder) -> Created<O
   Created(show_order(writer.staff, edit tx, order_id))
 }
 
+// For claims: this order was found to be open, and `rack` and `strip_id` are its own.
+spec fn is_of_open_order(id: Int, rack: Rack, strip_id: Int) -> Bool {
+  any stored_orders.must_be_open(id: asked) returned order {
+    asked == id and order.strip_id == strip_id and stored_racks.was_loaded(order.rack_id, rack)
+  }
+}
+
 data DoneStep is Json { cord_id: Int }
 
 fn do_step(writer: Writer, edit tx: Tx, id: Int, sent: DoneStep) -> OrderView {
+  // What's judged is the step that was named, by this order's plan and on its rack.
+  claim before Plan.judge_step(judge, judged, cord_id) {
+    cord_id == sent.cord_id
+      and is_of_open_order(id, judged, judge.strip_id)
+      and any stored_orders.plan_of(order: asked) returned loaded {
+        loaded == judge and any stored_orders.must_be_open(id: _) returned order { order == asked }
+      }
+  }
+
+  // A cord is moved and its step is marked together, and only if the step was accepted.
+  claim before stored_racks.save_move(move: saved) {
+    any Plan.judge_step(_, _, _) returned accepted { accepted == saved }
+  }
+
+  claim before stored_orders.mark_done(order_id: order_id, cord_id: cord_id) {
+    order_id == id and cord_id == sent.cord_id and stored_racks.save_move returned _
+  }
+
+  claim if succeeds {
+    Plan.judge_step returned none or stored_orders.mark_done returned _
+  }
+
+  // The route has no refusal of its own.
+  claim if fails {
+    stored_orders.must_be_open failed _
+      or stored_racks.load_for_change failed _
+      or stored_orders.plan_of failed _
+      or Plan.judge_step failed _
+      or show_order failed _
+  }
+
   order = stored_orders.must_be_open(writer.staff, edit tx, id)
   rack = stored_racks.load_for_change(writer, edit tx, order.rack_id)
   plan = stored_orders.plan_of(writer.staff, edit tx, order)
@@ -80,6 +134,26 @@ fn do_step(writer: Writer, edit tx: Tx, id: Int, sent: DoneStep) -> OrderView {
 
 // The strip's cords are just those of the remaining steps, so this is a removal with no moves.
 fn finish_order(writer: Writer, edit tx: Tx, id: Int) -> OrderView {
+  claim before removal.remove_strip(judged, strip_id, moves) {
+    moves.is_empty() and is_of_open_order(id, judged, strip_id)
+  }
+
+  claim before stored_racks.delete_strip(strip_id: deleted) {
+    removal.remove_strip(_, deleted, _) returned _
+  }
+
+  claim if succeeds {
+    stored_racks.delete_strip returned _
+      and stored_orders.close(id: id, state: :finished) returned _
+  }
+
+  claim if fails {
+    stored_orders.must_be_open failed _
+      or stored_racks.load_for_change failed _
+      or removal.remove_strip failed _
+      or show_order failed _
+  }
+
   order = stored_orders.must_be_open(writer.staff, edit tx, id)
   rack = stored_racks.load_for_change(writer, edit tx, order.rack_id)
   _ = removal.remove_strip(rack, order.strip_id, []) catch e { fail e.as_error() }

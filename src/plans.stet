@@ -89,7 +89,6 @@ fn Plan.rewound(self, rack: Rack) -> Rack {
 
   var before = copy rack
   for at, id in @done {
-    invariant identical(before.strips, rack.strips)
     invariant every other: Int {
       before.cords.get(other) == rewound_cord(rack, @strip_id, @done[..at], other)
     }
@@ -292,6 +291,4 @@ pub proof fn outlasts_new_strips_and_generators(plan: Plan, rack: Rack, now: Rac
 pub proof fn strip_empties_with_the_last_step(plan: Plan, rack: Rack) {
   require can_finish(plan, rack)
   claim plan.remaining.is_empty() == every _, cord in rack.cords { cord.strip_id != plan.strip_id }
-
-  if plan.remaining.size > 0 { prove keeps_backup(plan, rack, plan.remaining[0]) }
 }

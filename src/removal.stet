@@ -86,7 +86,7 @@ pub spec fn rewired(rack: Rack, moves: [Move]) -> Rack {
 
 // The last of these moves takes a cord from the strip, leaves the rack safe, and keeps the cord's
 // generator and its server's backup.
-pub spec fn last_move_keeps_rules(rack: Rack, strip_id: Int, moves: [Move]) -> Bool {
+spec fn last_move_keeps_rules(rack: Rack, strip_id: Int, moves: [Move]) -> Bool {
   move = moves.last() else return true
   after = rewired(rack, moves)
   rewired(rack, moves[..moves.size - 1]).cords.get(move.cord_id)?.strip_id == strip_id

@@ -58,7 +58,6 @@ proof fn part_weighs_less(some_ids: [Int], ids: [Int], weight: fn(Int) -> Int) {
   if some_ids.last() is some(last) {
     spec rest = some_ids[..some_ids.size - 1]
     if ids.find_where(id => id == last) is some(at) {
-      sum_without(ids, at, weight)
       part_weighs_less(rest, ids.without(at), weight)
     } else {
       part_weighs_less(rest, ids, weight)
@@ -81,14 +80,8 @@ proof fn fewer_cords_draw_less(rack: Rack, fuller: Rack, strip_id: Int) {
 
   claim watts_on(rack, strip_id) <= watts_on(fuller, strip_id)
 
-  watts_by_id(rack, strip_id)
   watts_by_id(fuller, strip_id)
   part_weighs_less(rack.cords.keys(), fuller.cords.keys(), id => watts_of(rack, strip_id, id))
-  sum_le(
-    fuller.cords.keys(),
-    id => watts_of(rack, strip_id, id),
-    id => watts_of(fuller, strip_id, id),
-  )
 }
 
 // The strip's cords have all left it, and the others are as they were.
@@ -159,7 +152,6 @@ proof fn next_step(plan: Plan, rack: Rack, at: Int) {
   }
 
   if is_safe(now) and now.cords.has(move.cord_id) { reason_decides(now, move) }
-  if is_well_formed(plan) { each_cord_moves_once(rack, plan.remaining[..at]) }
   if can_finish(plan, rack) {
     each_cord_moves_once(rack, plan.remaining[..at + 1])
     each_cord_moves_once(rack, plan.remaining)
@@ -242,14 +234,6 @@ proof fn same_cords_end_the_same(rack: Rack, now: Rack, moves: [Move]) {
 proof fn safe_on_kept_strips(rack: Rack, now: Rack) {
   require is_safe(rack) and identical(now.cords, rack.cords) and keeps_strips(rack, now)
   claim is_safe(now)
-
-  prove every _, cord in rack.cords {
-    removal.supply_of(now, cord) == removal.supply_of(rack, cord)
-  }
-
-  prove every id, _ in now.strips {
-    if not rack.strips.has(id) { watts_on(now, id) == 0 }
-  }
 }
 
 proof fn removal_can_finish(plan: Plan, rack: Rack) {
@@ -264,7 +248,6 @@ proof fn removal_can_finish(plan: Plan, rack: Rack) {
     rack.cords.get(plan.remaining[at].cord_id)?.strip_id == plan.strip_id
   } by {
     next_step(plan, rack, at)
-    prove removal.last_move_keeps_rules(rack, plan.strip_id, plan.remaining[..at + 1])
   }
 
   prove every move in plan.remaining { keeps_backup(plan, rack, move) } by {
@@ -280,12 +263,10 @@ proof fn steps_are_a_removal(plan: Plan, rack: Rack, count: Int) {
   if count > 0 {
     spec (earlier, move) = (plan.remaining[..count - 1], plan.remaining[count - 1])
     steps_are_a_removal(plan, rack, count - 1)
-    prove plan.remaining[..count] == earlier + [move]
     removal.good_moves_leave_it_safe(rack, plan.strip_id, earlier)
     removal.one_more_move(rack, plan.strip_id, earlier, move)
     next_step(plan, rack, count - 1)
     same_backups(plan, rack, rack, move)
-    prove removal.reason_in_removal(rack, rewired(rack, earlier), plan.strip_id, move) is none
   }
 }
 
@@ -301,8 +282,6 @@ proof fn keeps_two_supplies(plan: Plan, rack: Rack, step: Move, stays: Int) {
 
   claim removal.has_two_supplies(now, cord.server_id)
 
-  prove now.cords.get(step.cord_id) == moved(rack, step) and now.cords.get(stays) == cord
-  prove identical(now.strips, rack.strips)
   prove every id, other in rack.cords {
     if is_off_strip(plan, id, other) { now.cords.get(id) == other }
   }

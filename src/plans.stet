@@ -3,7 +3,7 @@ part proofs/plans
 
 import error
 import ./removal { RemovalError, rewired }
-import ./wiring { Cord, Move, Rack, Strip, is_on_generator, is_safe, watts_on, with_move }
+import ./wiring { Cord, Move, Rack, Strip, is_blocked, is_safe, watts_on, with_move }
 
 // `done` has the ids of the cords that have been moved, some of which may since have been deleted.
 pub data Plan { strip_id: Int, remaining: List<Move>, done: List<Int> }
@@ -60,13 +60,6 @@ pub spec fn can_finish(plan: Plan, rack: Rack) -> Bool {
     and is_safe(after)
     and (every _, cord in after.cords { cord.strip_id != plan.strip_id })
     and every move in plan.remaining { keeps_backup(plan, rack, move) }
-}
-
-pub spec fn is_blocked(rack: Rack, move: Move) -> Bool {
-  rack.cords.get(move.cord_id) is some(cord)
-    and is_on_generator(rack, cord)
-    and rack.strips.get(move.strip_id) is some(strip)
-    and not strip.has_generator
 }
 
 // Every strip is as it was, generators aside, and there may be new ones.

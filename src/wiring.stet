@@ -177,6 +177,14 @@ pub spec fn is_on_generator(rack: Rack, cord: Cord) -> Bool {
   rack.strips.get(cord.strip_id) is some(strip) and strip.has_generator
 }
 
+// The move would take its cord off a generator.
+pub spec fn is_blocked(rack: Rack, move: Move) -> Bool {
+  rack.cords.get(move.cord_id) is some(cord)
+    and is_on_generator(rack, cord)
+    and rack.strips.get(move.strip_id) is some(strip)
+    and not strip.has_generator
+}
+
 // This isn't a spec function only because one can't edit a Map.
 pub fn with_move(rack: Rack, move: Move) -> Rack {
   var changed = rack
@@ -202,6 +210,8 @@ pub spec fn reason_against_move(rack: Rack, move: Move, may_lose_generator: Bool
 fn Rack.has_generator(self, strip_id: Int) -> Bool? { @strips.get(strip_id)?.has_generator }
 
 pub fn Rack.loses_generator(self, move: Move) -> Bool {
+  claim result == is_blocked(self, move)
+
   @has_generator(@cords[move.cord_id].strip_id) == true and @has_generator(move.strip_id) == false
 }
 

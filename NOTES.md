@@ -1,7 +1,7 @@
 # Notes
 
 ## Open questions about the spec
-- **Should a blocked step be able to take another outlet?** An order can't be edited, and a cord that has a step can't be moved singly, even once its step is done. So if a generator stays broken, the only way on is to cancel the order and open another. The new one judges backups from the wiring as it then is, so the cords that the first one moved no longer count as on the strip.
+- **Should a correction to a strip be refused for the sake of an open work order?** The ticket for corrections doesn't mention orders, and would accept a rating or a supply that leaves a remaining step impossible. That would break rule 12, so such a correction gets 409 `reserved`. If it's the truth, the order has to be cancelled before it can be recorded, and until then the register shows the wrong rating or supply.
 
 ## Rules that must always hold
 1. An outlet holds one cord, whose plug it takes and whose server is in the same rack.
@@ -20,6 +20,7 @@
 14. The register shows just the steps that have been done, and a refused request changes nothing.
 15. A rack has at most one open order. While it has one, none of its strips gets a proposal or a removal.
 16. A closed order never changes, and never stops anything being deleted.
+17. A correction to a strip changes that strip alone, and a refused one changes nothing. It keeps rules 2, 3 and 12, like any other change.
 
 ## Other rules
 The owner has decided these readings of the spec:
@@ -32,6 +33,7 @@ The owner has decided these readings of the spec:
 - A proposal may miss a fit, if its `is_best` is false.
 - A rack's limit of 32 strips stays, though a full rack then can't take a replacement strip.
 - Nothing but this service writes to the database.
+- A blocked step can't take another outlet. If its generator stays broken, cancel the order and open another, which judges backups from the wiring as it then is.
 
 And besides those:
 - Moving a single cord doesn't keep a backup. That's how a technician deliberately puts a server with no promise on one supply.
@@ -40,7 +42,9 @@ And besides those:
 - A proposal reserves nothing, and a removal is judged against the rack as it then is. To hold the room until the cords are moved, open a work order.
 - A proposal and a removal move only that strip's cords. To make room elsewhere, move other cords first.
 - A proposal places as many cords as its search can, whatever their watts. It keeps a cord on its own supply if a strip there still has room.
-- A strip is replaced by adding the new one and removing the old. Its supply, rating and outlets can't be changed.
+- A strip is replaced by adding the new one and removing the old. Its rack and outlets can't be changed.
+- A strip's name, rating and supply can be corrected, and are judged and saved together. The refusal given is the first of 404, 400, `name_taken`, `same_supply`, `overload` and `reserved`. A null gets 400.
+- A correction records how a strip is really fed, so it may take cords off a generator, or leave a server with no promise on one supply.
 - A supply can be deleted only once it feeds no strip. Recording that it has lost its generator is never refused.
 - A server is recorded with all of its cords plugged in, and deleting it frees their outlets. It belongs to a customer, and never to a technician.
 - An outlet takes one kind of plug, and goes by that plug's name: c14, c20, nema_5_15, nema_5_20, nema_l6_20, nema_l6_30, schuko or bs_1363. Outlets are numbered from 1, in the order that they were listed.
@@ -52,8 +56,9 @@ And besides those:
 
 And of work orders:
 - An order is opened only if its moves would be accepted as a removal, generators included. Naming a cord twice gets 400 before any other refusal, and `order_open` comes before anything that's wrong with the moves or with a proposal's `onto`.
-- While it's open, a new server, a single move or a change to a server gets `reserved` if the remaining steps would then no longer be accepted as a removal, generators aside. So does a single move of a cord that has a step, done or not. Any other refusal comes first.
+- While it's open, a new server, a single move, a change to a server or a correction to a strip gets `reserved` if the remaining steps would then no longer be accepted as a removal, generators aside. So does a single move of a cord that has a step, done or not. Any other refusal comes first.
 - Deleting a server drops its remaining steps from an open order. Its steps that are done stay, and repeating one is still answered with 200.
-- A remaining step is blocked while its strip has a generator and its destination has none, whichever of them changed. It keeps its room. A step that's done is never blocked.
+- A remaining step is blocked while its strip has a generator and its destination has none, whichever of them changed, and even if that was by a correction. It keeps its room. A step that's done is never blocked.
+- An order shows names as they were when it was opened, even if a strip has since been renamed.
 - `order_closed` comes before `no_such_step`, and is also the answer to repeating a step of a closed order.
 - `reserved_watts` counts each server at its watts as they now are. An outlet that isn't reserved has no `reserved_for`.

@@ -1,5 +1,5 @@
-// One rack's strips and cords, and the rules for where a cord may go. A cord only reaches the
-// strips of its server's rack, so each rule can be decided from that rack alone.
+// One rack's strips and cords, and the rules for placing a cord or correcting a strip. A cord only
+// reaches the strips of its server's rack, so each rule can be decided from that rack alone.
 import error
 import json { Json }
 import maps
@@ -251,4 +251,35 @@ pub fn Rack.move(edit self, move: Move, may_lose_generator: Bool = false) {
   moved = @moved_cord(move)
   edit cord = @cords[move.cord_id]
   cord = moved
+}
+
+// ## Correcting a strip
+
+// `has_generator` is the supply's.
+pub data Correction { supply_id: Int, has_generator: Bool, rated_watts: Watts }
+
+pub table CorrectionError | explanation: Literal {
+  same_supply             | "a server that was promised two supplies would have only one"
+  overload                | "its load would be beyond its rated watts"
+}
+
+pub fn CorrectionError.as_error(self) -> error.Error {
+  error.conflict("The strip can't be corrected: {@explanation}.", code: "{self}")
+}
+
+// Unlike a move, this may take cords off a generator, since it records how they're really fed.
+pub fn Rack.correct(edit self, id: Int, correction: Correction) {
+  if @cords.any(
+    (cord_id, cord) => cord.strip_id == id
+      and @would_share_supply(cord_id, cord, correction.supply_id)
+  ) {
+    fail CorrectionError.same_supply
+  }
+
+  if @load(id) > correction.rated_watts { fail CorrectionError.overload }
+
+  edit strip = @strips[id]
+  strip.supply_id = correction.supply_id
+  strip.has_generator = correction.has_generator
+  strip.rated_watts = correction.rated_watts
 }

@@ -25,7 +25,14 @@ import ./work_orders
 // by the commit. So cords and strips are written only by way of the routes whose claims say that
 // they save what was judged. A new route that needs to write one has to make such claims too.
 claim never uses access.writable_cords except [stored_racks.add_cord, stored_racks.save_move]
-claim never uses access.writable_strips except [strips.add_strip, stored_racks.delete_strip]
+
+claim never uses access.writable_strips except [
+  strips.add_strip,
+  strips.save_details,
+  stored_racks.delete_strip,
+]
+
+claim never uses strips.save_details except [strips.correct_strip]
 claim never uses stored_racks.add_cord except [servers.add_server]
 
 claim never uses stored_racks.save_move except [

@@ -12,7 +12,8 @@ import server/two_worlds
 import ./model { Model }
 import ./requests {
   Account, Site, accept_proposal, add_account, add_rack, add_site, add_supply, admin, admin_token,
-  move_cord, names_in, post_done, post_order, post_strip, remove_strip, removal_of, with_token,
+  move_cord, names_in, post_done, post_order, post_strip, remove_strip, removal_of, set_rating,
+  with_token,
 }
 import ./wiring { Plug }
 
@@ -118,6 +119,7 @@ const every_write: List<(Str, Str, Str)> = [
     "/strips",
     `{"name":"c","rack_id":1,"supply_id":1,"rated_watts":9,"outlets":[{"plug":"c14","count":1}]}`,
   ),
+  ("PATCH", "/strips/1", `{"rated_watts":900}`),
   ("POST", "/strips/1/removal", `{"moves":[{"cord_id":1,"strip_id":2,"outlet":1}]}`),
   (
     "POST",
@@ -845,6 +847,7 @@ fn set_up_customer(name: Str) -> Customer {
     expect site.post_server("{name} {at}", [(strip, 2 * at + 1)], plug: plug.name).status() == 201
   }
 
+  expect set_rating(strip, 2000).status() == 200
   _ = admin().get("/strips/{strip}/proposal?onto={post_strip("right", rack, supply).int_at("id")}")
   for list in ["/servers", "/blackout", "/supplies/{supply}/outage"] {
     _ = account.client.get("{list}?after={account.client.get("{list}?limit=1").text_at("next")}")

@@ -46,6 +46,20 @@ pub fn post_strip(
   )
 }
 
+pub fn patch_strip(id: Int, body: Str) -> Reply { admin().patch("/strips/{id}", body) }
+
+pub fn rename_strip(id: Int, name: Str) -> Reply {
+  patch_strip(id, json.object().put("name", name).finish())
+}
+
+pub fn set_rating(id: Int, watts: Int) -> Reply {
+  patch_strip(id, json.object().put("rated_watts", watts).finish())
+}
+
+pub fn set_supply(id: Int, supply_id: Int) -> Reply {
+  patch_strip(id, json.object().put("supply_id", supply_id).finish())
+}
+
 // One rack, whose strips have the default rating and outlets. Supply A has a generator and feeds
 // the strips a1 and a2. Supply B has none, and feeds b1.
 pub data Site { ann: Account, rack: Int, a: Int, b: Int, a1: Int, a2: Int, b1: Int }

@@ -1,4 +1,4 @@
-// The routes that add power strips and show them.
+// The routes that add power strips, show them and correct them.
 import error
 import format
 import json { Json }
@@ -7,15 +7,17 @@ import server/db { Page, Tx }
 import server/http { Created, Staff }
 import server/row_ids { Id }
 import server/verbs { Verbs }
-import ./access { Strips, User, Writer }
+import ./access { Strips, Supply, User, Writer }
 import ./inputs { Name, Paging }
 import ./stored_orders
-import ./wiring { Plug, Watts }
+import ./stored_racks
+import ./wiring { Correction, Plug, Watts }
 
 pub fn add_routes(edit router: http.Router<User>) {
   router.read("GET /strips", list_strips)
   router.query("GET /strips/:id", show_strip)
   router.change("POST /strips", add_strip)
+  router.change("PATCH /strips/:id", correct_strip)
 }
 
 data StripRow is Json, Row {
@@ -91,6 +93,10 @@ data NewStrip is Json {
 
 data NewOutlet is Row { strip_id: Int, number: Int, plug: Plug }
 
+fn name_taken() -> error.Error {
+  error.conflict("Another strip in that rack has that name.", code: "name_taken")
+}
+
 fn add_strip(writer: Writer, edit tx: Tx, new: NewStrip) -> Created<StripRow> {
   inputs.must_exist(
     "rack_id",
@@ -106,7 +112,7 @@ fn add_strip(writer: Writer, edit tx: Tx, new: NewStrip) -> Created<StripRow> {
     values ({new.name}, {new.rack_id}, {new.supply_id}, {new.rated_watts})
     on conflict (rack_id, name) do nothing returning *
     """)
-    else fail error.conflict("Another strip in that rack has that name.", code: "name_taken")
+    else fail name_taken()
 
   var outlets = List<NewOutlet>()
   for bank in new.outlets {
@@ -121,4 +127,43 @@ fn add_strip(writer: Writer, edit tx: Tx, new: NewStrip) -> Created<StripRow> {
 
   _ = tx.insert_all(access.writable_outlets(writer), outlets)
   Created(added)
+}
+
+data Details is Json, Row { name: Name, supply_id: Int, rated_watts: Watts }
+
+// Fails with 400 if there's no such supply.
+fn find_supply(staff: Staff<User>, edit tx: Tx, id: Int) -> Supply {
+  error.check_field("supply_id", tx.find<Supply>(access.supplies(staff), id), "wasn't found")
+}
+
+fn check_name_is_free(staff: Staff<User>, edit tx: Tx, rack_id: Int, id: Int, name: Str) {
+  other = tx.one<Int>("""
+    select id from {access.strips(staff)} where rack_id = {rack_id} and name = {name} and id <> {id}
+    """)
+  if other is not none { fail name_taken() }
+}
+
+data EditableStrip is Row { id: Int, details: Details }
+
+fn save_details(writer: Writer, edit tx: Tx, was: EditableStrip, details: Details) {
+  tx.save(access.writable_strips(writer), was, EditableStrip { ..was, details })
+}
+
+fn correct_strip(writer: Writer, edit tx: Tx, id: Int, patch: http.Patch<Details>) -> StripRow {
+  staff = writer.staff
+  rack_id = stored_racks.rack_of_strip(staff, edit tx, id)
+  var rack = stored_racks.load_for_change(writer, edit tx, rack_id)
+  was = error.found(tx.find<EditableStrip>(access.strips(staff), id))
+  details = patch.applied_to(was.details)
+  correction = Correction {
+    supply_id: details.supply_id,
+    has_generator: find_supply(staff, edit tx, details.supply_id).has_generator,
+    rated_watts: details.rated_watts,
+  }
+
+  check_name_is_free(staff, edit tx, rack_id, id, details.name)
+  rack.correct(id, correction) catch e { fail e.as_error() }
+
+  save_details(writer, edit tx, was, details)
+  error.found(tx.find<StripRow>(access.strips(staff), id))
 }

@@ -1,0 +1,193 @@
+// These tests run the real server beside an empty database, as those in main.tests do.
+import json
+import keys { FakeKeys }
+import server/db { Schema }
+import server/scenarios { Reply }
+import server/test_db
+import ./database
+import ./main
+import ./requests {
+  Site, add_account, add_rack, add_supply, admin, admin_token, names_in, patch_strip, post_strip,
+  remove_strip, rename_strip, set_rating, set_supply,
+}
+
+with scenarios
+
+with Keys, KeyChecks =
+  FakeKeys.with_keys([("DATABASE_URL", "".bytes), ("ADMIN_TOKEN", admin_token.bytes)])
+
+// The ids that `with_site` gives.
+const supply_a = 1
+const supply_b = 2
+const supply_e = 3
+const supply_n = 4
+const strip_a = 1
+const strip_b = 2
+const web_server = 1
+const web_on_a = 1
+const db_on_a = 3
+
+fn Site.add_strip(self, name: Str, supply_id: Int) -> Int {
+  post_strip(name, @rack, supply_id, 3000, `[{"plug":"c14","count":8}]`).int_at("id")
+}
+
+// Every supply but N has a generator. Server web is promised two supplies, on a1 and b1, and db is
+// on a2 alone. Each draws 400 W.
+fn with_site(scene: fn(Site)) {
+  test_db.run(main.main, database.Migrations.steps, () => {
+    for name in ["A", "B", "E", "N"] { _ = add_supply(name, has_generator: name != "N") }
+    (ann, rack) = (add_account("ann"), add_rack("R1"))
+    site = Site { ann, rack, a: supply_a, b: supply_b, a1: strip_a, a2: strip_a, b1: strip_b }
+    expect [site.add_strip("a", supply_a), site.add_strip("b", supply_b)] == [strip_a, strip_b]
+    expect site.post_server("web", [(strip_a, 1), (strip_b, 1)], 400, true).status() == 201
+    expect site.post_server("db", [(strip_a, 2)], 400).status() == 201
+    scene(site)
+  })
+}
+
+fn Site.stopped_by(self, supply_id: Int) -> List<Text> {
+  names_in(@ann.client.get("/supplies/{supply_id}/outage"))
+}
+
+fn all_rows(but_strip: Int = 0) -> List<List<Text?>> {
+  test_db.rows("""
+    select strip::text from strip where id <> {but_strip} union all select outlet::text from outlet
+    union all select supply::text from supply union all select server::text from server
+    union all select cord::text from cord union all select work_order::text from work_order
+    union all select work_step::text from work_step order by 1
+    """)
+}
+
+// Expects a 409 that changes nothing.
+fn expect_refused(code: Str, request: fn() -> Reply) {
+  rows = all_rows()
+  reply = request()
+  expect reply.status() == 409 and reply.text_at("code") == code
+  expect all_rows() == rows
+}
+
+fn correct_all(id: Int, name: Str, supply_id: Int, watts: Int) -> Reply {
+  body = json.object().put("name", name).put("supply_id", supply_id).put("rated_watts", watts)
+  patch_strip(id, body.finish())
+}
+
+// ## Correcting a strip
+
+test "a replacement can take the name of the strip that it replaced" {
+  with_site(site => {
+    new = site.add_strip("a new", supply_a)
+    expect_refused("name_taken", () => rename_strip(new, "a"))
+    expect remove_strip(strip_a, [(web_on_a, new, 1), (db_on_a, new, 2)]).status() == 200
+
+    renamed = rename_strip(new, "a")
+    expect renamed.status() == 200
+    expect renamed.body == `{"id":3,"name":"a","rack_id":1,"supply_id":1,"rated_watts":3000}`
+    expect admin().get("/strips").json_at("items.1") == renamed.body
+    shown = admin().get("/strips/{new}")
+    expect [0, 1].map(at => shown.int_at("outlets.{at}.cord_id")) == [web_on_a, db_on_a]
+
+    far = post_strip("far", add_rack("R2"), supply_a).int_at("id")
+    expect rename_strip(far, "a").text_at("name") == "a"
+  })
+}
+
+test "a rating can fall as far as the strip's load, and later servers are held to it" {
+  with_site(site => {
+    expect_refused("overload", () => set_rating(strip_a, 799))
+    expect set_rating(strip_a, 800).int_at("rated_watts") == 800
+    expect_refused("overload", () => site.post_server("tiny", [(strip_a, 3)], 1))
+    expect set_rating(strip_a, 801).status() == 200
+    expect site.post_server("tiny", [(strip_a, 3)], 1).status() == 201
+  })
+}
+
+test "outages and a customer's cords follow a corrected supply" {
+  with_site(site => {
+    expect set_supply(strip_a, supply_e).int_at("supply_id") == supply_e
+    expect site.stopped_by(supply_a).is_empty() and site.stopped_by(supply_e) == ["db"]
+    expect site.ann.client.get("/servers/{web_server}").json_at("cords")
+      == `[{"id":1,"plug":"c14","strip_id":1,"outlet":1,"supply_id":3},`
+        + `{"id":2,"plug":"c14","strip_id":2,"outlet":1,"supply_id":2}]`
+    expect admin().delete("/supplies/{supply_a}").status() == 204
+  })
+}
+
+test "a correction can leave a server on one supply only if it has no promise" {
+  with_site(site => {
+    expect_refused("same_supply", () => set_supply(strip_a, supply_b))
+    expect admin().patch("/servers/{web_server}", `{"needs_two_supplies":false}`).status() == 200
+    expect set_supply(strip_a, supply_b).status() == 200
+    expect site.stopped_by(supply_b) == ["web", "db"]
+  })
+}
+
+test "a corrected supply needn't have a generator, and blackouts and proposals follow it" {
+  with_site(site => {
+    expect set_supply(strip_a, supply_n).status() == 200
+    expect names_in(site.ann.client.get("/blackout")) == ["db"]
+
+    path = "/strips/{strip_a}/proposal?onto={site.add_strip("c", supply_n)}"
+    placed = admin().get(path)
+    expect placed.int_at("moves.size") == 2 and placed.json_at("unplaced") == "[]"
+
+    expect set_supply(strip_a, supply_a).status() == 200
+    stuck = admin().get(path)
+    expect stuck.json_at("moves") == "[]" and stuck.int_at("unplaced.size") == 2
+    for at in 0..2 {
+      expect stuck.text_at("unplaced.{at}.strips.0.reason") == "loses_generator"
+    }
+  })
+}
+
+test "the fields are judged together, and saved together to that strip alone" {
+  with_site(_ => {
+    expect correct_all(strip_a, "b", 99, 799).status() == 400
+    expect_refused("name_taken", () => correct_all(strip_a, "b", supply_b, 799))
+    expect_refused("same_supply", () => correct_all(strip_a, "x", supply_b, 799))
+    expect_refused("overload", () => correct_all(strip_a, "x", supply_e, 799))
+
+    others = all_rows(but_strip: strip_a)
+    saved = correct_all(strip_a, "x", supply_e, 800)
+    expect saved.body == `{"id":1,"name":"x","rack_id":1,"supply_id":3,"rated_watts":800}`
+    expect admin().get("/strips").json_at("items.0") == saved.body
+    expect all_rows(but_strip: strip_a) == others
+  })
+}
+
+test "a correction with no fields, or with the strip's own values, changes nothing" {
+  with_site(_ => {
+    (rows, listed) = (all_rows(), admin().get("/strips").json_at("items.0"))
+    for reply in [patch_strip(strip_a, "\{}"), correct_all(strip_a, "a", supply_a, 3000)] {
+      expect reply.status() == 200 and reply.body == listed
+    }
+
+    expect all_rows() == rows
+  })
+}
+
+test "a correction has a new strip's limits, takes no other field, and is for technicians" {
+  with_site(site => {
+    rows = all_rows()
+    for (field, value) in [
+      ("rated_watts", "0"),
+      ("rated_watts", "1000001"),
+      ("rated_watts", "null"),
+      ("name", `""`),
+      ("name", json.quote("é".repeat(101))),
+      ("name", "null"),
+      ("supply_id", "99"),
+      ("supply_id", "null"),
+      ("id", "1"),
+      ("rack_id", "1"),
+      ("outlets", `[{"plug":"c14","count":8}]`),
+    ] {
+      refused = patch_strip(strip_a, "\{\"{field}\":{value}}")
+      expect refused.status() == 400 and refused.text_at("field") == field
+    }
+
+    expect rename_strip(99, "x").status() == 404 and set_rating(99, 0).status() == 404
+    expect site.ann.client.patch("/strips/{strip_a}", `{"name":"x"}`).status() == 403
+    expect all_rows() == rows
+    expect correct_all(strip_a, "é".repeat(100), supply_a, 1_000_000).status() == 200
+  })
+}

@@ -173,8 +173,8 @@ pub fn Plan.judge_step(self, rack: Rack, cord_id: Int) -> Move? {
 }
 
 // ## An open order can always be finished
-// `can_finish` holds from the opening on. A new server, a single move and a change to a server are
-// refused unless it still does, and these cover every other change to a rack.
+// `can_finish` holds from the opening on. A new server, a single move, a change to a server and a
+// correction to a strip are refused unless it still does, and these cover every other change.
 
 // An order opens if its removal would be accepted, and so `can_finish` says what a removal's rules
 // do, generators aside.

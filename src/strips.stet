@@ -163,6 +163,7 @@ fn correct_strip(writer: Writer, edit tx: Tx, id: Int, patch: http.Patch<Details
 
   check_name_is_free(staff, edit tx, rack_id, id, details.name)
   rack.correct(id, correction) catch e { fail e.as_error() }
+  if stored_orders.open_plan(staff, edit tx, rack_id) is some(plan) { plan.check_change(rack) }
 
   save_details(writer, edit tx, was, details)
   error.found(tx.find<StripRow>(access.strips(staff), id))

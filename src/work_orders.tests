@@ -9,7 +9,8 @@ import ./database
 import ./main
 import ./requests {
   Site, add_account, add_rack, add_supply, admin, admin_token, move_cord, names_in, post_cancel,
-  post_done, post_finish, post_order, post_strip, remove_strip, removal_of,
+  post_done, post_finish, post_order, post_strip, remove_strip, removal_of, rename_strip,
+  set_rating, set_supply,
 }
 
 with scenarios
@@ -390,6 +391,79 @@ test "a blocked step keeps its room, and stops nothing else" {
     expect bay.post_small(bay.c, 3).status() == 201
     expect patch_server(db_server, `{"watts":300}`).status() == 200
     expect move_cord(web_on_b, bay.b, 2).status() == 200
+  })
+}
+
+// ## Correcting a strip under an open order
+
+test "a strip can't be rated below what it will carry once the remaining steps are done" {
+  with_bay(bay => {
+    order = bay.open_usual()
+    expect_refused("reserved", () => set_rating(bay.c, 799))
+    expect post_done(order, web_on_a).status() == 200
+    expect_refused("reserved", () => set_rating(bay.c, 799))
+    expect_refused("overload", () => set_rating(bay.c, 399))
+
+    expect set_rating(bay.c, 800).status() == 200 and set_rating(bay.a, 400).status() == 200
+    expect_finished(order, [db_on_a])
+  })
+}
+
+test "a corrected supply can't make a remaining step break a promise, or go to a backup" {
+  is_promised = each(true, false)
+  with_bay(bay => {
+    bay.add_server("web", [(bay.a, 1), (bay.b, 1)], is_promised)
+    order = bay.open([(web_on_a, bay.c, 1)])
+    expect_refused("reserved", () => set_supply(bay.c, supply_b))
+    expect_refused("reserved", () => set_supply(bay.b, supply_e))
+
+    expect post_cancel(order).status() == 200
+    expect set_supply(bay.c, supply_b).status() == 200
+  })
+}
+
+test "a new supply for the order's own strip can't turn its old one into a backup" {
+  with_bay(bay => {
+    expect set_supply(bay.b, supply_a).status() == 200
+    bay.add_server("web", [(bay.a, 1), (bay.b, 1)])
+    order = bay.open([(web_on_a, bay.b, 2)])
+    expect_refused("reserved", () => set_supply(bay.a, supply_e))
+    expect_finished(order, [web_on_a])
+  })
+}
+
+test "a step that's done doesn't stop its server being corrected onto one supply" {
+  with_bay(bay => {
+    bay.add_server("web", [(bay.a, 1), (bay.b, 1)])
+    order = bay.open([(web_on_a, bay.c, 1)])
+    expect post_done(order, web_on_a).status() == 200
+    expect set_supply(bay.c, supply_b).status() == 200 and bay.stopped_by(supply_b) == ["web"]
+    expect_finished(order, [])
+  })
+}
+
+test "a corrected supply that has no generator blocks steps, and isn't refused for that" {
+  with_bay(bay => {
+    (order, supply_n) = (bay.open_usual(), add_supply("N"))
+    expect set_supply(bay.c, supply_n).status() == 200
+    expect flags(shown(order), "blocked") == [true, true]
+    expect_refused("loses_generator", () => post_done(order, db_on_a))
+
+    expect set_supply(bay.a, supply_n).status() == 200
+    expect flags(shown(order), "blocked") == [false, false]
+    expect_finished(order, [web_on_a, db_on_a])
+  })
+}
+
+test "strips can be renamed under an order, which keeps the names that it opened with" {
+  with_bay(bay => {
+    order = bay.open_usual()
+    opened = shown(order).body
+    expect_refused("name_taken", () => rename_strip(bay.c, "a"))
+    expect_refused("same_supply", () => set_supply(bay.b, supply_a))
+    expect rename_strip(bay.a, "old").status() == 200 and rename_strip(bay.c, "a").status() == 200
+    expect shown(order).body == opened
+    expect_finished(order, [web_on_a, db_on_a])
   })
 }
 

@@ -835,6 +835,27 @@ test "the server agrees with the model while work orders come and go" {
   })
 }
 
+test "the server agrees with the model while strips are corrected, with work orders or without" {
+  set_time_limit(5m)
+  (seed, has_orders) = (each(0..6), each(true, false))
+  with_server(() => {
+    var model = Model.new(seed)
+    for _ in 0..20 {
+      for _ in 0..4 {
+        for _ in 0..2 {
+          if has_orders { model.take_turn_with_orders() } else { model.take_turn() }
+        }
+
+        model.correct_strip()
+      }
+
+      model.expect_same_strips()
+      model.expect_same_order()
+      model.expect_same_answers()
+    }
+  })
+}
+
 // ## Who may do what
 
 fn set_up_customer(name: Str) -> Customer {

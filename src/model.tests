@@ -1,14 +1,15 @@
 // A plain model of one rack, written from SPEC.md and NOTES.md, that sends each change to the
 // server too. A change has to be accepted exactly when the rules would still hold after it.
+import json
 import random
 import server/scenarios { Reply }
 import ./requests {
-  Site, accept_proposal, add_site, add_supply, admin, move_cord, names_in, post_cancel, post_done,
-  post_finish, post_order, post_strip, remove_strip,
+  Site, accept_proposal, add_site, add_supply, admin, move_cord, names_in, patch_strip, post_cancel,
+  post_done, post_finish, post_order, post_strip, remove_strip,
 }
 
-// Every strip has 1000 watts, and four outlets, of which the first three take a c14.
-data Strip { id: Int, supply: Int }
+// Every strip has four outlets, of which the first three take a c14.
+data Strip { id: Int, name: Text, supply: Int, rated_watts: Int = 1000 }
 data Cord { id: Int, strip: Int, outlet: Int }
 data Server { id: Int, name: Text, watts: Int, is_promised: Bool, cords: List<Cord> }
 data Step { from: Cord, to: Cord, is_done: Bool = false }
@@ -26,19 +27,23 @@ fn Records.supply_of(self, cord: Cord) -> Int? {
   @strips.first_where(strip => strip.id == cord.strip)?.supply
 }
 
+fn Records.load_on(self, strip: Strip) -> Int {
+  @servers.sum(server => server.watts * server.cords.count(cord => cord.strip == strip.id))
+}
+
+fn Records.keeps_promises(self) -> Bool {
+  @servers.all(
+    server => not server.is_promised
+      or Set.of(server.cords.filter_map(cord => @supply_of(cord))).size == 2
+  )
+}
+
 fn Records.keeps_rules(self) -> Bool {
   cords = @servers.flat_map(server => server.cords)
   cords.all(cord => @supply_of(cord) is not none and cord.outlet <= 3)
     and Set.of(cords.map(cord => (cord.strip, cord.outlet))).size == cords.size
-    and @strips.all(
-      strip => @servers.sum(
-        server => server.watts * server.cords.count(cord => cord.strip == strip.id)
-      ) <= 1000
-    )
-    and @servers.all(
-      server => not server.is_promised
-        or Set.of(server.cords.filter_map(cord => @supply_of(cord))).size == 2
-    )
+    and @strips.all(strip => @load_on(strip) <= strip.rated_watts)
+    and @keeps_promises()
 }
 
 fn Records.has_step(self, cord: Cord) -> Bool {
@@ -68,10 +73,11 @@ pub type Model { site: Site, supplies: List<Int>, records: Records, rng: random.
 
 pub fn Model.new(seed: Int) -> Model {
   site = add_site()
-  strips = [(site.a1, site.a), (site.a2, site.a), (site.b1, site.b)].map(((id, supply)) => Strip {
-    id,
-    supply,
-  })
+  strips: List<Strip> = [
+    Strip { id: site.a1, name: "a1", supply: site.a },
+    Strip { id: site.a2, name: "a2", supply: site.a },
+    Strip { id: site.b1, name: "b1", supply: site.b },
+  ]
 
   Model {
     supplies: [site.a, site.b, add_supply("C")],
@@ -165,9 +171,10 @@ fn Model.move_cord(edit self) {
 }
 
 fn Model.add_strip(edit self) {
-  supply = @supplies[@rng.below(@supplies.size)]
+  (name, supply) = ("p{@turn}", @supplies[@rng.below(@supplies.size)])
   @records.strips.push(Strip {
-    id: post_strip("p{@turn}", @site.rack, supply).int_at("id"),
+    id: post_strip(name, @site.rack, supply).int_at("id"),
+    name,
     supply,
   })
 }
@@ -320,6 +327,53 @@ pub fn Model.expect_same_order(self) {
       server => server.watts * coming.count(step => server.cords.has(step.from))
     )
   }
+}
+
+// ## Corrections
+
+// Sends any of the three fields. Ratings are often just enough for a load, or a watt short of it.
+pub fn Model.correct_strip(edit self) {
+  if @records.strips.is_empty() { return }
+  at = @rng.below(@records.strips.size)
+  var strip = copy @records.strips[at], body = json.object()
+  if @rng.chance(0.4) {
+    strip.name = "name {@rng.below(4)}"
+    body = body.put("name", strip.name)
+  }
+
+  if @rng.chance(0.6) {
+    strip.supply = @supplies[@rng.below(@supplies.size)]
+    body = body.put("supply_id", strip.supply)
+  }
+
+  if @rng.chance(0.5) {
+    strip.rated_watts = 100 * (1 + @rng.below(12)) - @rng.below(2)
+    body = body.put("rated_watts", strip.rated_watts)
+  }
+
+  var after = copy @records
+  after.strips[at] = strip
+  is_name_free = after.strips.count(each => each.name == strip.name) == 1
+  reply = patch_strip(strip.id, body.finish())
+  if not is_name_free {
+    expect reply.text_at("code") == "name_taken"
+  } else if not after.keeps_promises() {
+    expect reply.text_at("code") == "same_supply"
+  } else if after.load_on(strip) > strip.rated_watts {
+    expect reply.text_at("code") == "overload"
+  }
+
+  _ = @expect_verdict(reply, after, is_name_free)
+}
+
+pub fn Model.expect_same_strips(self) {
+  listed = admin().get("/strips")
+  expect @records.strips == List.filled_by(listed.int_at("items.size"), at => Strip {
+    id: listed.int_at("items.{at}.id"),
+    name: listed.text_at("items.{at}.name"),
+    supply: listed.int_at("items.{at}.supply_id"),
+    rated_watts: listed.int_at("items.{at}.rated_watts"),
+  })
 }
 
 // ## Comparing the answers

@@ -1,14 +1,15 @@
 // These tests run the real server beside an empty database, as those in main.tests do.
 import json
 import keys { FakeKeys }
+import tasks
 import server/db { Schema }
-import server/scenarios { Reply }
+import server/scenarios { Reply, set_peer, wait }
 import server/test_db
 import ./database
 import ./main
 import ./requests {
-  Site, add_account, add_rack, add_supply, admin, admin_token, names_in, patch_strip, post_strip,
-  remove_strip, rename_strip, set_rating, set_supply,
+  Site, add_account, add_rack, add_supply, admin, admin_token, move_cord, names_in, patch_strip,
+  post_strip, remove_strip, rename_strip, set_rating, set_supply,
 }
 
 with scenarios
@@ -25,6 +26,7 @@ const strip_a = 1
 const strip_b = 2
 const web_server = 1
 const web_on_a = 1
+const web_on_b = 2
 const db_on_a = 3
 
 fn Site.add_strip(self, name: Str, supply_id: Int) -> Int {
@@ -189,5 +191,101 @@ test "a correction has a new strip's limits, takes no other field, and is for te
     expect site.ann.client.patch("/strips/{strip_a}", `{"name":"x"}`).status() == 403
     expect all_rows() == rows
     expect correct_all(strip_a, "é".repeat(100), supply_a, 1_000_000).status() == 200
+  })
+}
+
+// ## Technicians who act at the same time
+
+// Sends both requests so that their transactions overlap, with each of several head starts. Returns
+// the status of each that wasn't accepted, and its `code` if that's 409.
+fn refusals(first: concurrent fn() -> Reply, second: concurrent fn() -> Reply) -> List<Text> {
+  (first_at, second_at) = each((0ms, 0ms), (25ms, 0ms), (65ms, 0ms), (0ms, 25ms), (0ms, 65ms))
+  set_peer("sql", :slow(10ms))
+  (a, b) = tasks.all(
+    () => {
+      wait(first_at)
+      first()
+    },
+    () => {
+      wait(second_at)
+      second()
+    },
+  )
+
+  [a, b]
+    .filter(reply => reply.status() >= 300)
+    .map(reply => if reply.status() == 409 { reply.text_at("code") } else { "{reply.status()}" })
+}
+
+test "only one strip gets a name, whether its rival is renamed or new" {
+  is_new = each(true, false)
+  with_site(site => {
+    rival_and_a = refusals(
+      () => if is_new { post_strip("x", site.rack, supply_e) } else { rename_strip(strip_b, "x") },
+      () => rename_strip(strip_a, "x"),
+    )
+    expect rival_and_a == ["name_taken"]
+  })
+}
+
+test "a correction and another change can't together break a promise" {
+  rival = each(0..3)
+  with_site(site => {
+    c = site.add_strip("c", supply_e)
+    expect ["same_supply"] == refusals(
+      () => set_supply(strip_a, supply_e),
+      () => match rival {
+        0 => set_supply(strip_b, supply_e)
+        1 => move_cord(web_on_b, c, 1)
+        else => remove_strip(strip_b, [(web_on_b, c, 1)])
+      },
+    )
+  })
+}
+
+test "a lower rating and a new server can't together overload a strip" {
+  with_site(site => {
+    expect ["overload"]
+      == refusals(() => set_rating(strip_a, 800), () => site.post_server("tiny", [(strip_a, 3)], 1))
+  })
+}
+
+test "a supply isn't deleted while a strip is being corrected to it" {
+  with_site(_ => {
+    refused =
+      refusals(() => set_supply(strip_a, supply_e), () => admin().delete("/supplies/{supply_e}"))
+    is_corrected = admin().get("/strips/{strip_a}").int_at("supply_id") == supply_e
+    expect refused == [if is_corrected { "in_use" } else { "400" }]
+  })
+}
+
+test "two corrections of different fields are both kept" {
+  with_site(_ => {
+    expect refusals(() => rename_strip(strip_a, "x"), () => set_rating(strip_a, 900)).is_empty()
+    expect admin().get("/strips").json_at("items.0")
+      == `{"id":1,"name":"x","rack_id":1,"supply_id":1,"rated_watts":900}`
+  })
+}
+
+// ## Crashes and lost replies
+
+// This runs many times, with a different fault each time.
+test "a correction is all or nothing, and its repeat doesn't undo a later one" {
+  set_time_limit(5m)
+  with_site(_ => {
+    client = admin().with_header("idempotency-key", "k")
+    (path, body) = ("/strips/{strip_a}", `{"name":"x","supply_id":3,"rated_watts":800}`)
+    _ = simulate(() => client.patch(path, body))
+
+    expect test_db.rows("""
+      select 1 from strip where (name, supply_id, rated_watts) in (('a', 1, 3000), ('x', 3, 800))
+      """).size
+      == 1
+    saved = client.patch(path, body)
+    expect saved.body == `{"id":1,"name":"x","rack_id":1,"supply_id":3,"rated_watts":800}`
+
+    expect set_rating(strip_a, 900).status() == 200
+    expect client.patch(path, body).body == saved.body
+    expect admin().get(path).int_at("rated_watts") == 900
   })
 }

@@ -581,7 +581,7 @@ fn at_once(first: concurrent fn() -> Reply, second: concurrent fn() -> Reply) ->
 }
 
 test "an order isn't opened beside another order, or a change that takes its room" {
-  rival = each(0..5)
+  rival = each(0..7)
   with_bay(bay => {
     bay.wire_as_usual()
     (is_open, rival_won) = at_once(
@@ -591,6 +591,8 @@ test "an order isn't opened beside another order, or a change that takes its roo
         1 => remove_strip(bay.c, [])
         2 => bay.post_small(bay.c, 1)
         3 => patch_server(db_server, `{"watts":601}`)
+        4 => set_rating(bay.c, 799)
+        5 => set_supply(bay.c, supply_b)
         else => move_cord(db_on_a, bay.b, 2)
       },
     )

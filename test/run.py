@@ -1,7 +1,7 @@
 #!/usr/bin/env python3
 # Runs two copies of the built server on one database. It retires a strip from the largest rack
 # that the limits allow, without backups and with them, and then has technicians retire strips
-# through both copies at once. They also carry out a work order in the largest rack.
+# through both copies at once. They also correct strips and carry out a work order in the largest rack.
 import http.client
 import json
 import os
@@ -127,6 +127,35 @@ def retire_with_backups(customer, supplies):
         assert len({cord["supply_id"] for cord in call("GET", f"/servers/{server}")["cords"]}) == 2
 
 
+def correct(strip, copy=0, **fields):
+    """Returns the refusal's code, or None if the correction is accepted."""
+    return call("PATCH", f"/strips/{strip}", fields, copy, statuses=(200, 409)).get("code")
+
+
+def correct_in_largest_rack(owner, supplies):
+    """Every outlet of 32 strips holds a cord of a promised server, and strips are paired by them."""
+    rack = add("/racks", name="largest with promises")
+    strips = [add_strip(rack, f"strip {at}", supplies[at % 2], 1_000_000, 128) for at in range(32)]
+    for at in range(0, 32, 2):
+        for outlet in range(1, 129):
+            add_server(owner, rack, f"promised {at} {outlet}", 100, [(strips[at], outlet), (strips[at + 1], outlet)], True)
+
+    last = strips[-1]
+    assert timed("refused supply", lambda: correct(last, supply_id=supplies[0])) == "same_supply"
+    assert timed("refused rating", lambda: correct(last, rated_watts=12_799)) == "overload"
+    assert timed("correction", lambda: correct(last, name="x" * 100, supply_id=supplies[2], rated_watts=12_800)) is None
+    assert correct(last, supply_id=supplies[1]) is None
+
+    # Both strips of each pair are sent the same name, and then the same supply, through both copies.
+    def race(what, refusal, fields):
+        with ThreadPoolExecutor(16) as pool:
+            codes = timed(what, lambda: list(pool.map(lambda at: correct(strips[at], at % 2, **fields(at)), range(32))))
+        assert all({codes[at], codes[at + 1]} == {None, refusal} for at in range(0, 32, 2)), codes
+
+    race("32 names at once", "name_taken", lambda at: {"name": f"pair {at // 2}"})
+    race("32 supplies at once", "same_supply", lambda at: {"supply_id": supplies[2]})
+
+
 def work_through_largest_order(owner, supplies):
     """Sixteen technicians do 128 steps through both copies, and try to take each step's outlet."""
     rack, old, servers = add_rack_with_backups("largest with an order", owner, supplies)
@@ -147,6 +176,9 @@ def work_through_largest_order(owner, supplies):
     strip = timed("strip", lambda: call("GET", f"/strips/{moves[0]['strip_id']}"))
     staying = strip["outlets"][0]["cord_id"]
     timed("single move", lambda: call("POST", f"/cords/{staying}/move", {"strip_id": strip["id"], "outlet": 1}))
+    assert timed("refused correction", lambda: correct(strip["id"], rated_watts=strip["load_watts"])) == "reserved"
+    room = strip["load_watts"] + strip["reserved_watts"]
+    assert timed("correction under an order", lambda: correct(strip["id"], rated_watts=room)) is None
     timed("step", lambda: call("POST", f"{path}/done", {"cord_id": moves[0]["cord_id"]}))
 
     def work(at):
@@ -204,6 +236,7 @@ def main():
         retire_with_backups(customer, supplies)
         retire_at_once(customer, supplies)
         work_through_largest_order(add("/accounts", name="bo", role="customer"), supplies)
+        correct_in_largest_rack(add("/accounts", name="cy", role="customer"), supplies)
     finally:
         for server in servers:
             server.kill()

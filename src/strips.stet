@@ -9,9 +9,10 @@ import server/row_ids { Id }
 import server/verbs { Verbs }
 import ./access { Strips, Supply, User, Writer }
 import ./inputs { Name, Paging }
+import ./plans { Plan }
 import ./stored_orders
 import ./stored_racks
-import ./wiring { Correction, Plug, Watts }
+import ./wiring { Correction, Plug, Rack, Watts }
 
 pub fn add_routes(edit router: http.Router<User>) {
   router.read("GET /strips", list_strips)
@@ -145,16 +146,48 @@ fn check_name_is_free(staff: Staff<User>, edit tx: Tx, rack_id: Int, id: Int, na
 
 data EditableStrip is Row { id: Int, details: Details }
 
-fn save_details(writer: Writer, edit tx: Tx, was: EditableStrip, details: Details) {
-  tx.save(access.writable_strips(writer), was, EditableStrip { ..was, details })
+fn save_details(writer: Writer, edit tx: Tx, id: Int, was: Details, details: Details) {
+  strips = access.writable_strips(writer)
+  tx.save(strips, EditableStrip { id, details: was }, EditableStrip { id, details })
 }
 
 fn correct_strip(writer: Writer, edit tx: Tx, id: Int, patch: http.Patch<Details>) -> StripRow {
+  // It's judged on this strip's rack as it's loaded for the change, with its new supply's
+  // generator.
+  claim before Rack.correct(judged, strip_id, correction) {
+    strip_id == id
+      and (any stored_racks.rack_of_strip(strip_id: asked) returned rack_id {
+        asked == id and stored_racks.was_loaded(rack_id, judged)
+      })
+      and any find_supply(id: asked) returned supply {
+        asked == correction.supply_id and supply.has_generator == correction.has_generator
+      }
+  }
+
+  // An open order is asked about the rack that the correction leaves.
+  claim before Plan.check_change(_, changed) {
+    last Rack.correct(left, _, _) returned _ and identical(left, changed)
+  }
+
+  // It's saved only once its name, its supply and its rating have all been accepted.
+  claim before save_details(id: saved_id, details: saved) {
+    saved_id == id
+      and (any Rack.correct(_, _, accepted) returned _ {
+        (accepted.supply_id, accepted.rated_watts) == (saved.supply_id, saved.rated_watts)
+      })
+      and any stored_racks.rack_of_strip(strip_id: _) returned rack_id {
+        check_name_is_free(rack_id: rack_id, id: id, name: saved.name) returned _
+          and stored_orders.was_allowed(rack_id)
+      }
+  }
+
+  claim if succeeds { save_details returned _ }
+
   staff = writer.staff
   rack_id = stored_racks.rack_of_strip(staff, edit tx, id)
   var rack = stored_racks.load_for_change(writer, edit tx, rack_id)
-  was = error.found(tx.find<EditableStrip>(access.strips(staff), id))
-  details = patch.applied_to(was.details)
+  was = error.found(tx.find<EditableStrip>(access.strips(staff), id)).details
+  details = patch.applied_to(was)
   correction = Correction {
     supply_id: details.supply_id,
     has_generator: find_supply(staff, edit tx, details.supply_id).has_generator,
@@ -165,6 +198,6 @@ fn correct_strip(writer: Writer, edit tx: Tx, id: Int, patch: http.Patch<Details
   rack.correct(id, correction) catch e { fail e.as_error() }
   if stored_orders.open_plan(staff, edit tx, rack_id) is some(plan) { plan.check_change(rack) }
 
-  save_details(writer, edit tx, was, details)
+  save_details(writer, edit tx, id, was, details)
   error.found(tx.find<StripRow>(access.strips(staff), id))
 }

@@ -267,8 +267,50 @@ pub fn CorrectionError.as_error(self) -> error.Error {
   error.conflict("The strip can't be corrected: {@explanation}.", code: "{self}")
 }
 
+// `now` is `before` with this strip's supply and rating corrected, and nothing else changed.
+spec fn is_corrected(before: Rack, now: Rack, id: Int, correction: Correction) -> Bool {
+  identical(now.cords, before.cords)
+    and (every other: Int {
+      if other != id { now.strips.get(other) == before.strips.get(other) }
+    })
+    and before.strips.get(id) is some(was)
+    and now.strips.get(id) is some(strip)
+    and strip.outlets == was.outlets
+    and (strip.supply_id, strip.has_generator, strip.rated_watts)
+      == (correction.supply_id, correction.has_generator, correction.rated_watts)
+}
+
+fn with_correction(rack: Rack, id: Int, correction: Correction) -> Rack {
+  var changed = rack
+  if edit changed.strips.get(id) is some(strip) {
+    strip = Strip {
+      supply_id: correction.supply_id,
+      has_generator: correction.has_generator,
+      rated_watts: correction.rated_watts,
+      outlets: strip.outlets,
+    }
+  }
+
+  changed
+}
+
 // Unlike a move, this may take cords off a generator, since it records how they're really fed.
 pub fn Rack.correct(edit self, id: Int, correction: Correction) {
+  require @strips.has(id)
+
+  // It's refused exactly when the rack would no longer be safe, and a promise comes before watts.
+  spec wanted = with_correction(old self, id, correction)
+  claim if is_safe(old self) { succeeds == is_safe(wanted) }
+  claim if is_safe(old self) and fails problem {
+    (problem is :same_supply) == not has_no_clash(wanted)
+  }
+
+  claim identical(self, if succeeds { wanted } else { old self })
+
+  // Whatever is accepted does no harm, and changes that strip alone.
+  claim if is_safe(old self) { is_safe(self) }
+  claim if succeeds { is_corrected(old self, self, id, correction) }
+
   if @cords.any(
     (cord_id, cord) => cord.strip_id == id
       and @would_share_supply(cord_id, cord, correction.supply_id)

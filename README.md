@@ -34,6 +34,10 @@ If the cords won't be moved until later, open a work order in place of that remo
     api /work-orders/1/done --json '{"cord_id":1}'
     api /work-orders/1/finish -X POST
 
+The replacement can then take the old strip's name. A mistyped rating or supply is corrected in the same way:
+
+    api /strips/3 -X PATCH --json '{"name":"left"}'
+
 A build from before work orders doesn't hold their room, so stop any such copy before opening one.
 
 ## Routes
@@ -55,6 +59,7 @@ A build from before work orders doesn't hold their room, so stop any such copy b
 | `GET /work-orders`, `GET /work-orders/:id` | The list takes `rack_id` and `state` (`open`, `finished` or `cancelled`). One order comes with its `steps`, and whether each is `done` or `blocked` |
 | `POST /cords/:id/move` | Moves a cord to a `strip_id` and an `outlet`. To take it off a generator, add `"may_lose_generator":true` |
 | `POST /strips`, `GET /strips`, `GET /strips/:id` | The list takes `rack_id` and `supply_id`. One strip comes with its outlets, cords and load, and what an open order holds as `reserved_for` and `reserved_watts` |
+| `PATCH /strips/:id` | Corrects any of `name`, `rated_watts` and `supply_id` together, and moves no cord. Its 409 is the first of `name_taken`, `same_supply`, `overload` and `reserved`, which means that the rack's open order could no longer be finished |
 | `POST /servers`, `PATCH` and `DELETE /servers/:id` | `name`, `watts` and `needs_two_supplies` can be changed |
 | `POST /supplies`, `PATCH` and `DELETE /supplies/:id` | `name` and `has_generator` can be changed |
 | `POST /racks`, `GET /racks` | |
@@ -69,6 +74,7 @@ A rack is *safe* if each cord is alone in an outlet that takes its plug, no stri
 
 **Proved,** of the code that decides on a rack once it has been loaded, and given that the rack was safe:
 - Plugging in or moving a cord is refused exactly when the rack would no longer be safe, or when a move would take the cord off a generator without permission.
+- A correction to a strip's supply or rating is refused exactly when the rack would no longer be safe, and gets `same_supply` if it would break a promise, or else `overload`. An accepted one changes that strip alone, and a refused one changes nothing.
 - An accepted removal leaves the rack safe, with no cord on the removed strip. No cord is lost or loses its generator, and no other strip's cords move.
 - An accepted removal moves no cord to its server's backup, as NOTES.md defines it. A server that had two or more supplies still has two or more, promised or not.
 - A removal is accepted exactly when it leaves no cord on the strip, and each move in turn takes a cord from that strip, leaves the rack safe, and keeps the cord's generator and its server's backup.
@@ -80,7 +86,7 @@ A rack is *safe* if each cord is alone in an outlet that takes its plug, no stri
 
 **Proved of work orders,** in the same way, and given that no cord has two steps. An order *can be finished* if its remaining steps would empty the strip, leave the rack safe and keep every backup.
 - Moves are accepted as a removal exactly when their order could be finished and none of them is blocked.
-- A new server, a single move or a change to a server is refused by the order exactly when it could then no longer be finished, or the move is of a cord that has a step.
+- A new server, a single move, a change to a server or a correction to a strip is refused by the order exactly when it could then no longer be finished, or the move is of a cord that has a step.
 - It can still be finished after any one of its steps, after a server is deleted with its remaining steps, and after strips are added or generators come and go.
 - While it can, each remaining step is accepted as planned, unless it would take its cord off a generator, and then it gets `loses_generator`. The strip is empty exactly when no step remains.
 - A step leaves the rack safe. Its server is left with two supplies or more, if it has a cord with no step on another supply than the strip's.
@@ -90,8 +96,9 @@ A rack is *safe* if each cord is alone in an outlet that takes its plug, no stri
 - Only what was accepted is saved, and all of it is. A removal saves its moves in order, and deletes the strip after the last.
 - A proposal, a removal and a new order go ahead only after their rack was found to have no open order. A new server, a single move and a change to a server succeed only if the open order that was found allowed them. That a changed server is judged as it was changed is only tested.
 - A new order is judged as the removal that was sent. A step's cord is moved only once its open order has accepted it, and is then marked done. Finishing deletes the strip only once that's accepted as a removal with no moves.
+- A correction is judged on its strip's rack, loaded after its lock was taken. It's saved only once its name was found to be free, and the rack's rules and any open order have accepted the same supply and rating. That those are the values that were sent, and that nothing else refuses it, is only tested.
 - Once its caller is let in, a removal, a move, a step or a finish fails only if the rules refuse it, or reading its rack or order does. The database can still refuse its writes.
-- No other route can write to cords or servers, or delete a strip, except that deleting a server takes its cords with it. The one function that adds strips is trusted to do only that.
+- No other route can write to cords or servers, or correct or delete a strip, except that deleting a server takes its cords with it. The functions that add a strip and save a correction are trusted to do only that.
 - Only a technician can call a route that writes. Anyone else is refused by all but the five in the first table, and `GET /healthz`. Signing in, which decides who's a technician, is only tested.
 
 **Checked on every call:**
@@ -105,7 +112,8 @@ A rack is *safe* if each cord is alone in an outlet that takes its plug, no stri
 - That a customer learns nothing else of another's servers. Every route has to send them the same bytes whether or not another's server exists, and whatever its name, watts and wiring. Gaps in ids are the exception (see NOTES.md).
 - Loading and saving racks, and that a valid new server is accepted, against a plain model. Turning a reason into the reply's `code` and words is only tested too.
 - Loading and saving orders, dropping a deleted server's steps, and what replies show of steps and reservations, by examples and against the same model. So is that an older rule's refusal comes before `reserved`.
+- Which names count as taken, that saving a correction writes just that strip's row, the order of its refusals apart from `same_supply` and `overload`, and that outages, blackouts, cords and proposals follow it. Those are tried by examples, and most against the model too.
 - How many cords a proposal places when `is_best` is false, how often that happens, and that it prefers a cord's own supply. The search is tried on large racks that are known to fit. It gives up after about a second, and can miss a fit even if every strip has a tenth of its watts to spare (see NOTES.md).
 - That an account has one token that works, and that nothing is saved under one that has been replaced. The compiler does see that every write goes through that check.
 - That the search ends, and that no index or sum in it goes out of range.
-- That a removal, and opening, doing a step of or finishing an order, are each all or nothing through crashes and lost replies, and that technicians who act at once keep the rules, even through two copies of the server.
+- That a removal, a correction, and opening, doing a step of or finishing an order, are each all or nothing through crashes and lost replies, and that technicians who act at once keep the rules, even through two copies of the server.

@@ -70,42 +70,49 @@ A list has up to 100 `items`, and if there are more, a `next` to send as `?after
 
 ## How sure it is
 
-A rack is *safe* if each cord is alone in an outlet that takes its plug, no strip is beyond its rating, and no promised server has both cords on one supply.
+A rack is *safe* if each cord is alone in an outlet that takes its plug, no strip is beyond its rating, and no promised server has both cords on one supply. NOTES.md defines a server's *backup* supply.
 
-**Proved,** of the code that decides on a rack once it has been loaded, and given that the rack was safe:
+The proofs cover the code that decides, and the order in which the routes call it. They all have these limits:
+- They stop at the functions that read and write the database. That those load and save the right rows, and that a refused request's writes are undone, is only tested.
+- The checks for an open work order in a rack, and for a closed order, are only tested too.
+- They don't rule out a panic, which would fail a request with 500.
+
+**Proved of a rack's rules,** given that the rack was safe. A taken name or an open work order can also refuse a change that these accept.
 - Plugging in or moving a cord is refused exactly when the rack would no longer be safe, or when a move would take the cord off a generator without permission.
-- A correction to a strip's supply or rating is refused exactly when the rack would no longer be safe, and gets `same_supply` if it would break a promise, or else `overload`. An accepted one changes that strip alone, and a refused one changes nothing.
-- An accepted removal leaves the rack safe, with no cord on the removed strip. No cord is lost or loses its generator, and no other strip's cords move.
-- An accepted removal moves no cord to its server's backup, as NOTES.md defines it. A server that had two or more supplies still has two or more, promised or not.
-- A removal is accepted exactly when it leaves no cord on the strip, and each move in turn takes a cord from that strip, leaves the rack safe, and keeps the cord's generator and its server's backup.
-- A refusal's reason is true, and is the first in NOTES.md's order. A removal's is about its first bad move, and it's `cords_left` only if no move is bad.
-- A proposal's moves keep a removal's rules, and go only to the strips in `onto`. `unplaced` names just the cords that they leave, and if there are none, that removal is accepted on the same rack.
-- None of those strips could still take an unplaced cord, and the reason given for each is the one that a removal would get at any of its free outlets for that plug. It's `no_free_outlet` if it has none.
-- If `is_best` is true, no moves that keep the rules place more cords on those strips. It's true whenever every cord is placed.
-- So the panics for a search that breaks a rule, or leaves out a cord that fits, can't be reached.
+- A correction to a strip's supply or rating is refused exactly when the rack would no longer be safe. It gets `same_supply` if it would break a promise, or else `overload`. An accepted one changes that strip alone.
+- A removal is accepted exactly when it leaves no cord on the strip, and each move in turn takes a cord from that strip, leaves the rack safe, keeps the cord's generator, and doesn't go to its server's backup.
+- An accepted removal leaves the rack safe, loses no cord, and moves no other strip's cords. A server that had two or more supplies still has two or more, promised or not.
+- The reason for refusing a cord is true, and is the first in NOTES.md's order. A removal gives the reason for its first bad move, and `cords_left` only if no move is bad.
 
-**Proved of work orders,** in the same way, and given that no cord has two steps. An order *can be finished* if its remaining steps would empty the strip, leave the rack safe and keep every backup.
-- Moves are accepted as a removal exactly when their order could be finished and none of them is blocked.
-- A new server, a single move, a change to a server or a correction to a strip is refused by the order exactly when it could then no longer be finished, or the move is of a cord that has a step.
-- It can still be finished after any one of its steps, after a server is deleted with its remaining steps, and after strips are added or generators come and go.
-- While it can, each remaining step is accepted as planned, unless it would take its cord off a generator, and then it gets `loses_generator`. The strip is empty exactly when no step remains.
-- A step leaves the rack safe. Its server is left with two supplies or more, if it has a cord with no step on another supply than the strip's.
+**Proved of proposals,** given that the rack was safe:
+- The moves keep a removal's rules, and go only to the chosen strips: those in `onto`, or else the rack's others.
+- `unplaced` names just the cords that the moves leave behind. If there are none, that removal is accepted as long as the rack hasn't changed.
+- After the moves, no chosen strip could take an unplaced cord. Each strip's reason is the one that a removal would get there, or `no_free_outlet` if it has no free outlet for that plug.
+- If `is_best` is true, no moves that keep the rules place more cords on the chosen strips. It's true whenever every cord is placed.
 
-**Proved of the routes.** These proofs stop at the functions that send SQL. They show what each is given and when, but not which rows it reads or changes.
-- A removal, a move and a new server are judged as they were sent, on the rack that was looked up for that strip, cord or server, and loaded after its lock was taken. A proposal is made for the rack that was loaded for its strip.
-- Only what was accepted is saved, and all of it is. A removal saves its moves in order, and deletes the strip after the last.
-- A proposal, a removal and a new order go ahead only after their rack was found to have no open order. A new server, a single move and a change to a server succeed only if the open order that was found allowed them. That a changed server is judged as it was changed is only tested.
-- A new order is judged as the removal that was sent. A step's cord is moved only once its open order has accepted it, and is then marked done. Finishing deletes the strip only once that's accepted as a removal with no moves.
-- A correction is judged on its strip's rack, loaded after its lock was taken. It's saved only once its name was found to be free, and the rack's rules and any open order have accepted the same supply and rating. That those are the values that were sent, and that nothing else refuses it, is only tested.
-- Once its caller is let in, a removal, a move, a step or a finish fails only if the rules refuse it, or reading its rack or order does. The database can still refuse its writes.
-- No other route can write to cords or servers, or correct or delete a strip, except that deleting a server takes its cords with it. The functions that add a strip and save a correction are trusted to do only that.
+**Proved of work orders,** given that the rack was safe and no cord has two steps. An order *fits* if its remaining steps would empty the strip, leave the rack safe and keep every backup. That leaves out generators, so an order can fit and yet be held up by a `blocked` step.
+- A new order's moves are accepted exactly when they fit and none of them would be blocked.
+- An open order refuses a new server, a single move, a change to a server or a correction to a strip exactly when it would then no longer fit, or the move is of a cord that has a step.
+- It still fits after any of its steps, after a server is deleted with its remaining steps, and after strips are added or generators come and go.
+- While it fits, each remaining step is accepted as planned, unless it's blocked, and then it gets `loses_generator`. The strip is empty exactly when no step remains.
+- A step leaves the rack safe. It leaves its server with two or more supplies, if a cord that the order doesn't move is on a different supply from the strip.
+
+**Proved of the routes:**
+- A removal, a new order, a single move and a new server are judged as they were sent, on their own rack, which is locked and then loaded. Their moves and cords are saved just as they were accepted, with none left out.
+- A removal deletes its strip only after saving its last move. A proposal is made for its strip's own rack.
+- A correction is saved only once its name has passed the check for a taken one, and the rack's rules and any open order have accepted its supply and rating. That those are the values that were sent, and that nothing else refuses it, is only tested.
+- A proposal, a removal and a new order go ahead only after passing the check for an open order.
+- A new server, a single move and a change to a server succeed only if any open order allows them. For a change to a server, it's only tested that the order is shown the new values.
+- A step's cord is moved only once its order has accepted the step, which is then marked done. Finishing deletes the strip only if it has no cord left.
+- A well-formed removal, move, step or finish from a signed-in technician is refused only by the rules above, by the check for an open or closed order, or because reading or writing the database fails or finds nothing.
+- Only those routes can write to cords or servers, or correct or delete a strip, apart from the one that deletes a server with its cords. That adding a strip changes no other strip isn't proved.
 - Only a technician can call a route that writes. Anyone else is refused by all but the five in the first table, and `GET /healthz`. Signing in, which decides who's a technician, is only tested.
 
 **Checked on every call:**
 - Postgres refuses any commit that would leave a rack unsafe or delete a strip that has a cord, whoever sends it. That's also what refuses a bad change to a server's watts or promise. It doesn't check generators or backups, so a write from psql can break those two rules.
 - Postgres also refuses a second open order in a rack, two steps for one cord, and any update to a closed order or any update or deletion of its steps.
 - Each server that's shown to a customer is checked to be theirs, and the request fails if it isn't. It's proved that the four routes that show servers can't answer without that.
-- A proposal's moves still go through the same rules as a removal's before they're shown.
+- A proposal's moves also go through the same rules as a removal's before they're shown.
 
 **Only tested:**
 - Which servers an outage or a blackout would stop, since SQL works that out. It's tried for every way to share up to four cords among three supplies, with every choice of generators, for three customers and a technician, through every page.

@@ -38,6 +38,33 @@ test "only technicians hand out tokens, and a new token ends the last one" {
   })
 }
 
+test "only account 1 adds a technician, or makes another technician's token" {
+  with_server(() => {
+    (tom, sue) = (add_account("tom", "technician"), add_account("sue", "technician"))
+    (rows, body) = (all_rows(), `{"name":"una","role":"technician"}`)
+    expect tom.client.post("/accounts", body).status() == 403
+    expect tom.client.post("/accounts/{sue.id}/token", "").status() == 403
+    expect all_rows() == rows and sue.client.post("/racks", `{"name":"R1"}`).status() == 201
+
+    expect admin().post("/accounts", body).status() == 201
+    expect admin().post("/accounts/{sue.id}/token", "").status() == 201
+  })
+}
+
+test "any technician adds customers, makes their tokens and replaces their own" {
+  with_server(() => {
+    tom = add_account("tom", "technician")
+    id = tom.client.post("/accounts", `{"name":"ann","role":"customer"}`).int_at("id")
+    ann = with_token("ann", tom.client.post("/accounts/{id}/token", "").text_at("token"))
+    expect ann.get("/servers").status() == 200
+    expect tom.client.post("/accounts/{id + 1}/token", "").status() == 404
+
+    renewed = with_token("new", tom.client.post("/accounts/{tom.id}/token", "").text_at("token"))
+    expect tom.client.post("/racks", `{"name":"R1"}`).status() == 401
+    expect renewed.post("/racks", `{"name":"R1"}`).status() == 201
+  })
+}
+
 test "the admin's token is a setting, so the admin can't be given another" {
   with_server(() => {
     refused = add_account("tom", "technician").client.post("/accounts/1/token", "")

@@ -2,6 +2,7 @@
 import error
 import json
 import keys { FakeKeys }
+import random
 import sql
 import tasks
 import server/access_test { Customer }
@@ -9,6 +10,7 @@ import server/db { Schema }
 import server/scenarios { Reply, TestClient, anonymous, set_peer, start, wait }
 import server/test_db
 import server/two_worlds
+import ./access { Role }
 import ./model { Model }
 import ./requests {
   Account, Site, accept_proposal, add_account, add_rack, add_site, add_supply, admin, admin_token,
@@ -184,6 +186,44 @@ test "no route saves a request whose token was replaced while it was being sent"
     (late, renewed) = replace_token_during(tom, () => slow.call(method, path, body))
     expect late.status() == 401
     expect renewed.call(method, path, body).status() is 200 | 201 | 204
+  })
+}
+
+// Adds an account of any role, asks for any account's token, or sends any other write.
+fn abuse(client: TestClient, edit rng: random.Rng) -> Reply {
+  role = Role.all[rng.below(Role.all.size)]
+  id = 1 + rng.below(admin().get("/accounts").int_at("items.size") + 1)
+  (method, path, body) = every_write[rng.below(every_write.size)]
+  match rng.below(4) {
+    0 => client.post("/accounts", json.object().put("name", "x").put("role", role).finish())
+    1..=2 => client.post("/accounts/{id}/token", "")
+    else => client.call(method, path, body)
+  }
+}
+
+// The holder keeps each token that they're sent, and uses any of those that still work.
+test "whatever was done with a leaked token, its holder can't write once it's replaced" {
+  set_time_limit(5m)
+  var rng = random.new(each(0..8))
+  with_server(() => {
+    _ = add_site()
+    (tom, _) = (add_account("tom", "technician"), add_account("sue", "technician"))
+    var held: List<TestClient> = [copy tom.client]
+    for _ in 0..40 {
+      working = held.filter(client => client.get("/supplies").status() == 200)
+      reply = abuse(working[rng.below(working.size)], edit rng)
+      if reply.contains(`"token":`) { held.push(with_token("holder", reply.text_at("token"))) }
+    }
+
+    expect admin().post("/accounts/{tom.id}/token", "").status() == 201
+    rows = all_rows()
+    for client in held {
+      for (method, path, body) in every_write {
+        expect client.call(method, path, body).status() is 401 | 403
+      }
+    }
+
+    expect held.size > 1 and all_rows() == rows
   })
 }
 

@@ -21,6 +21,7 @@
 15. A rack has at most one open order. While it has one, none of its strips gets a proposal or a removal.
 16. A closed order never changes, and never stops anything being deleted.
 17. A correction to a strip changes that strip alone, and a refused one changes nothing. It keeps rules 2, 3 and 12, like any other change.
+18. Only account 1 adds a technician, or makes another technician's token. So once account 1 has replaced a technician's token, nothing that was done with the old one lets its holder write.
 
 ## Other rules
 The owner has decided these readings of the spec:
@@ -51,6 +52,7 @@ And besides those:
 - A strip may be loaded to exactly its rating.
 - Supplies and racks have unique names, as do a rack's strips and a customer's servers. Names are compared exactly.
 - A rack holds up to 32 strips, a strip up to 128 outlets, and a server up to 8 cords. Watts are whole numbers from 1 to 1,000,000, and a name has 1 to 100 characters.
+- A new technician whose name is invalid gets 400 before 403. A request for a token gets 404 or `token_is_a_setting` before 403, if it's from a technician.
 - A technician's writes take turns, and replacing their token waits for the one that's running. A read that had already been let in is still answered.
 - Removed strips and earlier wiring aren't kept, except as a work order's steps show them.
 

@@ -40,6 +40,14 @@ The replacement can then take the old strip's name. A mistyped rating or supply 
 
 A build from before work orders doesn't hold their room, so stop any such copy before opening one.
 
+## After a token leaks
+
+- **A customer's:** replace it, by `POST /accounts/:id/token`.
+- **A technician's:** replace it using ADMIN_TOKEN, since the holder may have swapped it for a new one of their own. They can then no longer write, though what they've written stays. Then replace the token of each customer that they may have made one for.
+- **ADMIN_TOKEN:** change it, and restart every copy. Then replace the token of every other account in `GET /accounts`, technicians first, including any that you don't know.
+
+The limit is that a customer's token that the holder made, or any token that was made with a leaked ADMIN_TOKEN, works until it's replaced too. The register doesn't say who made a token, so if in doubt, replace them all. Earlier builds let any technician add technicians and make their tokens, and upgrading ends none of those. So if a technician's token leaked while such a build was running, replace every technician's too.
+
 ## Routes
 
 | For anyone who's signed in | A customer sees only their own servers |
@@ -63,8 +71,8 @@ A build from before work orders doesn't hold their room, so stop any such copy b
 | `POST /servers`, `PATCH` and `DELETE /servers/:id` | `name`, `watts` and `needs_two_supplies` can be changed |
 | `POST /supplies`, `PATCH` and `DELETE /supplies/:id` | `name` and `has_generator` can be changed |
 | `POST /racks`, `GET /racks` | |
-| `POST /accounts`, `GET /accounts` | A `role` is `customer` or `technician` |
-| `POST /accounts/:id/token` | Makes the account's bearer token, and ends its last one. It's refused for account 1 |
+| `POST /accounts`, `GET /accounts` | A `role` is `customer` or `technician`. Only account 1 can add a technician, and others get 403 |
+| `POST /accounts/:id/token` | Makes the account's bearer token, and ends its last one. Only account 1 can make another technician's, and others get 403. Account 1's own gets 409 `token_is_a_setting` |
 
 A list has up to 100 `items`, and if there are more, a `next` to send as `?after=`. A write that's repeated with the same `idempotency-key` header within a day is done once, unless it makes a token. A change that would break a rule gets 409, with the reason in `error`. If it's about placing a cord, `code` is one of `no_such_outlet`, `wrong_plug`, `outlet_taken`, `same_supply`, `overload`, `loses_generator`, `loses_backup`, `not_on_strip` and `cords_left`. If it's about a work order, it's `order_open`, `reserved`, `no_such_step` or `order_closed`.
 
@@ -122,5 +130,6 @@ The proofs cover the code that decides, and the order in which the routes call i
 - Which names count as taken, that saving a correction writes just that strip's row, the order of its refusals apart from `same_supply` and `overload`, and that outages, blackouts, cords and proposals follow it. Those are tried by examples, and most against the model too.
 - How many cords a proposal places when `is_best` is false, how often that happens, and that it prefers a cord's own supply. The search is tried on large racks that are known to fit. It gives up after about a second, and can miss a fit even if every strip has a tenth of its watts to spare (see NOTES.md).
 - That an account has one token that works, and that nothing is saved under one that has been replaced. The compiler does see that every write goes through that check.
+- That only account 1 adds a technician or makes another technician's token, and that replacing a leaked token stops its holder writing. That's tried on random requests from the holder, with every token that they're given.
 - That the search ends, and that no index or sum in it goes out of range.
 - That a removal, a correction, and opening, doing a step of or finishing an order, are each all or nothing through crashes and lost replies, and that technicians who act at once keep the rules, even through two copies of the server.

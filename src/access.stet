@@ -77,6 +77,8 @@ pub Writer is verbs.Caller<User> {
   }
 }
 
+pub fn Writer.is_admin(self) -> Bool { @staff.id.account_id == admin_id }
+
 // Before it refuses a body that's too large, the library admits its caller in a snapshot, where
 // Postgres allows no locks.
 fn can_save(edit tx: Tx) -> Bool {
@@ -96,8 +98,12 @@ pub fn accounts(staff: Staff<User>) -> sql.Rows<Accounts> {
   Accounts.whole().for_staff(staff).read_only()
 }
 
+// Only the admin can add or change another technician. Otherwise whoever had a leaked token could
+// make a second one, which would outlast it.
 pub fn writable_accounts(writer: Writer) -> sql.Writable<Accounts, sql.Everyone> {
-  Accounts.whole().for_staff(writer.staff)
+  everyone = Accounts.whole().for_staff(writer.staff)
+  if writer.is_admin() { return everyone }
+  everyone.restrict_to("role = 'customer' or id = {writer.staff.id.account_id}")
 }
 
 pub type Supplies {}

@@ -28,13 +28,18 @@ data NewAccount is Json { name: Name, role: Role }
 data Added is Json, Row { id: Int }
 
 fn add_account(writer: Writer, edit tx: Tx, new: NewAccount) -> Created<Added> {
+  // The insert would be refused too, but it wouldn't say why, and would use up an id.
+  if new.role == :technician and not writer.is_admin() {
+    fail error.forbidden("Only account 1 can add a technician.")
+  }
+
   Created(row.required(tx.execute_one<Added>("""
     insert into {access.writable_accounts(writer)} (name, role) values ({new.name}, {new.role})
     returning *
     """)))
 }
 
-// The account's last token stops working. `must_change` fails with 404 if no row matches.
+// The account's last token stops working.
 fn replace_token(writer: Writer, edit tx: Tx, id: Int) -> http.Response {
   if id == access.admin_id {
     fail error.conflict(
@@ -43,9 +48,14 @@ fn replace_token(writer: Writer, edit tx: Tx, id: Int) -> http.Response {
     )
   }
 
+  _ = error.found(tx.find<Account>(access.accounts(writer.staff), id))
   token = auth.new_token()
-  tx.must_change(
+  changed = tx.execute_and_count(
     "update {access.writable_accounts(writer)} set token_hash = {token.hash} where id = {id}"
   )
+  if changed == 0 {
+    fail error.forbidden("Only account 1 can make another technician's token.")
+  }
+
   http.json_with_token(201, "token", token)
 }

@@ -48,7 +48,8 @@ test "only account 1 adds a technician, or makes another technician's token" {
     expect tom.client.post("/accounts/{sue.id}/token", "").status() == 403
     expect all_rows() == rows and sue.client.post("/racks", `{"name":"R1"}`).status() == 201
 
-    expect admin().post("/accounts", body).status() == 201
+    added = admin().post("/accounts", body)
+    expect added.status() == 201 and added.int_at("id") == sue.id + 1
     expect admin().post("/accounts/{sue.id}/token", "").status() == 201
   })
 }
@@ -137,7 +138,7 @@ test "a technician whose token is replaced can't take the account back with a sl
 // One request to each route that writes. They suit `add_site`, with a server on a1, and
 // `add_order_elsewhere`.
 const every_write: List<(Str, Str, Str)> = [
-  ("POST", "/accounts", `{"name":"accomplice","role":"technician"}`),
+  ("POST", "/accounts", `{"name":"bo","role":"customer"}`),
   ("POST", "/accounts/2/token", "\{}"),
   ("POST", "/supplies", `{"name":"D","has_generator":true}`),
   ("PATCH", "/supplies/1", `{"has_generator":false}`),
@@ -684,15 +685,40 @@ test "a strip isn't removed while a cord is being plugged into it" {
   })
 }
 
-test "of two technicians who replace each other's tokens, only one is shut out" {
+test "two technicians can't replace each other's tokens, even at once" {
   with_server(() => {
     pair = [add_account("tom", "technician"), add_account("una", "technician")]
     replies =
       tasks.map_index(2, at => pair[at].client.post("/accounts/{pair[1 - at].id}/token", ""))
+    expect replies.map(reply => reply.status()) == [403, 403]
+    for account in pair { expect account.client.get("/accounts").status() == 200 }
+  })
+}
+
+test "of two holders of a token who replace it at once, only one gets a new one" {
+  with_server(() => {
+    tom = add_account("tom", "technician")
+    replies = tasks.map_index(2, _ => tom.client.post("/accounts/{tom.id}/token", ""))
     expect replies.map(reply => reply.status()).sorted() == [201, 401]
-    for at, reply in replies {
-      expect pair[at].client.get("/accounts").status()
-        == if reply.status() == 201 { 200 } else { 401 }
+    for reply in replies.filter(reply => reply.status() == 201) {
+      expect with_token("new", reply.text_at("token")).get("/accounts").status() == 200
+    }
+  })
+}
+
+test "the admin's replacement ends a token that its holder is making at the same time" {
+  (holder_at, admin_at) = each((0ms, 0ms), (15ms, 0ms), (45ms, 0ms), (0ms, 15ms), (0ms, 45ms))
+  with_server(() => {
+    tom = add_account("tom", "technician")
+    set_peer("sql", :slow(10ms))
+    replies = tasks.map_index(2, at => {
+      wait([holder_at, admin_at][at])
+      [tom.client, admin()][at].post("/accounts/{tom.id}/token", "")
+    })
+
+    expect with_token("new", replies[1].text_at("token")).get("/accounts").status() == 200
+    if replies[0].status() != 401 {
+      expect with_token("holder", replies[0].text_at("token")).get("/accounts").status() == 401
     }
   })
 }

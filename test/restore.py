@@ -1,20 +1,43 @@
 #!/usr/bin/env python3
-# Backs up the built server's database, replaces a token, and restores the backup.
+# Backs up and restores the built server's database, by running the commands that README.md shows.
+import os
+import re
 import subprocess
+from pathlib import Path
 
 from service import PORTS, add, add_server, add_strip, call, start, stop
 
-
-def back_up():
-    subprocess.run(["sh", "-ec", 'pg_dump -Fc -f register.dump "$DATABASE_URL"'], check=True)
+README = (Path(__file__).resolve().parent.parent / "README.md").read_text()
 
 
-def restore():
-    subprocess.run(["sh", "-ec", 'pg_restore --clean -d "$DATABASE_URL" register.dump'], check=True)
+def follow_readme(heading):
+    """Runs the commands under that heading as if they were pasted, and says if they ended well."""
+    section = re.search(rf"^#+ {heading}\n(.*?)^#", README, re.M | re.S)
+    assert section, f"README.md has no steps for {heading}"
+    commands = re.findall(r"^    (.*)", section[1], re.M)
+    return subprocess.run(["sh", "-c", "\n".join(commands)]).returncode == 0
+
+
+def psql(statement):
+    command = ["psql", "-XAtc", statement, os.environ["DATABASE_URL"]]
+    return subprocess.check_output(command, text=True).splitlines()
+
+
+def register():
+    """Every row of every table, without its token, and the next id of each."""
+    tables = psql("select tablename from pg_tables where schemaname = 'public'")
+    rows = {table: sorted(psql(f"select to_jsonb(t) - 'token_hash' from {table} t")) for table in tables}
+    return rows, psql("select sequencename, last_value from pg_sequences order by 1")
 
 
 def make_token(account):
     return call("POST", f"/accounts/{account}/token")["token"]
+
+
+def expect_ended(tokens):
+    for token in tokens:
+        call("GET", "/supplies", statuses=(401,), token=token)
+        call("POST", "/racks", {"name": "intruder's"}, statuses=(401,), token=token)
 
 
 def open_half_done_order(customer):
@@ -30,29 +53,54 @@ def open_half_done_order(customer):
     return path, moves[1]["cord_id"]
 
 
+def add_accounts_with_every_history():
+    """Returns an account of each role for each count of tokens that it's to get before the backup and after."""
+    return [
+        (add("/accounts", name=f"{role} {before} {after}", role=role), before, after)
+        for role in ("technician", "customer") for before in range(3) for after in range(3)
+    ]
+
+
 def main(servers):
     start(PORTS[0], servers)
-    tom, sue = [add("/accounts", name=name, role="technician") for name in ("tom", "sue")]
-    ann = add("/accounts", name="ann", role="customer")
-    tokens = [make_token(account) for account in (tom, sue, ann)]
+    tom, ann = add("/accounts", name="tom", role="technician"), add("/accounts", name="ann", role="customer")
+    histories = [(tom, 1, 1), (ann, 1, 0)] + add_accounts_with_every_history()
     order, last_cord = open_half_done_order(ann)
-    back_up()
-    tokens.append(make_token(tom))
 
+    tokens = [make_token(account) for account, before, _ in histories for _ in range(before)]
+    assert follow_readme("Backing up")
+    backed_up = register()
+    call("GET", "/supplies", token=tokens[0])
+    tokens += [make_token(account) for account, _, after in histories for _ in range(after)]
+    tokens.append(make_token(add("/accounts", name="late", role="technician")))
+
+    # The second time, it's restored to an empty database, and has to end the first time's token too.
+    for is_lost in (False, True):
+        stop(servers)
+        if is_lost:
+            psql("drop schema public cascade; create schema public")
+        assert follow_readme("Restoring") and register() == backed_up
+        start(PORTS[0], servers)
+        expect_ended(tokens)
+
+        call("PATCH", "/servers/1", {"watts": 9001}, statuses=(409,))  # by one of the database's rules
+        call("POST", f"{order}/done", {"cord_id": last_cord})
+        assert call("POST", f"{order}/finish")["state"] == "finished"
+
+        tokens.append(make_token(tom))
+        call("POST", "/racks", {"name": "R2"}, token=tokens[-1])
+        stop(servers)
+        start(PORTS[0], servers)
+        call("POST", "/racks", {"name": "R3"}, token=tokens[-1])
+
+    # A backup that was cut short restores nothing, and so no token.
     stop(servers)
-    restore()
+    latest, whole = register(), Path("register.dump").read_bytes()
+    for size in (0, len(whole) // 2, len(whole) - 100):
+        Path("register.dump").write_bytes(whole[:size])
+        assert not follow_readme("Restoring") and register() == latest
     start(PORTS[0], servers)
-    for token in tokens:
-        call("POST", "/racks", {"name": "R2"}, statuses=(401,), token=token)
-
-    call("POST", f"{order}/done", {"cord_id": last_cord})
-    assert call("POST", f"{order}/finish")["state"] == "finished"
-
-    renewed = make_token(tom)
-    call("POST", "/racks", {"name": "R2"}, token=renewed)
-    stop(servers)
-    start(PORTS[0], servers)
-    call("POST", "/racks", {"name": "R3"}, token=renewed)
+    expect_ended(tokens[:-1])
 
 
 running = []

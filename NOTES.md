@@ -22,6 +22,7 @@
 16. A closed order never changes, and never stops anything being deleted.
 17. A correction to a strip changes that strip alone, and a refused one changes nothing. It keeps rules 2, 3 and 12, like any other change.
 18. Only account 1 adds a technician, or makes another technician's token. So once account 1 has replaced a technician's token, nothing that was done with the old one lets its holder write.
+19. A token that was replaced never works again, even after a restore by README.md's steps. A restart or an upgrade ends no token.
 
 ## Other rules
 The owner has decided these readings of the spec:

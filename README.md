@@ -40,6 +40,25 @@ The replacement can then take the old strip's name. A mistyped rating or supply 
 
 A build from before work orders doesn't hold their room, so stop any such copy before opening one.
 
+## Backing up
+
+This needs Postgres's own tools, and DATABASE_URL. It can run while the service does. The development database is the exception: stop the service, and use the shell that `kit/bin/with-database sh` opens, which has DATABASE_URL set.
+
+    pg_dump --format=custom --file=register.dump "$DATABASE_URL"
+
+## Restoring
+
+Stop every copy of the service, and run this in the same way. It replaces the register in DATABASE_URL, which may also be a new, empty database, with the one in register.dump. If it fails, it changes nothing.
+
+    pg_restore --clean --if-exists --no-owner --no-privileges --file=register.sql register.dump &&
+      psql --quiet --single-transaction --set=ON_ERROR_STOP=1 --output=/dev/null --dbname="$DATABASE_URL" \
+        --file=register.sql --command='update public.account set token_hash = null' &&
+      rm register.sql
+
+Then start the service with the current ADMIN_TOKEN, and not one that has been replaced. That's now the only token that works, so make each account a new one by `POST /accounts/:id/token`. The register is otherwise as it was backed up. A backup of an earlier build works too, though one from before work orders needs an empty database.
+
+The limit is that a restore that skips these steps can bring back tokens that were replaced, since a backup has the tokens of its time. So after any other kind of restore, such as from a disk's snapshot, run that `update` before starting the service. A restart or an upgrade ends no token.
+
 ## After a token leaks
 
 - **A customer's:** replace it, by `POST /accounts/:id/token`.
@@ -131,5 +150,6 @@ The proofs cover the code that decides, and the order in which the routes call i
 - How many cords a proposal places when `is_best` is false, how often that happens, and that it prefers a cord's own supply. The search is tried on large racks that are known to fit. It gives up after about a second, and can miss a fit even if every strip has a tenth of its watts to spare (see NOTES.md).
 - That an account has one token that works, and that nothing is saved under one that has been replaced. The compiler does see that every write goes through that check.
 - That only account 1 adds a technician or makes another technician's token, and that replacing a leaked token stops its holder writing. That's tried on random requests from the holder, with every token that they're given.
+- That restoring ends every token but ADMIN_TOKEN, and brings back everything else. test/restore.py runs the commands that are shown above.
 - That the search ends, and that no index or sum in it goes out of range.
 - That a removal, a correction, and opening, doing a step of or finishing an order, are each all or nothing through crashes and lost replies, and that technicians who act at once keep the rules, even through two copies of the server.

@@ -422,6 +422,41 @@ test "a corrected supply can't make a remaining step break a promise, or go to a
   })
 }
 
+// The order's id is one that no rack, strip, server or cord has.
+fn Bay.open_ninth_order(self) -> Int {
+  @add_server("web", [(@a, 1), (@b, 1)])
+  for _ in 0..8 {
+    expect post_cancel(@open([(web_on_a, @c, 1)])).status() == 200
+  }
+
+  @open([(web_on_a, @c, 1)])
+}
+
+const advice_to_cancel: Str = "Work order 9 could no longer be finished. If the correction is "
+  + "true, move no more of that order's cords, cancel the order, and send the correction again."
+
+test "a supply that an order keeps out names the order, and is accepted once that's cancelled" {
+  with_bay(bay => {
+    (order, rows) = (bay.open_ninth_order(), all_rows())
+    refused = set_supply(bay.c, supply_b)
+    expect refused.text_at("code") == "reserved" and refused.text_at("error") == advice_to_cancel
+    expect all_rows() == rows
+
+    expect post_cancel(order).status() == 200 and set_supply(bay.c, supply_b).status() == 200
+    expect admin().get("/strips/{bay.a}/proposal").json_at("unplaced.0.strips")
+      == `[{"strip_id":2,"reason":"loses_backup"},{"strip_id":3,"reason":"loses_backup"}]`
+  })
+}
+
+test "a rating that an order keeps out gets the same advice" {
+  with_bay(bay => {
+    _ = bay.open_ninth_order()
+    refused = set_rating(bay.c, 399)
+    expect refused.text_at("code") == "reserved" and refused.text_at("error") == advice_to_cancel
+    expect set_rating(bay.c, 400).status() == 200
+  })
+}
+
 test "a new supply for the order's own strip can't turn its old one into a backup" {
   with_bay(bay => {
     expect set_supply(bay.b, supply_a).status() == 200

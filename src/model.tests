@@ -331,6 +331,12 @@ pub fn Model.expect_same_order(self) {
 
 // ## Corrections
 
+const punctuation = ascii_set(".,:")
+
+fn numbers_in_error(reply: Reply) -> List<Int> {
+  reply.text_at("error").words().filter_map(word => word.trim_chars(punctuation).to_int())
+}
+
 // Sends any of the three fields. Ratings are often just enough for a load, or a watt short of it.
 pub fn Model.correct_strip(edit self) {
   if @records.strips.is_empty() { return }
@@ -354,13 +360,28 @@ pub fn Model.correct_strip(edit self) {
   var after = copy @records
   after.strips[at] = strip
   is_name_free = after.strips.count(each => each.name == strip.name) == 1
-  reply = patch_strip(strip.id, body.finish())
+  sent = body.finish()
+  var reply = patch_strip(strip.id, sent)
   if not is_name_free {
     expect reply.text_at("code") == "name_taken"
   } else if not after.keeps_promises() {
     expect reply.text_at("code") == "same_supply"
   } else if after.load_on(strip) > strip.rated_watts {
     expect reply.text_at("code") == "overload"
+  } else if not after.leaves_room() {
+    expect reply.text_at("code") == "reserved"
+    named = numbers_in_error(reply)
+    expect named.size == 1 and named[0] == @records.order?.id
+    for advice in ["If the correction is true", "move no more", "cancel the order", "again"] {
+      expect reply.text_at("error").contains(advice)
+    }
+
+    // Following that advice gets the correction accepted.
+    if @rng.chance(0.5) {
+      expect @expect_verdict(post_cancel(named[0]), Records { ..@records, order: none })
+      after.order = none
+      reply = patch_strip(strip.id, sent)
+    }
   }
 
   _ = @expect_verdict(reply, after, is_name_free)

@@ -1,7 +1,7 @@
 # Notes
 
 ## Open questions about the spec
-- **Should a correction to a strip be refused for the sake of an open work order?** The ticket for corrections doesn't mention orders, and would accept a rating or a supply that leaves a remaining step impossible. That would break rule 12, so such a correction gets 409 `reserved`. If it's the truth, the order has to be cancelled before it can be recorded, and until then the register shows the wrong rating or supply.
+None.
 
 ## Rules that must always hold
 1. An outlet holds one cord, whose plug it takes and whose server is in the same rack.
@@ -36,6 +36,7 @@ The owner has decided these readings of the spec:
 - A rack's limit of 32 strips stays, though a full rack then can't take a replacement strip.
 - Nothing but this service writes to the database.
 - A blocked step can't take another outlet. If its generator stays broken, cancel the order and open another, which judges backups from the wiring as it then is.
+- A correction that would keep an open order from being finished gets `reserved`, even if it's true. It leaves the order as it was, so its steps are still accepted.
 
 And besides those:
 - Moving a single cord doesn't keep a backup. That's how a technician deliberately puts a server with no promise on one supply.

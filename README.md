@@ -38,7 +38,13 @@ The replacement can then take the old strip's name. A mistyped rating or supply 
 
     api /strips/3 -X PATCH --json '{"name":"left"}'
 
-A build from before work orders doesn't hold their room, so stop any such copy before opening one.
+A build from before work orders doesn't hold their room, so stop any such copy before opening one, and never start one while an order is open.
+
+## When a true correction is refused
+
+Until it's accepted, the register goes on showing the wrong supply or rating, and outages and proposals go by that.
+
+**`reserved`** means that the rack's open order could no longer be finished, and the `error` gives its id. Move no more of that order's cords, though the service would still accept its steps. Cancel it, send the correction again, and then ask for a new proposal.
 
 ## Backing up
 

@@ -6,7 +6,7 @@ import ./removal { RemovalError, rewired }
 import ./wiring { Cord, Move, Rack, Strip, is_blocked, is_safe, watts_on, with_move }
 
 // `done` has the ids of the cords that have been moved, some of which may since have been deleted.
-pub data Plan { strip_id: Int, remaining: List<Move>, done: List<Int> }
+pub data Plan { order_id: Int, strip_id: Int, remaining: List<Move>, done: List<Int> }
 
 pub type StepError = no_such_step | refused(RemovalError)
 

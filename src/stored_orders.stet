@@ -61,6 +61,7 @@ pub fn steps_of(staff: Staff<User>, edit tx: Tx, order_id: Int) -> List<StepRow>
 pub fn plan_of(staff: Staff<User>, edit tx: Tx, order: OrderRow) -> Plan {
   steps = steps_of(staff, edit tx, order.id.value)
   Plan {
+    order_id: order.id.value,
     strip_id: order.strip_id,
     remaining: steps.filter(step => not step.done).map(step => step.move()),
     done: steps.filter(step => step.done).map(step => step.cord_id),

@@ -144,6 +144,16 @@ fn check_name_is_free(staff: Staff<User>, edit tx: Tx, rack_id: Int, id: Int, na
   if other is not none { fail name_taken() }
 }
 
+// If the correction is true, the order's steps were judged on a wrong record, and may do harm.
+fn kept_out_by(order_id: Int) -> error.Error {
+  advice: error.Sentence =
+    "move no more of that order's cords, cancel the order, and send the correction again"
+  error.conflict(
+    "Work order {order_id} could no longer be finished. If the correction is true, {advice}.",
+    code: "reserved",
+  )
+}
+
 data EditableStrip is Row { id: Int, details: Details }
 
 fn save_details(writer: Writer, edit tx: Tx, id: Int, was: Details, details: Details) {
@@ -196,7 +206,9 @@ fn correct_strip(writer: Writer, edit tx: Tx, id: Int, patch: http.Patch<Details
 
   check_name_is_free(staff, edit tx, rack_id, id, details.name)
   rack.correct(id, correction) catch e { fail e.as_error() }
-  if stored_orders.open_plan(staff, edit tx, rack_id) is some(plan) { plan.check_change(rack) }
+  if stored_orders.open_plan(staff, edit tx, rack_id) is some(plan) {
+    plan.check_change(rack) catch _ { fail kept_out_by(plan.order_id) }
+  }
 
   save_details(writer, edit tx, id, was, details)
   error.found(tx.find<StripRow>(access.strips(staff), id))

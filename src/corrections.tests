@@ -194,6 +194,57 @@ test "a correction has a new strip's limits, takes no other field, and is for te
   })
 }
 
+// ## A correction that would break promises
+
+// Strips a, b and c are on A, B and E, with 9,000 W and sixteen outlets each, in a new rack.
+fn Site.add_hall(self) -> (Site, Int, Int, Int) {
+  hall = Site { ..self, rack: add_rack("hall") }
+  outlets = `[{"plug":"c14","count":16}]`
+  a = post_strip("a", hall.rack, supply_a, 9000, outlets).int_at("id")
+  b = post_strip("b", hall.rack, supply_b, 9000, outlets).int_at("id")
+  c = post_strip("c", hall.rack, supply_e, 9000, outlets).int_at("id")
+  (hall, a, b, c)
+}
+
+fn withdraw_promise(id: Int) {
+  expect admin().patch("/servers/{id}", `{"needs_two_supplies":false}`).status() == 200
+}
+
+fn expect_at_risk(strip: Int, count: Str, ids: Str) {
+  expect_refused("same_supply", () => set_supply(strip, supply_b))
+  expect set_supply(strip, supply_b).text_at("error")
+    == "The strip can't be corrected: {count} would be left on one supply ({ids})."
+}
+
+test "a correction names the promises that it would break, and is accepted once they're withdrawn" {
+  with_site(site => {
+    (hall, a, b, c) = site.add_hall()
+    p = hall.post_server("p", [(a, 1), (b, 1)], 400, true).int_at("id")
+    expect hall.post_server("q", [(a, 2), (c, 1)], 400, true).status() == 201
+    expect hall.post_server("r", [(a, 3), (b, 2)], 400).status() == 201
+    s = hall.post_server("s", [(a, 4), (b, 3)], 400, true).int_at("id")
+
+    expect_at_risk(a, "2 promised servers", "ids {p}, {s}")
+    withdraw_promise(p)
+    expect_at_risk(a, "1 promised server", "id {s}")
+    withdraw_promise(s)
+    expect set_supply(a, supply_b).status() == 200 and site.stopped_by(supply_b) == ["p", "r", "s"]
+  })
+}
+
+test "a correction counts every promise that it would break, and names the first ten" {
+  count = each(10, 11, 12)
+  with_site(site => {
+    (hall, a, b, _) = site.add_hall()
+    for at in 0..count {
+      expect hall.post_server("s{at}", [(a, 16 - at), (b, at + 1)], 400, true).status() == 201
+    }
+
+    more = if count > 10 { " and more" } else { "" }
+    expect_at_risk(a, "{count} promised servers", "ids 3, 4, 5, 6, 7, 8, 9, 10, 11, 12{more}")
+  })
+}
+
 // ## Technicians who act at the same time
 
 // Sends both requests so that their transactions overlap, with each of several head starts. Returns

@@ -31,12 +31,11 @@ fn Records.load_on(self, strip: Strip) -> Int {
   @servers.sum(server => server.watts * server.cords.count(cord => cord.strip == strip.id))
 }
 
-fn Records.keeps_promises(self) -> Bool {
-  @servers.all(
-    server => not server.is_promised
-      or Set.of(server.cords.filter_map(cord => @supply_of(cord))).size == 2
-  )
+fn Records.keeps_promise(self, server: Server) -> Bool {
+  not server.is_promised or Set.of(server.cords.filter_map(cord => @supply_of(cord))).size == 2
 }
+
+fn Records.keeps_promises(self) -> Bool { @servers.all(server => @keeps_promise(server)) }
 
 fn Records.keeps_rules(self) -> Bool {
   cords = @servers.flat_map(server => server.cords)
@@ -331,7 +330,7 @@ pub fn Model.expect_same_order(self) {
 
 // ## Corrections
 
-const punctuation = ascii_set(".,:")
+const punctuation = ascii_set(".,:()")
 
 fn numbers_in_error(reply: Reply) -> List<Int> {
   reply.text_at("error").words().filter_map(word => word.trim_chars(punctuation).to_int())
@@ -366,6 +365,8 @@ pub fn Model.correct_strip(edit self) {
     expect reply.text_at("code") == "name_taken"
   } else if not after.keeps_promises() {
     expect reply.text_at("code") == "same_supply"
+    at_risk = after.servers.filter(server => not after.keeps_promise(server)).map(each => each.id)
+    expect numbers_in_error(reply) == [at_risk.size] + at_risk.sorted().first_items(10)
   } else if after.load_on(strip) > strip.rated_watts {
     expect reply.text_at("code") == "overload"
   } else if not after.leaves_room() {

@@ -46,6 +46,23 @@ Until it's accepted, the register goes on showing the wrong supply or rating, an
 
 **`reserved`** means that the rack's open order could no longer be finished, and the `error` gives its id. Move no more of that order's cords, though the service would still accept its steps. Cancel it, send the correction again, and then ask for a new proposal.
 
+**`same_supply`** means that promised servers would be left on one supply. The `error` says how many, and gives their ids in rising order, up to the first ten. If they really are on one supply, their customers are at risk now. To record that:
+
+1. Find each one's `customer_id` by `GET /servers/:id`, so that you can tell them.
+2. Withdraw its promise, by `PATCH /servers/:id` with `{"needs_two_supplies":false}`.
+3. Send the correction again. If there were more than ten, it names the next ones.
+4. Once a server has a cord on another supply again, promise it two by the same route.
+
+If two strips' supplies were only recorded the wrong way round, each correction gets `same_supply` by itself, but no promise has to be withdrawn. Swap them by way of a third supply, which feeds nothing. After the example above, this swaps those of strips 3 and 2:
+
+    api /supplies --json '{"name":"spare","has_generator":false}'
+    api /strips/3 -X PATCH --json '{"supply_id":3}'    # to the spare
+    api /strips/2 -X PATCH --json '{"supply_id":1}'    # to the first strip's old supply
+    api /strips/3 -X PATCH --json '{"supply_id":2}'    # to the second strip's old supply
+    api /supplies/3 -X DELETE
+
+Send them one straight after another, since outages and blackouts are wrong until the last correction.
+
 ## Backing up
 
 This needs Postgres's own tools, and DATABASE_URL. It can run while the service does. The development database is the exception: stop the service, and use the shell that `kit/bin/with-database sh` opens, which has DATABASE_URL set.

@@ -245,6 +245,23 @@ test "a correction counts every promise that it would break, and names the first
   })
 }
 
+test "two strips' supplies are swapped by way of a third, with every promise kept" {
+  with_site(_ => {
+    expect_refused("same_supply", () => set_supply(strip_a, supply_b))
+    expect_refused("same_supply", () => set_supply(strip_b, supply_a))
+
+    spare = add_supply("spare")
+    for (strip, supply) in [(strip_a, spare), (strip_b, supply_a), (strip_a, supply_b)] {
+      expect set_supply(strip, supply).status() == 200
+    }
+
+    expect admin().delete("/supplies/{spare}").status() == 204
+    web = admin().get("/servers/{web_server}")
+    expect [0, 1].map(at => web.int_at("cords.{at}.supply_id")) == [supply_b, supply_a]
+    expect web.json_at("needs_two_supplies") == "true"
+  })
+}
+
 // ## Technicians who act at the same time
 
 // Sends both requests so that their transactions overlap, with each of several head starts. Returns

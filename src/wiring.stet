@@ -1,6 +1,6 @@
 // One rack's strips and cords, and the rules for placing a cord or correcting a strip. A cord only
 // reaches the strips of its server's rack, so each rule can be decided from that rack alone.
-import error
+import error { Sentence }
 import json { Json }
 import maps
 import sql { Row }
@@ -258,13 +258,29 @@ pub fn Rack.move(edit self, move: Move, may_lose_generator: Bool = false) {
 // `has_generator` is the supply's.
 pub data Correction { supply_id: Int, has_generator: Bool, rated_watts: Watts }
 
-pub table CorrectionError | explanation: Literal {
-  same_supply             | "a server that was promised two supplies would have only one"
-  overload                | "its load would be beyond its rated watts"
+pub type CorrectionError = same_supply(server_ids: List<Int>) | overload
+
+const max_named_servers = 10
+
+// Counts the servers, and names the first few.
+fn left_on_one_supply(server_ids: [Int]) -> Sentence {
+  var named: Sentence = "{server_ids[0]}"
+  if server_ids.size == 1 {
+    return "1 promised server would be left on one supply (id {named})"
+  }
+
+  for id in server_ids.first_items(max_named_servers)[1..] { named = "{named}, {id}" }
+  if server_ids.size > max_named_servers { named = "{named} and more" }
+  "{server_ids.size} promised servers would be left on one supply (ids {named})"
 }
 
 pub fn CorrectionError.as_error(self) -> error.Error {
-  error.conflict("The strip can't be corrected: {@explanation}.", code: "{self}")
+  (code, explanation): (Sentence, Sentence) = match self {
+    :same_supply(server_ids) => ("same_supply", left_on_one_supply(server_ids))
+    :overload => ("overload", "its load would be beyond its rated watts")
+  }
+
+  error.conflict("The strip can't be corrected: {explanation}.", code: code)
 }
 
 // `now` is `before` with this strip's supply and rating corrected, and nothing else changed.
@@ -294,6 +310,18 @@ fn with_correction(rack: Rack, id: Int, correction: Correction) -> Rack {
   changed
 }
 
+// The ids of the promised servers that would have one supply if this strip were on that one.
+fn Rack.promises_broken_by(self, strip_id: Int, supply_id: Int) -> List<Int> {
+  var server_ids = @cords.filter_map((id, cord) => {
+    is_broken = cord.strip_id == strip_id and @would_share_supply(id, cord, supply_id)
+    if is_broken { cord.server_id } else { none }
+  })
+
+  server_ids.sort()
+  server_ids.dedup()
+  server_ids
+}
+
 // Unlike a move, this may take cords off a generator, since it records how they're really fed.
 pub fn Rack.correct(edit self, id: Int, correction: Correction) {
   require @strips.has(id)
@@ -302,7 +330,7 @@ pub fn Rack.correct(edit self, id: Int, correction: Correction) {
   spec wanted = with_correction(old self, id, correction)
   claim if is_safe(old self) { succeeds == is_safe(wanted) }
   claim if is_safe(old self) and fails problem {
-    (problem is :same_supply) == not has_no_clash(wanted)
+    (problem is :same_supply(_)) == not has_no_clash(wanted)
   }
 
   claim identical(self, if succeeds { wanted } else { old self })
@@ -311,13 +339,8 @@ pub fn Rack.correct(edit self, id: Int, correction: Correction) {
   claim if is_safe(old self) { is_safe(self) }
   claim if succeeds { is_corrected(old self, self, id, correction) }
 
-  if @cords.any(
-    (cord_id, cord) => cord.strip_id == id
-      and @would_share_supply(cord_id, cord, correction.supply_id)
-  ) {
-    fail CorrectionError.same_supply
-  }
-
+  at_risk = @promises_broken_by(id, correction.supply_id)
+  if not at_risk.is_empty() { fail CorrectionError.same_supply(at_risk) }
   if @load(id) > correction.rated_watts { fail CorrectionError.overload }
 
   edit strip = @strips[id]

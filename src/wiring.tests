@@ -83,12 +83,22 @@ test "a strip can't take the other supply of a promised server, whatever its rat
   rack.connect(1, cord(1, 1, 1, needs_two_supplies: true))
   rack.connect(2, cord(1, 3, 1, needs_two_supplies: true))
   rated_watts = each(1000, 1)
-  expect rack.correct(1, correction(20, rated_watts)) fails :same_supply
-  expect rack.correct(3, correction(10, rated_watts)) fails :same_supply
+  expect rack.correct(1, correction(20, rated_watts)) fails :same_supply([1])
+  expect rack.correct(3, correction(10, rated_watts)) fails :same_supply([1])
 
   // It can keep its own, and a strip that the server doesn't use can take either.
   rack.correct(1, correction(10))
   rack.correct(2, correction(20))
+}
+
+test "a refused correction gives its servers in rising order, whatever order their cords are in" {
+  var rack = empty_rack()
+  for (id, server_id, outlet) in [(1, 8, 1), (3, 5, 2)] {
+    rack.connect(id, cord(server_id, 1, outlet, needs_two_supplies: true))
+    rack.connect(id + 1, cord(server_id, 3, outlet, needs_two_supplies: true))
+  }
+
+  expect rack.correct(1, correction(20)) fails :same_supply([5, 8])
 }
 
 test "a correction may leave a server with no promise on one supply, and with no generator" {

@@ -7,7 +7,7 @@ import sql
 import tasks
 import server/access_test { Customer }
 import server/db { Schema }
-import server/scenarios { Reply, TestClient, anonymous, set_peer, start, wait }
+import server/scenarios { Reply, TestClient, anonymous, becomes_true, set_peer, start, wait }
 import server/test_db
 import server/two_worlds
 import ./access { Role }
@@ -846,6 +846,20 @@ test "each caller is told just which servers would stop, for every small wiring 
         }
       }
     }
+  })
+}
+
+// ## Health
+
+test "the health check fails while the database is cut off, and passes once it's back" {
+  with_server(() => {
+    expect anonymous().get("/healthz").body == "ok"
+    set_peer("sql", :down)
+    wait(2s)
+    expect anonymous().get("/healthz").status() == 503
+
+    set_peer("sql", :ok)
+    expect becomes_true(10s, () => anonymous().get("/healthz").status() == 200)
   })
 }
 

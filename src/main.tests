@@ -7,7 +7,9 @@ import sql
 import tasks
 import server/access_test { Customer }
 import server/db { Schema }
-import server/scenarios { Reply, TestClient, anonymous, becomes_true, set_peer, start, wait }
+import server/scenarios {
+  PeerResponse, Reply, TestClient, anonymous, becomes_true, set_peer, start, wait,
+}
 import server/test_db
 import server/two_worlds
 import ./access { Role }
@@ -860,6 +862,39 @@ test "the health check fails while the database is cut off, and passes once it's
 
     set_peer("sql", :ok)
     expect becomes_true(10s, () => anonymous().get("/healthz").status() == 200)
+  })
+}
+
+// Three monitors ask at once, and each has to be answered within ten seconds.
+fn health() -> List<Reply> {
+  began = Clock.monotonic()
+  replies = tasks.map_index(3, _ => anonymous().get("/healthz"))
+  expect Clock.monotonic() - began < 10s
+  replies
+}
+
+test "the health check says whether customers can be answered, however the database is lost" {
+  fault: PeerResponse = each(:down, :stall, :drop, :slow(1m))
+  (lasts, was_busy) = (each(2s, 1m), each(true, false))
+  with_server(() => {
+    ann = add_account("ann").client
+    for _ in 0..2 {
+      if was_busy { _ = tasks.map_index(32, _ => ann.get("/blackout")) }
+      expect health().all(reply => reply.status() == 200 and reply.body == "ok")
+
+      set_peer("sql", fault)
+      wait(lasts)
+      for reply in health() {
+        expect reply.status() == 503 and reply.body == `{"error":"it can't be done now"}`
+      }
+
+      expect ann.get("/blackout").status() >= 500
+      set_peer("sql", :ok)
+      back_at = Clock.monotonic()
+      expect becomes_true(10s, () => health().all(reply => reply.status() == 200))
+      expect Clock.monotonic() - back_at < 10s and ann.get("/blackout").status() == 200
+      wait(1s)  // While a core asks again, it gives other callers its answer from the last second.
+    }
   })
 }
 

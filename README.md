@@ -116,6 +116,8 @@ The limit is that a customer's token that the holder made, or any token that was
 | `POST /accounts`, `GET /accounts` | A `role` is `customer` or `technician`. Only account 1 can add a technician, and others get 403 |
 | `POST /accounts/:id/token` | Makes the account's bearer token, and ends its last one. Only account 1 can make another technician's, and others get 403. Account 1's own gets 409 `token_is_a_setting` |
 
+`GET /healthz` needs no token. It answers 200 and `ok` if the database answers within two seconds, and otherwise 503. It recovers with the database, and needs no restart.
+
 A list has up to 100 `items`, and if there are more, a `next` to send as `?after=`. A write that's repeated with the same `idempotency-key` header within a day is done once, unless it makes a token. A change that would break a rule gets 409, with the reason in `error`. If it's about placing a cord, `code` is one of `no_such_outlet`, `wrong_plug`, `outlet_taken`, `same_supply`, `overload`, `loses_generator`, `loses_backup`, `not_on_strip` and `cords_left`. If it's about a work order, it's `order_open`, `reserved`, `no_such_step` or `order_closed`.
 
 ## How sure it is
@@ -174,5 +176,6 @@ The proofs cover the code that decides, and the order in which the routes call i
 - That an account has one token that works, and that nothing is saved under one that has been replaced. The compiler does see that every write goes through that check.
 - That only account 1 adds a technician or makes another technician's token, and that replacing a leaked token stops its holder writing. That's tried on random requests from the holder, with every token that they're given.
 - That restoring ends every token but ADMIN_TOKEN, and brings back everything else. test/restore.py runs the commands that are shown above.
+- That `GET /healthz` follows the database, within ten seconds, when that's cut off, silent or slow and when it comes back.
 - That the search ends, and that no index or sum in it goes out of range.
 - That a removal, a correction, and opening, doing a step of or finishing an order, are each all or nothing through crashes and lost replies, and that technicians who act at once keep the rules, even through two copies of the server.

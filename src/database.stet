@@ -1,4 +1,5 @@
 // The tables, and the rules that the database keeps for every writer.
+import tasks
 import server/db
 import server/db_rules
 import server/idempotency_sql
@@ -164,4 +165,11 @@ pub Migrations is db.Schema {
       "exists (select 1 from work_order where id = old.order_id and state = 'open')",
     ),
   ]
+}
+
+// The limit is for a database that's silent. With one second, the pool finds its dead connections
+// only one to a call, and with three, a caller can take over ten to learn that it's back.
+pub fn is_reachable() -> Bool {
+  _ = tasks.limit_waits(2s, () => db.one<Int>("select 1")) catch _ { return false }
+  true
 }

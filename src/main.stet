@@ -75,7 +75,7 @@ fn add_routes(edit router: http.Router<User>) {
   cords.add_routes(edit router)
   retirements.add_routes(edit router)
   work_orders.add_routes(edit router)
-  router.health("/healthz", () => true)
+  router.health("/healthz", database.is_reachable)
 }
 
 // HOSTS lists the names that the server answers to, and DATABASE_URL names the database.

@@ -131,7 +131,7 @@ The proofs cover the code that decides, and the order in which the routes call i
 
 **Proved of a rack's rules,** given that the rack was safe. A taken name or an open work order can also refuse a change that these accept.
 - Plugging in or moving a cord is refused exactly when the rack would no longer be safe, or when a move would take the cord off a generator without permission.
-- A correction to a strip's supply or rating is refused exactly when the rack would no longer be safe. It gets `same_supply` if it would break a promise, or else `overload`. An accepted one changes that strip alone.
+- A correction to a strip's supply or rating is refused exactly when the rack would no longer be safe. It gets `same_supply` if it would break a promise, or else `overload`. The servers that it finds are just those whose promises it would break, once each and in rising order. An accepted one changes that strip alone.
 - A removal is accepted exactly when it leaves no cord on the strip, and each move in turn takes a cord from that strip, leaves the rack safe, keeps the cord's generator, and doesn't go to its server's backup.
 - An accepted removal leaves the rack safe, loses no cord, and moves no other strip's cords. A server that had two or more supplies still has two or more, promised or not.
 - The reason for refusing a cord is true, and is the first in NOTES.md's order. A removal gives the reason for its first bad move, and `cords_left` only if no move is bad.
@@ -174,6 +174,7 @@ The proofs cover the code that decides, and the order in which the routes call i
 - Which names count as taken, that saving a correction writes just that strip's row, the order of its refusals apart from `same_supply` and `overload`, and that outages, blackouts, cords and proposals follow it. Those are tried by examples, and most against the model too.
 - How many cords a proposal places when `is_best` is false, how often that happens, and that it prefers a cord's own supply. The search is tried on large racks that are known to fit. It gives up after about a second, and can miss a fit even if every strip has a tenth of its watts to spare (see NOTES.md).
 - That an account has one token that works, and that nothing is saved under one that has been replaced. The compiler does see that every write goes through that check.
+- The words of a refused correction: counting those servers and naming the first ten, and naming the open order. They're tried by examples and against the model.
 - That only account 1 adds a technician or makes another technician's token, and that replacing a leaked token stops its holder writing. That's tried on random requests from the holder, with every token that they're given.
 - That restoring ends every token but ADMIN_TOKEN, and brings back everything else. test/restore.py runs the commands that are shown above.
 - That `GET /healthz` follows the database, within ten seconds, when that's cut off, silent or slow and when it comes back.

@@ -310,8 +310,33 @@ fn with_correction(rack: Rack, id: Int, correction: Correction) -> Rack {
   changed
 }
 
+// Two of this server's cords are on one supply, though it was promised two.
+spec fn has_broken_promise(rack: Rack, server_id: Int) -> Bool {
+  any id, cord in rack.cords {
+    cord.server_id == server_id
+      and any other_id, other in rack.cords { id != other_id and break_promise(rack, cord, other) }
+  }
+}
+
+// The cord is on this strip, and its server has a promise and another cord on that supply.
+spec fn is_at_risk(rack: Rack, id: Int, cord: Cord, strip_id: Int, supply_id: Int) -> Bool {
+  cord.strip_id == strip_id and rack.would_share_supply(id, cord, supply_id)
+}
+
 // The ids of the promised servers that would have one supply if this strip were on that one.
 fn Rack.promises_broken_by(self, strip_id: Int, supply_id: Int) -> List<Int> {
+  claim every id, cord in @cords {
+    if is_at_risk(self, id, cord, strip_id, supply_id) { result.has(cord.server_id) }
+  }
+
+  claim every server_id in result {
+    any id, cord in @cords {
+      cord.server_id == server_id and is_at_risk(self, id, cord, strip_id, supply_id)
+    }
+  }
+
+  claim every at in 1..result.size { result[at - 1] < result[at] }
+
   var server_ids = @cords.filter_map((id, cord) => {
     is_broken = cord.strip_id == strip_id and @would_share_supply(id, cord, supply_id)
     if is_broken { cord.server_id } else { none }
@@ -331,6 +356,12 @@ pub fn Rack.correct(edit self, id: Int, correction: Correction) {
   claim if is_safe(old self) { succeeds == is_safe(wanted) }
   claim if is_safe(old self) and fails problem {
     (problem is :same_supply(_)) == not has_no_clash(wanted)
+  }
+
+  // A refusal lists just the servers whose promises it would break, once each and in rising order.
+  claim if is_safe(old self) and fails problem and problem is :same_supply(listed) {
+    (every server_id: Int { listed.has(server_id) == has_broken_promise(wanted, server_id) })
+      and every at in 1..listed.size { listed[at - 1] < listed[at] }
   }
 
   claim identical(self, if succeeds { wanted } else { old self })

@@ -3,6 +3,7 @@
 # that the limits allow, without backups and with them, and then has technicians retire strips
 # through both copies at once. They also correct strips and carry out a work order in the largest rack.
 import random
+import re
 import time
 from concurrent.futures import ThreadPoolExecutor
 
@@ -97,6 +98,9 @@ def correct_in_largest_rack(owner, supplies):
 
     last = strips[-1]
     assert timed("refused supply", lambda: correct(last, supply_id=supplies[0])) == "same_supply"
+    at_risk = sorted(outlet["server_id"] for outlet in call("GET", f"/strips/{last}")["outlets"])
+    error = call("PATCH", f"/strips/{last}", {"supply_id": supplies[0]}, statuses=(409,))["error"]
+    assert [int(number) for number in re.findall(r"\d+", error)] == [128] + at_risk[:10], error
     assert timed("refused rating", lambda: correct(last, rated_watts=12_799)) == "overload"
     assert timed("correction", lambda: correct(last, name="x" * 100, supply_id=supplies[2], rated_watts=12_800)) is None
     assert correct(last, supply_id=supplies[1]) is None

@@ -1,7 +1,7 @@
 # Notes
 
 ## Open questions about the spec
-None.
+- **Should an upgrade end the tokens that technicians made for each other under earlier builds?** Rule 18 can't cover those, since nothing recorded who made a token, and rule 19 says that an upgrade ends none. So they still work, and README.md says to replace every technician's token after a leak from that time.
 
 ## Rules that must always hold
 1. An outlet holds one cord, whose plug it takes and whose server is in the same rack.
@@ -21,7 +21,7 @@ None.
 15. A rack has at most one open order. While it has one, none of its strips gets a proposal or a removal.
 16. A closed order never changes, and never stops anything being deleted.
 17. A correction to a strip changes that strip alone, and a refused one changes nothing. It keeps rules 2, 3 and 12, like any other change.
-18. Only account 1 adds a technician, or makes another technician's token. So once account 1 has replaced a technician's token, nothing that was done with the old one lets its holder write.
+18. Only account 1 adds a technician, or makes another technician's token. So once a technician's leaked token has been replaced, by anyone but its holder, nothing that was done with it lets that holder write.
 19. A token that was replaced never works again, even after a restore by README.md's steps. A restart or an upgrade ends no token.
 
 ## Other rules

@@ -61,7 +61,7 @@ If two strips' supplies were only recorded the wrong way round, each correction 
     api /strips/3 -X PATCH --json '{"supply_id":2}'    # to the second strip's old supply
     api /supplies/3 -X DELETE
 
-Send them one straight after another, since outages and blackouts are wrong until the last correction.
+Do that while the rack has no open order, which could refuse one partway. Send them one straight after another, since outages and blackouts are wrong until the last correction.
 
 ## Backing up
 
@@ -109,7 +109,7 @@ The limit is that a customer's token that the holder made, or any token that was
 | `GET /work-orders`, `GET /work-orders/:id` | The list takes `rack_id` and `state` (`open`, `finished` or `cancelled`). One order comes with its `steps`, and whether each is `done` or `blocked` |
 | `POST /cords/:id/move` | Moves a cord to a `strip_id` and an `outlet`. To take it off a generator, add `"may_lose_generator":true` |
 | `POST /strips`, `GET /strips`, `GET /strips/:id` | The list takes `rack_id` and `supply_id`. One strip comes with its outlets, cords and load, and what an open order holds as `reserved_for` and `reserved_watts` |
-| `PATCH /strips/:id` | Corrects any of `name`, `rated_watts` and `supply_id` together, and moves no cord. Its 409 is the first of `name_taken`, `same_supply`, `overload` and `reserved`, which means that the rack's open order could no longer be finished |
+| `PATCH /strips/:id` | Corrects any of `name`, `rated_watts` and `supply_id` together, and moves no cord. Its 409 is the first of `name_taken`, `same_supply`, `overload` and `reserved`. See "When a true correction is refused", above |
 | `POST /servers`, `PATCH` and `DELETE /servers/:id` | `name`, `watts` and `needs_two_supplies` can be changed |
 | `POST /supplies`, `PATCH` and `DELETE /supplies/:id` | `name` and `has_generator` can be changed |
 | `POST /racks`, `GET /racks` | |

@@ -360,8 +360,9 @@ pub fn Rack.correct(edit self, id: Int, correction: Correction) {
 
   // A refusal lists just the servers whose promises it would break, once each and in rising order.
   claim if is_safe(old self) and fails problem and problem is :same_supply(listed) {
-    (every server_id: Int { listed.has(server_id) == has_broken_promise(wanted, server_id) })
-      and every at in 1..listed.size { listed[at - 1] < listed[at] }
+    (every server_id: Int {
+      listed.has(server_id) == has_broken_promise(wanted, server_id)
+    }) and every at in 1..listed.size { listed[at - 1] < listed[at] }
   }
 
   claim identical(self, if succeeds { wanted } else { old self })

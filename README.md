@@ -109,9 +109,9 @@ The limit is that a customer's token that the holder made, or any token that was
 | `GET /work-orders`, `GET /work-orders/:id` | The list takes `rack_id` and `state` (`open`, `finished` or `cancelled`). One order comes with its `steps`, and whether each is `done` or `blocked` |
 | `POST /cords/:id/move` | Moves a cord to a `strip_id` and an `outlet`. To take it off a generator, add `"may_lose_generator":true` |
 | `POST /strips`, `GET /strips`, `GET /strips/:id` | The list takes `rack_id` and `supply_id`. One strip comes with its outlets, cords and load, and what an open order holds as `reserved_for` and `reserved_watts` |
-| `PATCH /strips/:id` | Corrects any of `name`, `rated_watts` and `supply_id` together, and moves no cord. Its 409 is the first of `name_taken`, `same_supply`, `overload` and `reserved`. See "When a true correction is refused", above |
+| `PATCH /strips/:id` | Corrects any of `name`, `rated_watts` and `supply_id` together, and moves no cord. A null gets 400. Its refusal is the first of 404, 400, `name_taken`, `same_supply`, `overload` and `reserved`. See "When a true correction is refused", above |
 | `POST /servers`, `PATCH` and `DELETE /servers/:id` | `name`, `watts` and `needs_two_supplies` can be changed |
-| `POST /supplies`, `PATCH` and `DELETE /supplies/:id` | `name` and `has_generator` can be changed |
+| `POST /supplies`, `PATCH` and `DELETE /supplies/:id` | `name` and `has_generator` can be changed. A supply can be deleted only once it feeds no strip |
 | `POST /racks`, `GET /racks` | |
 | `POST /accounts`, `GET /accounts` | A `role` is `customer` or `technician`. Only account 1 can add a technician, and others get 403 |
 | `POST /accounts/:id/token` | Makes the account's bearer token, and ends its last one. Only account 1 can make another technician's, and others get 403. Account 1's own gets 409 `token_is_a_setting` |
@@ -172,7 +172,7 @@ The proofs cover the code that decides, and the order in which the routes call i
 - Loading and saving racks, and that a valid new server is accepted, against a plain model. Turning a reason into the reply's `code` and words is only tested too.
 - Loading and saving orders, dropping a deleted server's steps, and what replies show of steps and reservations, by examples and against the same model. So is that an older rule's refusal comes before `reserved`.
 - Which names count as taken, that saving a correction writes just that strip's row, the order of its refusals apart from `same_supply` and `overload`, and that outages, blackouts, cords and proposals follow it. Those are tried by examples, and most against the model too.
-- How many cords a proposal places when `is_best` is false, how often that happens, and that it prefers a cord's own supply. The search is tried on large racks that are known to fit. It gives up after about a second, and can miss a fit even if every strip has a tenth of its watts to spare (see NOTES.md).
+- How many cords a proposal places when `is_best` is false, how often that happens, and that it prefers a cord's own supply. The search is tried on large racks that are known to fit. It gives up after about a second, and can miss a fit even if every strip has a tenth of its watts to spare.
 - That an account has one token that works, and that nothing is saved under one that has been replaced. The compiler does see that every write goes through that check.
 - The words of a refused correction: counting those servers and naming the first ten, and naming the open order. They're tried by examples and against the model.
 - That only account 1 adds a technician or makes another technician's token, and that replacing a leaked token stops its holder writing. That's tried on random requests from the holder, with every token that they're given.

@@ -1,7 +1,6 @@
 // These tests run the real server beside an empty database, on a simulated network and clock.
 import error
 import json
-import keys { FakeKeys }
 import random
 import sql
 import tasks
@@ -13,26 +12,21 @@ import server/scenarios {
 import server/test_db
 import server/two_worlds
 import ./access { Role }
-import ./model { Model }
-import ./requests {
+import ./wiring { Plug }
+import ./scenes/helpers/model { Model }
+import ./scenes/helpers/requests {
   Account, Site, accept_proposal, add_account, add_rack, add_site, add_supply, admin, admin_token,
-  move_cord, names_in, post_done, post_order, post_strip, remove_strip, removal_of, set_rating,
+  move_cord, names_in, post_done, post_order, post_strip, removal_of, remove_strip, set_rating,
   with_token,
 }
-import ./wiring { Plug }
+import ./scenes/helpers/service { all_rows, expect_refused, with_service }
 
 with scenarios
-
-// The test database accepts any client, so its password is empty.
-with Keys, KeyChecks =
-  FakeKeys.with_keys([("DATABASE_URL", "".bytes), ("ADMIN_TOKEN", admin_token.bytes)])
-
-fn with_server(scene: fn()) { test_db.run(main, database.Migrations.steps, scene) }
 
 // ## Accounts
 
 test "only technicians hand out tokens, and a new token ends the last one" {
-  with_server(() => {
+  with_service(() => {
     ann = add_account("ann")
     expect admin().get("/accounts").json_at("items.1") == `{"id":2,"name":"ann","role":"customer"}`
     expect anonymous().post("/accounts/{ann.id}/token", "").status() == 401
@@ -43,7 +37,7 @@ test "only technicians hand out tokens, and a new token ends the last one" {
 }
 
 test "only account 1 adds a technician, or makes another technician's token" {
-  with_server(() => {
+  with_service(() => {
     (tom, sue) = (add_account("tom", "technician"), add_account("sue", "technician"))
     (rows, body) = (all_rows(), `{"name":"una","role":"technician"}`)
     expect tom.client.post("/accounts", body).status() == 403
@@ -57,7 +51,7 @@ test "only account 1 adds a technician, or makes another technician's token" {
 }
 
 test "any technician adds customers, makes their tokens and replaces their own" {
-  with_server(() => {
+  with_service(() => {
     tom = add_account("tom", "technician")
     id = tom.client.post("/accounts", `{"name":"ann","role":"customer"}`).int_at("id")
     ann = with_token("ann", tom.client.post("/accounts/{id}/token", "").text_at("token"))
@@ -71,7 +65,7 @@ test "any technician adds customers, makes their tokens and replaces their own" 
 }
 
 test "the admin's token is a setting, so the admin can't be given another" {
-  with_server(() => {
+  with_service(() => {
     refused = add_account("tom", "technician").client.post("/accounts/1/token", "")
     expect refused.status() == 409 and refused.text_at("code") == "token_is_a_setting"
     expect admin().get("/accounts").status() == 200
@@ -79,7 +73,7 @@ test "the admin's token is a setting, so the admin can't be given another" {
 }
 
 test "each account has one token that works, whoever has tried to replace it" {
-  with_server(() => {
+  with_service(() => {
     (ann, tom) = (add_account("ann"), add_account("tom", "technician"))
     accounts = [Account { id: 1, client: admin() }, ann, copy tom]
     (account, by) = (accounts[each(0..3)], each(admin(), tom.client))
@@ -96,23 +90,12 @@ test "each account has one token that works, whoever has tried to replace it" {
 test "a new ADMIN_TOKEN is the only way in as the admin, even if an older build stored another" {
   older_steps = database.Migrations.steps[..9]
   stored: Sql = "update account set token_hash = sha256('a stored token')"
-  test_db.run(main, older_steps, inserts: [stored], () => {
-    Keys.put("ADMIN_TOKEN", "the admin's second token".bytes)
-    start([])
+  test_db.run(main, older_steps, settings: ["ADMIN_TOKEN={admin_token}"], inserts: [stored], () => {
+    start(["ADMIN_TOKEN=the admin's second token"])
     expect with_token("new", "the admin's second token").get("/accounts").status() == 200
     expect admin().get("/accounts").status() == 401
     expect with_token("stored", "a stored token").get("/accounts").status() == 401
   })
-}
-
-fn all_rows() -> List<List<Text?>> {
-  test_db.rows("""
-    select account::text from account union all select supply::text from supply
-    union all select rack::text from rack union all select strip::text from strip
-    union all select server::text from server union all select cord::text from cord
-    union all select work_order::text from work_order union all select work_step::text from work_step
-    order by 1
-    """)
 }
 
 // Gives the account a new token while `request` is under way, and expects nothing to be saved
@@ -129,7 +112,7 @@ fn replace_token_during(account: Account, request: fn() -> Reply) -> (Reply, Tes
 }
 
 test "a technician whose token is replaced can't take the account back with a slow request" {
-  with_server(() => {
+  with_service(() => {
     tom = add_account("tom", "technician")
     slow = tom.client.with_slow_body(1s)
     (late, renewed) = replace_token_during(tom, () => slow.post("/accounts/{tom.id}/token", "\{}"))
@@ -179,7 +162,7 @@ fn add_order_elsewhere(site: Site) {
 
 test "no route saves a request whose token was replaced while it was being sent" {
   (method, path, body) = every_write[each(0..every_write.size)]
-  with_server(() => {
+  with_service(() => {
     site = add_site()
     _ = site.post_server("web", [(1, 1)])
     add_order_elsewhere(site)
@@ -208,7 +191,7 @@ fn abuse(client: TestClient, edit rng: random.Rng) -> Reply {
 test "whatever was done with a leaked token, its holder can't write once it's replaced" {
   set_time_limit(5m)
   var rng = random.new(each(0..8))
-  with_server(() => {
+  with_service(() => {
     _ = add_site()
     (tom, _) = (add_account("tom", "technician"), add_account("sue", "technician"))
     var held: List<TestClient> = [copy tom.client]
@@ -231,7 +214,7 @@ test "whatever was done with a leaked token, its holder can't write once it's re
 }
 
 test "a technician can send the largest body, and gets 413 for a larger one" {
-  with_server(() => {
+  with_service(() => {
     tom = add_account("tom", "technician").client
     expect tom.post("/racks", `{"name":"R1"}`.pad_end(65_536)).status() == 201
     expect tom.post("/racks", `{"name":"R2"}`.pad_end(65_537)).status() == 413
@@ -240,7 +223,7 @@ test "a technician can send the largest body, and gets 413 for a larger one" {
 
 // Each cord takes a round trip to the database, so this write is slower than replacing a token.
 test "a write that has begun is saved before its token is replaced, and not after" {
-  with_server(() => {
+  with_service(() => {
     (site, tom) = (add_site(), add_account("tom", "technician"))
     strip = post_strip("wide", site.rack, site.a, outlets: eight_outlets).int_at("id")
     cords = List.filled_by(8, at => "\{\"plug\":\"c14\",\"strip_id\":{strip},\"outlet\":{at + 1}}")
@@ -258,7 +241,7 @@ test "a write that has begun is saved before its token is replaced, and not afte
 // ## Supplies
 
 test "a technician adds supplies, each with its own name" {
-  with_server(() => {
+  with_service(() => {
     body = `{"name":"B","has_generator":true}`
     expect add_supply("A") == 1
     expect add_account("ann").client.post("/supplies", body).status() == 403
@@ -270,7 +253,7 @@ test "a technician adds supplies, each with its own name" {
 }
 
 test "a supply can gain a generator, and can be deleted only while it feeds no strip" {
-  with_server(() => {
+  with_service(() => {
     site = add_site()
     changed = admin().patch("/supplies/{site.b}", `{"has_generator":true}`)
     expect changed.body == `{"id":2,"name":"B","has_generator":true}`
@@ -286,7 +269,7 @@ test "a supply can gain a generator, and can be deleted only while it feeds no s
 // ## Racks and strips
 
 test "a strip's outlets are numbered in the order that they're listed" {
-  with_server(() => {
+  with_service(() => {
     (rack, supply) = (add_rack("R1"), add_supply("A"))
     id = post_strip("left", rack, supply).int_at("id")
     shown = admin().get("/strips/{id}")
@@ -298,7 +281,7 @@ test "a strip's outlets are numbered in the order that they're listed" {
 }
 
 test "strips are listed by rack and by supply" {
-  with_server(() => {
+  with_service(() => {
     (r1, r2, a, b) = (add_rack("R1"), add_rack("R2"), add_supply("A"), add_supply("B"))
     for (name, rack, supply) in [("x", r1, a), ("y", r1, b), ("x", r2, a)] {
       expect post_strip(name, rack, supply).status() == 201
@@ -312,7 +295,7 @@ test "strips are listed by rack and by supply" {
 }
 
 test "a strip needs a rack with room, a supply, a rating, outlets and a name of its own" {
-  with_server(() => {
+  with_service(() => {
     (rack, supply) = (add_rack("R1"), add_supply("A"))
     expect admin().post("/racks", `{"name":"R1"}`).text_at("code") == "name_taken"
     expect post_strip("s", 99, supply).text_at("field") == "rack_id"
@@ -331,7 +314,7 @@ test "a strip needs a rack with room, a supply, a rating, outlets and a name of 
 // ## Servers
 
 test "a customer sees their own servers and the supplies that feed them" {
-  with_server(() => {
+  with_service(() => {
     (site, bo) = (add_site(), add_account("bo"))
     id = site.post_server("web", [(site.a1, 1), (site.b1, 2)], needs_two_supplies: true)
       .int_at("id")
@@ -347,7 +330,7 @@ test "a customer sees their own servers and the supplies that feed them" {
 }
 
 test "a server that would break a rule is refused whole, and the reply says which cord and why" {
-  with_server(() => {
+  with_service(() => {
     site = add_site()
     elsewhere = post_strip("far", add_rack("R2"), site.b).int_at("id")
     expect site.post_server("first", [(site.a1, 1)], watts: 800).status() == 201
@@ -377,7 +360,7 @@ test "a server that would break a rule is refused whole, and the reply says whic
 }
 
 test "a server's watts can rise only as far as each of its strips allows" {
-  with_server(() => {
+  with_service(() => {
     site = add_site()
     id = site.post_server("web", [(site.a1, 1), (site.b1, 1)]).int_at("id")
     other = site.post_server("db", [(site.b1, 2)], watts: 700).int_at("id")
@@ -393,7 +376,7 @@ test "a server's watts can rise only as far as each of its strips allows" {
 }
 
 test "two supplies can be promised only to a server that has them" {
-  with_server(() => {
+  with_service(() => {
     site = add_site()
     one_cord = site.post_server("x", [(site.a1, 1)]).int_at("id")
     one_supply = site.post_server("y", [(site.a1, 2), (site.a2, 2)]).int_at("id")
@@ -407,7 +390,7 @@ test "two supplies can be promised only to a server that has them" {
 // ## Moving a cord
 
 test "a cord moves with its load, unless that would break a rule" {
-  with_server(() => {
+  with_service(() => {
     site = add_site()
     _ = site.post_server("web", [(site.a1, 1), (site.b1, 1)], watts: 600, needs_two_supplies: true)
     _ = site.post_server("db", [(site.a2, 1)], watts: 500)
@@ -429,14 +412,12 @@ test "a cord moves with its load, unless that would break a rule" {
 
 // ## Removing a strip
 
-fn cord_rows() -> List<List<Text?>> { test_db.rows("select * from cord order by id") }
-
 test "a removal places every cord, or changes nothing" {
-  with_server(() => {
+  with_service(() => {
     site = add_site()
     _ = site.post_server("web", [(site.a1, 1), (site.b1, 1)], needs_two_supplies: true)
     _ = site.post_server("db", [(site.a1, 2)])
-    before = cord_rows()
+    before = all_rows()
 
     first = (1, site.a2, 1)
     expect remove_strip(site.a1, [first]).text_at("code") == "cords_left"
@@ -445,7 +426,7 @@ test "a removal places every cord, or changes nothing" {
     refused = remove_strip(site.a1, [first, (3, site.b1, 2)])
     expect refused.status() == 409 and refused.text_at("code") == "loses_generator"
     expect refused.text_at("error").starts_with("Cord 3 ")
-    expect cord_rows() == before and admin().get("/strips/{site.a1}").status() == 200
+    expect all_rows() == before and admin().get("/strips/{site.a1}").status() == 200
 
     expect remove_strip(site.a1, [first, (3, site.a2, 3)]).status() == 200
     expect admin().get("/strips/{site.a2}").int_at("outlets.2.cord_id") == 3
@@ -455,7 +436,7 @@ test "a removal places every cord, or changes nothing" {
 }
 
 test "a strip with nowhere to send a cord can be replaced by a new one" {
-  with_server(() => {
+  with_service(() => {
     site = add_site()
     _ = site.post_server("web", [(site.a1, 1), (site.b1, 1)], needs_two_supplies: true)
     _ = site.post_server("db", [(site.b1, 2)])
@@ -480,7 +461,7 @@ test "a strip with nowhere to send a cord can be replaced by a new one" {
 }
 
 test "a proposal that the rack has outgrown is refused" {
-  with_server(() => {
+  with_service(() => {
     site = add_site()
     _ = site.post_server("web", [(site.a1, 1)])
     proposal = admin().get("/strips/{site.a1}/proposal")
@@ -496,7 +477,7 @@ test "a proposal that the rack has outgrown is refused" {
 // This runs many times, with a different fault each time.
 test "a removal is all or nothing if the server crashes or a reply is lost, and can be retried" {
   set_time_limit(5m)
-  with_server(() => {
+  with_service(() => {
     site = add_site()
     _ = site.post_server("web", [(site.a1, 1), (site.a1, 2)])
     client = admin().with_header("idempotency-key", "k")
@@ -554,15 +535,8 @@ fn Hall.expect_unplaced(self, cord_ids: [Int], reason: Str) {
   }
 }
 
-fn Hall.expect_refused(self, moves: [(Int, Int, Int)], code: Str) {
-  (cords, strip) = (cord_rows(), admin().get("/strips/{@a}").body)
-  refused = remove_strip(@a, moves)
-  expect refused.status() == 409 and refused.text_at("code") == code
-  expect cord_rows() == cords and admin().get("/strips/{@a}").body == strip
-}
-
 test "a cord goes to a third supply, though its server's backup has more room" {
-  with_server(() => {
+  with_service(() => {
     hall = Hall.new()
     c = hall.add_c()
     hall.add_server([(hall.a, 1), (hall.b, 1)])
@@ -572,11 +546,11 @@ test "a cord goes to a third supply, though its server's backup has more room" {
 }
 
 test "a removal can't put a cord on its server's backup, but a single move can" {
-  with_server(() => {
+  with_service(() => {
     hall = Hall.new()
     hall.add_server([(hall.a, 1), (hall.b, 1)])
     hall.expect_unplaced([1], "loses_backup")
-    hall.expect_refused([(1, hall.b, 2)], "loses_backup")
+    expect_refused("loses_backup", () => remove_strip(hall.a, [(1, hall.b, 2)]))
 
     expect move_cord(1, hall.b, 2).status() == 200
     expect remove_strip(hall.a, []).status() == 200
@@ -584,7 +558,7 @@ test "a removal can't put a cord on its server's backup, but a single move can" 
 }
 
 test "a server with four cords keeps its backup, and a new strip on its own supply will do" {
-  with_server(() => {
+  with_service(() => {
     hall = Hall.new()
     hall.add_server([(hall.a, 1), (hall.a, 2), (hall.b, 1), (hall.b, 2)])
     hall.expect_unplaced([1, 2], "loses_backup")
@@ -595,7 +569,7 @@ test "a server with four cords keeps its backup, and a new strip on its own supp
 }
 
 test "ten servers with two cords on each supply aren't put wholly on their backup" {
-  with_server(() => {
+  with_service(() => {
     hall = Hall.new(b_watts: 16_000, outlets: `[{"plug":"c14","count":40}]`, a_watts: 8000)
     var on_a = List<Int>()
     for at in 0..10 {
@@ -609,7 +583,7 @@ test "ten servers with two cords on each supply aren't put wholly on their backu
 }
 
 test "a server with two other supplies has no backup to keep clear of" {
-  with_server(() => {
+  with_service(() => {
     hall = Hall.new()
     hall.add_server([(hall.a, 1), (hall.b, 1), (hall.add_c(), 1)])
     hall.expect_retired([(1, hall.b, 2)], "?onto={hall.b}")
@@ -617,7 +591,7 @@ test "a server with two other supplies has no backup to keep clear of" {
 }
 
 test "a server that's wholly on the strip has no backup, even once a cord has moved" {
-  with_server(() => {
+  with_service(() => {
     hall = Hall.new()
     hall.add_server([(hall.a, 1), (hall.a, 2)])
     hall.expect_retired([(1, hall.b, 1), (2, hall.b, 2)])
@@ -626,7 +600,7 @@ test "a server that's wholly on the strip has no backup, even once a cord has mo
 
 test "a move to the backup that breaks another rule too is given that rule's reason" {
   reason = each("same_supply", "loses_generator", "overload")
-  with_server(() => {
+  with_service(() => {
     hall = Hall.new(b_watts: if reason == "overload" { 700 } else { 9000 })
     if reason == "loses_generator" {
       expect admin().patch("/supplies/{hall.site.b}", `{"has_generator":false}`).status() == 200
@@ -634,7 +608,7 @@ test "a move to the backup that breaks another rule too is given that rule's rea
 
     hall.add_server([(hall.a, 1), (hall.b, 1)], is_promised: reason == "same_supply")
     hall.expect_unplaced([1], reason)
-    hall.expect_refused([(1, hall.b, 2)], reason)
+    expect_refused(reason, () => remove_strip(hall.a, [(1, hall.b, 2)]))
   })
 }
 
@@ -647,7 +621,7 @@ fn race(request: fn(Int) -> Reply) {
 }
 
 test "only one gets the last outlet, or the last watts" {
-  with_server(() => {
+  with_service(() => {
     site = add_site()
     race(at => site.post_server("x{at}", [(site.a1, 1)]))
     race(at => site.post_server("y{at}", [(site.a2, at + 1)], watts: 600))
@@ -656,7 +630,7 @@ test "only one gets the last outlet, or the last watts" {
 
 test "two removals can't move both of a server's cords to one supply, promised or not" {
   is_promised = each(true, false)
-  with_server(() => {
+  with_service(() => {
     site = add_site()
     c = add_supply("C", has_generator: true)
     on_c = [
@@ -669,7 +643,7 @@ test "two removals can't move both of a server's cords to one supply, promised o
 }
 
 test "a strip isn't removed while a cord is being plugged into it" {
-  with_server(() => {
+  with_service(() => {
     site = add_site()
     race(at => if at == 0 {
       remove_strip(site.a1, [])
@@ -688,7 +662,7 @@ test "a strip isn't removed while a cord is being plugged into it" {
 }
 
 test "two technicians can't replace each other's tokens, even at once" {
-  with_server(() => {
+  with_service(() => {
     pair = [add_account("tom", "technician"), add_account("una", "technician")]
     replies =
       tasks.map_index(2, at => pair[at].client.post("/accounts/{pair[1 - at].id}/token", ""))
@@ -698,7 +672,7 @@ test "two technicians can't replace each other's tokens, even at once" {
 }
 
 test "of two holders of a token who replace it at once, only one gets a new one" {
-  with_server(() => {
+  with_service(() => {
     tom = add_account("tom", "technician")
     replies = tasks.map_index(2, _ => tom.client.post("/accounts/{tom.id}/token", ""))
     expect replies.map(reply => reply.status()).sorted() == [201, 401]
@@ -710,7 +684,7 @@ test "of two holders of a token who replace it at once, only one gets a new one"
 
 test "the admin's replacement ends a token that its holder is making at the same time" {
   (holder_at, admin_at) = each((0ms, 0ms), (15ms, 0ms), (45ms, 0ms), (0ms, 15ms), (0ms, 45ms))
-  with_server(() => {
+  with_service(() => {
     tom = add_account("tom", "technician")
     set_peer("sql", :slow(10ms))
     replies = tasks.map_index(2, at => {
@@ -728,7 +702,7 @@ test "the admin's replacement ends a token that its holder is making at the same
 // ## Outages
 
 test "a server stops when every one of its cords loses power" {
-  with_server(() => {
+  with_service(() => {
     (site, bo) = (add_site(), add_account("bo"))
     _ = site.post_server("on a", [(site.a1, 1)])
     _ = site.post_server("twice on a", [(site.a1, 2), (site.a2, 1)])
@@ -822,7 +796,7 @@ fn add_every_wiring(customers: [Account], supplies: [Int]) -> List<Wired> {
 
 test "each caller is told just which servers would stop, for every small wiring and every page" {
   set_time_limit(5m)
-  with_server(() => {
+  with_service(() => {
     customers = [add_account("ann"), add_account("bo"), add_account("cy")]
     supplies = [add_supply("A"), add_supply("B"), add_supply("C")]
     wired = add_every_wiring(customers, supplies)
@@ -854,7 +828,7 @@ test "each caller is told just which servers would stop, for every small wiring 
 // ## Health
 
 test "the health check fails while the database is cut off, and passes once it's back" {
-  with_server(() => {
+  with_service(() => {
     expect anonymous().get("/healthz").body == "ok"
     set_peer("sql", :down)
     wait(2s)
@@ -876,7 +850,7 @@ fn health() -> List<Reply> {
 test "the health check says whether customers can be answered, however the database is lost" {
   fault: PeerResponse = each(:down, :stall, :drop, :slow(1m))
   (lasts, was_busy) = (each(2s, 1m), each(true, false))
-  with_server(() => {
+  with_service(() => {
     ann = add_account("ann").client
     for _ in 0..2 {
       if was_busy { _ = tasks.map_index(32, _ => ann.get("/blackout")) }
@@ -902,7 +876,7 @@ test "the health check says whether customers can be answered, however the datab
 
 // No route sends these, so they stand for a later route's mistake, or for a write from psql.
 test "the database refuses a write that would break a rule" {
-  with_server(() => {
+  with_service(() => {
     site = add_site()
     far = post_strip("far", add_rack("R2"), site.b).int_at("id")
     _ = site.post_server("web", [(site.a1, 1), (site.b1, 1)], watts: 600, needs_two_supplies: true)
@@ -955,7 +929,7 @@ test "the database refuses a write that would break a rule" {
 test "the server agrees with a plain model of the rules" {
   set_time_limit(5m)
   seed = each(0..12)
-  with_server(() => {
+  with_service(() => {
     var model = Model.new(seed)
     for _ in 0..8 {
       for _ in 0..12 { model.take_turn() }
@@ -967,7 +941,7 @@ test "the server agrees with a plain model of the rules" {
 test "the server agrees with the model while work orders come and go" {
   set_time_limit(5m)
   seed = each(0..12)
-  with_server(() => {
+  with_service(() => {
     var model = Model.new(seed)
     for _ in 0..25 {
       for _ in 0..8 { model.take_turn_with_orders() }
@@ -980,7 +954,7 @@ test "the server agrees with the model while work orders come and go" {
 test "the server agrees with the model while strips are corrected, with work orders or without" {
   set_time_limit(5m)
   (seed, has_orders) = (each(0..6), each(true, false))
-  with_server(() => {
+  with_service(() => {
     var model = Model.new(seed)
     for _ in 0..20 {
       for _ in 0..4 {
@@ -1034,7 +1008,7 @@ fn set_up_customer(name: Str) -> Customer {
 // This finds each route by itself, and fails if one customer can see or change another's servers.
 test "each route keeps customers apart, and only technicians change anything" {
   set_time_limit(5m)
-  access_test.run(with_server, set_up_customer, [
+  access_test.run(with_service, set_up_customer, [
     :shared("GET /supplies"),
     :shared_input("GET /supplies/:id/outage", "id"),
   ])
@@ -1042,7 +1016,7 @@ test "each route keeps customers apart, and only technicians change anything" {
 
 // Each of these runs twice, and Bo has to be sent the same bytes by every route both times.
 fn keep_from_bo(secret: concurrent fn(edit two_worlds.Worlds, Site, Account)) {
-  two_worlds.run(with_server, worlds => {
+  two_worlds.run(with_service, worlds => {
     (site, bo) = (add_site(), add_account("bo"))
     for at in 1..=2 {
       expect site.post_server("bo's {at}", [(site.b1, at)], customer_id: bo.id).status() == 201

@@ -1,7 +1,7 @@
-// Requests that the scenes in main.tests use to set up a data center.
+// The requests that scenes send. Each is from the admin.
 import json
 import server/scenarios { Reply, TestClient, as_user }
-import ./wiring { Move }
+import /src/wiring { Move }
 
 pub const admin_token: Str = "the admin's token for tests"
 

@@ -1,21 +1,15 @@
-// These tests run the real server beside an empty database, as those in main.tests do.
+// Scenes in which a technician corrects a strip's name, rating or supply.
 import json
-import keys { FakeKeys }
 import tasks
-import server/db { Schema }
 import server/scenarios { Reply, set_peer, wait }
 import server/test_db
-import ./database
-import ./main
-import ./requests {
-  Site, add_account, add_rack, add_supply, admin, admin_token, move_cord, names_in, patch_strip,
-  post_strip, remove_strip, rename_strip, set_rating, set_supply,
+import ./helpers/requests {
+  Site, add_account, add_rack, add_supply, admin, move_cord, names_in, patch_strip, post_strip,
+  remove_strip, rename_strip, set_rating, set_supply,
 }
+import ./helpers/service { all_rows, expect_refused, with_service }
 
 with scenarios
-
-with Keys, KeyChecks =
-  FakeKeys.with_keys([("DATABASE_URL", "".bytes), ("ADMIN_TOKEN", admin_token.bytes)])
 
 // The ids that `with_site` gives.
 const supply_a = 1
@@ -36,7 +30,7 @@ fn Site.add_strip(self, name: Str, supply_id: Int) -> Int {
 // Every supply but N has a generator. Server web is promised two supplies, on a1 and b1, and db is
 // on a2 alone. Each draws 400 W.
 fn with_site(scene: fn(Site)) {
-  test_db.run(main.main, database.Migrations.steps, () => {
+  with_service(() => {
     for name in ["A", "B", "E", "N"] { _ = add_supply(name, has_generator: name != "N") }
     (ann, rack) = (add_account("ann"), add_rack("R1"))
     site = Site { ann, rack, a: supply_a, b: supply_b, a1: strip_a, a2: strip_a, b1: strip_b }
@@ -49,23 +43,6 @@ fn with_site(scene: fn(Site)) {
 
 fn Site.stopped_by(self, supply_id: Int) -> List<Text> {
   names_in(@ann.client.get("/supplies/{supply_id}/outage"))
-}
-
-fn all_rows(but_strip: Int = 0) -> List<List<Text?>> {
-  test_db.rows("""
-    select strip::text from strip where id <> {but_strip} union all select outlet::text from outlet
-    union all select supply::text from supply union all select server::text from server
-    union all select cord::text from cord union all select work_order::text from work_order
-    union all select work_step::text from work_step order by 1
-    """)
-}
-
-// Expects a 409 that changes nothing.
-fn expect_refused(code: Str, request: fn() -> Reply) {
-  rows = all_rows()
-  reply = request()
-  expect reply.status() == 409 and reply.text_at("code") == code
-  expect all_rows() == rows
 }
 
 fn correct_all(id: Int, name: Str, supply_id: Int, watts: Int) -> Reply {

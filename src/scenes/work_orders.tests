@@ -1,22 +1,17 @@
-// These tests run the real server beside an empty database, as those in main.tests do.
+// Scenes in which a work order is opened, worked through and closed.
 import error
-import keys { FakeKeys }
 import tasks
-import server/db { Schema }
+import server/db
 import server/scenarios { Reply, kill, start }
 import server/test_db
-import ./database
-import ./main
-import ./requests {
-  Site, add_account, add_rack, add_supply, admin, admin_token, move_cord, names_in, post_cancel,
-  post_done, post_finish, post_order, post_strip, remove_strip, removal_of, rename_strip,
-  set_rating, set_supply,
+import ./helpers/requests {
+  Site, add_account, add_rack, add_supply, admin, move_cord, names_in, post_cancel, post_done,
+  post_finish, post_order, post_strip, removal_of, remove_strip, rename_strip, set_rating,
+  set_supply,
 }
+import ./helpers/service { all_rows, expect_refused, with_service }
 
 with scenarios
-
-with Keys, KeyChecks =
-  FakeKeys.with_keys([("DATABASE_URL", "".bytes), ("ADMIN_TOKEN", admin_token.bytes)])
 
 // Strips a and b have 3000 W, and c has 1000 W. Each has eight outlets, and its own supply with a
 // generator. Servers draw 400 W.
@@ -28,7 +23,7 @@ const supply_b = 2
 const supply_e = 3
 
 fn with_bay(scene: fn(Bay)) {
-  test_db.run(main.main, database.Migrations.steps, () => {
+  with_service(() => {
     expect ["A", "B", "E"].map(name => add_supply(name, true)) == [supply_a, supply_b, supply_e]
     (rack, outlets) = (add_rack("R1"), `[{"plug":"c14","count":8}]`)
     a = post_strip("a", rack, supply_a, 3000, outlets).int_at("id")
@@ -71,22 +66,6 @@ fn Bay.open_usual(self) -> Int {
 
 fn set_generator(supply_id: Int, has_one: Bool) {
   expect admin().patch("/supplies/{supply_id}", "\{\"has_generator\":{has_one}}").status() == 200
-}
-
-fn all_rows() -> List<List<Text?>> {
-  test_db.rows("""
-    select strip::text from strip union all select server::text from server
-    union all select cord::text from cord union all select work_order::text from work_order
-    union all select work_step::text from work_step order by 1
-    """)
-}
-
-// Expects a 409 that changes nothing.
-fn expect_refused(code: Str, request: fn() -> Reply) {
-  rows = all_rows()
-  reply = request()
-  expect reply.status() == 409 and reply.text_at("code") == code
-  expect all_rows() == rows
 }
 
 // ## Opening an order

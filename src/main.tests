@@ -15,11 +15,15 @@ import ./access { Role }
 import ./wiring { Plug }
 import ./scenes/helpers/model { Model }
 import ./scenes/helpers/requests {
-  Account, Site, accept_proposal, add_account, add_rack, add_site, add_supply, admin, admin_token,
-  move_cord, names_in, post_done, post_order, post_strip, removal_of, remove_strip, set_rating,
+  Account, accept_proposal, add_account, add_rack, add_supply, admin, admin_token, move_cord,
+  names_in, post_done, post_order, post_server, post_strip, removal_of, remove_strip, set_rating,
   with_token,
 }
 import ./scenes/helpers/service { all_rows, expect_refused, with_service }
+import ./scenes/helpers/sites {
+  Site, add_mixed_site, strip_a, strip_a1, strip_a2, strip_b, strip_b1, strip_c, supply_a, supply_b,
+  with_site,
+}
 
 with scenarios
 
@@ -120,8 +124,8 @@ test "a technician whose token is replaced can't take the account back with a sl
   })
 }
 
-// One request to each route that writes. They suit `add_site`, with a server on a1, and
-// `add_order_elsewhere`.
+// One request to each route that writes. They suit `add_mixed_site`, with a server on strip a1,
+// and `add_order_elsewhere`.
 const every_write: List<(Str, Str, Str)> = [
   ("POST", "/accounts", `{"name":"bo","role":"customer"}`),
   ("POST", "/accounts/2/token", "\{}"),
@@ -154,8 +158,8 @@ const every_write: List<(Str, Str, Str)> = [
 // Opens order 1 in a rack of its own, and does its only step.
 fn add_order_elsewhere(site: Site) {
   rack = add_rack("elsewhere")
-  strips = ["x", "y"].map(name => post_strip(name, rack, site.a).int_at("id"))
-  _ = Site { ..site, rack }.post_server("far", [(strips[0], 1)])
+  strips = ["x", "y"].map(name => post_strip(name, rack, supply_a).int_at("id"))
+  _ = post_server("far", site.ann.id, rack, [(strips[0], 1)])
   expect post_order(strips[0], [(2, strips[1], 1)]).status() == 201
   expect post_done(1, 2).status() == 200
 }
@@ -163,7 +167,7 @@ fn add_order_elsewhere(site: Site) {
 test "no route saves a request whose token was replaced while it was being sent" {
   (method, path, body) = every_write[each(0..every_write.size)]
   with_service(() => {
-    site = add_site()
+    site = add_mixed_site()
     _ = site.post_server("web", [(1, 1)])
     add_order_elsewhere(site)
     _ = add_supply("C")
@@ -192,7 +196,7 @@ test "whatever was done with a leaked token, its holder can't write once it's re
   set_time_limit(5m)
   var rng = random.new(each(0..8))
   with_service(() => {
-    _ = add_site()
+    _ = add_mixed_site()
     (tom, _) = (add_account("tom", "technician"), add_account("sue", "technician"))
     var held: List<TestClient> = [copy tom.client]
     for _ in 0..40 {
@@ -224,8 +228,8 @@ test "a technician can send the largest body, and gets 413 for a larger one" {
 // Each cord takes a round trip to the database, so this write is slower than replacing a token.
 test "a write that has begun is saved before its token is replaced, and not after" {
   with_service(() => {
-    (site, tom) = (add_site(), add_account("tom", "technician"))
-    strip = post_strip("wide", site.rack, site.a, outlets: eight_outlets).int_at("id")
+    (site, tom) = (add_mixed_site(), add_account("tom", "technician"))
+    strip = site.add_strip("wide", supply_a, rated_watts: 1000)
     cords = List.filled_by(8, at => "\{\"plug\":\"c14\",\"strip_id\":{strip},\"outlet\":{at + 1}}")
     body = """
       \{"name":"web","customer_id":{site.ann.id},"rack_id":{site.rack},"watts":100,
@@ -254,11 +258,11 @@ test "a technician adds supplies, each with its own name" {
 
 test "a supply can gain a generator, and can be deleted only while it feeds no strip" {
   with_service(() => {
-    site = add_site()
-    changed = admin().patch("/supplies/{site.b}", `{"has_generator":true}`)
+    site = add_mixed_site()
+    changed = admin().patch("/supplies/{supply_b}", `{"has_generator":true}`)
     expect changed.body == `{"id":2,"name":"B","has_generator":true}`
-    expect admin().patch("/supplies/{site.b}", `{"name":"A"}`).status() == 409
-    expect admin().delete("/supplies/{site.b}").text_at("code") == "in_use"
+    expect admin().patch("/supplies/{supply_b}", `{"name":"A"}`).status() == 409
+    expect admin().delete("/supplies/{supply_b}").text_at("code") == "in_use"
 
     spare = add_supply("C")
     expect admin().delete("/supplies/{spare}").status() == 204
@@ -315,12 +319,12 @@ test "a strip needs a rack with room, a supply, a rating, outlets and a name of 
 
 test "a customer sees their own servers and the supplies that feed them" {
   with_service(() => {
-    (site, bo) = (add_site(), add_account("bo"))
-    id = site.post_server("web", [(site.a1, 1), (site.b1, 2)], needs_two_supplies: true)
+    (site, bo) = (add_mixed_site(), add_account("bo"))
+    id = site.post_server("web", [(strip_a1, 1), (strip_b1, 2)], needs_two_supplies: true)
       .int_at("id")
     shown = site.ann.client.get("/servers/{id}")
-    expect shown.text_at("name") == "web" and shown.int_at("cords.0.supply_id") == site.a
-    expect shown.int_at("cords.1.supply_id") == site.b and shown.int_at("cords.1.outlet") == 2
+    expect shown.text_at("name") == "web" and shown.int_at("cords.0.supply_id") == supply_a
+    expect shown.int_at("cords.1.supply_id") == supply_b and shown.int_at("cords.1.outlet") == 2
     expect admin().get("/servers/{id}").body == shown.body
     expect site.ann.client.get("/servers").int_at("items.size") == 1
 
@@ -331,39 +335,38 @@ test "a customer sees their own servers and the supplies that feed them" {
 
 test "a server that would break a rule is refused whole, and the reply says which cord and why" {
   with_service(() => {
-    site = add_site()
-    elsewhere = post_strip("far", add_rack("R2"), site.b).int_at("id")
-    expect site.post_server("first", [(site.a1, 1)], watts: 800).status() == 201
+    site = add_mixed_site()
+    elsewhere = post_strip("far", add_rack("R2"), supply_b).int_at("id")
+    expect site.post_server("first", [(strip_a1, 1)], watts: 800).status() == 201
     for (second, code) in [
-      ((site.a1, 1), "outlet_taken"),
-      ((site.a2, 1), "outlet_taken"),
-      ((site.b1, 4), "wrong_plug"),
-      ((site.b1, 5), "no_such_outlet"),
+      ((strip_a1, 1), "outlet_taken"),
+      ((strip_a2, 1), "outlet_taken"),
+      ((strip_b1, 4), "wrong_plug"),
+      ((strip_b1, 5), "no_such_outlet"),
       ((elsewhere, 1), "no_such_outlet"),
-      ((site.a1, 2), "overload"),
+      ((strip_a1, 2), "overload"),
     ] {
-      refused = site.post_server("next", [(site.a2, 1), second], watts: 201)
+      refused = site.post_server("next", [(strip_a2, 1), second], watts: 201)
       expect refused.status() == 409 and refused.text_at("code") == code
       expect refused.text_at("field") == "cords[1]"
     }
 
-    promised = site.post_server("next", [(site.a2, 1), (site.a1, 2)], needs_two_supplies: true)
+    promised = site.post_server("next", [(strip_a2, 1), (strip_a1, 2)], needs_two_supplies: true)
     expect promised.text_at("code") == "same_supply"
-    expect site.post_server("next", [(site.a2, 1)], needs_two_supplies: true).status() == 400
+    expect site.post_server("next", [(strip_a2, 1)], needs_two_supplies: true).status() == 400
     expect site.post_server("next", []).text_at("field") == "cords"
-    expect site.post_server("next", [(site.a2, 1)], customer_id: 1).text_at("field")
-      == "customer_id"
-    expect site.post_server("first", [(site.a2, 1)]).text_at("code") == "name_taken"
+    expect post_server("next", 1, site.rack, [(strip_a2, 1)]).text_at("field") == "customer_id"
+    expect site.post_server("first", [(strip_a2, 1)]).text_at("code") == "name_taken"
     expect admin().get("/servers").int_at("items.size") == 1
-    expect site.post_server("next", [(site.a2, 1), (site.a1, 2)], watts: 200).status() == 201
+    expect site.post_server("next", [(strip_a2, 1), (strip_a1, 2)], watts: 200).status() == 201
   })
 }
 
 test "a server's watts can rise only as far as each of its strips allows" {
   with_service(() => {
-    site = add_site()
-    id = site.post_server("web", [(site.a1, 1), (site.b1, 1)]).int_at("id")
-    other = site.post_server("db", [(site.b1, 2)], watts: 700).int_at("id")
+    site = add_mixed_site()
+    id = site.post_server("web", [(strip_a1, 1), (strip_b1, 1)]).int_at("id")
+    other = site.post_server("db", [(strip_b1, 2)], watts: 700).int_at("id")
     expect admin().patch("/servers/{id}", `{"watts":300}`).int_at("watts") == 300
     refused = admin().patch("/servers/{id}", `{"watts":301}`)
     expect refused.status() == 409 and refused.contains("beyond its rated watts")
@@ -371,16 +374,16 @@ test "a server's watts can rise only as far as each of its strips allows" {
     // Deleting a server frees its watts and its outlets.
     expect admin().delete("/servers/{other}").status() == 204
     expect admin().patch("/servers/{id}", `{"watts":900}`).status() == 200
-    expect site.post_server("db", [(site.b1, 2)]).status() == 201
+    expect site.post_server("db", [(strip_b1, 2)]).status() == 201
   })
 }
 
 test "two supplies can be promised only to a server that has them" {
   with_service(() => {
-    site = add_site()
-    one_cord = site.post_server("x", [(site.a1, 1)]).int_at("id")
-    one_supply = site.post_server("y", [(site.a1, 2), (site.a2, 2)]).int_at("id")
-    two_supplies = site.post_server("z", [(site.a1, 3), (site.b1, 3)]).int_at("id")
+    site = add_mixed_site()
+    one_cord = site.post_server("x", [(strip_a1, 1)]).int_at("id")
+    one_supply = site.post_server("y", [(strip_a1, 2), (strip_a2, 2)]).int_at("id")
+    two_supplies = site.post_server("z", [(strip_a1, 3), (strip_b1, 3)]).int_at("id")
     for (id, status) in [(one_cord, 409), (one_supply, 409), (two_supplies, 200)] {
       expect admin().patch("/servers/{id}", `{"needs_two_supplies":true}`).status() == status
     }
@@ -391,22 +394,27 @@ test "two supplies can be promised only to a server that has them" {
 
 test "a cord moves with its load, unless that would break a rule" {
   with_service(() => {
-    site = add_site()
-    _ = site.post_server("web", [(site.a1, 1), (site.b1, 1)], watts: 600, needs_two_supplies: true)
-    _ = site.post_server("db", [(site.a2, 1)], watts: 500)
-    expect move_cord(1, site.a2, 2).text_at("code") == "overload"
-    expect move_cord(2, site.a2, 2).text_at("code") == "same_supply"
-    expect move_cord(1, site.b1, 2, may_lose_generator: true).text_at("code") == "same_supply"
-    expect move_cord(99, site.a2, 2).status() == 404
+    site = add_mixed_site()
+    _ = site.post_server(
+      "web",
+      [(strip_a1, 1), (strip_b1, 1)],
+      watts: 600,
+      needs_two_supplies: true,
+    )
+    _ = site.post_server("db", [(strip_a2, 1)], watts: 500)
+    expect move_cord(1, strip_a2, 2).text_at("code") == "overload"
+    expect move_cord(2, strip_a2, 2).text_at("code") == "same_supply"
+    expect move_cord(1, strip_b1, 2, may_lose_generator: true).text_at("code") == "same_supply"
+    expect move_cord(99, strip_a2, 2).status() == 404
 
     _ = admin().patch("/servers/2", `{"watts":400}`)
-    expect move_cord(1, site.a2, 2).status() == 200
-    shown = admin().get("/strips/{site.a2}")
+    expect move_cord(1, strip_a2, 2).status() == 200
+    shown = admin().get("/strips/{strip_a2}")
     expect shown.int_at("load_watts") == 1000 and shown.int_at("outlets.1.cord_id") == 1
-    expect admin().get("/strips/{site.a1}").int_at("load_watts") == 0
+    expect admin().get("/strips/{strip_a1}").int_at("load_watts") == 0
 
-    expect move_cord(3, site.b1, 2).text_at("code") == "loses_generator"
-    expect move_cord(3, site.b1, 2, may_lose_generator: true).status() == 200
+    expect move_cord(3, strip_b1, 2).text_at("code") == "loses_generator"
+    expect move_cord(3, strip_b1, 2, may_lose_generator: true).status() == 200
   })
 }
 
@@ -414,46 +422,46 @@ test "a cord moves with its load, unless that would break a rule" {
 
 test "a removal places every cord, or changes nothing" {
   with_service(() => {
-    site = add_site()
-    _ = site.post_server("web", [(site.a1, 1), (site.b1, 1)], needs_two_supplies: true)
-    _ = site.post_server("db", [(site.a1, 2)])
+    site = add_mixed_site()
+    _ = site.post_server("web", [(strip_a1, 1), (strip_b1, 1)], needs_two_supplies: true)
+    _ = site.post_server("db", [(strip_a1, 2)])
     before = all_rows()
 
-    first = (1, site.a2, 1)
-    expect remove_strip(site.a1, [first]).text_at("code") == "cords_left"
-    expect remove_strip(site.a1, [first, (2, site.b1, 2)]).text_at("code") == "not_on_strip"
-    expect remove_strip(site.a1, [first, (3, site.a2, 1)]).text_at("code") == "outlet_taken"
-    refused = remove_strip(site.a1, [first, (3, site.b1, 2)])
+    first = (1, strip_a2, 1)
+    expect remove_strip(strip_a1, [first]).text_at("code") == "cords_left"
+    expect remove_strip(strip_a1, [first, (2, strip_b1, 2)]).text_at("code") == "not_on_strip"
+    expect remove_strip(strip_a1, [first, (3, strip_a2, 1)]).text_at("code") == "outlet_taken"
+    refused = remove_strip(strip_a1, [first, (3, strip_b1, 2)])
     expect refused.status() == 409 and refused.text_at("code") == "loses_generator"
     expect refused.text_at("error").starts_with("Cord 3 ")
-    expect all_rows() == before and admin().get("/strips/{site.a1}").status() == 200
+    expect all_rows() == before and admin().get("/strips/{strip_a1}").status() == 200
 
-    expect remove_strip(site.a1, [first, (3, site.a2, 3)]).status() == 200
-    expect admin().get("/strips/{site.a2}").int_at("outlets.2.cord_id") == 3
-    expect admin().get("/strips/{site.a1}").status() == 404
-    expect remove_strip(site.a1, []).status() == 404
+    expect remove_strip(strip_a1, [first, (3, strip_a2, 3)]).status() == 200
+    expect admin().get("/strips/{strip_a2}").int_at("outlets.2.cord_id") == 3
+    expect admin().get("/strips/{strip_a1}").status() == 404
+    expect remove_strip(strip_a1, []).status() == 404
   })
 }
 
 test "a strip with nowhere to send a cord can be replaced by a new one" {
   with_service(() => {
-    site = add_site()
-    _ = site.post_server("web", [(site.a1, 1), (site.b1, 1)], needs_two_supplies: true)
-    _ = site.post_server("db", [(site.b1, 2)])
-    stuck = admin().get("/strips/{site.b1}/proposal")
+    site = add_mixed_site()
+    _ = site.post_server("web", [(strip_a1, 1), (strip_b1, 1)], needs_two_supplies: true)
+    _ = site.post_server("db", [(strip_b1, 2)])
+    stuck = admin().get("/strips/{strip_b1}/proposal")
     expect stuck.json_at("moves") == `[{"cord_id":3,"strip_id":2,"outlet":1}]`
     expect stuck.int_at("unplaced.0.cord_id") == 2 and stuck.int_at("unplaced.size") == 1
     expect stuck.text_at("unplaced.0.strips.1.reason") == "same_supply"
-    expect accept_proposal(site.b1, stuck).text_at("code") == "cords_left"
+    expect accept_proposal(strip_b1, stuck).text_at("code") == "cords_left"
 
-    b2 = post_strip("b2", site.rack, site.b).int_at("id")
-    _ = post_strip("b3", site.rack, site.b, rated_watts: 5000)
-    proposal = admin().get("/strips/{site.b1}/proposal?onto={b2}&onto={b2}")
+    b2 = post_strip("b2", site.rack, supply_b).int_at("id")
+    _ = post_strip("b3", site.rack, supply_b, rated_watts: 5000)
+    proposal = admin().get("/strips/{strip_b1}/proposal?onto={b2}&onto={b2}")
     expect proposal.int_at("unplaced.size") == 0
-    expect accept_proposal(site.b1, proposal).status() == 200
+    expect accept_proposal(strip_b1, proposal).status() == 200
     expect admin().get("/strips/{b2}").int_at("load_watts") == 200
 
-    expect admin().get("/strips/{site.b1}/proposal").status() == 404
+    expect admin().get("/strips/{strip_b1}/proposal").status() == 404
     for onto in [b2, 99] {
       expect admin().get("/strips/{b2}/proposal?onto={onto}").text_at("field") == "onto"
     }
@@ -462,15 +470,15 @@ test "a strip with nowhere to send a cord can be replaced by a new one" {
 
 test "a proposal that the rack has outgrown is refused" {
   with_service(() => {
-    site = add_site()
-    _ = site.post_server("web", [(site.a1, 1)])
-    proposal = admin().get("/strips/{site.a1}/proposal")
+    site = add_mixed_site()
+    _ = site.post_server("web", [(strip_a1, 1)])
+    proposal = admin().get("/strips/{strip_a1}/proposal")
 
-    late = site.post_server("late", [(site.a1, 2)]).int_at("id")
-    expect accept_proposal(site.a1, proposal).text_at("code") == "cords_left"
+    late = site.post_server("late", [(strip_a1, 2)]).int_at("id")
+    expect accept_proposal(strip_a1, proposal).text_at("code") == "cords_left"
     _ = admin().delete("/servers/{late}")
-    _ = site.post_server("heavy", [(site.a2, 3)], watts: 901)
-    expect accept_proposal(site.a1, proposal).text_at("code") == "overload"
+    _ = site.post_server("heavy", [(strip_a2, 3)], watts: 901)
+    expect accept_proposal(strip_a1, proposal).text_at("code") == "overload"
   })
 }
 
@@ -478,137 +486,108 @@ test "a proposal that the rack has outgrown is refused" {
 test "a removal is all or nothing if the server crashes or a reply is lost, and can be retried" {
   set_time_limit(5m)
   with_service(() => {
-    site = add_site()
-    _ = site.post_server("web", [(site.a1, 1), (site.a1, 2)])
+    site = add_mixed_site()
+    _ = site.post_server("web", [(strip_a1, 1), (strip_a1, 2)])
     client = admin().with_header("idempotency-key", "k")
-    (path, body) = ("/strips/{site.a1}/removal", removal_of([(1, site.a2, 1), (2, site.a2, 2)]))
+    (path, body) = ("/strips/{strip_a1}/removal", removal_of([(1, strip_a2, 1), (2, strip_a2, 2)]))
     _ = simulate(() => client.post(path, body))
 
     is_removed = test_db.rows("select id from strip where name = 'a1'").is_empty()
-    moved = test_db.rows("select id from cord where strip_id = {site.a2}").size
+    moved = test_db.rows("select id from cord where strip_id = {strip_a2}").size
     expect moved == if is_removed { 2 } else { 0 }
     expect client.post(path, body).status() == 200
-    expect admin().get("/strips/{site.a2}").int_at("load_watts") == 200
+    expect admin().get("/strips/{strip_a2}").int_at("load_watts") == 200
   })
 }
 
 // ## Keeping a server's backup supply through a removal
 
-// Supplies A and B have generators. Strip a is on A, and strip b is on B. Servers draw 400 W.
-data Hall { site: Site, a: Int, b: Int }
-
-const eight_outlets: Str = `[{"plug":"c14","count":8}]`
-
-fn Hall.new(b_watts: Int = 9000, outlets: Str = eight_outlets, a_watts: Int = 3000) -> Hall {
-  (rack, on_a, on_b) = (add_rack("R1"), add_supply("A", true), add_supply("B", true))
-  a = post_strip("a", rack, on_a, a_watts, outlets).int_at("id")
-  b = post_strip("b", rack, on_b, b_watts, outlets).int_at("id")
-  Hall { site: Site { ann: add_account("ann"), rack, a: on_a, b: on_b, a1: a, a2: a, b1: b }, a, b }
-}
-
-// Adds strip c, on a third supply with a generator.
-fn Hall.add_c(self) -> Int {
-  post_strip("c", @site.rack, add_supply("E", true), 2000, eight_outlets).int_at("id")
-}
-
-fn Hall.add_server(self, cords: [(Int, Int)], is_promised: Bool = false, name: Str = "web") {
-  expect @site.post_server(name, cords, 400, is_promised).status() == 201
-}
-
-// Expects the proposal to make just these moves and leave no cord, and its removal to be accepted.
-fn Hall.expect_retired(self, moves: [(Int, Int, Int)], query: Str = "") {
-  proposal = admin().get("/strips/{@a}/proposal{query}")
+// Expects strip a's proposal to make just these moves and leave no cord, and to be accepted.
+fn expect_retired(moves: [(Int, Int, Int)], query: Str = "") {
+  proposal = admin().get("/strips/{strip_a}/proposal{query}")
   expect "\{\"moves\":{proposal.json_at("moves")}}" == removal_of(moves)
   expect proposal.json_at("unplaced") == "[]"
-  expect accept_proposal(@a, proposal).status() == 200
+  expect accept_proposal(strip_a, proposal).status() == 200
 }
 
-// Expects the proposal to have no moves, and to give this reason for each of these cords.
-fn Hall.expect_unplaced(self, cord_ids: [Int], reason: Str) {
-  proposal = admin().get("/strips/{@a}/proposal")
+// Expects strip a's proposal to have no moves, and to give strip b this reason for each cord.
+fn expect_unplaced(cord_ids: [Int], reason: Str) {
+  proposal = admin().get("/strips/{strip_a}/proposal")
   expect proposal.json_at("moves") == "[]" and proposal.json_at("is_best") == "true"
   expect proposal.int_at("unplaced.size") == cord_ids.size
   for at, id in cord_ids {
     expect proposal.int_at("unplaced.{at}.cord_id") == id
     expect proposal.json_at("unplaced.{at}.strips")
-      == "[\{\"strip_id\":{@b},\"reason\":\"{reason}\"}]"
+      == "[\{\"strip_id\":{strip_b},\"reason\":\"{reason}\"}]"
   }
 }
 
 test "a cord goes to a third supply, though its server's backup has more room" {
-  with_service(() => {
-    hall = Hall.new()
-    c = hall.add_c()
-    hall.add_server([(hall.a, 1), (hall.b, 1)])
-    hall.expect_retired([(1, c, 1)])
-    expect names_in(hall.site.ann.client.get("/supplies/{hall.site.b}/outage")).is_empty()
+  with_site(ratings: [3000, 9000, 2000], site => {
+    site.add_server("web", [(strip_a, 1), (strip_b, 1)])
+    expect_retired([(1, strip_c, 1)])
+    expect site.stopped_by(supply_b).is_empty()
   })
 }
 
 test "a removal can't put a cord on its server's backup, but a single move can" {
-  with_service(() => {
-    hall = Hall.new()
-    hall.add_server([(hall.a, 1), (hall.b, 1)])
-    hall.expect_unplaced([1], "loses_backup")
-    expect_refused("loses_backup", () => remove_strip(hall.a, [(1, hall.b, 2)]))
+  with_site(ratings: [3000, 9000], site => {
+    site.add_server("web", [(strip_a, 1), (strip_b, 1)])
+    expect_unplaced([1], "loses_backup")
+    expect_refused("loses_backup", () => remove_strip(strip_a, [(1, strip_b, 2)]))
 
-    expect move_cord(1, hall.b, 2).status() == 200
-    expect remove_strip(hall.a, []).status() == 200
+    expect move_cord(1, strip_b, 2).status() == 200
+    expect remove_strip(strip_a, []).status() == 200
   })
 }
 
 test "a server with four cords keeps its backup, and a new strip on its own supply will do" {
-  with_service(() => {
-    hall = Hall.new()
-    hall.add_server([(hall.a, 1), (hall.a, 2), (hall.b, 1), (hall.b, 2)])
-    hall.expect_unplaced([1, 2], "loses_backup")
+  with_site(ratings: [3000, 9000], site => {
+    site.add_server("web", [(strip_a, 1), (strip_a, 2), (strip_b, 1), (strip_b, 2)])
+    expect_unplaced([1, 2], "loses_backup")
 
-    d = post_strip("d", hall.site.rack, hall.site.a, 3000, eight_outlets).int_at("id")
-    hall.expect_retired([(1, d, 1), (2, d, 2)])
+    d = site.add_strip("d", supply_a)
+    expect_retired([(1, d, 1), (2, d, 2)])
   })
 }
 
 test "ten servers with two cords on each supply aren't put wholly on their backup" {
-  with_service(() => {
-    hall = Hall.new(b_watts: 16_000, outlets: `[{"plug":"c14","count":40}]`, a_watts: 8000)
+  with_site(ratings: [8000, 16_000], outlet_count: 40, site => {
     var on_a = List<Int>()
     for at in 0..10 {
       (low, high) = (2 * at + 1, 2 * at + 2)
-      hall.add_server([(hall.a, low), (hall.a, high), (hall.b, low), (hall.b, high)], name: "s{at}")
+      site.add_server("s{at}", [(strip_a, low), (strip_a, high), (strip_b, low), (strip_b, high)])
       on_a.extend([4 * at + 1, 4 * at + 2])
     }
 
-    hall.expect_unplaced(on_a, "loses_backup")
+    expect_unplaced(on_a, "loses_backup")
   })
 }
 
 test "a server with two other supplies has no backup to keep clear of" {
-  with_service(() => {
-    hall = Hall.new()
-    hall.add_server([(hall.a, 1), (hall.b, 1), (hall.add_c(), 1)])
-    hall.expect_retired([(1, hall.b, 2)], "?onto={hall.b}")
+  with_site(ratings: [3000, 9000, 2000], site => {
+    site.add_server("web", [(strip_a, 1), (strip_b, 1), (strip_c, 1)])
+    expect_retired([(1, strip_b, 2)], "?onto={strip_b}")
   })
 }
 
 test "a server that's wholly on the strip has no backup, even once a cord has moved" {
-  with_service(() => {
-    hall = Hall.new()
-    hall.add_server([(hall.a, 1), (hall.a, 2)])
-    hall.expect_retired([(1, hall.b, 1), (2, hall.b, 2)])
+  with_site(ratings: [3000, 9000], site => {
+    site.add_server("web", [(strip_a, 1), (strip_a, 2)])
+    expect_retired([(1, strip_b, 1), (2, strip_b, 2)])
   })
 }
 
 test "a move to the backup that breaks another rule too is given that rule's reason" {
   reason = each("same_supply", "loses_generator", "overload")
-  with_service(() => {
-    hall = Hall.new(b_watts: if reason == "overload" { 700 } else { 9000 })
+  with_site(ratings: [3000, if reason == "overload" { 700 } else { 9000 }], site => {
     if reason == "loses_generator" {
-      expect admin().patch("/supplies/{hall.site.b}", `{"has_generator":false}`).status() == 200
+      expect admin().patch("/supplies/{supply_b}", `{"has_generator":false}`).status() == 200
     }
 
-    hall.add_server([(hall.a, 1), (hall.b, 1)], is_promised: reason == "same_supply")
-    hall.expect_unplaced([1], reason)
-    expect_refused(reason, () => remove_strip(hall.a, [(1, hall.b, 2)]))
+    site.add_server("web", [(strip_a, 1), (strip_b, 1)], is_promised: reason == "same_supply")
+    expect_unplaced([1], reason)
+    expect_refused(reason, () => remove_strip(strip_a, [(1, strip_b, 2)]))
   })
 }
 
@@ -622,41 +601,41 @@ fn race(request: fn(Int) -> Reply) {
 
 test "only one gets the last outlet, or the last watts" {
   with_service(() => {
-    site = add_site()
-    race(at => site.post_server("x{at}", [(site.a1, 1)]))
-    race(at => site.post_server("y{at}", [(site.a2, at + 1)], watts: 600))
+    site = add_mixed_site()
+    race(at => site.post_server("x{at}", [(strip_a1, 1)]))
+    race(at => site.post_server("y{at}", [(strip_a2, at + 1)], watts: 600))
   })
 }
 
 test "two removals can't move both of a server's cords to one supply, promised or not" {
   is_promised = each(true, false)
   with_service(() => {
-    site = add_site()
+    site = add_mixed_site()
     c = add_supply("C", has_generator: true)
     on_c = [
       post_strip("c1", site.rack, c).int_at("id"),
       post_strip("c2", site.rack, c).int_at("id"),
     ]
-    _ = site.post_server("web", [(site.a1, 1), (site.b1, 1)], needs_two_supplies: is_promised)
-    race(at => remove_strip([site.a1, site.b1][at], [(at + 1, on_c[at], 1)]))
+    _ = site.post_server("web", [(strip_a1, 1), (strip_b1, 1)], needs_two_supplies: is_promised)
+    race(at => remove_strip([strip_a1, strip_b1][at], [(at + 1, on_c[at], 1)]))
   })
 }
 
 test "a strip isn't removed while a cord is being plugged into it" {
   with_service(() => {
-    site = add_site()
+    site = add_mixed_site()
     race(at => if at == 0 {
-      remove_strip(site.a1, [])
+      remove_strip(strip_a1, [])
     } else {
-      site.post_server("x", [(site.a1, 1)])
+      site.post_server("x", [(strip_a1, 1)])
     })
 
-    _ = site.post_server("y", [(site.b1, 1)])
-    id = admin().get("/strips/{site.b1}").int_at("outlets.0.cord_id")
+    _ = site.post_server("y", [(strip_b1, 1)])
+    id = admin().get("/strips/{strip_b1}").int_at("outlets.0.cord_id")
     race(at => if at == 0 {
-      remove_strip(site.b1, [(id, site.a2, 1)])
+      remove_strip(strip_b1, [(id, strip_a2, 1)])
     } else {
-      remove_strip(site.a2, [])
+      remove_strip(strip_a2, [])
     })
   })
 }
@@ -703,26 +682,26 @@ test "the admin's replacement ends a token that its holder is making at the same
 
 test "a server stops when every one of its cords loses power" {
   with_service(() => {
-    (site, bo) = (add_site(), add_account("bo"))
-    _ = site.post_server("on a", [(site.a1, 1)])
-    _ = site.post_server("twice on a", [(site.a1, 2), (site.a2, 1)])
-    _ = site.post_server("on both", [(site.a1, 3), (site.b1, 1)])
-    _ = site.post_server("on b", [(site.b1, 2)])
-    _ = site.post_server("bo's", [(site.b1, 3)], customer_id: bo.id)
+    (site, bo) = (add_mixed_site(), add_account("bo"))
+    _ = site.post_server("on a", [(strip_a1, 1)])
+    _ = site.post_server("twice on a", [(strip_a1, 2), (strip_a2, 1)])
+    _ = site.post_server("on both", [(strip_a1, 3), (strip_b1, 1)])
+    _ = site.post_server("on b", [(strip_b1, 2)])
+    _ = post_server("bo's", bo.id, site.rack, [(strip_b1, 3)])
 
     ann = site.ann.client
-    expect names_in(ann.get("/supplies/{site.a}/outage")) == ["on a", "twice on a"]
-    expect names_in(ann.get("/supplies/{site.b}/outage")) == ["on b"]
+    expect names_in(ann.get("/supplies/{supply_a}/outage")) == ["on a", "twice on a"]
+    expect names_in(ann.get("/supplies/{supply_b}/outage")) == ["on b"]
     expect names_in(ann.get("/supplies/{add_supply("C")}/outage")).is_empty()
     expect ann.get("/supplies/99/outage").status() == 404
-    expect names_in(bo.client.get("/supplies/{site.a}/outage")).is_empty()
-    expect names_in(admin().get("/supplies/{site.b}/outage")) == ["on b", "bo's"]
+    expect names_in(bo.client.get("/supplies/{supply_a}/outage")).is_empty()
+    expect names_in(admin().get("/supplies/{supply_b}/outage")) == ["on b", "bo's"]
 
-    next = ann.get("/supplies/{site.a}/outage?limit=1").text_at("next")
-    expect names_in(ann.get("/supplies/{site.a}/outage?after={next}")) == ["twice on a"]
+    next = ann.get("/supplies/{supply_a}/outage?limit=1").text_at("next")
+    expect names_in(ann.get("/supplies/{supply_a}/outage?after={next}")) == ["twice on a"]
 
     expect names_in(ann.get("/blackout")) == ["on b"]
-    _ = admin().patch("/supplies/{site.a}", `{"has_generator":false}`)
+    _ = admin().patch("/supplies/{supply_a}", `{"has_generator":false}`)
     expect names_in(ann.get("/blackout")) == ["on a", "twice on a", "on both", "on b"]
   })
 }
@@ -757,21 +736,12 @@ fn every_wiring() -> List<List<Int>> {
 // Gives each customer a server of each wiring. The racks are used in turn, and have two strips on
 // each supply.
 fn add_every_wiring(customers: [Account], supplies: [Int]) -> List<Wired> {
-  sites = ["R1", "R2"].map(name => Site {
-    ann: customers[0],
-    rack: add_rack(name),
-    a: 0,
-    b: 0,
-    a1: 0,
-    a2: 0,
-    b1: 0,
-  })
-
+  racks = ["R1", "R2"].map(name => add_rack(name))
   outlets = `[{"plug":"c14","count":128}]`
-  strips = sites.map(
-    site => List.filled_by(
+  strips = racks.map(
+    rack => List.filled_by(
       6,
-      at => post_strip("s{at}", site.rack, supplies[at / 2], 100_000, outlets).int_at("id"),
+      at => post_strip("s{at}", rack, supplies[at / 2], 100_000, outlets).int_at("id"),
     )
   )
 
@@ -786,7 +756,7 @@ fn add_every_wiring(customers: [Account], supplies: [Int]) -> List<Wired> {
         cords.push((strip, used[strip]))
       }
 
-      expect sites[rack].post_server(name, cords, customer_id: customer.id).status() == 201
+      expect post_server(name, customer.id, racks[rack], cords).status() == 201
       wired.push(Wired { name, customer_id: customer.id, feeds })
     }
   }
@@ -877,11 +847,16 @@ test "the health check says whether customers can be answered, however the datab
 // No route sends these, so they stand for a later route's mistake, or for a write from psql.
 test "the database refuses a write that would break a rule" {
   with_service(() => {
-    site = add_site()
-    far = post_strip("far", add_rack("R2"), site.b).int_at("id")
-    _ = site.post_server("web", [(site.a1, 1), (site.b1, 1)], watts: 600, needs_two_supplies: true)
-    _ = site.post_server("db", [(site.a2, 1)], watts: 401)
-    _ = site.post_server("mail", [(site.a2, 2)])
+    site = add_mixed_site()
+    far = post_strip("far", add_rack("R2"), supply_b).int_at("id")
+    _ = site.post_server(
+      "web",
+      [(strip_a1, 1), (strip_b1, 1)],
+      watts: 600,
+      needs_two_supplies: true,
+    )
+    _ = site.post_server("db", [(strip_a2, 1)], watts: 401)
+    _ = site.post_server("mail", [(strip_a2, 2)])
 
     with db.Pool = db.new_pool(), db.Db = test_db.of_scene() {
       expect db.execute("update cord set outlet = 1 where id = 4") fails error.Error {
@@ -899,19 +874,19 @@ test "the database refuses a write that would break a rule" {
         ..,
       }
 
-      expect db.execute("delete from strip where id = {site.a2}") fails error.Error {
+      expect db.execute("delete from strip where id = {strip_a2}") fails error.Error {
         cause: :foreign_key(_),
         ..,
       }
 
       expect db.execute(
-        "update cord set strip_id = {site.a1}, outlet = 2 where id = 3"
+        "update cord set strip_id = {strip_a1}, outlet = 2 where id = 3"
       ) fails error.Error { status: 409, .. }
       expect db.execute(
-        "update strip set rated_watts = 599 where id = {site.a1}"
+        "update strip set rated_watts = 599 where id = {strip_a1}"
       ) fails error.Error { status: 409, .. }
       expect db.execute(
-        "update strip set supply_id = {site.a} where id = {site.b1}"
+        "update strip set supply_id = {supply_a} where id = {strip_b1}"
       ) fails error.Error { status: 409, .. }
       expect db.execute("delete from cord where id = 2") fails error.Error { status: 409, .. }
 
@@ -919,7 +894,7 @@ test "the database refuses a write that would break a rule" {
         "update account set token_hash = sha256('x') where id = 1"
       ) fails error.Error { cause: :constraint("admin_has_no_stored_token"), .. }
 
-      expect db.execute("update cord set strip_id = {site.a1} where id = 4") == 1
+      expect db.execute("update cord set strip_id = {strip_a1} where id = 4") == 1
     }
   })
 }
@@ -979,9 +954,9 @@ fn set_up_customer(name: Str) -> Customer {
   (rack, supply) = (add_rack("rack {account.id}"), add_supply("supply {account.id}"))
   outlets = Plug.all.map(plug => json.object().put("plug", plug).put("count", 2).finish())
   strip = post_strip("left", rack, supply, outlets: "[{outlets.join(",")}]").int_at("id")
-  site = Site { ann: account, rack, a: supply, b: supply, a1: strip, a2: strip, b1: strip }
   for at, plug in Plug.all {
-    expect site.post_server("{name} {at}", [(strip, 2 * at + 1)], plug: plug.name).status() == 201
+    added = post_server("{name} {at}", account.id, rack, [(strip, 2 * at + 1)], plug: plug.name)
+    expect added.status() == 201
   }
 
   expect set_rating(strip, 2000).status() == 200
@@ -1017,13 +992,17 @@ test "each route keeps customers apart, and only technicians change anything" {
 // Each of these runs twice, and Bo has to be sent the same bytes by every route both times.
 fn keep_from_bo(secret: concurrent fn(edit two_worlds.Worlds, Site, Account)) {
   two_worlds.run(with_service, worlds => {
-    (site, bo) = (add_site(), add_account("bo"))
+    (site, bo) = (add_mixed_site(), add_account("bo"))
     for at in 1..=2 {
-      expect site.post_server("bo's {at}", [(site.b1, at)], customer_id: bo.id).status() == 201
+      expect post_server("bo's {at}", bo.id, site.rack, [(strip_b1, at)]).status() == 201
     }
 
     secret(edit worlds, site, bo)
-    worlds.also_get(["/servers?limit=1", "/blackout?limit=1", "/supplies/{site.b}/outage?limit=2"])
+    worlds.also_get([
+      "/servers?limit=1",
+      "/blackout?limit=1",
+      "/supplies/{supply_b}/outage?limit=2",
+    ])
   })
 }
 
@@ -1033,7 +1012,7 @@ test "a customer can't tell that another has a server, even on the same strip" {
     _ = worlds.secretly(
       owner: site.ann.client,
       outsiders: [bo.client, anonymous()],
-      () => site.post_server("secret", [(site.b1, 3)]),
+      () => site.post_server("secret", [(strip_b1, 3)]),
     )
   })
 }
@@ -1045,10 +1024,15 @@ test "a customer can't tell what another's server is called, what it draws or ho
     _ = worlds.secretly_either(
       owner: site.ann.client,
       outsiders: [bo.client, anonymous()],
-      () => site.post_server("bo's 3", [(site.a1, 1), (site.b1, 3)], 700, needs_two_supplies: true),
-      () => site.post_server("secret", [(site.a1, 2), (site.a2, 2)]),
+      () => site.post_server(
+        "bo's 3",
+        [(strip_a1, 1), (strip_b1, 3)],
+        700,
+        needs_two_supplies: true,
+      ),
+      () => site.post_server("secret", [(strip_a1, 2), (strip_a2, 2)]),
     )
 
-    expect site.post_server("bo's 3", [(site.a1, 3)], customer_id: bo.id).status() == 201
+    expect post_server("bo's 3", bo.id, site.rack, [(strip_a1, 3)]).status() == 201
   })
 }

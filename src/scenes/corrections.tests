@@ -4,45 +4,23 @@ import tasks
 import server/scenarios { Reply, set_peer, wait }
 import server/test_db
 import ./helpers/requests {
-  Site, add_account, add_rack, add_supply, admin, move_cord, names_in, patch_strip, post_strip,
-  remove_strip, rename_strip, set_rating, set_supply,
+  add_rack, add_supply, admin, move_cord, names_in, patch_strip, post_strip, remove_strip,
+  rename_strip, set_rating, set_supply,
 }
-import ./helpers/service { all_rows, expect_refused, with_service }
+import ./helpers/service { all_rows, expect_refused }
+import ./helpers/sites {
+  Site, db_on_a, strip_a, strip_b, supply_a, supply_b, supply_e, web_on_a, web_on_b, web_server,
+  with_site,
+}
 
 with scenarios
 
-// The ids that `with_site` gives.
-const supply_a = 1
-const supply_b = 2
-const supply_e = 3
-const supply_n = 4
-const strip_a = 1
-const strip_b = 2
-const web_server = 1
-const web_on_a = 1
-const web_on_b = 2
-const db_on_a = 3
-
-fn Site.add_strip(self, name: Str, supply_id: Int) -> Int {
-  post_strip(name, @rack, supply_id, 3000, `[{"plug":"c14","count":8}]`).int_at("id")
-}
-
-// Every supply but N has a generator. Server web is promised two supplies, on a1 and b1, and db is
-// on a2 alone. Each draws 400 W.
-fn with_site(scene: fn(Site)) {
-  with_service(() => {
-    for name in ["A", "B", "E", "N"] { _ = add_supply(name, has_generator: name != "N") }
-    (ann, rack) = (add_account("ann"), add_rack("R1"))
-    site = Site { ann, rack, a: supply_a, b: supply_b, a1: strip_a, a2: strip_a, b1: strip_b }
-    expect [site.add_strip("a", supply_a), site.add_strip("b", supply_b)] == [strip_a, strip_b]
-    expect site.post_server("web", [(strip_a, 1), (strip_b, 1)], 400, true).status() == 201
-    expect site.post_server("db", [(strip_a, 2)], 400).status() == 201
+// The usual rack and servers, without strip c.
+fn with_wired_site(scene: fn(Site)) {
+  with_site(ratings: [3000, 3000], site => {
+    site.wire_as_usual()
     scene(site)
   })
-}
-
-fn Site.stopped_by(self, supply_id: Int) -> List<Text> {
-  names_in(@ann.client.get("/supplies/{supply_id}/outage"))
 }
 
 fn correct_all(id: Int, name: Str, supply_id: Int, watts: Int) -> Reply {
@@ -53,7 +31,7 @@ fn correct_all(id: Int, name: Str, supply_id: Int, watts: Int) -> Reply {
 // ## Correcting a strip
 
 test "a replacement can take the name of the strip that it replaced" {
-  with_site(site => {
+  with_wired_site(site => {
     new = site.add_strip("a new", supply_a)
     expect_refused("name_taken", () => rename_strip(new, "a"))
     expect remove_strip(strip_a, [(web_on_a, new, 1), (db_on_a, new, 2)]).status() == 200
@@ -71,7 +49,7 @@ test "a replacement can take the name of the strip that it replaced" {
 }
 
 test "a rating can fall as far as the strip's load, and later servers are held to it" {
-  with_site(site => {
+  with_wired_site(site => {
     expect_refused("overload", () => set_rating(strip_a, 799))
     expect set_rating(strip_a, 800).int_at("rated_watts") == 800
     expect_refused("overload", () => site.post_server("tiny", [(strip_a, 3)], 1))
@@ -81,7 +59,7 @@ test "a rating can fall as far as the strip's load, and later servers are held t
 }
 
 test "outages and a customer's cords follow a corrected supply" {
-  with_site(site => {
+  with_wired_site(site => {
     expect set_supply(strip_a, supply_e).int_at("supply_id") == supply_e
     expect site.stopped_by(supply_a).is_empty() and site.stopped_by(supply_e) == ["db"]
     expect site.ann.client.get("/servers/{web_server}").json_at("cords")
@@ -92,7 +70,7 @@ test "outages and a customer's cords follow a corrected supply" {
 }
 
 test "a correction can leave a server on one supply only if it has no promise" {
-  with_site(site => {
+  with_wired_site(site => {
     expect_refused("same_supply", () => set_supply(strip_a, supply_b))
     expect admin().patch("/servers/{web_server}", `{"needs_two_supplies":false}`).status() == 200
     expect set_supply(strip_a, supply_b).status() == 200
@@ -101,7 +79,8 @@ test "a correction can leave a server on one supply only if it has no promise" {
 }
 
 test "a corrected supply needn't have a generator, and blackouts and proposals follow it" {
-  with_site(site => {
+  with_wired_site(site => {
+    supply_n = add_supply("N")
     expect set_supply(strip_a, supply_n).status() == 200
     expect names_in(site.ann.client.get("/blackout")) == ["db"]
 
@@ -119,7 +98,7 @@ test "a corrected supply needn't have a generator, and blackouts and proposals f
 }
 
 test "the fields are judged together, and saved together to that strip alone" {
-  with_site(_ => {
+  with_wired_site(_ => {
     expect correct_all(strip_a, "b", 99, 799).status() == 400
     expect_refused("name_taken", () => correct_all(strip_a, "b", supply_b, 799))
     expect_refused("same_supply", () => correct_all(strip_a, "x", supply_b, 799))
@@ -134,7 +113,7 @@ test "the fields are judged together, and saved together to that strip alone" {
 }
 
 test "a correction with no fields, or with the strip's own values, changes nothing" {
-  with_site(_ => {
+  with_wired_site(_ => {
     (rows, listed) = (all_rows(), admin().get("/strips").json_at("items.0"))
     for reply in [patch_strip(strip_a, "\{}"), correct_all(strip_a, "a", supply_a, 3000)] {
       expect reply.status() == 200 and reply.body == listed
@@ -145,7 +124,7 @@ test "a correction with no fields, or with the strip's own values, changes nothi
 }
 
 test "a correction has a new strip's limits, takes no other field, and is for technicians" {
-  with_site(site => {
+  with_wired_site(site => {
     rows = all_rows()
     for (field, value) in [
       ("rated_watts", "0"),
@@ -173,16 +152,6 @@ test "a correction has a new strip's limits, takes no other field, and is for te
 
 // ## A correction that would break promises
 
-// Strips a, b and c are on A, B and E, with 9,000 W and sixteen outlets each, in a new rack.
-fn Site.add_hall(self) -> (Site, Int, Int, Int) {
-  hall = Site { ..self, rack: add_rack("hall") }
-  outlets = `[{"plug":"c14","count":16}]`
-  a = post_strip("a", hall.rack, supply_a, 9000, outlets).int_at("id")
-  b = post_strip("b", hall.rack, supply_b, 9000, outlets).int_at("id")
-  c = post_strip("c", hall.rack, supply_e, 9000, outlets).int_at("id")
-  (hall, a, b, c)
-}
-
 fn withdraw_promise(id: Int) {
   expect admin().patch("/servers/{id}", `{"needs_two_supplies":false}`).status() == 200
 }
@@ -194,12 +163,13 @@ fn expect_at_risk(strip: Int, count: Str, ids: Str) {
 }
 
 test "a correction names the promises that it would break, and is accepted once they're withdrawn" {
-  with_site(site => {
-    (hall, a, b, c) = site.add_hall()
-    p = hall.post_server("p", [(a, 1), (b, 1)], 400, true).int_at("id")
-    expect hall.post_server("q", [(a, 2), (c, 1)], 400, true).status() == 201
-    expect hall.post_server("r", [(a, 3), (b, 2)], 400).status() == 201
-    s = hall.post_server("s", [(a, 4), (b, 3)], 400, true).int_at("id")
+  with_wired_site(site => {
+    other = Site { ..site, rack: add_rack("R2") }
+    [a, b, c] = other.add_strips([9000; 3], outlet_count: 16) else panic("there are three")
+    p = other.post_server("p", [(a, 1), (b, 1)], 400, true).int_at("id")
+    other.add_server("q", [(a, 2), (c, 1)], is_promised: true)
+    other.add_server("r", [(a, 3), (b, 2)])
+    s = other.post_server("s", [(a, 4), (b, 3)], 400, true).int_at("id")
 
     expect_at_risk(a, "2 promised servers", "ids {p}, {s}")
     withdraw_promise(p)
@@ -211,10 +181,11 @@ test "a correction names the promises that it would break, and is accepted once 
 
 test "a correction counts every promise that it would break, and names the first ten" {
   count = each(10, 11, 12)
-  with_site(site => {
-    (hall, a, b, _) = site.add_hall()
+  with_wired_site(site => {
+    other = Site { ..site, rack: add_rack("R2") }
+    [a, b, _] = other.add_strips([9000; 3], outlet_count: 16) else panic("there are three")
     for at in 0..count {
-      expect hall.post_server("s{at}", [(a, 16 - at), (b, at + 1)], 400, true).status() == 201
+      other.add_server("s{at}", [(a, 16 - at), (b, at + 1)], is_promised: true)
     }
 
     more = if count > 10 { " and more" } else { "" }
@@ -223,7 +194,7 @@ test "a correction counts every promise that it would break, and names the first
 }
 
 test "two strips' supplies are swapped by way of a third, with every promise kept" {
-  with_site(_ => {
+  with_wired_site(_ => {
     expect_refused("same_supply", () => set_supply(strip_a, supply_b))
     expect_refused("same_supply", () => set_supply(strip_b, supply_a))
 
@@ -264,7 +235,7 @@ fn refusals(first: concurrent fn() -> Reply, second: concurrent fn() -> Reply) -
 
 test "only one strip gets a name, whether its rival is renamed or new" {
   is_new = each(true, false)
-  with_site(site => {
+  with_wired_site(site => {
     rival_and_a = refusals(
       () => if is_new { post_strip("x", site.rack, supply_e) } else { rename_strip(strip_b, "x") },
       () => rename_strip(strip_a, "x"),
@@ -275,7 +246,7 @@ test "only one strip gets a name, whether its rival is renamed or new" {
 
 test "a correction and another change can't together break a promise" {
   rival = each(0..3)
-  with_site(site => {
+  with_wired_site(site => {
     c = site.add_strip("c", supply_e)
     expect ["same_supply"] == refusals(
       () => set_supply(strip_a, supply_e),
@@ -289,14 +260,14 @@ test "a correction and another change can't together break a promise" {
 }
 
 test "a lower rating and a new server can't together overload a strip" {
-  with_site(site => {
+  with_wired_site(site => {
     expect ["overload"]
       == refusals(() => set_rating(strip_a, 800), () => site.post_server("tiny", [(strip_a, 3)], 1))
   })
 }
 
 test "a supply isn't deleted while a strip is being corrected to it" {
-  with_site(_ => {
+  with_wired_site(_ => {
     refused =
       refusals(() => set_supply(strip_a, supply_e), () => admin().delete("/supplies/{supply_e}"))
     is_corrected = admin().get("/strips/{strip_a}").int_at("supply_id") == supply_e
@@ -305,7 +276,7 @@ test "a supply isn't deleted while a strip is being corrected to it" {
 }
 
 test "two corrections of different fields are both kept" {
-  with_site(_ => {
+  with_wired_site(_ => {
     expect refusals(() => rename_strip(strip_a, "x"), () => set_rating(strip_a, 900)).is_empty()
     expect admin().get("/strips").json_at("items.0")
       == `{"id":1,"name":"x","rack_id":1,"supply_id":1,"rated_watts":900}`
@@ -317,7 +288,7 @@ test "two corrections of different fields are both kept" {
 // This runs many times, with a different fault each time.
 test "a correction is all or nothing, and its repeat doesn't undo a later one" {
   set_time_limit(5m)
-  with_site(_ => {
+  with_wired_site(_ => {
     client = admin().with_header("idempotency-key", "k")
     (path, body) = ("/strips/{strip_a}", `{"name":"x","supply_id":3,"rated_watts":800}`)
     _ = simulate(() => client.patch(path, body))

@@ -5,63 +5,29 @@ import server/db
 import server/scenarios { Reply, kill, start }
 import server/test_db
 import ./helpers/requests {
-  Site, add_account, add_rack, add_supply, admin, move_cord, names_in, post_cancel, post_done,
-  post_finish, post_order, post_strip, removal_of, remove_strip, rename_strip, set_rating,
-  set_supply,
+  add_rack, add_supply, admin, move_cord, post_cancel, post_done, post_finish, post_order,
+  post_strip, removal_of, remove_strip, rename_strip, set_rating, set_supply,
 }
-import ./helpers/service { all_rows, expect_refused, with_service }
+import ./helpers/service { all_rows, expect_refused }
+import ./helpers/sites {
+  Site, db_on_a, db_server, strip_a, strip_b, strip_c, supply_a, supply_b, supply_e, web_on_a,
+  web_on_b, web_server, with_site,
+}
 
 with scenarios
 
-// Strips a and b have 3000 W, and c has 1000 W. Each has eight outlets, and its own supply with a
-// generator. Servers draw 400 W.
-data Bay { site: Site, a: Int, b: Int, c: Int }
+const usual_moves: List<(Int, Int, Int)> = [(web_on_a, strip_c, 1), (db_on_a, strip_c, 2)]
 
-// The supplies' ids.
-const supply_a = 1
-const supply_b = 2
-const supply_e = 3
-
-fn with_bay(scene: fn(Bay)) {
-  with_service(() => {
-    expect ["A", "B", "E"].map(name => add_supply(name, true)) == [supply_a, supply_b, supply_e]
-    (rack, outlets) = (add_rack("R1"), `[{"plug":"c14","count":8}]`)
-    a = post_strip("a", rack, supply_a, 3000, outlets).int_at("id")
-    b = post_strip("b", rack, supply_b, 3000, outlets).int_at("id")
-    c = post_strip("c", rack, supply_e, 1000, outlets).int_at("id")
-    site = Site { ann: add_account("ann"), rack, a: supply_a, b: supply_b, a1: a, a2: a, b1: b }
-    scene(Bay { site, a, b, c })
-  })
-}
-
-fn Bay.add_server(self, name: Str, cords: [(Int, Int)], is_promised: Bool = false) {
-  expect @site.post_server(name, cords, 400, is_promised).status() == 201
-}
-
-// The ids that `wire_as_usual` gives.
-const web_server = 1
-const db_server = 2
-const web_on_a = 1
-const web_on_b = 2
-const db_on_a = 3
-
-fn Bay.wire_as_usual(self) {
-  @add_server("web", [(@a, 1), (@b, 1)], is_promised: true)
-  @add_server("db", [(@a, 2)])
-}
-
-fn Bay.usual_moves(self) -> List<(Int, Int, Int)> { [(web_on_a, @c, 1), (db_on_a, @c, 2)] }
-
-// Returns the order's id.
-fn Bay.open(self, moves: [(Int, Int, Int)]) -> Int {
-  opened = post_order(@a, moves)
+// Opens an order to remove strip a, and returns its id.
+fn open_order(moves: [(Int, Int, Int)]) -> Int {
+  opened = post_order(strip_a, moves)
   expect opened.status() == 201
   opened.int_at("id")
 }
 
-fn Bay.open_usual(self) -> Int {
+fn Site.open_usual(self) -> Int {
   @wire_as_usual()
-  @open(@usual_moves())
+  open_order(usual_moves)
 }
 
 fn set_generator(supply_id: Int, has_one: Bool) {
@@ -71,10 +37,10 @@ fn set_generator(supply_id: Int, has_one: Bool) {
 // ## Opening an order
 
 test "an order shows its steps in the order sent, with their names at opening, and moves nothing" {
-  with_bay(bay => {
-    bay.wire_as_usual()
+  with_site(site => {
+    site.wire_as_usual()
     cords = test_db.rows("select * from cord order by id")
-    opened = post_order(bay.a, [(db_on_a, bay.b, 5), (web_on_a, bay.c, 3)])
+    opened = post_order(strip_a, [(db_on_a, strip_b, 5), (web_on_a, strip_c, 3)])
     expect opened.status() == 201
     expect opened.body
       == `{"id":1,"rack_id":1,"strip_id":1,"strip_name":"a","state":"open","steps":[`
@@ -91,40 +57,39 @@ test "an order shows its steps in the order sent, with their names at opening, a
 }
 
 test "an order is refused as its removal would be, except that naming a cord twice gets 400" {
-  with_bay(bay => {
-    bay.wire_as_usual()
-    (b, c) = (bay.b, bay.c)
+  with_site(site => {
+    site.wire_as_usual()
     refusals: List<(Str, List<(Int, Int, Int)>)> = [
-      ("same_supply", [(web_on_a, b, 2), (db_on_a, c, 2)]),
-      ("cords_left", [(web_on_a, c, 1)]),
-      ("cords_left", [(web_on_a, c, 1), (db_on_a, bay.a, 3)]),
-      ("outlet_taken", [(web_on_a, c, 1), (db_on_a, c, 1)]),
-      ("no_such_outlet", [(web_on_a, c, 9)]),
-      ("not_on_strip", [(web_on_b, c, 1)]),
+      ("same_supply", [(web_on_a, strip_b, 2), (db_on_a, strip_c, 2)]),
+      ("cords_left", [(web_on_a, strip_c, 1)]),
+      ("cords_left", [(web_on_a, strip_c, 1), (db_on_a, strip_a, 3)]),
+      ("outlet_taken", [(web_on_a, strip_c, 1), (db_on_a, strip_c, 1)]),
+      ("no_such_outlet", [(web_on_a, strip_c, 9)]),
+      ("not_on_strip", [(web_on_b, strip_c, 1)]),
     ]
 
     for (code, moves) in refusals {
-      expect_refused(code, () => post_order(bay.a, moves))
-      expect post_order(bay.a, moves).body == remove_strip(bay.a, moves).body
+      expect_refused(code, () => post_order(strip_a, moves))
+      expect post_order(strip_a, moves).body == remove_strip(strip_a, moves).body
     }
 
-    twice = post_order(bay.a, [(web_on_a, bay.a, 3)] + bay.usual_moves())
+    twice = post_order(strip_a, [(web_on_a, strip_a, 3)] + usual_moves)
     expect twice.status() == 400 and twice.text_at("field") == "moves"
     expect post_order(99, []).status() == 404
 
     set_generator(supply_e, false)
-    expect_refused("loses_generator", () => post_order(bay.a, bay.usual_moves()))
+    expect_refused("loses_generator", () => post_order(strip_a, usual_moves))
   })
 }
 
 test "an open order stops proposals, removals and orders in its own rack alone" {
-  with_bay(bay => {
-    _ = bay.open_usual()
-    expect_refused("order_open", () => admin().get("/strips/{bay.b}/proposal"))
-    expect_refused("order_open", () => remove_strip(bay.c, []))
-    expect_refused("order_open", () => remove_strip(bay.a, []))
-    expect_refused("order_open", () => post_order(bay.a, bay.usual_moves()))
-    expect_refused("order_open", () => post_order(bay.c, []))
+  with_site(site => {
+    _ = site.open_usual()
+    expect_refused("order_open", () => admin().get("/strips/{strip_b}/proposal"))
+    expect_refused("order_open", () => remove_strip(strip_c, []))
+    expect_refused("order_open", () => remove_strip(strip_a, []))
+    expect_refused("order_open", () => post_order(strip_a, usual_moves))
+    expect_refused("order_open", () => post_order(strip_c, []))
 
     rack = add_rack("R2")
     far = ["x", "y"].map(name => post_strip(name, rack, supply_a).int_at("id"))
@@ -144,13 +109,9 @@ fn flags(order: Reply, name: Str) -> List<Bool> {
 fn shown(order: Int) -> Reply { admin().get("/work-orders/{order}") }
 
 // Strip c's `load_watts` and `reserved_watts`.
-fn Bay.watts_on_c(self) -> (Int, Int) {
-  strip = admin().get("/strips/{@c}")
+fn watts_on_c() -> (Int, Int) {
+  strip = admin().get("/strips/{strip_c}")
   (strip.int_at("load_watts"), strip.int_at("reserved_watts"))
-}
-
-fn Bay.stopped_by(self, supply_id: Int) -> List<Text> {
-  names_in(@site.ann.client.get("/supplies/{supply_id}/outage"))
 }
 
 fn expect_finished(order: Int, cord_ids: [Int]) {
@@ -159,15 +120,15 @@ fn expect_finished(order: Int, cord_ids: [Int]) {
 }
 
 test "the register follows an order's steps, and the order outlasts its strip" {
-  with_bay(bay => {
-    order = bay.open_usual()
-    expect bay.stopped_by(supply_a) == ["db"] and bay.watts_on_c() == (0, 800)
+  with_site(site => {
+    order = site.open_usual()
+    expect site.stopped_by(supply_a) == ["db"] and watts_on_c() == (0, 800)
     expect_refused("cords_left", () => post_finish(order))
 
     first = post_done(order, db_on_a)
     expect first.status() == 200 and flags(first, "done") == [false, true]
-    expect bay.stopped_by(supply_a).is_empty() and bay.stopped_by(supply_e) == ["db"]
-    expect bay.watts_on_c() == (400, 400)
+    expect site.stopped_by(supply_a).is_empty() and site.stopped_by(supply_e) == ["db"]
+    expect watts_on_c() == (400, 400)
     expect_refused("cords_left", () => post_finish(order))
 
     rows = all_rows()
@@ -175,7 +136,7 @@ test "the register follows an order's steps, and the order outlasts its strip" {
     expect again.status() == 200 and again.body == first.body and all_rows() == rows
 
     expect_finished(order, [web_on_a])
-    expect admin().get("/strips/{bay.a}").status() == 404
+    expect admin().get("/strips/{strip_a}").status() == 404
     expect admin().delete("/supplies/{supply_a}").status() == 204
     finished = shown(order)
     expect finished.text_at("state") == "finished" and finished.text_at("strip_name") == "a"
@@ -189,19 +150,19 @@ test "the register follows an order's steps, and the order outlasts its strip" {
 }
 
 test "an order with no moves can be finished at once" {
-  with_bay(bay => expect_finished(bay.open([]), []))
+  with_site(_ => expect_finished(open_order([]), []))
 }
 
 test "a server that was wholly on the strip gets no backup from a step that's done" {
-  with_bay(bay => {
-    bay.add_server("web", [(bay.a, 1), (bay.a, 2)])
-    expect_finished(bay.open([(1, bay.b, 1), (2, bay.b, 2)]), each([1, 2], [2, 1]))
+  with_site(site => {
+    site.add_server("web", [(strip_a, 1), (strip_a, 2)])
+    expect_finished(open_order([(1, strip_b, 1), (2, strip_b, 2)]), each([1, 2], [2, 1]))
   })
 }
 
 test "a step is blocked while it would take its cord off a generator" {
-  with_bay(bay => {
-    order = bay.open_usual()
+  with_site(site => {
+    order = site.open_usual()
     set_generator(supply_e, false)
     expect flags(shown(order), "blocked") == [true, true]
     for id in [web_on_a, db_on_a] {
@@ -215,9 +176,9 @@ test "a step is blocked while it would take its cord off a generator" {
 }
 
 test "a generator that the strip gains blocks a step too, unless it's done or its order is closed" {
-  with_bay(bay => {
+  with_site(site => {
     for id in [supply_a, supply_e] { set_generator(id, false) }
-    order = bay.open_usual()
+    order = site.open_usual()
     expect post_done(order, web_on_a).status() == 200
 
     set_generator(supply_a, true)
@@ -228,19 +189,19 @@ test "a generator that the strip gains blocks a step too, unless it's done or it
 }
 
 test "an order outlasts a restart, and loses only the remaining steps of a deleted server" {
-  with_bay(bay => {
-    order = bay.open_usual()
+  with_site(site => {
+    order = site.open_usual()
     before = post_done(order, web_on_a)
     expect_refused("no_such_step", () => post_done(order, web_on_b))
 
     kill()
     start([])
-    expect shown(order).body == before.body and bay.watts_on_c() == (400, 400)
-    expect admin().get("/strips/{bay.c}").int_at("outlets.1.reserved_for") == db_on_a
+    expect shown(order).body == before.body and watts_on_c() == (400, 400)
+    expect admin().get("/strips/{strip_c}").int_at("outlets.1.reserved_for") == db_on_a
 
     for id in [web_server, db_server] { expect admin().delete("/servers/{id}").status() == 204 }
     expect shown(order).json_at("steps") == "[{before.json_at("steps.0")}]"
-    expect bay.watts_on_c() == (0, 0)
+    expect watts_on_c() == (0, 0)
     expect_refused("no_such_step", () => post_done(order, db_on_a))
     expect_finished(order, [web_on_a])
   })
@@ -248,94 +209,94 @@ test "an order outlasts a restart, and loses only the remaining steps of a delet
 
 // ## Holding the room
 
-fn Bay.post_small(self, strip_id: Int, outlet: Int, watts: Int = 200) -> Reply {
-  @site.post_server("small {strip_id} {outlet}", [(strip_id, outlet)], watts)
+fn Site.post_small(self, strip_id: Int, outlet: Int, watts: Int = 200) -> Reply {
+  @post_server("small {strip_id} {outlet}", [(strip_id, outlet)], watts)
 }
 
 fn patch_server(id: Int, body: Str) -> Reply { admin().patch("/servers/{id}", body) }
 
 test "a strip shows which cords its outlets are reserved for, and what they draw now" {
-  with_bay(bay => {
-    order = bay.open_usual()
+  with_site(site => {
+    order = site.open_usual()
     expect admin()
-      .get("/strips/{bay.c}")
+      .get("/strips/{strip_c}")
       .json_at("outlets")
       .starts_with(
         `[{"number":1,"plug":"c14","reserved_for":1},{"number":2,"plug":"c14","reserved_for":3},`
           + `{"number":3,"plug":"c14"},`
       )
 
-    for id in [bay.a, bay.b] {
+    for id in [strip_a, strip_b] {
       strip = admin().get("/strips/{id}")
       expect strip.int_at("reserved_watts") == 0 and not strip.contains("reserved_for")
     }
 
     expect patch_server(db_server, `{"watts":600}`).status() == 200
-    expect bay.watts_on_c() == (0, 1000)
+    expect watts_on_c() == (0, 1000)
     expect post_done(order, web_on_a).status() == 200
-    expect admin().get("/strips/{bay.c}").json_at("outlets.0")
+    expect admin().get("/strips/{strip_c}").json_at("outlets.0")
       == `{"number":1,"plug":"c14","cord_id":1,"server_id":1,"watts":400}`
   })
 }
 
 test "an order holds its outlets, its watts and its strip, and leaves the rest free" {
-  with_bay(bay => {
-    order = bay.open_usual()
-    expect_refused("reserved", () => bay.post_small(bay.c, 1))
-    expect_refused("reserved", () => bay.post_small(bay.a, 3))
-    expect_refused("reserved", () => bay.post_small(bay.c, 3, 201))
+  with_site(site => {
+    order = site.open_usual()
+    expect_refused("reserved", () => site.post_small(strip_c, 1))
+    expect_refused("reserved", () => site.post_small(strip_a, 3))
+    expect_refused("reserved", () => site.post_small(strip_c, 3, 201))
     expect_refused("reserved", () => patch_server(db_server, `{"watts":601}`))
-    expect_refused("reserved", () => move_cord(web_on_b, bay.c, 3))
-    expect_refused("overload", () => bay.post_small(bay.c, 3, 1001))
-    expect_refused("outlet_taken", () => bay.post_small(bay.a, 1))
+    expect_refused("reserved", () => move_cord(web_on_b, strip_c, 3))
+    expect_refused("overload", () => site.post_small(strip_c, 3, 1001))
+    expect_refused("outlet_taken", () => site.post_small(strip_a, 1))
 
-    expect bay.post_small(bay.c, 3).status() == 201
+    expect site.post_small(strip_c, 3).status() == 201
     expect_finished(order, [web_on_a, db_on_a])
-    expect admin().get("/strips/{bay.c}").int_at("load_watts") == 1000
+    expect admin().get("/strips/{strip_c}").int_at("load_watts") == 1000
   })
 }
 
 test "a cord that has a step can't be moved singly, even along its strip or once it's done" {
-  with_bay(bay => {
-    order = bay.open_usual()
-    for (strip, outlet) in [(bay.b, 2), (bay.a, 3), (bay.a, 2), (bay.c, 2)] {
+  with_site(site => {
+    order = site.open_usual()
+    for (strip, outlet) in [(strip_b, 2), (strip_a, 3), (strip_a, 2), (strip_c, 2)] {
       expect_refused("reserved", () => move_cord(db_on_a, strip, outlet))
     }
 
     expect post_done(order, db_on_a).status() == 200
-    expect_refused("reserved", () => move_cord(db_on_a, bay.b, 2))
+    expect_refused("reserved", () => move_cord(db_on_a, strip_b, 2))
     expect_finished(order, [web_on_a])
-    expect move_cord(db_on_a, bay.b, 2).status() == 200
+    expect move_cord(db_on_a, strip_b, 2).status() == 200
   })
 }
 
-fn Bay.send_bad_changes(self) -> List<(Int, Text)> {
+fn Site.send_bad_changes(self) -> List<(Int, Text)> {
   [
     patch_server(1, `{"watts":1501}`),
     patch_server(1, `{"needs_two_supplies":true}`),
     patch_server(1, `{"watts":501,"name":"db"}`),
-    @site.post_server("db", [(@c, 1)]),
-    @site.post_server("late", [(@c, 1), (@b, 1)]),
-    move_cord(1, @b, 1),
+    @post_server("db", [(strip_c, 1)]),
+    @post_server("late", [(strip_c, 1), (strip_b, 1)]),
+    move_cord(1, strip_b, 1),
   ].map(reply => (reply.status(), reply.body))
 }
 
 test "a change that an older rule refuses too gets the reply that it would get with no order" {
-  with_bay(bay => {
-    bay.add_server("web", [(bay.a, 1), (bay.a, 2)])
-    bay.add_server("db", [(bay.b, 1)])
-    without_order = bay.send_bad_changes()
+  with_site(site => {
+    site.add_server("web", [(strip_a, 1), (strip_a, 2)])
+    site.add_server("db", [(strip_b, 1)])
+    without_order = site.send_bad_changes()
     expect without_order.all(((status, _)) => status == 409)
-    _ = bay.open([(1, bay.c, 1), (2, bay.c, 2)])
+    _ = open_order([(1, strip_c, 1), (2, strip_c, 2)])
     rows = all_rows()
-    expect bay.send_bad_changes() == without_order and all_rows() == rows
+    expect site.send_bad_changes() == without_order and all_rows() == rows
   })
 }
 
 test "a server can't be promised two supplies that the remaining steps would take away" {
-  with_bay(bay => {
-    bay.add_server("web", [(bay.a, 1), (bay.a, 2)])
-    order = bay.open([(1, bay.b, 1), (2, bay.b, 2)])
+  with_site(site => {
+    site.add_server("web", [(strip_a, 1), (strip_a, 2)])
+    order = open_order([(1, strip_b, 1), (2, strip_b, 2)])
     expect post_done(order, 1).status() == 200
     expect_refused("reserved", () => patch_server(1, `{"needs_two_supplies":true}`))
     expect_finished(order, [2])
@@ -343,139 +304,140 @@ test "a server can't be promised two supplies that the remaining steps would tak
 }
 
 test "a single move can't make a step's destination its server's backup" {
-  with_bay(bay => {
-    bay.add_server("web", [(bay.a, 1), (bay.b, 1), (bay.c, 1)])
-    order = bay.open([(1, bay.b, 2)])
-    expect_refused("reserved", () => move_cord(3, bay.b, 3))
-    expect move_cord(3, bay.c, 2).status() == 200
+  with_site(site => {
+    site.add_server("web", [(strip_a, 1), (strip_b, 1), (strip_c, 1)])
+    order = open_order([(1, strip_b, 2)])
+    expect_refused("reserved", () => move_cord(3, strip_b, 3))
+    expect move_cord(3, strip_c, 2).status() == 200
     expect_finished(order, [1])
   })
 }
 
 test "a cord whose step is done doesn't hide its server's backup" {
-  with_bay(bay => {
-    bay.add_server("web", [(bay.a, 1), (bay.a, 2), (bay.b, 1), (bay.c, 1)])
-    order = bay.open([(1, bay.c, 2), (2, bay.b, 2)])
+  with_site(site => {
+    site.add_server("web", [(strip_a, 1), (strip_a, 2), (strip_b, 1), (strip_c, 1)])
+    order = open_order([(1, strip_c, 2), (2, strip_b, 2)])
     expect post_done(order, 1).status() == 200
-    expect_refused("reserved", () => move_cord(4, bay.b, 3))
+    expect_refused("reserved", () => move_cord(4, strip_b, 3))
   })
 }
 
 test "a blocked step keeps its room, and stops nothing else" {
-  with_bay(bay => {
-    _ = bay.open_usual()
+  with_site(site => {
+    _ = site.open_usual()
     set_generator(supply_e, false)
-    expect_refused("reserved", () => bay.post_small(bay.c, 1))
-    expect_refused("reserved", () => bay.post_small(bay.c, 3, 201))
-    expect bay.post_small(bay.c, 3).status() == 201
+    expect_refused("reserved", () => site.post_small(strip_c, 1))
+    expect_refused("reserved", () => site.post_small(strip_c, 3, 201))
+    expect site.post_small(strip_c, 3).status() == 201
     expect patch_server(db_server, `{"watts":300}`).status() == 200
-    expect move_cord(web_on_b, bay.b, 2).status() == 200
+    expect move_cord(web_on_b, strip_b, 2).status() == 200
   })
 }
 
 // ## Correcting a strip under an open order
 
 test "a strip can't be rated below what it will carry once the remaining steps are done" {
-  with_bay(bay => {
-    order = bay.open_usual()
-    expect_refused("reserved", () => set_rating(bay.c, 799))
+  with_site(site => {
+    order = site.open_usual()
+    expect_refused("reserved", () => set_rating(strip_c, 799))
     expect post_done(order, web_on_a).status() == 200
-    expect_refused("reserved", () => set_rating(bay.c, 799))
-    expect_refused("overload", () => set_rating(bay.c, 399))
+    expect_refused("reserved", () => set_rating(strip_c, 799))
+    expect_refused("overload", () => set_rating(strip_c, 399))
 
-    expect set_rating(bay.c, 800).status() == 200 and set_rating(bay.a, 400).status() == 200
+    expect set_rating(strip_c, 800).status() == 200 and set_rating(strip_a, 400).status() == 200
     expect_finished(order, [db_on_a])
   })
 }
 
 test "a corrected supply can't make a remaining step break a promise, or go to a backup" {
   is_promised = each(true, false)
-  with_bay(bay => {
-    bay.add_server("web", [(bay.a, 1), (bay.b, 1)], is_promised)
-    order = bay.open([(web_on_a, bay.c, 1)])
-    expect_refused("reserved", () => set_supply(bay.c, supply_b))
-    expect_refused("reserved", () => set_supply(bay.b, supply_e))
+  with_site(site => {
+    site.add_server("web", [(strip_a, 1), (strip_b, 1)], is_promised)
+    order = open_order([(web_on_a, strip_c, 1)])
+    expect_refused("reserved", () => set_supply(strip_c, supply_b))
+    expect_refused("reserved", () => set_supply(strip_b, supply_e))
 
     expect post_cancel(order).status() == 200
-    expect set_supply(bay.c, supply_b).status() == 200
+    expect set_supply(strip_c, supply_b).status() == 200
   })
 }
 
 // The order's id is one that no rack, strip, server or cord has.
-fn Bay.open_ninth_order(self) -> Int {
-  @add_server("web", [(@a, 1), (@b, 1)])
+fn Site.open_ninth_order(self) -> Int {
+  @add_server("web", [(strip_a, 1), (strip_b, 1)])
   for _ in 0..8 {
-    expect post_cancel(@open([(web_on_a, @c, 1)])).status() == 200
+    expect post_cancel(open_order([(web_on_a, strip_c, 1)])).status() == 200
   }
 
-  @open([(web_on_a, @c, 1)])
+  open_order([(web_on_a, strip_c, 1)])
 }
 
 const advice_to_cancel: Str = "Work order 9 could no longer be finished. If the correction is "
   + "true, move no more of that order's cords, cancel the order, and send the correction again."
 
 test "a supply that an order keeps out names the order, and is accepted once that's cancelled" {
-  with_bay(bay => {
-    (order, rows) = (bay.open_ninth_order(), all_rows())
-    refused = set_supply(bay.c, supply_b)
+  with_site(site => {
+    (order, rows) = (site.open_ninth_order(), all_rows())
+    refused = set_supply(strip_c, supply_b)
     expect refused.text_at("code") == "reserved" and refused.text_at("error") == advice_to_cancel
     expect all_rows() == rows
 
-    expect post_cancel(order).status() == 200 and set_supply(bay.c, supply_b).status() == 200
-    expect admin().get("/strips/{bay.a}/proposal").json_at("unplaced.0.strips")
+    expect post_cancel(order).status() == 200 and set_supply(strip_c, supply_b).status() == 200
+    expect admin().get("/strips/{strip_a}/proposal").json_at("unplaced.0.strips")
       == `[{"strip_id":2,"reason":"loses_backup"},{"strip_id":3,"reason":"loses_backup"}]`
   })
 }
 
 test "a rating that an order keeps out gets the same advice" {
-  with_bay(bay => {
-    _ = bay.open_ninth_order()
-    refused = set_rating(bay.c, 399)
+  with_site(site => {
+    _ = site.open_ninth_order()
+    refused = set_rating(strip_c, 399)
     expect refused.text_at("code") == "reserved" and refused.text_at("error") == advice_to_cancel
-    expect set_rating(bay.c, 400).status() == 200
+    expect set_rating(strip_c, 400).status() == 200
   })
 }
 
 test "a new supply for the order's own strip can't turn its old one into a backup" {
-  with_bay(bay => {
-    expect set_supply(bay.b, supply_a).status() == 200
-    bay.add_server("web", [(bay.a, 1), (bay.b, 1)])
-    order = bay.open([(web_on_a, bay.b, 2)])
-    expect_refused("reserved", () => set_supply(bay.a, supply_e))
+  with_site(site => {
+    expect set_supply(strip_b, supply_a).status() == 200
+    site.add_server("web", [(strip_a, 1), (strip_b, 1)])
+    order = open_order([(web_on_a, strip_b, 2)])
+    expect_refused("reserved", () => set_supply(strip_a, supply_e))
     expect_finished(order, [web_on_a])
   })
 }
 
 test "a step that's done doesn't stop its server being corrected onto one supply" {
-  with_bay(bay => {
-    bay.add_server("web", [(bay.a, 1), (bay.b, 1)])
-    order = bay.open([(web_on_a, bay.c, 1)])
+  with_site(site => {
+    site.add_server("web", [(strip_a, 1), (strip_b, 1)])
+    order = open_order([(web_on_a, strip_c, 1)])
     expect post_done(order, web_on_a).status() == 200
-    expect set_supply(bay.c, supply_b).status() == 200 and bay.stopped_by(supply_b) == ["web"]
+    expect set_supply(strip_c, supply_b).status() == 200 and site.stopped_by(supply_b) == ["web"]
     expect_finished(order, [])
   })
 }
 
 test "a corrected supply that has no generator blocks steps, and isn't refused for that" {
-  with_bay(bay => {
-    (order, supply_n) = (bay.open_usual(), add_supply("N"))
-    expect set_supply(bay.c, supply_n).status() == 200
+  with_site(site => {
+    (order, supply_n) = (site.open_usual(), add_supply("N"))
+    expect set_supply(strip_c, supply_n).status() == 200
     expect flags(shown(order), "blocked") == [true, true]
     expect_refused("loses_generator", () => post_done(order, db_on_a))
 
-    expect set_supply(bay.a, supply_n).status() == 200
+    expect set_supply(strip_a, supply_n).status() == 200
     expect flags(shown(order), "blocked") == [false, false]
     expect_finished(order, [web_on_a, db_on_a])
   })
 }
 
 test "strips can be renamed under an order, which keeps the names that it opened with" {
-  with_bay(bay => {
-    order = bay.open_usual()
+  with_site(site => {
+    order = site.open_usual()
     opened = shown(order).body
-    expect_refused("name_taken", () => rename_strip(bay.c, "a"))
-    expect_refused("same_supply", () => set_supply(bay.b, supply_a))
-    expect rename_strip(bay.a, "old").status() == 200 and rename_strip(bay.c, "a").status() == 200
+    expect_refused("name_taken", () => rename_strip(strip_c, "a"))
+    expect_refused("same_supply", () => set_supply(strip_b, supply_a))
+    expect rename_strip(strip_a, "old").status() == 200
+      and rename_strip(strip_c, "a").status() == 200
     expect shown(order).body == opened
     expect_finished(order, [web_on_a, db_on_a])
   })
@@ -484,23 +446,27 @@ test "strips can be renamed under an order, which keeps the names that it opened
 // ## Cancelling and listing
 
 test "cancelling releases the room, and keeps the moves that were done" {
-  with_bay(bay => {
-    order = bay.open_usual()
+  with_site(site => {
+    order = site.open_usual()
     expect post_done(order, web_on_a).status() == 200
-    expect flags(post_cancel(order), "done") == [true, false] and bay.watts_on_c() == (400, 0)
+    expect flags(post_cancel(order), "done") == [true, false] and watts_on_c() == (400, 0)
     expect_refused("order_closed", () => post_done(order, db_on_a))
-    for (strip, at, cord_id) in [(bay.c, 0, web_on_a), (bay.b, 0, web_on_b), (bay.a, 1, db_on_a)] {
+    for (strip, at, cord_id) in [
+      (strip_c, 0, web_on_a),
+      (strip_b, 0, web_on_b),
+      (strip_a, 1, db_on_a),
+    ] {
       expect admin().get("/strips/{strip}").int_at("outlets.{at}.cord_id") == cord_id
     }
 
-    expect bay.post_small(bay.c, 2).status() == 201
-    expect admin().get("/strips/{bay.a}/proposal").status() == 200
+    expect site.post_small(strip_c, 2).status() == 201
+    expect admin().get("/strips/{strip_a}/proposal").status() == 200
   })
 }
 
 test "a cancelled order frees its rack, and is kept whatever is deleted afterward" {
-  with_bay(bay => {
-    order = bay.open_usual()
+  with_site(site => {
+    order = site.open_usual()
     cancelled = post_cancel(order)
     expect cancelled.status() == 200 and cancelled.text_at("state") == "cancelled"
     expect cancelled.int_at("steps.size") == 2
@@ -508,7 +474,7 @@ test "a cancelled order frees its rack, and is kept whatever is deleted afterwar
     expect post_cancel(99).status() == 404
 
     for id in [web_server, db_server] { expect admin().delete("/servers/{id}").status() == 204 }
-    for id in [bay.a, bay.c] { expect remove_strip(id, []).status() == 200 }
+    for id in [strip_a, strip_c] { expect remove_strip(id, []).status() == 200 }
     for id in [supply_a, supply_e] { expect admin().delete("/supplies/{id}").status() == 204 }
     expect admin().get("/work-orders/{order}").body == cancelled.body
   })
@@ -520,14 +486,14 @@ fn listed(query: Str) -> List<Int> {
 }
 
 test "orders are listed oldest first without their steps, by rack and by state" {
-  with_bay(bay => {
-    expect listed("?rack_id={bay.site.rack}").is_empty()
-    expect post_cancel(bay.open_usual()).status() == 200
+  with_site(site => {
+    expect listed("?rack_id={site.rack}").is_empty()
+    expect post_cancel(site.open_usual()).status() == 200
     rack = add_rack("R2")
     expect post_order(post_strip("far", rack, supply_a).int_at("id"), []).status() == 201
-    _ = bay.open(bay.usual_moves())
+    _ = open_order(usual_moves)
 
-    expect listed("") == [1, 2, 3] and listed("?rack_id={bay.site.rack}") == [1, 3]
+    expect listed("") == [1, 2, 3] and listed("?rack_id={site.rack}") == [1, 3]
     expect listed("?state=open") == [2, 3] and listed("?state=open&rack_id={rack}") == [2]
     expect listed("?state=cancelled") == [1] and listed("?state=finished").is_empty()
     expect admin().get("/work-orders?state=closed").status() == 400
@@ -541,9 +507,9 @@ test "orders are listed oldest first without their steps, by rack and by state" 
 
 // No route sends these, so they stand for a later route's mistake.
 test "the database refuses a second open order in a rack, and any change to a closed one" {
-  with_bay(bay => {
-    expect post_cancel(bay.open_usual()).status() == 200
-    _ = bay.open(bay.usual_moves())
+  with_site(site => {
+    expect post_cancel(site.open_usual()).status() == 200
+    _ = open_order(usual_moves)
 
     with db.Pool = db.new_pool(), db.Db = test_db.of_scene() {
       expect db.execute(
@@ -568,17 +534,17 @@ test "the database refuses a second open order in a rack, and any change to a cl
 // ## Who may use an order
 
 test "a customer gets 403 from every route, even for an order that moves their own server" {
-  with_bay(bay => {
-    (order, ann) = (bay.open_usual(), bay.site.ann.client)
+  with_site(site => {
+    (order, ann) = (site.open_usual(), site.ann.client)
     rows = all_rows()
     replies = [
-      ann.post("/strips/{bay.a}/work-order", removal_of(bay.usual_moves())),
+      ann.post("/strips/{strip_a}/work-order", removal_of(usual_moves)),
       ann.post("/work-orders/{order}/done", `{"cord_id":1}`),
       ann.post("/work-orders/{order}/finish", ""),
       ann.post("/work-orders/{order}/cancel", ""),
       ann.get("/work-orders/{order}"),
       ann.get("/work-orders"),
-      ann.get("/strips/{bay.c}"),
+      ann.get("/strips/{strip_c}"),
     ]
 
     expect replies.all(reply => reply.status() == 403) and all_rows() == rows
@@ -596,18 +562,18 @@ fn at_once(first: concurrent fn() -> Reply, second: concurrent fn() -> Reply) ->
 
 test "an order isn't opened beside another order, or a change that takes its room" {
   rival = each(0..7)
-  with_bay(bay => {
-    bay.wire_as_usual()
+  with_site(site => {
+    site.wire_as_usual()
     (is_open, rival_won) = at_once(
-      () => post_order(bay.a, bay.usual_moves()),
+      () => post_order(strip_a, usual_moves),
       () => match rival {
-        0 => post_order(bay.b, [(web_on_b, bay.c, 3)])
-        1 => remove_strip(bay.c, [])
-        2 => bay.post_small(bay.c, 1)
+        0 => post_order(strip_b, [(web_on_b, strip_c, 3)])
+        1 => remove_strip(strip_c, [])
+        2 => site.post_small(strip_c, 1)
         3 => patch_server(db_server, `{"watts":601}`)
-        4 => set_rating(bay.c, 799)
-        5 => set_supply(bay.c, supply_b)
-        else => move_cord(db_on_a, bay.b, 2)
+        4 => set_rating(strip_c, 799)
+        5 => set_supply(strip_c, supply_b)
+        else => move_cord(db_on_a, strip_b, 2)
       },
     )
 
@@ -617,38 +583,36 @@ test "an order isn't opened beside another order, or a change that takes its roo
 }
 
 test "an order that's opened as a server is deleted has no step for it" {
-  with_bay(bay => {
-    bay.wire_as_usual()
-    (is_open, is_deleted) = at_once(
-      () => post_order(bay.a, bay.usual_moves()),
-      () => admin().delete("/servers/{db_server}"),
-    )
+  with_site(site => {
+    site.wire_as_usual()
+    (is_open, is_deleted) =
+      at_once(() => post_order(strip_a, usual_moves), () => admin().delete("/servers/{db_server}"))
     expect is_deleted
     if is_open { expect_finished(listed("")[0], [web_on_a]) }
   })
 }
 
 test "steps that are done at once are all accepted, even if one is sent twice" {
-  with_bay(bay => {
-    order = bay.open_usual()
+  with_site(site => {
+    order = site.open_usual()
     cord_ids = [web_on_a, db_on_a, db_on_a]
     expect tasks.map_index(3, at => post_done(order, cord_ids[at]).status()) == [200, 200, 200]
-    expect bay.watts_on_c() == (800, 0)
+    expect watts_on_c() == (800, 0)
 
     (is_finished, is_cancelled) = at_once(() => post_finish(order), () => post_cancel(order))
     expect is_finished != is_cancelled
-    expect admin().get("/strips/{bay.a}").status() == if is_finished { 404 } else { 200 }
+    expect admin().get("/strips/{strip_a}").status() == if is_finished { 404 } else { 200 }
   })
 }
 
 test "a step is done before its order is cancelled, or not at all" {
-  with_bay(bay => {
-    order = bay.open_usual()
+  with_site(site => {
+    order = site.open_usual()
     (done, cancelled) = tasks.all(() => post_done(order, db_on_a), () => post_cancel(order))
     is_done = done.status() == 200
     expect is_done or done.text_at("code") == "order_closed"
     expect flags(cancelled, "done") == [false, is_done] and shown(order).body == cancelled.body
-    expect bay.stopped_by(if is_done { supply_e } else { supply_a }) == ["db"]
+    expect site.stopped_by(if is_done { supply_e } else { supply_a }) == ["db"]
   })
 }
 
@@ -658,19 +622,24 @@ test "a step is done before its order is cancelled, or not at all" {
 test "each of an order's writes is all or nothing, and can be retried" {
   set_time_limit(5m)
   faulty = each(0..3)
-  with_bay(bay => {
-    bay.add_server("web", [(bay.a, 1)])
+  with_site(site => {
+    site.add_server("web", [(strip_a, 1)])
     for at, name in ["work-order", "done", "finish"] {
       client = admin().with_header("idempotency-key", name)
-      path = if at == 0 { "/strips/{bay.a}/{name}" } else { "/work-orders/{listed("")[0]}/{name}" }
-      body = [removal_of([(1, bay.c, 1)]), `{"cord_id":1}`, ""][at]
+      path = if at == 0 {
+        "/strips/{strip_a}/{name}"
+      } else {
+        "/work-orders/{listed("")[0]}/{name}"
+      }
+
+      body = [removal_of([(1, strip_c, 1)]), `{"cord_id":1}`, ""][at]
       if at == faulty { _ = simulate(() => client.post(path, body)) }
 
       // Each pair has to agree: orders and steps, steps done and cords moved, finished and removed.
       expect test_db.rows("""
         select 1 where (select count(*) from work_order) = (select count(*) from work_step)
           and (select count(*) from work_step where done)
-            = (select count(*) from cord where strip_id = {bay.c})
+            = (select count(*) from cord where strip_id = {strip_c})
           and (select count(*) from work_order where state = 'finished')
             = 3 - (select count(*) from strip)
         """).size
@@ -678,15 +647,15 @@ test "each of an order's writes is all or nothing, and can be retried" {
       expect client.post(path, body).status() == if at == 0 { 201 } else { 200 }
     }
 
-    expect listed("?state=finished").size == 1 and bay.watts_on_c() == (400, 0)
+    expect listed("?state=finished").size == 1 and watts_on_c() == (400, 0)
   })
 }
 
 test "a repeat under the same key gets the first reply, even once the strip and server are gone" {
-  with_bay(bay => {
-    bay.wire_as_usual()
+  with_site(site => {
+    site.wire_as_usual()
     client = admin().with_header("idempotency-key", "k")
-    (path, body) = ("/strips/{bay.a}/work-order", removal_of(bay.usual_moves()))
+    (path, body) = ("/strips/{strip_a}/work-order", removal_of(usual_moves))
     first = client.post(path, body)
     expect admin().delete("/servers/{db_server}").status() == 204
     expect_finished(first.int_at("id"), [web_on_a])

@@ -4,9 +4,10 @@ import json
 import random
 import server/scenarios { Reply }
 import ./requests {
-  Site, accept_proposal, add_site, add_supply, admin, move_cord, names_in, patch_strip, post_cancel,
-  post_done, post_finish, post_order, post_strip, remove_strip,
+  accept_proposal, add_supply, admin, move_cord, names_in, patch_strip, post_cancel, post_done,
+  post_finish, post_order, post_strip, remove_strip,
 }
+import ./sites { Site, add_mixed_site, strip_a1, strip_a2, strip_b1, supply_a, supply_b }
 
 // Every strip has four outlets, of which the first three take a c14.
 data Strip { id: Int, name: Text, supply: Int, rated_watts: Int = 1000 }
@@ -71,16 +72,16 @@ fn Records.leaves_room(self) -> Bool {
 pub type Model { site: Site, supplies: List<Int>, records: Records, rng: random.Rng, turn: Int = 0 }
 
 pub fn Model.new(seed: Int) -> Model {
-  site = add_site()
+  site = add_mixed_site()
   strips: List<Strip> = [
-    Strip { id: site.a1, name: "a1", supply: site.a },
-    Strip { id: site.a2, name: "a2", supply: site.a },
-    Strip { id: site.b1, name: "b1", supply: site.b },
+    Strip { id: strip_a1, name: "a1", supply: supply_a },
+    Strip { id: strip_a2, name: "a2", supply: supply_a },
+    Strip { id: strip_b1, name: "b1", supply: supply_b },
   ]
 
   Model {
-    supplies: [site.a, site.b, add_supply("C")],
-    records: Records { strips, generators: Set.of([site.a]) },
+    supplies: [supply_a, supply_b, add_supply("C")],
+    records: Records { strips, generators: Set.of([supply_a]) },
     rng: random.new(seed),
     site,
   }

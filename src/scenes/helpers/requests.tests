@@ -60,27 +60,15 @@ pub fn set_supply(id: Int, supply_id: Int) -> Reply {
   patch_strip(id, json.object().put("supply_id", supply_id).finish())
 }
 
-// One rack, whose strips have the default rating and outlets. Supply A has a generator and feeds
-// the strips a1 and a2. Supply B has none, and feeds b1.
-pub data Site { ann: Account, rack: Int, a: Int, b: Int, a1: Int, a2: Int, b1: Int }
-
-pub fn add_site() -> Site {
-  (rack, a, b) = (add_rack("R1"), add_supply("A", has_generator: true), add_supply("B"))
-  a1 = post_strip("a1", rack, a).int_at("id")
-  a2 = post_strip("a2", rack, a).int_at("id")
-  b1 = post_strip("b1", rack, b).int_at("id")
-  Site { ann: add_account("ann"), rack, a, b, a1, a2, b1 }
-}
-
-// Each cord is a strip's id and an outlet. The server is Ann's unless it says otherwise.
-pub fn Site.post_server(
-  self,
+// Each cord is a strip's id and an outlet.
+pub fn post_server(
   name: Str,
+  customer_id: Int,
+  rack_id: Int,
   cords: [(Int, Int)],
   watts: Int = 100,
   needs_two_supplies: Bool = false,
   plug: Str = "c14",
-  customer_id: Int? = none,
 ) -> Reply {
   sent = cords.map(
     ((strip, outlet)) => "\{\"plug\":\"{plug}\",\"strip_id\":{strip},\"outlet\":{outlet}}"
@@ -88,7 +76,7 @@ pub fn Site.post_server(
   admin().post(
     "/servers",
     """
-      \{"name":"{name}","customer_id":{customer_id else @ann.id},"rack_id":{@rack},"watts":{watts},
+      \{"name":"{name}","customer_id":{customer_id},"rack_id":{rack_id},"watts":{watts},
       "needs_two_supplies":{needs_two_supplies},"cords":[{sent.join(",")}]}
       """,
   )

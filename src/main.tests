@@ -19,7 +19,9 @@ import ./scenes/helpers/requests {
   names_in, post_done, post_order, post_server, post_strip, removal_of, remove_strip, set_rating,
   with_token,
 }
-import ./scenes/helpers/service { all_rows, expect_refused, with_service }
+import ./scenes/helpers/service {
+  all_rows, at_once, expect_one_accepted, expect_refused, refusals, with_service,
+}
 import ./scenes/helpers/sites {
   Site, add_mixed_site, strip_a, strip_a1, strip_a2, strip_b, strip_b1, strip_c, supply_a, supply_b,
   with_site,
@@ -46,7 +48,9 @@ test "only account 1 adds a technician, or makes another technician's token" {
     (rows, body) = (all_rows(), `{"name":"una","role":"technician"}`)
     expect tom.client.post("/accounts", body).status() == 403
     expect tom.client.post("/accounts/{sue.id}/token", "").status() == 403
-    expect all_rows() == rows and sue.client.post("/racks", `{"name":"R1"}`).status() == 201
+    expect sue.client.post("/accounts/{tom.id}/token", "").status() == 403
+    expect all_rows() == rows and tom.client.get("/accounts").status() == 200
+    expect sue.client.post("/racks", `{"name":"R1"}`).status() == 201
 
     added = admin().post("/accounts", body)
     expect added.status() == 201 and added.int_at("id") == sue.id + 1
@@ -593,17 +597,25 @@ test "a move to the backup that breaks another rule too is given that rule's rea
 
 // ## Technicians who act at the same time
 
-// Sends both requests at once, and expects one to be accepted and the other refused.
-fn race(request: fn(Int) -> Reply) {
-  statuses = tasks.map_index(2, at => request(at).status()).sorted()
-  expect statuses[0] is 200 | 201 and statuses[1] == 409
-}
-
-test "only one gets the last outlet, or the last watts" {
+test "only one server gets the last outlet" {
   with_service(() => {
     site = add_mixed_site()
-    race(at => site.post_server("x{at}", [(strip_a1, 1)]))
-    race(at => site.post_server("y{at}", [(strip_a2, at + 1)], watts: 600))
+    replies = at_once(
+      () => site.post_server("x", [(strip_a1, 1)]),
+      () => site.post_server("y", [(strip_a1, 1)]),
+    )
+    expect refusals(replies) == ["outlet_taken"]
+  })
+}
+
+test "only one server gets the last watts" {
+  with_service(() => {
+    site = add_mixed_site()
+    replies = at_once(
+      () => site.post_server("x", [(strip_a2, 1)], watts: 600),
+      () => site.post_server("y", [(strip_a2, 2)], watts: 600),
+    )
+    expect refusals(replies) == ["overload"]
   })
 }
 
@@ -617,43 +629,38 @@ test "two removals can't move both of a server's cords to one supply, promised o
       post_strip("c2", site.rack, c).int_at("id"),
     ]
     _ = site.post_server("web", [(strip_a1, 1), (strip_b1, 1)], needs_two_supplies: is_promised)
-    race(at => remove_strip([strip_a1, strip_b1][at], [(at + 1, on_c[at], 1)]))
+    expect_one_accepted(
+      at_once(
+        () => remove_strip(strip_a1, [(1, on_c[0], 1)]),
+        () => remove_strip(strip_b1, [(2, on_c[1], 1)]),
+      )
+    )
   })
 }
 
 test "a strip isn't removed while a cord is being plugged into it" {
   with_service(() => {
     site = add_mixed_site()
-    race(at => if at == 0 {
-      remove_strip(strip_a1, [])
-    } else {
-      site.post_server("x", [(strip_a1, 1)])
-    })
-
-    _ = site.post_server("y", [(strip_b1, 1)])
-    id = admin().get("/strips/{strip_b1}").int_at("outlets.0.cord_id")
-    race(at => if at == 0 {
-      remove_strip(strip_b1, [(id, strip_a2, 1)])
-    } else {
-      remove_strip(strip_a2, [])
-    })
+    expect_one_accepted(
+      at_once(() => remove_strip(strip_a1, []), () => site.post_server("x", [(strip_a1, 1)]))
+    )
   })
 }
 
-test "two technicians can't replace each other's tokens, even at once" {
+test "a strip isn't removed while another removal is moving a cord to it" {
   with_service(() => {
-    pair = [add_account("tom", "technician"), add_account("una", "technician")]
-    replies =
-      tasks.map_index(2, at => pair[at].client.post("/accounts/{pair[1 - at].id}/token", ""))
-    expect replies.map(reply => reply.status()) == [403, 403]
-    for account in pair { expect account.client.get("/accounts").status() == 200 }
+    _ = add_mixed_site().post_server("y", [(strip_b1, 1)])
+    expect_one_accepted(
+      at_once(() => remove_strip(strip_b1, [(1, strip_a2, 1)]), () => remove_strip(strip_a2, []))
+    )
   })
 }
 
 test "of two holders of a token who replace it at once, only one gets a new one" {
   with_service(() => {
     tom = add_account("tom", "technician")
-    replies = tasks.map_index(2, _ => tom.client.post("/accounts/{tom.id}/token", ""))
+    path = "/accounts/{tom.id}/token"
+    replies = at_once(() => tom.client.post(path, ""), () => tom.client.post(path, ""))
     expect replies.map(reply => reply.status()).sorted() == [201, 401]
     for reply in replies.filter(reply => reply.status() == 201) {
       expect with_token("new", reply.text_at("token")).get("/accounts").status() == 200
@@ -662,14 +669,10 @@ test "of two holders of a token who replace it at once, only one gets a new one"
 }
 
 test "the admin's replacement ends a token that its holder is making at the same time" {
-  (holder_at, admin_at) = each((0ms, 0ms), (15ms, 0ms), (45ms, 0ms), (0ms, 15ms), (0ms, 45ms))
   with_service(() => {
     tom = add_account("tom", "technician")
-    set_peer("sql", :slow(10ms))
-    replies = tasks.map_index(2, at => {
-      wait([holder_at, admin_at][at])
-      [tom.client, admin()][at].post("/accounts/{tom.id}/token", "")
-    })
+    path = "/accounts/{tom.id}/token"
+    replies = at_once(() => tom.client.post(path, ""), () => admin().post(path, ""))
 
     expect with_token("new", replies[1].text_at("token")).get("/accounts").status() == 200
     if replies[0].status() != 401 {

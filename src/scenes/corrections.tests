@@ -1,13 +1,12 @@
 // Scenes in which a technician corrects a strip's name, rating or supply.
 import json
-import tasks
-import server/scenarios { Reply, set_peer, wait }
+import server/scenarios { Reply }
 import server/test_db
 import ./helpers/requests {
   add_rack, add_supply, admin, move_cord, names_in, patch_strip, post_strip, remove_strip,
   rename_strip, set_rating, set_supply,
 }
-import ./helpers/service { all_rows, expect_refused }
+import ./helpers/service { all_rows, at_once, expect_refused, refusals }
 import ./helpers/sites {
   Site, db_on_a, strip_a, strip_b, supply_a, supply_b, supply_e, web_on_a, web_on_b, web_server,
   with_site,
@@ -212,35 +211,14 @@ test "two strips' supplies are swapped by way of a third, with every promise kep
 
 // ## Technicians who act at the same time
 
-// Sends both requests so that their transactions overlap, with each of several head starts. Returns
-// the status of each that wasn't accepted, and its `code` if that's 409.
-fn refusals(first: concurrent fn() -> Reply, second: concurrent fn() -> Reply) -> List<Text> {
-  (first_at, second_at) = each((0ms, 0ms), (25ms, 0ms), (65ms, 0ms), (0ms, 25ms), (0ms, 65ms))
-  set_peer("sql", :slow(10ms))
-  (a, b) = tasks.all(
-    () => {
-      wait(first_at)
-      first()
-    },
-    () => {
-      wait(second_at)
-      second()
-    },
-  )
-
-  [a, b]
-    .filter(reply => reply.status() >= 300)
-    .map(reply => if reply.status() == 409 { reply.text_at("code") } else { "{reply.status()}" })
-}
-
 test "only one strip gets a name, whether its rival is renamed or new" {
   is_new = each(true, false)
   with_wired_site(site => {
-    rival_and_a = refusals(
+    replies = at_once(
       () => if is_new { post_strip("x", site.rack, supply_e) } else { rename_strip(strip_b, "x") },
       () => rename_strip(strip_a, "x"),
     )
-    expect rival_and_a == ["name_taken"]
+    expect refusals(replies) == ["name_taken"]
   })
 }
 
@@ -248,7 +226,7 @@ test "a correction and another change can't together break a promise" {
   rival = each(0..3)
   with_wired_site(site => {
     c = site.add_strip("c", supply_e)
-    expect ["same_supply"] == refusals(
+    replies = at_once(
       () => set_supply(strip_a, supply_e),
       () => match rival {
         0 => set_supply(strip_b, supply_e)
@@ -256,28 +234,31 @@ test "a correction and another change can't together break a promise" {
         else => remove_strip(strip_b, [(web_on_b, c, 1)])
       },
     )
+    expect refusals(replies) == ["same_supply"]
   })
 }
 
 test "a lower rating and a new server can't together overload a strip" {
   with_wired_site(site => {
-    expect ["overload"]
-      == refusals(() => set_rating(strip_a, 800), () => site.post_server("tiny", [(strip_a, 3)], 1))
+    replies =
+      at_once(() => set_rating(strip_a, 800), () => site.post_server("tiny", [(strip_a, 3)], 1))
+    expect refusals(replies) == ["overload"]
   })
 }
 
 test "a supply isn't deleted while a strip is being corrected to it" {
   with_wired_site(_ => {
-    refused =
-      refusals(() => set_supply(strip_a, supply_e), () => admin().delete("/supplies/{supply_e}"))
+    replies =
+      at_once(() => set_supply(strip_a, supply_e), () => admin().delete("/supplies/{supply_e}"))
     is_corrected = admin().get("/strips/{strip_a}").int_at("supply_id") == supply_e
-    expect refused == [if is_corrected { "in_use" } else { "400" }]
+    expect refusals(replies) == [if is_corrected { "in_use" } else { "400" }]
   })
 }
 
 test "two corrections of different fields are both kept" {
   with_wired_site(_ => {
-    expect refusals(() => rename_strip(strip_a, "x"), () => set_rating(strip_a, 900)).is_empty()
+    replies = at_once(() => rename_strip(strip_a, "x"), () => set_rating(strip_a, 900))
+    expect refusals(replies).is_empty()
     expect admin().get("/strips").json_at("items.0")
       == `{"id":1,"name":"x","rack_id":1,"supply_id":1,"rated_watts":900}`
   })

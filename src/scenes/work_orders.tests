@@ -8,7 +8,7 @@ import ./helpers/requests {
   add_rack, add_supply, admin, move_cord, post_cancel, post_done, post_finish, post_order,
   post_strip, removal_of, remove_strip, rename_strip, set_rating, set_supply,
 }
-import ./helpers/service { all_rows, expect_refused }
+import ./helpers/service { all_rows, at_once, expect_one_accepted, expect_refused, refusals }
 import ./helpers/sites {
   Site, db_on_a, db_server, strip_a, strip_b, strip_c, supply_a, supply_b, supply_e, web_on_a,
   web_on_b, web_server, with_site,
@@ -553,18 +553,11 @@ test "a customer gets 403 from every route, even for an order that moves their o
 
 // ## Technicians who act at the same time
 
-// Sends the requests at once, and returns whether each was accepted.
-fn at_once(first: concurrent fn() -> Reply, second: concurrent fn() -> Reply) -> (Bool, Bool) {
-  (a, b) = tasks.all(() => first().status(), () => second().status())
-  expect a is 200 | 201 | 204 | 409 and b is 200 | 201 | 204 | 409
-  (a != 409, b != 409)
-}
-
 test "an order isn't opened beside another order, or a change that takes its room" {
   rival = each(0..7)
   with_site(site => {
     site.wire_as_usual()
-    (is_open, rival_won) = at_once(
+    replies = at_once(
       () => post_order(strip_a, usual_moves),
       () => match rival {
         0 => post_order(strip_b, [(web_on_b, strip_c, 3)])
@@ -577,18 +570,18 @@ test "an order isn't opened beside another order, or a change that takes its roo
       },
     )
 
-    expect is_open != rival_won
-    if is_open { expect_finished(listed("")[0], [web_on_a, db_on_a]) }
+    expect_one_accepted(replies)
+    if replies[0].status() == 201 { expect_finished(listed("")[0], [web_on_a, db_on_a]) }
   })
 }
 
 test "an order that's opened as a server is deleted has no step for it" {
   with_site(site => {
     site.wire_as_usual()
-    (is_open, is_deleted) =
+    replies =
       at_once(() => post_order(strip_a, usual_moves), () => admin().delete("/servers/{db_server}"))
-    expect is_deleted
-    if is_open { expect_finished(listed("")[0], [web_on_a]) }
+    expect replies[0].status() is 201 | 409 and replies[1].status() == 204
+    if replies[0].status() == 201 { expect_finished(listed("")[0], [web_on_a]) }
   })
 }
 
@@ -599,8 +592,9 @@ test "steps that are done at once are all accepted, even if one is sent twice" {
     expect tasks.map_index(3, at => post_done(order, cord_ids[at]).status()) == [200, 200, 200]
     expect watts_on_c() == (800, 0)
 
-    (is_finished, is_cancelled) = at_once(() => post_finish(order), () => post_cancel(order))
-    expect is_finished != is_cancelled
+    replies = at_once(() => post_finish(order), () => post_cancel(order))
+    expect_one_accepted(replies)
+    is_finished = replies[0].status() == 200
     expect admin().get("/strips/{strip_a}").status() == if is_finished { 404 } else { 200 }
   })
 }
@@ -608,7 +602,8 @@ test "steps that are done at once are all accepted, even if one is sent twice" {
 test "a step is done before its order is cancelled, or not at all" {
   with_site(site => {
     order = site.open_usual()
-    (done, cancelled) = tasks.all(() => post_done(order, db_on_a), () => post_cancel(order))
+    replies = at_once(() => post_done(order, db_on_a), () => post_cancel(order))
+    (done, cancelled) = (replies[0], replies[1])
     is_done = done.status() == 200
     expect is_done or done.text_at("code") == "order_closed"
     expect flags(cancelled, "done") == [false, is_done] and shown(order).body == cancelled.body

@@ -1,7 +1,8 @@
-// Runs the real service beside an empty database, on a simulated network and clock, and looks at
-// what it has saved.
+// Runs the real service beside an empty database, on a simulated network and clock. It also has the
+// checks that scenes of every subject share.
+import tasks
 import server/db { Schema }
-import server/scenarios { Reply }
+import server/scenarios { Reply, set_peer, wait }
 import server/test_db
 import /src/database
 import /src/main
@@ -30,4 +31,33 @@ pub fn expect_refused(code: Str, request: fn() -> Reply) {
   reply = request()
   expect reply.status() == 409 and reply.text_at("code") == code
   expect all_rows() == rows
+}
+
+// Sends two requests together, and returns their replies in the order given. The test runs once
+// with a fast database. It runs again with a slow one, so that the two transactions overlap, for
+// each of several head starts.
+pub fn at_once(first: concurrent fn() -> Reply, second: concurrent fn() -> Reply) -> List<Reply> {
+  var starts = [0ms, 0ms]
+  if each(false, true) {
+    set_peer("sql", :slow(10ms))
+    head_start = each(0ms, 15ms, 25ms, 45ms, 65ms)
+    if head_start > 0ms { starts[each(0, 1)] = head_start }
+  }
+
+  tasks.map_index(2, at => {
+    wait(starts[at])
+    if at == 0 { first() } else { second() }
+  })
+}
+
+// The `code` of each reply that's a 409, and the status of any other that wasn't accepted.
+pub fn refusals(replies: [Reply]) -> List<Text> {
+  replies
+    .filter(reply => reply.status() is not 200 | 201 | 204)
+    .map(reply => if reply.status() == 409 { reply.text_at("code") } else { "{reply.status()}" })
+}
+
+// Expects one of the two to have been accepted, and the other to have got 409.
+pub fn expect_one_accepted(replies: [Reply]) {
+  expect replies.map(reply => reply.status()).sorted() is [200 | 201, 409]
 }

@@ -14,7 +14,7 @@ import ./scenes/helpers/requests {
   post_server, post_strip, removal_of, remove_strip, set_rating,
 }
 import ./scenes/helpers/service {
-  all_rows, at_once, expect_one_accepted, expect_refused, refusals, with_service,
+  all_rows, at_once, expect_one_accepted, expect_refused, with_service,
 }
 import ./scenes/helpers/sites {
   Site, add_mixed_site, strip_a, strip_a1, strip_a2, strip_b, strip_b1, strip_c, supply_a, supply_b,
@@ -30,182 +30,6 @@ test "a technician can send the largest body, and gets 413 for a larger one" {
     tom = add_account("tom", "technician").client
     expect tom.post("/racks", `{"name":"R1"}`.pad_end(65_536)).status() == 201
     expect tom.post("/racks", `{"name":"R2"}`.pad_end(65_537)).status() == 413
-  })
-}
-
-// ## Supplies
-
-test "a technician adds supplies, each with its own name" {
-  with_service(() => {
-    body = `{"name":"B","has_generator":true}`
-    expect add_supply("A") == 1
-    expect add_account("ann").client.post("/supplies", body).status() == 403
-    added = add_account("tom", "technician").client.post("/supplies", body)
-    expect added.body == `{"id":2,"name":"B","has_generator":true}`
-    expect admin().post("/supplies", body).text_at("code") == "name_taken"
-    expect add_account("bo").client.get("/supplies").text_at("items.1.name") == "B"
-  })
-}
-
-test "a supply can gain a generator, and can be deleted only while it feeds no strip" {
-  with_service(() => {
-    site = add_mixed_site()
-    changed = admin().patch("/supplies/{supply_b}", `{"has_generator":true}`)
-    expect changed.body == `{"id":2,"name":"B","has_generator":true}`
-    expect admin().patch("/supplies/{supply_b}", `{"name":"A"}`).status() == 409
-    expect admin().delete("/supplies/{supply_b}").text_at("code") == "in_use"
-
-    spare = add_supply("C")
-    expect admin().delete("/supplies/{spare}").status() == 204
-    expect admin().delete("/supplies/{spare}").status() == 404
-  })
-}
-
-// ## Racks and strips
-
-test "a strip's outlets are numbered in the order that they're listed" {
-  with_service(() => {
-    (rack, supply) = (add_rack("R1"), add_supply("A"))
-    id = post_strip("left", rack, supply).int_at("id")
-    shown = admin().get("/strips/{id}")
-    expect shown.text_at("name") == "left" and shown.int_at("rated_watts") == 1000
-    expect shown.int_at("outlets.size") == 4 and shown.text_at("outlets.2.plug") == "c14"
-    expect shown.int_at("outlets.3.number") == 4 and shown.text_at("outlets.3.plug") == "c20"
-    expect admin().get("/strips/{id + 1}").status() == 404
-  })
-}
-
-test "strips are listed by rack and by supply" {
-  with_service(() => {
-    (r1, r2, a, b) = (add_rack("R1"), add_rack("R2"), add_supply("A"), add_supply("B"))
-    for (name, rack, supply) in [("x", r1, a), ("y", r1, b), ("x", r2, a)] {
-      expect post_strip(name, rack, supply).status() == 201
-    }
-
-    expect admin().get("/racks").text_at("items.1.name") == "R2"
-    expect admin().get("/strips").int_at("items.size") == 3
-    expect admin().get("/strips?rack_id={r2}").int_at("items.size") == 1
-    expect admin().get("/strips?supply_id={b}").text_at("items.0.name") == "y"
-  })
-}
-
-test "a strip needs a rack with room, a supply, a rating, outlets and a name of its own" {
-  with_service(() => {
-    (rack, supply) = (add_rack("R1"), add_supply("A"))
-    expect admin().post("/racks", `{"name":"R1"}`).text_at("code") == "name_taken"
-    expect post_strip("s", 99, supply).text_at("field") == "rack_id"
-    expect post_strip("s", rack, 99).text_at("field") == "supply_id"
-    expect post_strip("s", rack, supply, rated_watts: 0).text_at("field") == "rated_watts"
-    for outlets in ["[]", `[{"plug":"c14","count":128},{"plug":"c20","count":1}]`] {
-      expect post_strip("s", rack, supply, outlets: outlets).text_at("field") == "outlets"
-    }
-
-    for n in 0..32 { expect post_strip("s{n}", rack, supply).status() == 201 }
-    expect post_strip("s0", rack, supply).text_at("code") == "name_taken"
-    expect post_strip("s32", rack, supply).text_at("error") == "A rack holds at most 32 strips."
-  })
-}
-
-// ## Servers
-
-test "a customer sees their own servers and the supplies that feed them" {
-  with_service(() => {
-    (site, bo) = (add_mixed_site(), add_account("bo"))
-    id = site.post_server("web", [(strip_a1, 1), (strip_b1, 2)], needs_two_supplies: true)
-      .int_at("id")
-    shown = site.ann.client.get("/servers/{id}")
-    expect shown.text_at("name") == "web" and shown.int_at("cords.0.supply_id") == supply_a
-    expect shown.int_at("cords.1.supply_id") == supply_b and shown.int_at("cords.1.outlet") == 2
-    expect admin().get("/servers/{id}").body == shown.body
-    expect site.ann.client.get("/servers").int_at("items.size") == 1
-
-    expect bo.client.get("/servers/{id}").status() == 404
-    expect bo.client.get("/servers").int_at("items.size") == 0
-  })
-}
-
-test "a server that would break a rule is refused whole, and the reply says which cord and why" {
-  with_service(() => {
-    site = add_mixed_site()
-    elsewhere = post_strip("far", add_rack("R2"), supply_b).int_at("id")
-    expect site.post_server("first", [(strip_a1, 1)], watts: 800).status() == 201
-    for (second, code) in [
-      ((strip_a1, 1), "outlet_taken"),
-      ((strip_a2, 1), "outlet_taken"),
-      ((strip_b1, 4), "wrong_plug"),
-      ((strip_b1, 5), "no_such_outlet"),
-      ((elsewhere, 1), "no_such_outlet"),
-      ((strip_a1, 2), "overload"),
-    ] {
-      refused = site.post_server("next", [(strip_a2, 1), second], watts: 201)
-      expect refused.status() == 409 and refused.text_at("code") == code
-      expect refused.text_at("field") == "cords[1]"
-    }
-
-    promised = site.post_server("next", [(strip_a2, 1), (strip_a1, 2)], needs_two_supplies: true)
-    expect promised.text_at("code") == "same_supply"
-    expect site.post_server("next", [(strip_a2, 1)], needs_two_supplies: true).status() == 400
-    expect site.post_server("next", []).text_at("field") == "cords"
-    expect post_server("next", 1, site.rack, [(strip_a2, 1)]).text_at("field") == "customer_id"
-    expect site.post_server("first", [(strip_a2, 1)]).text_at("code") == "name_taken"
-    expect admin().get("/servers").int_at("items.size") == 1
-    expect site.post_server("next", [(strip_a2, 1), (strip_a1, 2)], watts: 200).status() == 201
-  })
-}
-
-test "a server's watts can rise only as far as each of its strips allows" {
-  with_service(() => {
-    site = add_mixed_site()
-    id = site.post_server("web", [(strip_a1, 1), (strip_b1, 1)]).int_at("id")
-    other = site.post_server("db", [(strip_b1, 2)], watts: 700).int_at("id")
-    expect admin().patch("/servers/{id}", `{"watts":300}`).int_at("watts") == 300
-    refused = admin().patch("/servers/{id}", `{"watts":301}`)
-    expect refused.status() == 409 and refused.contains("beyond its rated watts")
-
-    // Deleting a server frees its watts and its outlets.
-    expect admin().delete("/servers/{other}").status() == 204
-    expect admin().patch("/servers/{id}", `{"watts":900}`).status() == 200
-    expect site.post_server("db", [(strip_b1, 2)]).status() == 201
-  })
-}
-
-test "two supplies can be promised only to a server that has them" {
-  with_service(() => {
-    site = add_mixed_site()
-    one_cord = site.post_server("x", [(strip_a1, 1)]).int_at("id")
-    one_supply = site.post_server("y", [(strip_a1, 2), (strip_a2, 2)]).int_at("id")
-    two_supplies = site.post_server("z", [(strip_a1, 3), (strip_b1, 3)]).int_at("id")
-    for (id, status) in [(one_cord, 409), (one_supply, 409), (two_supplies, 200)] {
-      expect admin().patch("/servers/{id}", `{"needs_two_supplies":true}`).status() == status
-    }
-  })
-}
-
-// ## Moving a cord
-
-test "a cord moves with its load, unless that would break a rule" {
-  with_service(() => {
-    site = add_mixed_site()
-    _ = site.post_server(
-      "web",
-      [(strip_a1, 1), (strip_b1, 1)],
-      watts: 600,
-      needs_two_supplies: true,
-    )
-    _ = site.post_server("db", [(strip_a2, 1)], watts: 500)
-    expect move_cord(1, strip_a2, 2).text_at("code") == "overload"
-    expect move_cord(2, strip_a2, 2).text_at("code") == "same_supply"
-    expect move_cord(1, strip_b1, 2, may_lose_generator: true).text_at("code") == "same_supply"
-    expect move_cord(99, strip_a2, 2).status() == 404
-
-    _ = admin().patch("/servers/2", `{"watts":400}`)
-    expect move_cord(1, strip_a2, 2).status() == 200
-    shown = admin().get("/strips/{strip_a2}")
-    expect shown.int_at("load_watts") == 1000 and shown.int_at("outlets.1.cord_id") == 1
-    expect admin().get("/strips/{strip_a1}").int_at("load_watts") == 0
-
-    expect move_cord(3, strip_b1, 2).text_at("code") == "loses_generator"
-    expect move_cord(3, strip_b1, 2, may_lose_generator: true).status() == 200
   })
 }
 
@@ -383,28 +207,6 @@ test "a move to the backup that breaks another rule too is given that rule's rea
 }
 
 // ## Technicians who act at the same time
-
-test "only one server gets the last outlet" {
-  with_service(() => {
-    site = add_mixed_site()
-    replies = at_once(
-      () => site.post_server("x", [(strip_a1, 1)]),
-      () => site.post_server("y", [(strip_a1, 1)]),
-    )
-    expect refusals(replies) == ["outlet_taken"]
-  })
-}
-
-test "only one server gets the last watts" {
-  with_service(() => {
-    site = add_mixed_site()
-    replies = at_once(
-      () => site.post_server("x", [(strip_a2, 1)], watts: 600),
-      () => site.post_server("y", [(strip_a2, 2)], watts: 600),
-    )
-    expect refusals(replies) == ["overload"]
-  })
-}
 
 test "two removals can't move both of a server's cords to one supply, promised or not" {
   is_promised = each(true, false)

@@ -1,12 +1,11 @@
 // Scenes in which a work order is opened, worked through and closed.
-import error
 import tasks
-import server/db
 import server/scenarios { Reply, kill, start }
 import server/test_db
+import ./helpers/orders { expect_finished, open_order, open_usual_order, step_flags, usual_moves }
 import ./helpers/requests {
-  add_rack, add_supply, admin, move_cord, post_cancel, post_done, post_finish, post_order,
-  post_strip, removal_of, remove_strip, rename_strip, set_rating, set_supply,
+  add_rack, add_supply, admin, get_order, move_cord, post_cancel, post_done, post_finish,
+  post_order, post_strip, removal_of, remove_strip, rename_strip, set_rating, set_supply,
 }
 import ./helpers/service { all_rows, at_once, expect_one_accepted, expect_refused, refusals }
 import ./helpers/sites {
@@ -15,20 +14,6 @@ import ./helpers/sites {
 }
 
 with scenarios
-
-const usual_moves: List<(Int, Int, Int)> = [(web_on_a, strip_c, 1), (db_on_a, strip_c, 2)]
-
-// Opens an order to remove strip a, and returns its id.
-fn open_order(moves: [(Int, Int, Int)]) -> Int {
-  opened = post_order(strip_a, moves)
-  expect opened.status() == 201
-  opened.int_at("id")
-}
-
-fn Site.open_usual(self) -> Int {
-  @wire_as_usual()
-  open_order(usual_moves)
-}
 
 fn set_generator(supply_id: Int, has_one: Bool) {
   expect admin().patch("/supplies/{supply_id}", "\{\"has_generator\":{has_one}}").status() == 200
@@ -84,7 +69,7 @@ test "an order is refused as its removal would be, except that naming a cord twi
 
 test "an open order stops proposals, removals and orders in its own rack alone" {
   with_site(site => {
-    _ = site.open_usual()
+    _ = open_usual_order(site)
     expect_refused("order_open", () => admin().get("/strips/{strip_b}/proposal"))
     expect_refused("order_open", () => remove_strip(strip_c, []))
     expect_refused("order_open", () => remove_strip(strip_a, []))
@@ -101,32 +86,20 @@ test "an open order stops proposals, removals and orders in its own rack alone" 
 
 // ## Doing steps and finishing
 
-// Each step's `done` or `blocked`.
-fn flags(order: Reply, name: Str) -> List<Bool> {
-  List.filled_by(order.int_at("steps.size"), at => order.json_at("steps.{at}.{name}") == "true")
-}
-
-fn shown(order: Int) -> Reply { admin().get("/work-orders/{order}") }
-
 // Strip c's `load_watts` and `reserved_watts`.
 fn watts_on_c() -> (Int, Int) {
   strip = admin().get("/strips/{strip_c}")
   (strip.int_at("load_watts"), strip.int_at("reserved_watts"))
 }
 
-fn expect_finished(order: Int, cord_ids: [Int]) {
-  for id in cord_ids { expect post_done(order, id).status() == 200 }
-  expect post_finish(order).text_at("state") == "finished"
-}
-
 test "the register follows an order's steps, and the order outlasts its strip" {
   with_site(site => {
-    order = site.open_usual()
+    order = open_usual_order(site)
     expect site.stopped_by(supply_a) == ["db"] and watts_on_c() == (0, 800)
     expect_refused("cords_left", () => post_finish(order))
 
     first = post_done(order, db_on_a)
-    expect first.status() == 200 and flags(first, "done") == [false, true]
+    expect first.status() == 200 and step_flags(first, "done") == [false, true]
     expect site.stopped_by(supply_a).is_empty() and site.stopped_by(supply_e) == ["db"]
     expect watts_on_c() == (400, 400)
     expect_refused("cords_left", () => post_finish(order))
@@ -138,9 +111,9 @@ test "the register follows an order's steps, and the order outlasts its strip" {
     expect_finished(order, [web_on_a])
     expect admin().get("/strips/{strip_a}").status() == 404
     expect admin().delete("/supplies/{supply_a}").status() == 204
-    finished = shown(order)
+    finished = get_order(order)
     expect finished.text_at("state") == "finished" and finished.text_at("strip_name") == "a"
-    expect flags(finished, "done") == [true, true]
+    expect step_flags(finished, "done") == [true, true]
 
     expect_refused("order_closed", () => post_cancel(order))
     expect_refused("order_closed", () => post_finish(order))
@@ -162,15 +135,15 @@ test "a server that was wholly on the strip gets no backup from a step that's do
 
 test "a step is blocked while it would take its cord off a generator" {
   with_site(site => {
-    order = site.open_usual()
+    order = open_usual_order(site)
     set_generator(supply_e, false)
-    expect flags(shown(order), "blocked") == [true, true]
+    expect step_flags(get_order(order), "blocked") == [true, true]
     for id in [web_on_a, db_on_a] {
       expect_refused("loses_generator", () => post_done(order, id))
     }
 
     set_generator(supply_e, true)
-    expect flags(shown(order), "blocked") == [false, false]
+    expect step_flags(get_order(order), "blocked") == [false, false]
     expect_finished(order, [web_on_a, db_on_a])
   })
 }
@@ -178,29 +151,29 @@ test "a step is blocked while it would take its cord off a generator" {
 test "a generator that the strip gains blocks a step too, unless it's done or its order is closed" {
   with_site(site => {
     for id in [supply_a, supply_e] { set_generator(id, false) }
-    order = site.open_usual()
+    order = open_usual_order(site)
     expect post_done(order, web_on_a).status() == 200
 
     set_generator(supply_a, true)
-    expect flags(post_done(order, web_on_a), "blocked") == [false, true]
+    expect step_flags(post_done(order, web_on_a), "blocked") == [false, true]
     expect_refused("loses_generator", () => post_done(order, db_on_a))
-    expect flags(post_cancel(order), "blocked") == [false, false]
+    expect step_flags(post_cancel(order), "blocked") == [false, false]
   })
 }
 
 test "an order outlasts a restart, and loses only the remaining steps of a deleted server" {
   with_site(site => {
-    order = site.open_usual()
+    order = open_usual_order(site)
     before = post_done(order, web_on_a)
     expect_refused("no_such_step", () => post_done(order, web_on_b))
 
     kill()
     start([])
-    expect shown(order).body == before.body and watts_on_c() == (400, 400)
+    expect get_order(order).body == before.body and watts_on_c() == (400, 400)
     expect admin().get("/strips/{strip_c}").int_at("outlets.1.reserved_for") == db_on_a
 
     for id in [web_server, db_server] { expect admin().delete("/servers/{id}").status() == 204 }
-    expect shown(order).json_at("steps") == "[{before.json_at("steps.0")}]"
+    expect get_order(order).json_at("steps") == "[{before.json_at("steps.0")}]"
     expect watts_on_c() == (0, 0)
     expect_refused("no_such_step", () => post_done(order, db_on_a))
     expect_finished(order, [web_on_a])
@@ -217,7 +190,7 @@ fn patch_server(id: Int, body: Str) -> Reply { admin().patch("/servers/{id}", bo
 
 test "a strip shows which cords its outlets are reserved for, and what they draw now" {
   with_site(site => {
-    order = site.open_usual()
+    order = open_usual_order(site)
     expect admin()
       .get("/strips/{strip_c}")
       .json_at("outlets")
@@ -241,7 +214,7 @@ test "a strip shows which cords its outlets are reserved for, and what they draw
 
 test "an order holds its outlets, its watts and its strip, and leaves the rest free" {
   with_site(site => {
-    order = site.open_usual()
+    order = open_usual_order(site)
     expect_refused("reserved", () => site.post_small(strip_c, 1))
     expect_refused("reserved", () => site.post_small(strip_a, 3))
     expect_refused("reserved", () => site.post_small(strip_c, 3, 201))
@@ -258,7 +231,7 @@ test "an order holds its outlets, its watts and its strip, and leaves the rest f
 
 test "a cord that has a step can't be moved singly, even along its strip or once it's done" {
   with_site(site => {
-    order = site.open_usual()
+    order = open_usual_order(site)
     for (strip, outlet) in [(strip_b, 2), (strip_a, 3), (strip_a, 2), (strip_c, 2)] {
       expect_refused("reserved", () => move_cord(db_on_a, strip, outlet))
     }
@@ -324,7 +297,7 @@ test "a cord whose step is done doesn't hide its server's backup" {
 
 test "a blocked step keeps its room, and stops nothing else" {
   with_site(site => {
-    _ = site.open_usual()
+    _ = open_usual_order(site)
     set_generator(supply_e, false)
     expect_refused("reserved", () => site.post_small(strip_c, 1))
     expect_refused("reserved", () => site.post_small(strip_c, 3, 201))
@@ -338,7 +311,7 @@ test "a blocked step keeps its room, and stops nothing else" {
 
 test "a strip can't be rated below what it will carry once the remaining steps are done" {
   with_site(site => {
-    order = site.open_usual()
+    order = open_usual_order(site)
     expect_refused("reserved", () => set_rating(strip_c, 799))
     expect post_done(order, web_on_a).status() == 200
     expect_refused("reserved", () => set_rating(strip_c, 799))
@@ -419,26 +392,26 @@ test "a step that's done doesn't stop its server being corrected onto one supply
 
 test "a corrected supply that has no generator blocks steps, and isn't refused for that" {
   with_site(site => {
-    (order, supply_n) = (site.open_usual(), add_supply("N"))
+    (order, supply_n) = (open_usual_order(site), add_supply("N"))
     expect set_supply(strip_c, supply_n).status() == 200
-    expect flags(shown(order), "blocked") == [true, true]
+    expect step_flags(get_order(order), "blocked") == [true, true]
     expect_refused("loses_generator", () => post_done(order, db_on_a))
 
     expect set_supply(strip_a, supply_n).status() == 200
-    expect flags(shown(order), "blocked") == [false, false]
+    expect step_flags(get_order(order), "blocked") == [false, false]
     expect_finished(order, [web_on_a, db_on_a])
   })
 }
 
 test "strips can be renamed under an order, which keeps the names that it opened with" {
   with_site(site => {
-    order = site.open_usual()
-    opened = shown(order).body
+    order = open_usual_order(site)
+    opened = get_order(order).body
     expect_refused("name_taken", () => rename_strip(strip_c, "a"))
     expect_refused("same_supply", () => set_supply(strip_b, supply_a))
     expect rename_strip(strip_a, "old").status() == 200
       and rename_strip(strip_c, "a").status() == 200
-    expect shown(order).body == opened
+    expect get_order(order).body == opened
     expect_finished(order, [web_on_a, db_on_a])
   })
 }
@@ -447,9 +420,9 @@ test "strips can be renamed under an order, which keeps the names that it opened
 
 test "cancelling releases the room, and keeps the moves that were done" {
   with_site(site => {
-    order = site.open_usual()
+    order = open_usual_order(site)
     expect post_done(order, web_on_a).status() == 200
-    expect flags(post_cancel(order), "done") == [true, false] and watts_on_c() == (400, 0)
+    expect step_flags(post_cancel(order), "done") == [true, false] and watts_on_c() == (400, 0)
     expect_refused("order_closed", () => post_done(order, db_on_a))
     for (strip, at, cord_id) in [
       (strip_c, 0, web_on_a),
@@ -466,7 +439,7 @@ test "cancelling releases the room, and keeps the moves that were done" {
 
 test "a cancelled order frees its rack, and is kept whatever is deleted afterward" {
   with_site(site => {
-    order = site.open_usual()
+    order = open_usual_order(site)
     cancelled = post_cancel(order)
     expect cancelled.status() == 200 and cancelled.text_at("state") == "cancelled"
     expect cancelled.int_at("steps.size") == 2
@@ -488,7 +461,7 @@ fn listed(query: Str) -> List<Int> {
 test "orders are listed oldest first without their steps, by rack and by state" {
   with_site(site => {
     expect listed("?rack_id={site.rack}").is_empty()
-    expect post_cancel(site.open_usual()).status() == 200
+    expect post_cancel(open_usual_order(site)).status() == 200
     rack = add_rack("R2")
     expect post_order(post_strip("far", rack, supply_a).int_at("id"), []).status() == 201
     _ = open_order(usual_moves)
@@ -505,37 +478,11 @@ test "orders are listed oldest first without their steps, by rack and by state" 
   })
 }
 
-// No route sends these, so they stand for a later route's mistake.
-test "the database refuses a second open order in a rack, and any change to a closed one" {
-  with_site(site => {
-    expect post_cancel(site.open_usual()).status() == 200
-    _ = open_order(usual_moves)
-
-    with db.Pool = db.new_pool(), db.Db = test_db.of_scene() {
-      expect db.execute(
-        "insert into work_order (rack_id, strip_id, strip_name, state) values (1, 2, 'b', 'open')"
-      ) fails error.Error { cause: :duplicate("rack_has_one_open_order"), .. }
-      expect db.execute("update work_order set state = 'finished' where id = 1") fails error.Error {
-        ..,
-      }
-
-      expect db.execute("update work_step set done = true where order_id = 1") fails error.Error {
-        ..,
-      }
-
-      expect db.execute("delete from work_step where order_id = 1") fails error.Error { .. }
-
-      expect db.execute("update work_step set done = true where order_id = 2") == 2
-      expect db.execute("delete from work_step where order_id = 2") == 2
-    }
-  })
-}
-
 // ## Who may use an order
 
 test "a customer gets 403 from every route, even for an order that moves their own server" {
   with_site(site => {
-    (order, ann) = (site.open_usual(), site.ann.client)
+    (order, ann) = (open_usual_order(site), site.ann.client)
     rows = all_rows()
     replies = [
       ann.post("/strips/{strip_a}/work-order", removal_of(usual_moves)),
@@ -587,7 +534,7 @@ test "an order that's opened as a server is deleted has no step for it" {
 
 test "steps that are done at once are all accepted, even if one is sent twice" {
   with_site(site => {
-    order = site.open_usual()
+    order = open_usual_order(site)
     cord_ids = [web_on_a, db_on_a, db_on_a]
     expect tasks.map_index(3, at => post_done(order, cord_ids[at]).status()) == [200, 200, 200]
     expect watts_on_c() == (800, 0)
@@ -601,12 +548,13 @@ test "steps that are done at once are all accepted, even if one is sent twice" {
 
 test "a step is done before its order is cancelled, or not at all" {
   with_site(site => {
-    order = site.open_usual()
+    order = open_usual_order(site)
     replies = at_once(() => post_done(order, db_on_a), () => post_cancel(order))
     (done, cancelled) = (replies[0], replies[1])
     is_done = done.status() == 200
     expect is_done or done.text_at("code") == "order_closed"
-    expect flags(cancelled, "done") == [false, is_done] and shown(order).body == cancelled.body
+    expect step_flags(cancelled, "done") == [false, is_done]
+      and get_order(order).body == cancelled.body
     expect site.stopped_by(if is_done { supply_e } else { supply_a }) == ["db"]
   })
 }

@@ -110,6 +110,8 @@ pub fn post_order(strip_id: Int, moves: [(Int, Int, Int)]) -> Reply {
   admin().post("/strips/{strip_id}/work-order", removal_of(moves))
 }
 
+pub fn get_order(order: Int) -> Reply { admin().get("/work-orders/{order}") }
+
 pub fn post_done(id: Int, cord_id: Int) -> Reply {
   admin().post("/work-orders/{id}/done", json.object().put("cord_id", cord_id).finish())
 }

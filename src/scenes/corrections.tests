@@ -2,14 +2,15 @@
 import json
 import server/scenarios { Reply }
 import server/test_db
+import ./helpers/orders { expect_finished, open_order, open_usual_order, step_flags }
 import ./helpers/requests {
-  add_rack, add_supply, admin, move_cord, names_in, patch_strip, post_strip, remove_strip,
-  rename_strip, set_rating, set_supply,
+  add_rack, add_supply, admin, get_order, move_cord, names_in, patch_strip, post_cancel, post_done,
+  post_strip, remove_strip, rename_strip, set_rating, set_supply,
 }
 import ./helpers/service { all_rows, at_once, expect_refused, refusals }
 import ./helpers/sites {
-  Site, db_on_a, strip_a, strip_b, supply_a, supply_b, supply_e, web_on_a, web_on_b, web_server,
-  with_site,
+  Site, db_on_a, strip_a, strip_b, strip_c, supply_a, supply_b, supply_e, web_on_a, web_on_b,
+  web_server, with_site,
 }
 
 with scenarios
@@ -206,6 +207,115 @@ test "two strips' supplies are swapped by way of a third, with every promise kep
     web = admin().get("/servers/{web_server}")
     expect [0, 1].map(at => web.int_at("cords.{at}.supply_id")) == [supply_b, supply_a]
     expect web.json_at("needs_two_supplies") == "true"
+  })
+}
+
+// ## Correcting a strip under an open order
+
+test "a strip can't be rated below what it will carry once the remaining steps are done" {
+  with_site(site => {
+    order = open_usual_order(site)
+    expect_refused("reserved", () => set_rating(strip_c, 799))
+    expect post_done(order, web_on_a).status() == 200
+    expect_refused("reserved", () => set_rating(strip_c, 799))
+    expect_refused("overload", () => set_rating(strip_c, 399))
+
+    expect set_rating(strip_c, 800).status() == 200 and set_rating(strip_a, 400).status() == 200
+    expect_finished(order, [db_on_a])
+  })
+}
+
+test "a corrected supply can't make a remaining step break a promise, or go to a backup" {
+  is_promised = each(true, false)
+  with_site(site => {
+    site.add_server("web", [(strip_a, 1), (strip_b, 1)], is_promised)
+    order = open_order([(web_on_a, strip_c, 1)])
+    expect_refused("reserved", () => set_supply(strip_c, supply_b))
+    expect_refused("reserved", () => set_supply(strip_b, supply_e))
+
+    expect post_cancel(order).status() == 200
+    expect set_supply(strip_c, supply_b).status() == 200
+  })
+}
+
+// The order's id is one that no rack, strip, server or cord has.
+fn Site.open_ninth_order(self) -> Int {
+  @add_server("web", [(strip_a, 1), (strip_b, 1)])
+  for _ in 0..8 {
+    expect post_cancel(open_order([(web_on_a, strip_c, 1)])).status() == 200
+  }
+
+  open_order([(web_on_a, strip_c, 1)])
+}
+
+const advice_to_cancel: Str = "Work order 9 could no longer be finished. If the correction is "
+  + "true, move no more of that order's cords, cancel the order, and send the correction again."
+
+test "a supply that an order keeps out names the order, and is accepted once that's cancelled" {
+  with_site(site => {
+    (order, rows) = (site.open_ninth_order(), all_rows())
+    refused = set_supply(strip_c, supply_b)
+    expect refused.text_at("code") == "reserved" and refused.text_at("error") == advice_to_cancel
+    expect all_rows() == rows
+
+    expect post_cancel(order).status() == 200 and set_supply(strip_c, supply_b).status() == 200
+    expect admin().get("/strips/{strip_a}/proposal").json_at("unplaced.0.strips")
+      == `[{"strip_id":2,"reason":"loses_backup"},{"strip_id":3,"reason":"loses_backup"}]`
+  })
+}
+
+test "a rating that an order keeps out gets the same advice" {
+  with_site(site => {
+    _ = site.open_ninth_order()
+    refused = set_rating(strip_c, 399)
+    expect refused.text_at("code") == "reserved" and refused.text_at("error") == advice_to_cancel
+    expect set_rating(strip_c, 400).status() == 200
+  })
+}
+
+test "a new supply for the order's own strip can't turn its old one into a backup" {
+  with_site(site => {
+    expect set_supply(strip_b, supply_a).status() == 200
+    site.add_server("web", [(strip_a, 1), (strip_b, 1)])
+    order = open_order([(web_on_a, strip_b, 2)])
+    expect_refused("reserved", () => set_supply(strip_a, supply_e))
+    expect_finished(order, [web_on_a])
+  })
+}
+
+test "a step that's done doesn't stop its server being corrected onto one supply" {
+  with_site(site => {
+    site.add_server("web", [(strip_a, 1), (strip_b, 1)])
+    order = open_order([(web_on_a, strip_c, 1)])
+    expect post_done(order, web_on_a).status() == 200
+    expect set_supply(strip_c, supply_b).status() == 200 and site.stopped_by(supply_b) == ["web"]
+    expect_finished(order, [])
+  })
+}
+
+test "a corrected supply that has no generator blocks steps, and isn't refused for that" {
+  with_site(site => {
+    (order, supply_n) = (open_usual_order(site), add_supply("N"))
+    expect set_supply(strip_c, supply_n).status() == 200
+    expect step_flags(get_order(order), "blocked") == [true, true]
+    expect_refused("loses_generator", () => post_done(order, db_on_a))
+
+    expect set_supply(strip_a, supply_n).status() == 200
+    expect step_flags(get_order(order), "blocked") == [false, false]
+    expect_finished(order, [web_on_a, db_on_a])
+  })
+}
+
+test "strips can be renamed under an order, which keeps the names that it opened with" {
+  with_site(site => {
+    order = open_usual_order(site)
+    opened = get_order(order).body
+    expect_refused("name_taken", () => rename_strip(strip_c, "a"))
+    expect_refused("same_supply", () => set_supply(strip_b, supply_a))
+    expect rename_strip(strip_a, "old").status() == 200
+      and rename_strip(strip_c, "a").status() == 200
+    expect get_order(order).body == opened
+    expect_finished(order, [web_on_a, db_on_a])
   })
 }
 

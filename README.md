@@ -170,7 +170,7 @@ The proofs cover the code that decides, and the order in which the routes call i
 - Which servers an outage or a blackout would stop, since SQL works that out. It's tried for every way to share up to four cords among three supplies, with every choice of generators, for three customers and a technician, through every page.
 - That a customer learns nothing else of another's servers. Every route has to send them the same bytes whether or not another's server exists, and whatever its name, watts and wiring. Gaps in ids are the exception (see NOTES.md).
 - Loading and saving racks, and that a valid new server is accepted, against a plain model. Turning a reason into the reply's `code` and words is only tested too.
-- Loading and saving orders, dropping a deleted server's steps, and what replies show of steps and reservations, by examples and against the same model. So is that an older rule's refusal comes before `reserved`.
+- Loading and saving orders, dropping a deleted server's steps, and what replies show of steps and reservations, by examples and against the same model. So is that any other refusal comes before `reserved`.
 - Which names count as taken, that saving a correction writes just that strip's row, the order of its refusals apart from `same_supply` and `overload`, and that outages, blackouts, cords and proposals follow it. Those are tried by examples, and most against the model too.
 - How many cords a proposal places when `is_best` is false, how often that happens, and that it prefers a cord's own supply. The search is tried on large racks that are known to fit. It gives up after about a second, and can miss a fit even if every strip has a tenth of its watts to spare.
 - That an account has one token that works, and that nothing is saved under one that has been replaced. The compiler does see that every write goes through that check.

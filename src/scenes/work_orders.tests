@@ -254,7 +254,7 @@ fn Site.send_bad_changes(self) -> List<(Int, Text)> {
   ].map(reply => (reply.status(), reply.body))
 }
 
-test "a change that an older rule refuses too gets the reply that it would get with no order" {
+test "a change that would be refused with no order open gets that same reply, and not `reserved`" {
   with_site(site => {
     site.add_server("web", [(strip_a, 1), (strip_a, 2)])
     site.add_server("db", [(strip_b, 1)])

@@ -104,9 +104,9 @@ fn Model.expect_verdict(
   is_allowed: Bool = true,
   has_step: Bool = false,
 ) -> Bool {
-  keeps_older_rules = is_allowed and after.keeps_rules()
-  is_accepted = keeps_older_rules and after.leaves_room() and not has_step
-  expect reply.contains(`"reserved"`) == (keeps_older_rules and not is_accepted)
+  is_fine_without_order = is_allowed and after.keeps_rules()
+  is_accepted = is_fine_without_order and after.leaves_room() and not has_step
+  expect reply.contains(`"reserved"`) == (is_fine_without_order and not is_accepted)
   expect if is_accepted { reply.status() is 200 | 201 | 204 } else { reply.status() == 409 }
   if is_accepted { @records = after }
   is_accepted

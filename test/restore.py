@@ -1,11 +1,11 @@
 #!/usr/bin/env python3
-# Backs up and restores the built server's database, by running the commands that README.md shows.
+# Backs up and restores the built service's database, by running the commands that README.md shows.
 import os
 import re
 import subprocess
 from pathlib import Path
 
-from service import PORTS, add, add_server, add_strip, call, start, stop
+from service import add, add_server, add_strip, call, start, stop
 
 README = (Path(__file__).resolve().parent.parent / "README.md").read_text()
 
@@ -61,8 +61,8 @@ def add_accounts_with_every_history():
     ]
 
 
-def main(servers):
-    start(PORTS[0], servers)
+def main():
+    start()
     tom, ann = add("/accounts", name="tom", role="technician"), add("/accounts", name="ann", role="customer")
     histories = [(tom, 1, 1), (ann, 1, 0)] + add_accounts_with_every_history()
     order, last_cord = open_half_done_order(ann)
@@ -76,11 +76,11 @@ def main(servers):
 
     # The second time, it's restored to an empty database, and has to end the first time's token too.
     for is_lost in (False, True):
-        stop(servers)
+        stop()
         if is_lost:
             psql("drop schema public cascade; create schema public")
         assert follow_readme("Restoring") and register() == backed_up
-        start(PORTS[0], servers)
+        start()
         expect_ended(tokens)
 
         call("PATCH", "/servers/1", {"watts": 9001}, statuses=(409,))  # by one of the database's rules
@@ -89,22 +89,21 @@ def main(servers):
 
         tokens.append(make_token(tom))
         call("POST", "/racks", {"name": "R2"}, token=tokens[-1])
-        stop(servers)
-        start(PORTS[0], servers)
+        stop()
+        start()
         call("POST", "/racks", {"name": "R3"}, token=tokens[-1])
 
     # A backup that was cut short restores nothing, and so no token.
-    stop(servers)
+    stop()
     latest, whole = register(), Path("register.dump").read_bytes()
     for size in (0, len(whole) // 2, len(whole) - 100):
         Path("register.dump").write_bytes(whole[:size])
         assert not follow_readme("Restoring") and register() == latest
-    start(PORTS[0], servers)
+    start()
     expect_ended(tokens[:-1])
 
 
-running = []
 try:
-    main(running)
+    main()
 finally:
-    stop(running)
+    stop()

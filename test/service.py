@@ -1,4 +1,4 @@
-# Starts the built server and calls it, for the scripts in this folder.
+# Starts the built service and calls it, for the scripts in this folder.
 import http.client
 import json
 import os
@@ -9,24 +9,28 @@ import time
 PORTS = [int(os.environ["PORT"]), int(os.environ["PORT"]) + 1]
 TOKEN = "the-admin-token-for-this-script"
 
+processes = []
 
-def start(port, servers):
+
+def start(copy=0):
+    port = PORTS[copy]
     env = {**os.environ, "ADMIN_TOKEN": TOKEN, "PORT": str(port)}
-    with open(f"server-{port}.log", "w") as log:
-        server = subprocess.Popen([os.environ["PROGRAM"]], env=env, stdout=log, stderr=log)
-    servers.append(server)
-    while server.poll() is None:
+    with open(f"service-{port}.log", "w") as log:
+        process = subprocess.Popen([os.environ["PROGRAM"]], env=env, stdout=log, stderr=log)
+    processes.append(process)
+    while process.poll() is None:
         try:
             return socket.create_connection(("127.0.0.1", port)).close()
         except ConnectionRefusedError:
             time.sleep(0.05)
-    raise AssertionError("the server didn't start")
+    raise AssertionError("the service didn't start")
 
 
-def stop(servers):
-    for server in servers:
-        server.kill()
-        server.wait()
+def stop():
+    while processes:
+        process = processes.pop()
+        process.kill()
+        process.wait()
 
 
 def call(method, path, body=None, copy=0, statuses=(200, 201), token=TOKEN):

@@ -5,7 +5,7 @@ import ./helpers/service { with_service }
 
 with scenarios
 
-test "the server agrees with a plain model of the rules" {
+test "the service agrees with a plain model of the rules" {
   set_time_limit(5m)
   seed = each(0..12)
   with_service(() => {
@@ -17,7 +17,7 @@ test "the server agrees with a plain model of the rules" {
   })
 }
 
-test "the server agrees with the model while work orders come and go" {
+test "the service agrees with the model while work orders come and go" {
   set_time_limit(5m)
   seed = each(0..12)
   with_service(() => {
@@ -30,7 +30,7 @@ test "the server agrees with the model while work orders come and go" {
   })
 }
 
-test "the server agrees with the model while strips are corrected, with work orders or without" {
+test "the service agrees with the model while strips are corrected, with work orders or without" {
   set_time_limit(5m)
   (seed, has_orders) = (each(0..6), each(true, false))
   with_service(() => {

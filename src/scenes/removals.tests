@@ -209,7 +209,7 @@ test "a strip isn't removed while another removal is moving a cord to it" {
 // ## Crashes and lost replies
 
 // This runs many times, with a different fault each time.
-test "a removal is all or nothing if the server crashes or a reply is lost, and can be retried" {
+test "a removal is all or nothing if the service crashes or a reply is lost, and can be retried" {
   set_time_limit(5m)
   with_service(() => {
     site = add_mixed_site()

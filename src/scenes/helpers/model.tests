@@ -1,5 +1,5 @@
 // A plain model of one rack, written from SPEC.md and NOTES.md, that sends each change to the
-// server too. A change has to be accepted exactly when the rules would still hold after it.
+// service too. A change has to be accepted exactly when the rules would still hold after it.
 import json
 import random
 import server/scenarios { Reply }

@@ -1,5 +1,5 @@
 #!/usr/bin/env python3
-# Runs two copies of the built server on one database. It retires a strip from the largest rack
+# Runs two copies of the built service on one database. It retires a strip from the largest rack
 # that the limits allow, without backups and with them, and then has technicians retire strips
 # through both copies at once. They also correct strips and carry out a work order in the largest rack.
 import random
@@ -7,7 +7,7 @@ import re
 import time
 from concurrent.futures import ThreadPoolExecutor
 
-from service import PORTS, add, add_server, add_strip, call, start, stop
+from service import add, add_server, add_strip, call, start, stop
 
 
 def timed(what, action):
@@ -185,10 +185,9 @@ def retire_at_once(customer, supplies):
 
 
 def main():
-    servers = []
     try:
-        for port in PORTS:
-            start(port, servers)
+        start(copy=0)
+        start(copy=1)
         customer = add("/accounts", name="ann", role="customer")
         supplies = [add("/supplies", name=name, has_generator=True) for name in "ABC"]
         retire_from_largest_rack(customer, supplies)
@@ -197,7 +196,7 @@ def main():
         work_through_largest_order(add("/accounts", name="bo", role="customer"), supplies)
         correct_in_largest_rack(add("/accounts", name="cy", role="customer"), supplies)
     finally:
-        stop(servers)
+        stop()
 
 
 main()

@@ -4,14 +4,14 @@ import random
 import sql
 import tasks
 import server/db { Schema }
-import server/scenarios { Reply, TestClient, anonymous, set_peer, start, wait }
+import server/scenarios { Reply, TestClient, anonymous, run_command, set_peer, start, wait }
 import server/test_db
 import /src/access { Role }
 import /src/database
 import /src/main
 import ./helpers/requests {
   Account, add_account, add_rack, add_supply, admin, admin_token, post_done, post_order,
-  post_server, post_strip, with_token,
+  post_server, post_strip, server_body, with_token,
 }
 import ./helpers/service { all_rows, at_once, with_service }
 import ./helpers/sites { Site, add_mixed_site, supply_a }
@@ -47,6 +47,13 @@ test "only account 1 adds a technician, or makes another technician's token" {
   })
 }
 
+test "a new technician with no name gets 400, even from one who may not add technicians" {
+  with_service(() => {
+    tom = add_account("tom", "technician").client
+    expect tom.post("/accounts", `{"name":"","role":"technician"}`).status() == 400
+  })
+}
+
 test "any technician adds customers, makes their tokens and replaces their own" {
   with_service(() => {
     tom = add_account("tom", "technician")
@@ -77,6 +84,14 @@ test "each account has one token that works, whoever has tried to replace it" {
 }
 
 // ## The admin's token
+
+test "the service doesn't start without an ADMIN_TOKEN of 16 bytes" {
+  setting = each("", "ADMIN_TOKEN={"x".repeat(15)}")
+  test_db.run(main.main, database.Migrations.steps, autostart: false, () => {
+    ended = run_command(setting)
+    expect ended.exit_code == 2 and ended.stderr.contains("ADMIN_TOKEN")
+  })
+}
 
 test "the admin's token is a setting, so the admin can't be given another" {
   with_service(() => {
@@ -187,11 +202,7 @@ test "a write that has begun is saved before its token is replaced, and not afte
   with_service(() => {
     (site, tom) = (add_mixed_site(), add_account("tom", "technician"))
     strip = site.add_strip("wide", supply_a, rated_watts: 1000)
-    cords = List.filled_by(8, at => "\{\"plug\":\"c14\",\"strip_id\":{strip},\"outlet\":{at + 1}}")
-    body = """
-      \{"name":"web","customer_id":{site.ann.id},"rack_id":{site.rack},"watts":100,
-      "needs_two_supplies":false,"cords":[{cords.join(",")}]}
-      """
+    body = server_body("web", site.ann.id, site.rack, List.filled_by(8, at => (strip, at + 1)))
 
     set_peer("sql", :slow(50ms))
     (added, _) = replace_token_during(tom, () => tom.client.post("/servers", body))

@@ -1,8 +1,8 @@
 // Scenes in which a technician moves a single cord.
 import server/scenarios
 import ./helpers/requests { admin, move_cord }
-import ./helpers/service { with_service }
-import ./helpers/sites { add_mixed_site, strip_a1, strip_a2, strip_b1 }
+import ./helpers/service { expect_error, with_service }
+import ./helpers/sites { add_mixed_site, db_on_a, strip_a1, strip_a2, strip_b, strip_b1, with_site }
 
 with scenarios
 
@@ -29,5 +29,13 @@ test "a cord moves with its load, unless that would break a rule" {
 
     expect move_cord(3, strip_b1, 2).text_at("code") == "loses_generator"
     expect move_cord(3, strip_b1, 2, may_lose_generator: true).status() == 200
+  })
+}
+
+test "a refused move says why" {
+  with_site(ratings: [3000; 3], site => {
+    site.wire_as_usual()
+    taken = "The cord can't go there: the outlet holds another cord."
+    expect_error(move_cord(db_on_a, strip_b, 1), 409, taken, code: "outlet_taken")
   })
 }

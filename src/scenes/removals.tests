@@ -2,12 +2,14 @@
 import server/scenarios
 import server/test_db
 import ./helpers/requests {
-  accept_proposal, add_supply, admin, move_cord, post_strip, removal_of, remove_strip,
+  accept_proposal, add_supply, admin, move_cord, post_order, post_strip, removal_of, remove_strip,
 }
-import ./helpers/service { all_rows, at_once, expect_one_accepted, expect_refused, with_service }
+import ./helpers/service {
+  all_rows, at_once, expect_error, expect_one_accepted, expect_refused, with_service,
+}
 import ./helpers/sites {
-  add_mixed_site, strip_a, strip_a1, strip_a2, strip_b, strip_b1, strip_c, supply_a, supply_b,
-  with_site,
+  add_mixed_site, db_on_a, db_server, strip_a, strip_a1, strip_a2, strip_b, strip_b1, strip_c,
+  supply_a, supply_b, web_on_a, with_site,
 }
 
 with scenarios
@@ -73,6 +75,37 @@ test "a proposal that the rack has outgrown is refused" {
     _ = admin().delete("/servers/{late}")
     _ = site.post_server("heavy", [(strip_a2, 3)], watts: 901)
     expect accept_proposal(strip_a1, proposal).text_at("code") == "overload"
+  })
+}
+
+test "a refused removal names the cord of its first bad move, or counts those that are left" {
+  with_site(ratings: [3000; 3], site => {
+    site.wire_as_usual()
+    moves = [(db_on_a, strip_b, 1), (web_on_a, strip_c, 1)]
+    for reply in [remove_strip(strip_a, moves), post_order(strip_a, moves)] {
+      expect_error(
+        reply,
+        409,
+        "Cord 3 can't go there: the outlet holds another cord.",
+        code: "outlet_taken",
+      )
+    }
+
+    left = "Every cord has to be placed, and 2 would be left on the strip."
+    expect_error(remove_strip(strip_a, []), 409, left, code: "cords_left")
+  })
+}
+
+test "a removal can move a cord along its strip and then off it, though an order can't" {
+  with_site(ratings: [3000; 3], site => {
+    site.wire_as_usual()
+    moves = [(db_on_a, strip_a, 3), (db_on_a, strip_c, 2), (web_on_a, strip_c, 1)]
+    expect_error(post_order(strip_a, moves), 400, "moves: can't name a cord twice")
+
+    removed = remove_strip(strip_a, moves)
+    expect removed.status() == 200 and removed.body == removal_of(moves)
+    expect admin().get("/strips/{strip_c}").int_at("outlets.1.server_id") == db_server
+    expect admin().get("/strips/{strip_a}").status() == 404
   })
 }
 

@@ -1,8 +1,13 @@
 // Scenes in which servers are added, changed, deleted and shown.
 import server/scenarios
-import ./helpers/requests { add_account, add_rack, admin, post_server, post_strip }
-import ./helpers/service { at_once, refusals, with_service }
-import ./helpers/sites { add_mixed_site, strip_a1, strip_a2, strip_b1, supply_a, supply_b }
+import ./helpers/requests {
+  add_account, add_rack, admin, patch_server, post_server, post_strip, server_body,
+}
+import ./helpers/service { at_once, expect_error, expect_refused, refusals, with_service }
+import ./helpers/sites {
+  add_mixed_site, db_server, strip_a, strip_a1, strip_a2, strip_b1, strip_c, supply_a, supply_b,
+  with_site,
+}
 
 with scenarios
 
@@ -76,6 +81,54 @@ test "two supplies can be promised only to a server that has them" {
     for (id, status) in [(one_cord, 409), (one_supply, 409), (two_supplies, 200)] {
       expect admin().patch("/servers/{id}", `{"needs_two_supplies":true}`).status() == status
     }
+  })
+}
+
+test "a new server's refusal is for its promise, customer, rack, name or cords, in that order" {
+  with_site(ratings: [3000; 3], site => {
+    site.wire_as_usual()
+    (ann, tom, cords) = (site.ann.id, add_account("tom", "technician").id, [(strip_a, 1)])
+    promised = post_server("web", 999, 999, cords, 400, needs_two_supplies: true)
+    expect promised.status() == 400 and promised.text_at("field") == "cords"
+    expect_error(post_server("web", 999, 999, cords, 400), 400, "customer_id: wasn't found")
+    expect_error(post_server("web", tom, site.rack, cords, 400), 400, "customer_id: wasn't found")
+    expect_error(post_server("web", ann, 999, cords, 400), 400, "rack_id: wasn't found")
+    expect_refused("name_taken", () => site.post_server("web", cords, 400))
+
+    taken = "cords[0]: The cord can't go there: the outlet holds another cord."
+    expect_error(site.post_server("x", cords, 400), 409, taken, code: "outlet_taken")
+  })
+}
+
+test "a refused change to a server's watts, promise or name has no code" {
+  with_site(ratings: [3000; 3], site => {
+    site.wire_as_usual()
+    for (body, message) in [
+      (`{"watts":2601}`, "A strip would be beyond its rated watts."),
+      (
+        `{"needs_two_supplies":true}`,
+        "A promise of two supplies takes two cords, each on its own supply.",
+      ),
+      (`{"name":"web"}`, "it already exists"),
+    ] {
+      expect_error(patch_server(db_server, body), 409, message)
+    }
+  })
+}
+
+test "an idempotency key adds one server, even once that has been deleted" {
+  with_site(ratings: [3000; 3], site => {
+    site.wire_as_usual()
+    client = admin().with_header("idempotency-key", "k")
+    body = server_body("k", site.ann.id, site.rack, [(strip_c, 5)], 400)
+    first = client.post("/servers", body)
+    again = client.post("/servers", body)
+    expect first.status() == 201 and again.status() == 201 and again.body == first.body
+
+    other = server_body("other", site.ann.id, site.rack, [(strip_c, 6)], 400)
+    expect_refused("key_reused", () => client.post("/servers", other))
+    expect admin().delete("/servers/{first.int_at("id")}").status() == 204
+    expect_refused("already_done", () => client.post("/servers", body))
   })
 }
 

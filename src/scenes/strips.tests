@@ -1,7 +1,8 @@
 // Scenes in which a technician adds racks and strips, and looks at them.
 import server/scenarios
-import ./helpers/requests { add_rack, add_supply, admin, post_strip }
-import ./helpers/service { with_service }
+import ./helpers/requests { add_rack, add_supply, admin, patch_strip, post_strip }
+import ./helpers/service { expect_error, with_service }
+import ./helpers/sites { strip_b, supply_a, with_site }
 
 with scenarios
 
@@ -45,5 +46,22 @@ test "a strip needs a rack with room, a supply, a rating, outlets and a name of 
     for n in 0..32 { expect post_strip("s{n}", rack, supply).status() == 201 }
     expect post_strip("s0", rack, supply).text_at("code") == "name_taken"
     expect post_strip("s32", rack, supply).text_at("error") == "A rack holds at most 32 strips."
+  })
+}
+
+test "an unknown rack comes before an unknown supply, and both before a name that's taken" {
+  with_site(ratings: [3000; 3], site => {
+    site.wire_as_usual()
+    expect_error(post_strip("a", 999, 999), 400, "rack_id: wasn't found")
+    no_supply = post_strip("a", site.rack, 999)
+    expect_error(no_supply, 400, "supply_id: wasn't found")
+    corrected = patch_strip(strip_b, `{"name":"a","supply_id":999}`)
+    expect corrected.status() == 400 and corrected.body == no_supply.body
+  })
+}
+
+test "names that differ only in case or in a space aren't the same" {
+  with_site(ratings: [3000; 3], site => {
+    for name in ["A", "a "] { expect post_strip(name, site.rack, supply_a).status() == 201 }
   })
 }

@@ -1,8 +1,8 @@
 // Scenes in which a technician adds, changes and deletes supplies.
 import server/scenarios
 import ./helpers/requests { add_account, add_supply, admin }
-import ./helpers/service { with_service }
-import ./helpers/sites { add_mixed_site, supply_b }
+import ./helpers/service { expect_error, with_service }
+import ./helpers/sites { add_mixed_site, supply_a, supply_b, with_site }
 
 with scenarios
 
@@ -29,5 +29,11 @@ test "a supply can gain a generator, and can be deleted only while it feeds no s
     spare = add_supply("C")
     expect admin().delete("/supplies/{spare}").status() == 204
     expect admin().delete("/supplies/{spare}").status() == 404
+  })
+}
+
+test "a supply can't be renamed to another's name, and that refusal has no code" {
+  with_site(_ => {
+    expect_error(admin().patch("/supplies/{supply_a}", `{"name":"B"}`), 409, "it already exists")
   })
 }

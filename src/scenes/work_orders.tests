@@ -4,10 +4,12 @@ import server/scenarios { Reply, kill, start }
 import server/test_db
 import ./helpers/orders { expect_finished, open_order, open_usual_order, step_flags, usual_moves }
 import ./helpers/requests {
-  add_rack, admin, get_order, move_cord, post_cancel, post_done, post_finish, post_order,
-  post_strip, removal_of, remove_strip, set_rating, set_supply,
+  add_rack, admin, get_order, move_cord, patch_server, post_cancel, post_done, post_finish,
+  post_order, post_strip, removal_of, remove_strip, set_rating, set_supply,
 }
-import ./helpers/service { all_rows, at_once, expect_one_accepted, expect_refused, refusals }
+import ./helpers/service {
+  all_rows, at_once, expect_error, expect_one_accepted, expect_refused, refusals,
+}
 import ./helpers/sites {
   Site, db_on_a, db_server, strip_a, strip_b, strip_c, supply_a, supply_b, supply_e, web_on_a,
   web_on_b, web_server, with_site,
@@ -186,8 +188,6 @@ fn Site.post_small(self, strip_id: Int, outlet: Int, watts: Int = 200) -> Reply 
   @post_server("small {strip_id} {outlet}", [(strip_id, outlet)], watts)
 }
 
-fn patch_server(id: Int, body: Str) -> Reply { admin().patch("/servers/{id}", body) }
-
 test "a strip shows which cords its outlets are reserved for, and what they draw now" {
   with_site(site => {
     order = open_usual_order(site)
@@ -304,6 +304,26 @@ test "a blocked step keeps its room, and stops nothing else" {
     expect site.post_small(strip_c, 3).status() == 201
     expect patch_server(db_server, `{"watts":300}`).status() == 200
     expect move_cord(web_on_b, strip_b, 2).status() == 200
+  })
+}
+
+test "each of an order's own refusals says why" {
+  with_site(ratings: [3000; 3], site => {
+    order = open_usual_order(site)
+    no_room = "The rack's open work order could no longer be finished."
+    expect_error(site.post_server("new", [(strip_c, 1)], 400), 409, no_room, code: "reserved")
+    has_step = "That cord has a step in an open work order."
+    expect_error(move_cord(db_on_a, strip_b, 2), 409, has_step, code: "reserved")
+    proposal = admin().get("/strips/{strip_b}/proposal?onto=999")
+    expect_error(proposal, 409, "Work order 1 is open in that rack.", code: "order_open")
+
+    expect post_cancel(order).status() == 200
+    expect_error(
+      post_finish(order),
+      409,
+      "That work order has been cancelled.",
+      code: "order_closed",
+    )
   })
 }
 

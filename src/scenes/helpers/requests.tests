@@ -61,6 +61,24 @@ pub fn set_supply(id: Int, supply_id: Int) -> Reply {
 }
 
 // Each cord is a strip's id and an outlet.
+pub fn server_body(
+  name: Str,
+  customer_id: Int,
+  rack_id: Int,
+  cords: [(Int, Int)],
+  watts: Int = 100,
+  needs_two_supplies: Bool = false,
+  plug: Str = "c14",
+) -> Text {
+  sent = cords.map(
+    ((strip, outlet)) => "\{\"plug\":\"{plug}\",\"strip_id\":{strip},\"outlet\":{outlet}}"
+  )
+  """
+    \{"name":"{name}","customer_id":{customer_id},"rack_id":{rack_id},"watts":{watts},
+    "needs_two_supplies":{needs_two_supplies},"cords":[{sent.join(",")}]}
+    """
+}
+
 pub fn post_server(
   name: Str,
   customer_id: Int,
@@ -70,17 +88,11 @@ pub fn post_server(
   needs_two_supplies: Bool = false,
   plug: Str = "c14",
 ) -> Reply {
-  sent = cords.map(
-    ((strip, outlet)) => "\{\"plug\":\"{plug}\",\"strip_id\":{strip},\"outlet\":{outlet}}"
-  )
-  admin().post(
-    "/servers",
-    """
-      \{"name":"{name}","customer_id":{customer_id},"rack_id":{rack_id},"watts":{watts},
-      "needs_two_supplies":{needs_two_supplies},"cords":[{sent.join(",")}]}
-      """,
-  )
+  body = server_body(name, customer_id, rack_id, cords, watts, needs_two_supplies, plug)
+  admin().post("/servers", body)
 }
+
+pub fn patch_server(id: Int, body: Str) -> Reply { admin().patch("/servers/{id}", body) }
 
 pub fn names_in(page: Reply) -> List<Text> {
   List.filled_by(page.int_at("items.size"), at => page.text_at("items.{at}.name"))

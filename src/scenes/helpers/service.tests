@@ -33,6 +33,13 @@ pub fn expect_refused(code: Str, request: fn() -> Reply) {
   expect all_rows() == rows
 }
 
+// `message` is the whole `error`. Without a `code`, the reply mustn't have one.
+pub fn expect_error(reply: Reply, status: Int, message: Str, code: Str? = none) {
+  expect reply.status() == status and reply.text_at("error") == message
+  sent = if reply.contains(`"code":`) { reply.text_at("code") } else { none }
+  expect sent == code
+}
+
 // Sends two requests together, and returns their replies in the order given. The test runs once
 // with a fast database. It runs again with a slow one, so that the two transactions overlap, for
 // each of several head starts.

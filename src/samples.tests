@@ -1,5 +1,5 @@
 // Short ways for tests to write a rack's strips and cords.
-import ./wiring { Cord, Plug, Strip, Watts }
+import ./wiring { Cord, Plug, Rack, Strip, Watts }
 
 pub fn strip(
   supply_id: Int,
@@ -19,4 +19,12 @@ pub fn cord(
   needs_two_supplies: Bool = false,
 ) -> Cord {
   Cord { server_id, needs_two_supplies, watts, plug, strip_id, outlet }
+}
+
+// Strips 1 and 2 are on supply 10, and strip 3 is on supply 20, which has a generator.
+pub fn empty_rack() -> Rack {
+  Rack {
+    strips: Map.of_pairs([(1, strip(10)), (2, strip(10)), (3, strip(20, has_generator: true))]),
+    cords: Map(),
+  }
 }

@@ -8,11 +8,12 @@ import server/http { Created, Staff }
 import server/row_ids { Id }
 import server/verbs { Verbs }
 import ./access { Strips, Supply, User, Writer }
+import ./corrections { Correction }
 import ./inputs { Name, Paging }
 import ./plans { Plan }
 import ./stored_orders
 import ./stored_racks
-import ./wiring { Correction, Plug, Rack, Watts }
+import ./wiring { Plug, Watts }
 
 pub fn add_routes(edit router: http.Router<User>) {
   router.read("GET /strips", list_strips)
@@ -144,16 +145,6 @@ fn check_name_is_free(staff: Staff<User>, edit tx: Tx, rack_id: Int, id: Int, na
   if other is not none { fail name_taken() }
 }
 
-// If the correction is true, the order's steps were judged on a wrong record, and may do harm.
-fn kept_out_by(order_id: Int) -> error.Error {
-  advice: error.Sentence =
-    "move no more of that order's cords, cancel the order, and send the correction again"
-  error.conflict(
-    "Work order {order_id} could no longer be finished. If the correction is true, {advice}.",
-    code: "reserved",
-  )
-}
-
 data EditableStrip is Row { id: Int, details: Details }
 
 fn save_details(writer: Writer, edit tx: Tx, id: Int, was: Details, details: Details) {
@@ -164,7 +155,7 @@ fn save_details(writer: Writer, edit tx: Tx, id: Int, was: Details, details: Det
 fn correct_strip(writer: Writer, edit tx: Tx, id: Int, patch: http.Patch<Details>) -> StripRow {
   // It's judged on this strip's rack as it's loaded for the change, with its new supply's
   // generator.
-  claim before Rack.correct(judged, strip_id, correction) {
+  claim before corrections.correct(judged, strip_id, correction) {
     strip_id == id
       and (any stored_racks.rack_of_strip(strip_id: asked) returned rack_id {
         asked == id and stored_racks.was_loaded(rack_id, judged)
@@ -176,13 +167,13 @@ fn correct_strip(writer: Writer, edit tx: Tx, id: Int, patch: http.Patch<Details
 
   // An open order is asked about the rack that the correction leaves.
   claim before Plan.check_change(_, changed) {
-    last Rack.correct(left, _, _) returned _ and identical(left, changed)
+    last corrections.correct(left, _, _) returned _ and identical(left, changed)
   }
 
   // It's saved only once its name, its supply and its rating have all been accepted.
   claim before save_details(id: saved_id, details: saved) {
     saved_id == id
-      and (any Rack.correct(_, _, accepted) returned _ {
+      and (any corrections.correct(_, _, accepted) returned _ {
         (accepted.supply_id, accepted.rated_watts) == (saved.supply_id, saved.rated_watts)
       })
       and any stored_racks.rack_of_strip(strip_id: _) returned rack_id {
@@ -205,9 +196,9 @@ fn correct_strip(writer: Writer, edit tx: Tx, id: Int, patch: http.Patch<Details
   }
 
   check_name_is_free(staff, edit tx, rack_id, id, details.name)
-  rack.correct(id, correction) catch e { fail e.as_error() }
+  corrections.correct(edit rack, id, correction) catch e { fail e.as_error() }
   if stored_orders.open_plan(staff, edit tx, rack_id) is some(plan) {
-    plan.check_change(rack) catch _ { fail kept_out_by(plan.order_id) }
+    plan.check_change(rack) catch _ { fail corrections.kept_out_by(plan.order_id) }
   }
 
   save_details(writer, edit tx, id, was, details)

@@ -1,6 +1,6 @@
-// One rack's strips and cords, and the rules for placing a cord or correcting a strip. A cord only
+// One rack's strips and cords, and the rules for plugging a cord in or moving it. A cord only
 // reaches the strips of its server's rack, so each rule can be decided from that rack alone.
-import error { Sentence }
+import error
 import json { Json }
 import maps
 import sql { Row }
@@ -71,7 +71,7 @@ spec fn is_within_ratings(rack: Rack) -> Bool {
   every id, strip in rack.strips { watts_on(rack, id) <= strip.rated_watts }
 }
 
-spec fn has_no_clash(rack: Rack) -> Bool {
+pub spec fn has_no_clash(rack: Rack) -> Bool {
   every id, cord in rack.cords {
     every other_id, other in rack.cords {
       if id != other_id {
@@ -115,7 +115,7 @@ pub fn Rack.load(self, strip_id: Int) -> i128 {
   maps.sum(@cords, cord => if cord.strip_id == strip_id { Int(cord.watts) } else { 0 })
 }
 
-fn Rack.would_share_supply(self, id: Int, cord: Cord, supply_id: Int) -> Bool {
+pub fn Rack.would_share_supply(self, id: Int, cord: Cord, supply_id: Int) -> Bool {
   @cords.any(
     (other_id, other) => other_id != id
       and other.server_id == cord.server_id
@@ -251,132 +251,4 @@ pub fn Rack.move(edit self, move: Move, may_lose_generator: Bool = false) {
   moved = @moved_cord(move)
   edit cord = @cords[move.cord_id]
   cord = moved
-}
-
-// ## Correcting a strip
-
-// `has_generator` is the supply's.
-pub data Correction { supply_id: Int, has_generator: Bool, rated_watts: Watts }
-
-pub type CorrectionError = same_supply(server_ids: List<Int>) | overload
-
-const max_named_servers = 10
-
-// Counts the servers, and names the first few.
-fn left_on_one_supply(server_ids: [Int]) -> Sentence {
-  var named: Sentence = "{server_ids[0]}"
-  if server_ids.size == 1 {
-    return "1 promised server would be left on one supply (id {named})"
-  }
-
-  for id in server_ids.first_items(max_named_servers)[1..] { named = "{named}, {id}" }
-  if server_ids.size > max_named_servers { named = "{named} and more" }
-  "{server_ids.size} promised servers would be left on one supply (ids {named})"
-}
-
-pub fn CorrectionError.as_error(self) -> error.Error {
-  (code, explanation): (Sentence, Sentence) = match self {
-    :same_supply(server_ids) => ("same_supply", left_on_one_supply(server_ids))
-    :overload => ("overload", "its load would be beyond its rated watts")
-  }
-
-  error.conflict("The strip can't be corrected: {explanation}.", code: code)
-}
-
-// `now` is `before` with this strip's supply and rating corrected, and nothing else changed.
-spec fn is_corrected(before: Rack, now: Rack, id: Int, correction: Correction) -> Bool {
-  identical(now.cords, before.cords)
-    and (every other: Int {
-      if other != id { now.strips.get(other) == before.strips.get(other) }
-    })
-    and before.strips.get(id) is some(was)
-    and now.strips.get(id) is some(strip)
-    and strip.outlets == was.outlets
-    and (strip.supply_id, strip.has_generator, strip.rated_watts)
-      == (correction.supply_id, correction.has_generator, correction.rated_watts)
-}
-
-fn with_correction(rack: Rack, id: Int, correction: Correction) -> Rack {
-  var changed = rack
-  if edit changed.strips.get(id) is some(strip) {
-    strip = Strip {
-      supply_id: correction.supply_id,
-      has_generator: correction.has_generator,
-      rated_watts: correction.rated_watts,
-      outlets: strip.outlets,
-    }
-  }
-
-  changed
-}
-
-// Two of this server's cords are on one supply, though it was promised two.
-spec fn has_broken_promise(rack: Rack, server_id: Int) -> Bool {
-  any id, cord in rack.cords {
-    cord.server_id == server_id
-      and any other_id, other in rack.cords { id != other_id and break_promise(rack, cord, other) }
-  }
-}
-
-// The cord is on this strip, and its server has a promise and another cord on that supply.
-spec fn is_at_risk(rack: Rack, id: Int, cord: Cord, strip_id: Int, supply_id: Int) -> Bool {
-  cord.strip_id == strip_id and rack.would_share_supply(id, cord, supply_id)
-}
-
-// The ids of the promised servers that would have one supply if this strip were on that one.
-fn Rack.promises_broken_by(self, strip_id: Int, supply_id: Int) -> List<Int> {
-  claim every id, cord in @cords {
-    if is_at_risk(self, id, cord, strip_id, supply_id) { result.has(cord.server_id) }
-  }
-
-  claim every server_id in result {
-    any id, cord in @cords {
-      cord.server_id == server_id and is_at_risk(self, id, cord, strip_id, supply_id)
-    }
-  }
-
-  claim every at in 1..result.size { result[at - 1] < result[at] }
-
-  var server_ids = @cords.filter_map((id, cord) => {
-    is_broken = cord.strip_id == strip_id and @would_share_supply(id, cord, supply_id)
-    if is_broken { cord.server_id } else { none }
-  })
-
-  server_ids.sort()
-  server_ids.dedup()
-  server_ids
-}
-
-// Unlike a move, this may take cords off a generator, since it records how they're really fed.
-pub fn Rack.correct(edit self, id: Int, correction: Correction) {
-  require @strips.has(id)
-
-  // It's refused exactly when the rack would no longer be safe, and a promise comes before watts.
-  spec wanted = with_correction(old self, id, correction)
-  claim if is_safe(old self) { succeeds == is_safe(wanted) }
-  claim if is_safe(old self) and fails problem {
-    (problem is :same_supply(_)) == not has_no_clash(wanted)
-  }
-
-  // A refusal lists just the servers whose promises it would break, once each and in rising order.
-  claim if is_safe(old self) and fails problem and problem is :same_supply(listed) {
-    (every server_id: Int {
-      listed.has(server_id) == has_broken_promise(wanted, server_id)
-    }) and every at in 1..listed.size { listed[at - 1] < listed[at] }
-  }
-
-  claim identical(self, if succeeds { wanted } else { old self })
-
-  // Whatever is accepted does no harm, and changes that strip alone.
-  claim if is_safe(old self) { is_safe(self) }
-  claim if succeeds { is_corrected(old self, self, id, correction) }
-
-  at_risk = @promises_broken_by(id, correction.supply_id)
-  if not at_risk.is_empty() { fail CorrectionError.same_supply(at_risk) }
-  if @load(id) > correction.rated_watts { fail CorrectionError.overload }
-
-  edit strip = @strips[id]
-  strip.supply_id = correction.supply_id
-  strip.has_generator = correction.has_generator
-  strip.rated_watts = correction.rated_watts
 }

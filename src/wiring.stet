@@ -27,6 +27,8 @@ pub data Cord {
 // Both maps are by id.
 pub data Rack { strips: Map<Int, Strip>, cords: Map<Int, Cord> }
 
+pub data Move is Json { cord_id: Int, strip_id: Int, outlet: Int }
+
 pub table Obstacle | explanation: Literal {
   no_such_outlet   | "its rack has no such outlet"
   wrong_plug       | "the outlet takes another plug"
@@ -46,7 +48,7 @@ pub fn Obstacle.as_error(self) -> error.Error {
 
 pub data Refusal { cord_id: Int, obstacle: Obstacle }
 
-// ## What a safe rack is
+// ## What a safe rack is, and why a cord is refused
 // Only claims use these, and they share no code with the checks below.
 
 spec fn fits_outlet(rack: Rack, cord: Cord) -> Bool {
@@ -107,6 +109,48 @@ pub spec fn reason_against(rack: Rack, id: Int, cord: Cord) -> Obstacle? {
   if watts > strip.rated_watts { :overload } else { none }
 }
 
+pub spec fn is_on_generator(rack: Rack, cord: Cord) -> Bool {
+  rack.strips.get(cord.strip_id) is some(strip) and strip.has_generator
+}
+
+// The move would take its cord off a generator.
+pub spec fn is_blocked(rack: Rack, move: Move) -> Bool {
+  rack.cords.get(move.cord_id) is some(cord)
+    and is_on_generator(rack, cord)
+    and rack.strips.get(move.strip_id) is some(strip)
+    and not strip.has_generator
+}
+
+// A lost generator comes before any other reason, if the move names one of the rack's strips.
+pub spec fn reason_against_move(rack: Rack, move: Move, may_lose_generator: Bool) -> Obstacle? {
+  was = try rack.cords.get(move.cord_id)
+  now = Cord { ..was, strip_id: move.strip_id, outlet: move.outlet }
+  loses_generator = is_on_generator(rack, was) and not is_on_generator(rack, now)
+  if loses_generator and not may_lose_generator and rack.strips.has(move.strip_id) {
+    return :loses_generator
+  }
+
+  reason_against(rack, move.cord_id, now)
+}
+
+// ## The rack that a change would leave, whether or not the rules allow it
+// Only claims use these too. They would be spec functions if one could edit a Map.
+
+fn with_cord(rack: Rack, id: Int, cord: Cord) -> Rack {
+  var changed = rack
+  changed.cords[id] = cord
+  changed
+}
+
+pub fn with_move(rack: Rack, move: Move) -> Rack {
+  var changed = rack
+  if edit changed.cords.get(move.cord_id) is some(cord) {
+    cord = Cord { ..cord, strip_id: move.strip_id, outlet: move.outlet }
+  }
+
+  changed
+}
+
 // ## Plugging a cord in
 
 pub fn Rack.load(self, strip_id: Int) -> i128 {
@@ -150,12 +194,6 @@ fn Rack.obstacle(self, id: Int, cord: Cord) -> Obstacle? {
   none
 }
 
-fn with_cord(rack: Rack, id: Int, cord: Cord) -> Rack {
-  var changed = rack
-  changed.cords[id] = cord
-  changed
-}
-
 // Adds a cord, or replaces the one that has this id.
 pub fn Rack.connect(edit self, id: Int, cord: Cord) {
   // It's refused exactly when the rack would no longer be safe.
@@ -170,42 +208,6 @@ pub fn Rack.connect(edit self, id: Int, cord: Cord) {
 }
 
 // ## Moving a cord
-
-pub data Move is Json { cord_id: Int, strip_id: Int, outlet: Int }
-
-pub spec fn is_on_generator(rack: Rack, cord: Cord) -> Bool {
-  rack.strips.get(cord.strip_id) is some(strip) and strip.has_generator
-}
-
-// The move would take its cord off a generator.
-pub spec fn is_blocked(rack: Rack, move: Move) -> Bool {
-  rack.cords.get(move.cord_id) is some(cord)
-    and is_on_generator(rack, cord)
-    and rack.strips.get(move.strip_id) is some(strip)
-    and not strip.has_generator
-}
-
-// This isn't a spec function only because one can't edit a Map.
-pub fn with_move(rack: Rack, move: Move) -> Rack {
-  var changed = rack
-  if edit changed.cords.get(move.cord_id) is some(cord) {
-    cord = Cord { ..cord, strip_id: move.strip_id, outlet: move.outlet }
-  }
-
-  changed
-}
-
-// A lost generator comes before any other reason, if the move names one of the rack's strips.
-pub spec fn reason_against_move(rack: Rack, move: Move, may_lose_generator: Bool) -> Obstacle? {
-  was = try rack.cords.get(move.cord_id)
-  now = Cord { ..was, strip_id: move.strip_id, outlet: move.outlet }
-  loses_generator = is_on_generator(rack, was) and not is_on_generator(rack, now)
-  if loses_generator and not may_lose_generator and rack.strips.has(move.strip_id) {
-    return :loses_generator
-  }
-
-  reason_against(rack, move.cord_id, now)
-}
 
 fn Rack.has_generator(self, strip_id: Int) -> Bool? { @strips.get(strip_id)?.has_generator }
 

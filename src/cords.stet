@@ -20,9 +20,9 @@ fn move_cord(writer: Writer, edit tx: Tx, id: Int, to: Destination) -> Move {
 
   // What's judged is the move that was sent, on this cord's rack as it's loaded for the change.
   // The only other moves are an open order's steps, which are tried once that one is accepted.
-  claim before stored_orders.open_plan(_, _, _) { Rack.move returned _ }
+  claim before stored_orders.load_open(_, _, _) { Rack.move returned _ }
   claim before Rack.move(judged, judged_move, may_lose_generator) {
-    if not stored_orders.open_plan returned _ {
+    if not stored_orders.load_open returned _ {
       judged_move == asked
         and may_lose_generator == to.may_lose_generator
         and any stored_racks.rack_of_cord(cord_id: cord_id) returned rack_id {
@@ -39,7 +39,7 @@ fn move_cord(writer: Writer, edit tx: Tx, id: Int, to: Destination) -> Move {
   claim before stored_racks.save_move(move: _) {
     any stored_racks.rack_of_cord(cord_id: _) returned rack_id {
       stored_orders.was_allowed(rack_id)
-    } and if stored_orders.open_plan returned some(_) { Plan.check_move returned _ }
+    } and if stored_orders.load_open returned some(_) { Plan.check_move returned _ }
   }
 
   // It's saved once it's accepted, and the route has no refusal of its own.
@@ -49,7 +49,7 @@ fn move_cord(writer: Writer, edit tx: Tx, id: Int, to: Destination) -> Move {
     stored_racks.rack_of_cord failed _
       or stored_racks.load_for_change failed _
       or Rack.move failed _
-      or stored_orders.open_plan failed _
+      or stored_orders.load_open failed _
       or Plan.check_move failed _
   }
 
@@ -57,8 +57,8 @@ fn move_cord(writer: Writer, edit tx: Tx, id: Int, to: Destination) -> Move {
   var rack = stored_racks.load_for_change(writer, edit tx, rack_id)
   move = Move { cord_id: id, strip_id: to.strip_id, outlet: to.outlet }
   rack.move(move, to.may_lose_generator) catch refusal { fail refusal.obstacle.as_error() }
-  if stored_orders.open_plan(writer.staff, edit tx, rack_id) is some(plan) {
-    plan.check_move(rack, id)
+  if stored_orders.load_open(writer.staff, edit tx, rack_id) is some(order) {
+    order.plan.check_move(rack, id)
   }
 
   stored_racks.save_move(writer, edit tx, move)

@@ -6,7 +6,7 @@ import ./removal { RemovalError, rewired }
 import ./wiring { Cord, Move, Rack, Strip, is_blocked, is_safe, watts_on, with_move }
 
 // `done` has the ids of the cords that have been moved, some of which may since have been deleted.
-pub data Plan { order_id: Int, strip_id: Int, remaining: List<Move>, done: List<Int> }
+pub data Plan { strip_id: Int, remaining: List<Move>, done: List<Int> }
 
 pub type StepError = no_such_step | refused(RemovalError)
 
@@ -93,7 +93,7 @@ fn Plan.rewound(self, rack: Rack) -> Rack {
 }
 
 // Whether the remaining steps would be accepted as a removal, generators aside.
-fn Plan.fits(self, rack: Rack) -> Bool {
+pub fn Plan.fits(self, rack: Rack) -> Bool {
   claim if is_well_formed(self) and is_safe(rack) { result == can_finish(self, rack) }
 
   before = @rewound(rack)

@@ -121,7 +121,7 @@ fn add_server(writer: Writer, edit tx: Tx, new: NewServer) -> Created<ServerRow>
 
   // An open order is asked about the rack that the last cord leaves.
   claim if succeeds { stored_orders.was_allowed(new.rack_id) }
-  claim before Plan.check_change(_, changed) {
+  claim before Plan.fits(_, changed) {
     stored_racks.add_cord.calls.size == new.cords.size
       and last Rack.connect(left, _, _) returned _
       and identical(left, changed)
@@ -161,8 +161,8 @@ fn add_server(writer: Writer, edit tx: Tx, new: NewServer) -> Created<ServerRow>
     stored_racks.add_cord(writer, edit tx, new.rack_id, id, cord)
   }
 
-  if stored_orders.open_plan(writer.staff, edit tx, new.rack_id) is some(plan) {
-    plan.check_change(rack)
+  if stored_orders.load_open(writer.staff, edit tx, new.rack_id) is some(order) {
+    order.plan.check_change(rack)
   }
 
   Created(added)
@@ -191,10 +191,10 @@ fn change_server(writer: Writer, edit tx: Tx, id: Int, patch: http.Patch<Terms>)
   servers = access.writable_servers(writer)
   was = error.found(tx.find<EditableServer>(servers, id))
   tx.save(servers, was, EditableServer { id, terms: patch.applied_to(was.terms) })
-  if stored_orders.open_plan(writer.staff, edit tx, rack_id) is some(plan) {
+  if stored_orders.load_open(writer.staff, edit tx, rack_id) is some(order) {
     // The database's rules would otherwise wait for the commit, and their refusals come first.
     tx.execute("set constraints all immediate")
-    plan.check_change(stored_racks.load(writer.staff, edit tx, rack_id))
+    order.plan.check_change(stored_racks.load(writer.staff, edit tx, rack_id))
   }
 
   error.found(tx.find<ServerRow>(servers, id))

@@ -61,7 +61,6 @@ pub fn steps_of(staff: Staff<User>, edit tx: Tx, order_id: Int) -> List<StepRow>
 pub fn plan_of(staff: Staff<User>, edit tx: Tx, order: OrderRow) -> Plan {
   steps = steps_of(staff, edit tx, order.id.value)
   Plan {
-    order_id: order.id.value,
     strip_id: order.strip_id,
     remaining: steps.filter(step => not step.done).map(step => step.move()),
     done: steps.filter(step => step.done).map(step => step.cord_id),
@@ -74,8 +73,11 @@ fn find_open(staff: Staff<User>, edit tx: Tx, rack_id: Int) -> OrderRow? {
   )
 }
 
-pub fn open_plan(staff: Staff<User>, edit tx: Tx, rack_id: Int) -> Plan? {
-  plan_of(staff, edit tx, try find_open(staff, edit tx, rack_id))
+pub data OpenOrder { id: Int, plan: Plan }
+
+pub fn load_open(staff: Staff<User>, edit tx: Tx, rack_id: Int) -> OpenOrder? {
+  order = try find_open(staff, edit tx, rack_id)
+  OpenOrder { id: order.id.value, plan: plan_of(staff, edit tx, order) }
 }
 
 // For a route's claims: the rack has been found to have no open order.
@@ -83,10 +85,10 @@ pub spec fn was_free(rack_id: Int) -> Bool { check_none_open(rack_id: rack_id) r
 
 // For a route's claims: the rack's open order was looked up, and if it has one, allowed the change.
 pub spec fn was_allowed(rack_id: Int) -> Bool {
-  any open_plan(rack_id: asked) returned found {
+  any load_open(rack_id: asked) returned found {
     asked == rack_id
-      and if found is some(plan) {
-        any Plan.check_change(checked, _) returned _ { checked == plan }
+      and if found is some(order) {
+        any Plan.fits(checked, _) returned true { checked == order.plan }
       }
   }
 }

@@ -166,7 +166,7 @@ fn correct_strip(writer: Writer, edit tx: Tx, id: Int, patch: http.Patch<Details
   }
 
   // An open order is asked about the rack that the correction leaves.
-  claim before Plan.check_change(_, changed) {
+  claim before Plan.fits(_, changed) {
     last corrections.correct(left, _, _) returned _ and identical(left, changed)
   }
 
@@ -197,8 +197,8 @@ fn correct_strip(writer: Writer, edit tx: Tx, id: Int, patch: http.Patch<Details
 
   check_name_is_free(staff, edit tx, rack_id, id, details.name)
   corrections.correct(edit rack, id, correction) catch e { fail e.as_error() }
-  if stored_orders.open_plan(staff, edit tx, rack_id) is some(plan) {
-    plan.check_change(rack) catch _ { fail corrections.kept_out_by(plan.order_id) }
+  if stored_orders.load_open(staff, edit tx, rack_id) is some(order) {
+    if not order.plan.fits(rack) { fail corrections.kept_out_by(order.id) }
   }
 
   save_details(writer, edit tx, id, was, details)

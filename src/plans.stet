@@ -231,7 +231,7 @@ pub proof fn outlasts_a_step(plan: Plan, rack: Rack, step: Move, next: Plan) {
       removal.has_two_supplies(now, server_id)
     }
   } by {
-    keeps_two_supplies(plan, rack, step, id)
+    step_keeps_two_supplies(plan, rack, step, id)
   }
 
   prove every move in next.remaining { plan.remaining.has(move) and move.cord_id != step.cord_id }

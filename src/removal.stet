@@ -301,7 +301,7 @@ pub fn remove_strip(rack: Rack, strip_id: Int, moves: [Move]) -> Rack {
       }
     }
   } by {
-    keeps_two_supplies(rack, after, strip_id, stays, other)
+    removal_keeps_two_supplies(rack, after, strip_id, stays, other)
   }
 
   after

@@ -126,7 +126,7 @@ proof fn ends_emptied(plan: Plan, rack: Rack) {
 }
 
 // A move is safe exactly when there's no reason against it.
-proof fn reason_decides(rack: Rack, move: Move) {
+proof fn no_reason_means_safe(rack: Rack, move: Move) {
   require is_safe(rack) and rack.cords.has(move.cord_id)
   claim (wiring.reason_against_move(rack, move, true) is none) == is_safe(with_move(rack, move))
 
@@ -151,7 +151,7 @@ proof fn next_step(plan: Plan, rack: Rack, at: Int) {
     (wiring.reason_against_move(now, move, true) is none) == is_safe(with_move(now, move))
   }
 
-  if is_safe(now) and now.cords.has(move.cord_id) { reason_decides(now, move) }
+  if is_safe(now) and now.cords.has(move.cord_id) { no_reason_means_safe(now, move) }
   if can_finish(plan, rack) {
     each_cord_moves_once(rack, plan.remaining[..at + 1])
     each_cord_moves_once(rack, plan.remaining)
@@ -170,7 +170,7 @@ proof fn any_step_is_safe(plan: Plan, rack: Rack, move: Move) {
     each_cord_moves_once(rack, plan.remaining)
     ends_emptied(plan, rack)
     safe_in_between(rack, with_move(rack, move), rewired(rack, plan.remaining), plan.strip_id)
-    reason_decides(rack, move)
+    no_reason_means_safe(rack, move)
   }
 }
 
@@ -272,7 +272,7 @@ proof fn steps_are_a_removal(plan: Plan, rack: Rack, count: Int) {
 
 // If the step goes to the supply of the cord that stays, that isn't the backup, so a third cord is
 // on another.
-proof fn keeps_two_supplies(plan: Plan, rack: Rack, step: Move, stays: Int) {
+proof fn step_keeps_two_supplies(plan: Plan, rack: Rack, step: Move, stays: Int) {
   require keeps_backup(plan, rack, step) and rack.cords.has(stays)
 
   spec (cord, now) = (rack.cords[stays], with_move(rack, step))

@@ -3,7 +3,13 @@ part of removal
 
 // Of two cords on different supplies, one is off the strip, and stays where it is. If its supply is
 // the backup, the other cord keeps clear of it. If not, a third cord is on another, and stays too.
-proof fn keeps_two_supplies(before: Rack, after: Rack, strip_id: Int, stays: Int, other: Int) {
+proof fn removal_keeps_two_supplies(
+  before: Rack,
+  after: Rack,
+  strip_id: Int,
+  stays: Int,
+  other: Int,
+) {
   require before.cords.has(stays) and before.cords.has(other)
 
   spec (a, b) = (before.cords[stays], before.cords[other])
@@ -17,7 +23,7 @@ proof fn keeps_two_supplies(before: Rack, after: Rack, strip_id: Int, stays: Int
 }
 
 // A move keeps the rules exactly when there's no reason against it.
-proof fn reason_decides(before: Rack, now: Rack, strip_id: Int, move: Move) {
+proof fn no_reason_keeps_rules(before: Rack, now: Rack, strip_id: Int, move: Move) {
   require is_safe(now) and is_partway(before, now, strip_id)
   require now.cords.get(move.cord_id)?.strip_id == strip_id
 
@@ -53,6 +59,6 @@ pub proof fn one_more_move(rack: Rack, strip_id: Int, moves: [Move], move: Move)
 
   if moves_keep_rules(rack, strip_id, moves) and now.cords.get(move.cord_id)?.strip_id == strip_id {
     good_moves_leave_it_safe(rack, strip_id, moves)
-    reason_decides(rack, now, strip_id, move)
+    no_reason_keeps_rules(rack, now, strip_id, move)
   }
 }

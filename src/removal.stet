@@ -99,12 +99,22 @@ pub spec fn moves_keep_rules(rack: Rack, strip_id: Int, moves: [Move]) -> Bool {
   every count in 1..=moves.size { last_move_keeps_rules(rack, strip_id, moves[..count]) }
 }
 
-// Why a removal can't make this move, once its earlier ones have turned `before` into `now`. It's
-// the backup only if the move breaks no other rule.
+// Why this move can't be made, if backups are judged on `before` and the rack is as it is `now`.
+// It's the backup only if the move breaks no other rule.
+spec fn reason_against_step(
+  before: Rack,
+  now: Rack,
+  strip_id: Int,
+  move: Move,
+  may_lose_generator: Bool,
+) -> Obstacle? {
+  if wiring.reason_against_move(now, move, may_lose_generator) is some(reason) { return reason }
+  if goes_to_backup(before, strip_id, move) { :loses_backup } else { none }
+}
+
+// Why a removal can't make this move, once its earlier ones have turned `before` into `now`.
 pub spec fn reason_in_removal(before: Rack, now: Rack, strip_id: Int, move: Move) -> Obstacle? {
-  if wiring.reason_against_move(now, move, false) is some(reason) { return reason }
-  (cord, strip) = (try before.cords.get(move.cord_id), try before.strips.get(move.strip_id))
-  if is_backup(before, strip_id, cord.server_id, strip.supply_id) { :loses_backup } else { none }
+  reason_against_step(before, now, strip_id, move, false)
 }
 
 // The error names this move's cord, and says what's wrong with the move.
@@ -114,6 +124,7 @@ spec fn explains(
   now: Rack,
   strip_id: Int,
   move: Move,
+  may_lose_generator: Bool,
 ) -> Bool {
   opaque
 
@@ -122,7 +133,7 @@ spec fn explains(
     :not_on_strip(id) => id == move.cord_id and not is_on_strip
     :refused(refusal) => is_on_strip
       and refusal.cord_id == move.cord_id
-      and refusal.obstacle == reason_in_removal(before, now, strip_id, move)
+      and refusal.obstacle == reason_against_step(before, now, strip_id, move, may_lose_generator)
     :cords_left(_) => false
   }
 }
@@ -131,7 +142,7 @@ spec fn explains(
 spec fn explains_first(problem: RemovalError, rack: Rack, strip_id: Int, moves: [Move]) -> Bool {
   any at, move in moves {
     moves_keep_rules(rack, strip_id, moves[..at])
-      and explains(problem, rack, rewired(rack, moves[..at]), strip_id, move)
+      and explains(problem, rack, rewired(rack, moves[..at]), strip_id, move, false)
   }
 }
 
@@ -158,7 +169,8 @@ pub fn backup_of(rack: Rack, strip_id: Int, server_id: Int) -> Int? {
   if is_only_one and supply_id != rack.strips[strip_id].supply_id { supply_id } else { none }
 }
 
-// `before` is the rack as the removal found it, and `rack` is what its moves so far have left.
+// Makes one move of a removal, or one step of a work order. Backups are judged on `before`, and the
+// other rules on `rack`, which is what the moves so far have left.
 pub fn make_move(
   before: Rack,
   edit rack: Rack,
@@ -166,37 +178,17 @@ pub fn make_move(
   move: Move,
   may_lose_generator: Bool = false,
 ) {
-  spec next = with_move(old rack, move)
-  spec was_partway = is_partway(before, old rack, strip_id) and not may_lose_generator
+  // It's made exactly when its cord is on the strip, and there's no reason against it.
   spec is_on_strip = (old rack).cords.get(move.cord_id)?.strip_id == strip_id
-  claim if was_partway and succeeds { identical(rack, next) and is_partway(before, next, strip_id) }
-  claim if was_partway and is_safe(old rack) {
-    succeeds == (is_on_strip and is_safe(next) and is_partway(before, next, strip_id))
-  }
-
-  claim if was_partway and fails problem { explains(problem, before, old rack, strip_id, move) }
-
-  // A work order's `before` needn't be one that a removal could have started from.
-  spec reason = wiring.reason_against_move(old rack, move, may_lose_generator)
-  claim succeeds == (is_on_strip and reason is none and not goes_to_backup(before, strip_id, move))
-  claim if succeeds { identical(rack, next) }
-  claim if fails problem and is_on_strip and reason is some(obstacle) {
-    problem is :refused(refusal) and refusal.obstacle == obstacle
+  spec reason = reason_against_step(before, old rack, strip_id, move, may_lose_generator)
+  claim succeeds == (is_on_strip and reason is none)
+  claim if succeeds { identical(rack, with_move(old rack, move)) }
+  claim if fails problem {
+    explains(problem, before, old rack, strip_id, move, may_lose_generator)
   }
 
   if rack.cords.get(move.cord_id)?.strip_id != strip_id {
     fail RemovalError.not_on_strip(move.cord_id)
-  }
-
-  // `move` judges a generator by the cord as it is now, and the claim by the cord as it began.
-  // Both are on the strip, so they agree.
-  spec now = Cord { ..rack.cords[move.cord_id], strip_id: move.strip_id, outlet: move.outlet }
-  prove next.cords.get(move.cord_id) == now
-  prove if was_partway { before.cords.get(move.cord_id)?.strip_id == strip_id }
-  prove if was_partway
-      and cords_are_kept(before, next, strip_id)
-      and is_on_generator(rack, rack.cords[move.cord_id]) {
-    is_on_generator(rack, now)
   }
 
   rack.move(move, may_lose_generator) catch refusal { fail RemovalError.refused(refusal) }
@@ -232,6 +224,10 @@ pub fn after_moves(rack: Rack, strip_id: Int, moves: [Move]) -> Rack {
     }
 
     prove identical(rewired(rack, moves[..at + 1]), with_move(after, move))
+
+    // `make_move` accepts just the moves that have no reason against them, and those keep the
+    // rules.
+    proof no_reason_keeps_rules(rack, after, strip_id, move)
     make_move(rack, edit after, strip_id, move)
   }
 

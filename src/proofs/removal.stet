@@ -22,24 +22,35 @@ proof fn removal_keeps_two_supplies(
   claim has_two_supplies(after, a.server_id)
 }
 
-// A move keeps the rules exactly when there's no reason against it.
+// This is what a removal relies on at each move: one that has no reason against it keeps the rules,
+// and in a safe rack, no other does.
 proof fn no_reason_keeps_rules(before: Rack, now: Rack, strip_id: Int, move: Move) {
-  require is_safe(now) and is_partway(before, now, strip_id)
-  require now.cords.get(move.cord_id)?.strip_id == strip_id
+  require is_partway(before, now, strip_id)
 
   spec next = with_move(now, move)
-  claim (reason_in_removal(before, now, strip_id, move) is none)
-    == (is_safe(next) and is_partway(before, next, strip_id))
-
-  spec cord = Cord { ..now.cords[move.cord_id], strip_id: move.strip_id, outlet: move.outlet }
-  prove next.cords.get(move.cord_id) == cord
-  prove before.cords.get(move.cord_id)?.strip_id == strip_id
-  prove if cords_are_kept(before, next, strip_id)
-      and is_on_generator(now, now.cords[move.cord_id]) {
-    is_on_generator(now, cord)
+  spec is_on_strip = now.cords.get(move.cord_id)?.strip_id == strip_id
+  spec has_no_reason = reason_in_removal(before, now, strip_id, move) is none
+  claim if is_on_strip and has_no_reason { is_partway(before, next, strip_id) }
+  claim if is_on_strip and is_safe(now) {
+    has_no_reason == (is_safe(next) and is_partway(before, next, strip_id))
   }
 
-  prove (wiring.reason_against(now, move.cord_id, cord) is none) == is_safe(next)
+  if is_on_strip {
+    spec cord = Cord { ..now.cords[move.cord_id], strip_id: move.strip_id, outlet: move.outlet }
+    prove next.cords.get(move.cord_id) == cord
+
+    // The reason judges a generator by the cord as it is now, and `is_partway` by the cord as it
+    // began. Both are on the strip, so they agree.
+    prove before.cords.get(move.cord_id)?.strip_id == strip_id
+    prove if cords_are_kept(before, next, strip_id)
+        and is_on_generator(now, now.cords[move.cord_id]) {
+      is_on_generator(now, cord)
+    }
+
+    prove if is_safe(now) {
+      (wiring.reason_against(now, move.cord_id, cord) is none) == is_safe(next)
+    }
+  }
 }
 
 pub proof fn good_moves_leave_it_safe(rack: Rack, strip_id: Int, moves: [Move]) {

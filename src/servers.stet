@@ -131,14 +131,8 @@ fn add_server(writer: Writer, edit tx: Tx, new: NewServer) -> Created<ServerRow>
     fail error.with_field(error.bad_request("A promise of two supplies takes two cords."), "cords")
   }
 
-  inputs.must_exist("customer_id", tx.one<Int>("""
-    select id from {access.accounts(writer.staff)}
-    where id = {new.customer_id} and role = 'customer'
-    """))
-  inputs.must_exist(
-    "rack_id",
-    tx.one<Int>("select id from {access.racks(writer.staff)} where id = {new.rack_id}"),
-  )
+  inputs.check_customer(writer.staff, edit tx, new.customer_id)
+  inputs.check_rack(writer.staff, edit tx, new.rack_id)
 
   var rack = stored_racks.load_for_change(writer, edit tx, new.rack_id)
   added = insert_server(writer, edit tx, new)

@@ -7,7 +7,7 @@ import server/db { Page, Tx }
 import server/http { Created, Staff }
 import server/row_ids { Id }
 import server/verbs { Verbs }
-import ./access { Strips, Supply, User, Writer }
+import ./access { Strips, User, Writer }
 import ./corrections { Correction }
 import ./inputs { Name, Paging }
 import ./plans { Plan }
@@ -100,14 +100,8 @@ fn name_taken() -> error.Error {
 }
 
 fn add_strip(writer: Writer, edit tx: Tx, new: NewStrip) -> Created<StripRow> {
-  inputs.must_exist(
-    "rack_id",
-    tx.one<Int>("select id from {access.racks(writer.staff)} where id = {new.rack_id}"),
-  )
-  inputs.must_exist(
-    "supply_id",
-    tx.one<Int>("select id from {access.supplies(writer.staff)} where id = {new.supply_id}"),
-  )
+  inputs.check_rack(writer.staff, edit tx, new.rack_id)
+  _ = inputs.find_supply(writer.staff, edit tx, new.supply_id)
 
   added = tx.execute_one<StripRow>("""
     insert into {access.writable_strips(writer)} (name, rack_id, supply_id, rated_watts)
@@ -133,11 +127,6 @@ fn add_strip(writer: Writer, edit tx: Tx, new: NewStrip) -> Created<StripRow> {
 
 data Details is Json, Row { name: Name, supply_id: Int, rated_watts: Watts }
 
-// Fails with 400 if there's no such supply.
-fn find_supply(staff: Staff<User>, edit tx: Tx, id: Int) -> Supply {
-  error.check_field("supply_id", tx.find<Supply>(access.supplies(staff), id), "wasn't found")
-}
-
 fn check_name_is_free(staff: Staff<User>, edit tx: Tx, rack_id: Int, id: Int, name: Str) {
   other = tx.one<Int>("""
     select id from {access.strips(staff)} where rack_id = {rack_id} and name = {name} and id <> {id}
@@ -160,7 +149,7 @@ fn correct_strip(writer: Writer, edit tx: Tx, id: Int, patch: http.Patch<Details
       and (any stored_racks.rack_of_strip(strip_id: asked) returned rack_id {
         asked == id and stored_racks.was_loaded(rack_id, judged)
       })
-      and any find_supply(id: asked) returned supply {
+      and any inputs.find_supply(id: asked) returned supply {
         asked == correction.supply_id and supply.has_generator == correction.has_generator
       }
   }
@@ -191,7 +180,7 @@ fn correct_strip(writer: Writer, edit tx: Tx, id: Int, patch: http.Patch<Details
   details = patch.applied_to(was)
   correction = Correction {
     supply_id: details.supply_id,
-    has_generator: find_supply(staff, edit tx, details.supply_id).has_generator,
+    has_generator: inputs.find_supply(staff, edit tx, details.supply_id).has_generator,
     rated_watts: details.rated_watts,
   }
 

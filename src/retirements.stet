@@ -67,31 +67,19 @@ fn propose(staff: Staff<User>, request: http.Request, id: Int, choices: Choices)
   request.compute(() => proposal.propose(rack, id, choices.strips_beside(rack, id)))
 }
 
-data Removal is Json { moves: List<Move> }
-
-// The moves are judged against the rack as it is now, whoever chose them and however long ago.
-fn remove(writer: Writer, edit tx: Tx, id: Int, sent: Removal) -> Removal {
-  // What's judged is the removal that was sent, on this strip's rack as it's loaded for the change.
-  claim before removal.remove_strip(judged, strip_id, moves) {
+// Fails unless strip `id` could be removed by these moves. They're judged against the rack as it is
+// now, whoever chose them and however long ago. A new work order is judged by this too.
+pub fn judge_removal(writer: Writer, edit tx: Tx, id: Int, moves: [Move]) {
+  // They're judged on this strip's rack as it's loaded for the change, which has no open order.
+  claim before removal.remove_strip(judged, strip_id, judged_moves) {
     strip_id == id
-      and moves == sent.moves
+      and judged_moves == moves
       and any stored_racks.rack_of_strip(strip_id: asked) returned rack_id {
         asked == id and stored_racks.was_loaded(rack_id, judged) and stored_orders.was_free(rack_id)
       }
   }
 
-  // Once it's accepted, its moves are saved in order, and after the last the strip is deleted.
-  claim before stored_racks.save_move(move: saved) {
-    removal.remove_strip returned _ and sent.moves.get(stored_racks.save_move.calls.size) == saved
-  }
-
-  claim before stored_racks.delete_strip(strip_id: deleted) {
-    deleted == id
-      and removal.remove_strip returned _
-      and stored_racks.save_move.calls.size == sent.moves.size
-  }
-
-  claim if succeeds { stored_racks.delete_strip returned _ and result == sent }
+  claim if succeeds { removal.remove_strip returned _ }
 
   // Only an open order can stop a removal that keeps the rules.
   claim if fails {
@@ -104,8 +92,33 @@ fn remove(writer: Writer, edit tx: Tx, id: Int, sent: Removal) -> Removal {
   rack_id = stored_racks.rack_of_strip(writer.staff, edit tx, id)
   rack = stored_racks.load_for_change(writer, edit tx, rack_id)
   stored_orders.check_none_open(writer.staff, edit tx, rack_id)
-  _ = removal.remove_strip(rack, id, sent.moves) catch e { fail e.as_error() }
+  _ = removal.remove_strip(rack, id, moves) catch e { fail e.as_error() }
+}
 
+data Removal is Json { moves: List<Move> }
+
+fn remove(writer: Writer, edit tx: Tx, id: Int, sent: Removal) -> Removal {
+  claim before judge_removal(id: judged_id, moves: moves) {
+    judged_id == id and moves == sent.moves
+  }
+
+  // Once it's accepted, its moves are saved in order, and after the last the strip is deleted.
+  claim before stored_racks.save_move(move: saved) {
+    judge_removal returned _ and sent.moves.get(stored_racks.save_move.calls.size) == saved
+  }
+
+  claim before stored_racks.delete_strip(strip_id: deleted) {
+    deleted == id
+      and judge_removal returned _
+      and stored_racks.save_move.calls.size == sent.moves.size
+  }
+
+  claim if succeeds { stored_racks.delete_strip returned _ and result == sent }
+
+  // The route has no refusal of its own.
+  claim if fails { judge_removal failed _ }
+
+  judge_removal(writer, edit tx, id, sent.moves)
   for move in sent.moves { stored_racks.save_move(writer, edit tx, move) }
   stored_racks.delete_strip(writer, edit tx, id)
   sent

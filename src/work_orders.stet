@@ -9,6 +9,7 @@ import ./access { User, Writer }
 import ./inputs { Paging }
 import ./plans { Plan }
 import ./removal
+import ./retirements
 import ./stored_orders { OrderRow, State, StepRow }
 import ./stored_racks
 import ./wiring { Move, Rack }
@@ -54,26 +55,17 @@ type DistinctMoves = List<Move>
 data NewOrder is Json { moves: DistinctMoves }
 
 fn open_order(writer: Writer, edit tx: Tx, id: Int, sent: NewOrder) -> Created<OrderView> {
-  // It's judged as the removal that was sent, on this strip's rack, which has no open order.
-  claim before removal.remove_strip(judged, strip_id, moves) {
-    strip_id == id
-      and moves == sent.moves
-      and any stored_racks.rack_of_strip(strip_id: asked) returned rack_id {
-        asked == id and stored_racks.was_loaded(rack_id, judged) and stored_orders.was_free(rack_id)
-      }
+  claim before retirements.judge_removal(id: judged_id, moves: moves) {
+    judged_id == id and moves == sent.moves
   }
 
   claim before stored_orders.add(strip_id: strip_id, moves: moves) {
-    strip_id == id and moves == sent.moves and removal.remove_strip returned _
+    strip_id == id and moves == sent.moves and retirements.judge_removal returned _
   }
 
   claim if succeeds { stored_orders.add returned _ }
 
-  rack_id = stored_racks.rack_of_strip(writer.staff, edit tx, id)
-  rack = stored_racks.load_for_change(writer, edit tx, rack_id)
-  stored_orders.check_none_open(writer.staff, edit tx, rack_id)
-  _ = removal.remove_strip(rack, id, sent.moves) catch e { fail e.as_error() }
-
+  retirements.judge_removal(writer, edit tx, id, sent.moves)
   order_id = stored_orders.add(writer, edit tx, id, sent.moves)
   Created(show_order(writer.staff, edit tx, order_id))
 }

@@ -39,15 +39,11 @@ fn list_strips(staff: Staff<User>, filter: Filter, paging: Paging) -> Page<Strip
   db.page<StripRow>(rows, "id", paging.page())
 }
 
-// A free outlet has none of the optional fields, and a reserved one has only `reserved_for`.
-data OutletView is Json, Row {
-  number: Int,
-  plug: Plug,
-  cord_id: Int?,
-  server_id: Int?,
-  watts: Int?,
-  reserved_for: Int?,
-}
+// The optional fields are those of the outlet's cord, if it has one.
+data OutletRow is Json, Row { number: Int, plug: Plug, cord_id: Int?, server_id: Int?, watts: Int? }
+
+// `reserved_for` is the cord that an open order will move to this outlet.
+data OutletView is Json { outlet: format.Flat<OutletRow>, reserved_for: Int? }
 
 data StripView is Json {
   strip: format.Flat<StripRow>,
@@ -58,9 +54,8 @@ data StripView is Json {
 
 fn show_strip(staff: Staff<User>, edit tx: Tx, id: Int) -> StripView {
   strip = error.found(tx.find<StripRow>(access.strips(staff), id))
-  var outlets = tx.all<OutletView>("""
-    select outlet.number, outlet.plug, cord.id as cord_id, cord.server_id, server.watts,
-      null::bigint as reserved_for
+  rows = tx.all<OutletRow>("""
+    select outlet.number, outlet.plug, cord.id as cord_id, cord.server_id, server.watts
     from {access.outlets(staff)}
     left join {access.cords(staff)} on cord.strip_id = outlet.strip_id and cord.outlet = outlet.number
     left join {access.servers(staff)} on server.id = cord.server_id
@@ -68,11 +63,16 @@ fn show_strip(staff: Staff<User>, edit tx: Tx, id: Int) -> StripView {
     """)
 
   reservations = stored_orders.reservations(staff, edit tx, strip.rack_id, id)
-  for each in reservations { outlets[each.outlet - 1].reserved_for = each.cord_id }
-  reserved_watts = reservations.sum(each => each.watts)
-
-  load_watts = outlets.filter_map(outlet => outlet.watts).sum()
-  StripView { strip: format.Flat(strip), load_watts, reserved_watts, outlets }
+  reserved_for = Map.of(reservations, each => (each.outlet, each.cord_id))
+  StripView {
+    strip: format.Flat(strip),
+    load_watts: rows.filter_map(row => row.watts).sum(),
+    reserved_watts: reservations.sum(each => each.watts),
+    outlets: rows.map(row => OutletView {
+      outlet: format.Flat(row),
+      reserved_for: reserved_for.get(row.number),
+    }),
+  }
 }
 
 const max_outlets = 128

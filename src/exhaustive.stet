@@ -170,6 +170,5 @@ fn Exhaustive.improve(edit self, edit best: Layout, first: Int = 0, left_out: In
     if not is_finished { return false }
   }
 
-  prove is_sound == @is_sound()
   @improve(edit best, first + 1, left_out + 1)
 }

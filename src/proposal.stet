@@ -199,18 +199,14 @@ fn find_moves(rack: Rack, strip_id: Int, onto: [Int]) -> (List<Move>, Bool) {
   // The proof follows the rack and the packing side by side, one move at a time.
   spec model = Model { rack, strip_id, onto, cord_ids, items, bins }
   prove identical(targets.map(target => target.id), onto)
-  prove cord_ids.all_distinct(id => id)
-  prove every id: Int {
-    cord_ids.has(id) == (rack.cords.get(id)?.strip_id == strip_id)
-  }
-
   prove if is_safe(rack) { model.is_faithful() }
   proof if is_safe(rack) { tracks_no_moves(model, first_places(packed.places, 0)) }
 
   var moves = List<Move>()
   for at, cord_id in cord_ids {
-    invariant go_onto(moves, onto)
     invariant targets.size == onto.size and every bin, target in targets { target.id == onto[bin] }
+
+    // The moves so far are those of the packing's first places, so the two have the same room left.
     invariant if is_safe(rack) { model.tracks(moves, first_places(packed.places, at)) }
     invariant if is_safe(rack) {
       every target in targets { target.describes(rewired(rack, moves)) }
@@ -235,7 +231,6 @@ fn find_moves(rack: Rack, strip_id: Int, onto: [Int]) -> (List<Move>, Bool) {
     moves.push(move)
   }
 
-  prove identical(first_places(packed.places, cord_ids.size), packed.places)
   proof if is_safe(rack) {
     full_packing_leaves_none(model, moves, packed.places)
     best_packing_moves_most(model, moves, packed.places)

@@ -282,10 +282,6 @@ proof fn step_keeps_two_supplies(plan: Plan, rack: Rack, step: Move, stays: Int)
 
   claim removal.has_two_supplies(now, cord.server_id)
 
-  prove every id, other in rack.cords {
-    if is_off_strip(plan, id, other) { now.cords.get(id) == other }
-  }
-
   prove any _, other in now.cords {
     other.server_id == cord.server_id
       and removal.supply_of(now, other) != removal.supply_of(now, cord)

@@ -48,7 +48,6 @@ proof fn some_outlet_is_free(rack: Rack, strip_id: Int, plug: Plug) {
     == any outlet: Int { is_free(rack, strip_id, outlet, plug) }
 
   if rack.strips.get(strip_id) is some(strip) {
-    count_range(range_list(0, strip.outlets.size), at => is_free(rack, strip_id, at + 1, plug))
     prove every outlet in 1..=strip.outlets.size {
       range_list(0, strip.outlets.size)[outlet - 1] + 1 == outlet
     }
@@ -281,8 +280,6 @@ proof fn tracks_no_moves(model: Model, places: [Int?]) {
   require model.is_faithful()
   require places.size == model.items.size and every place in places { place is none }
   claim packing.is_problem(model.items, model.bins) and model.tracks([], places)
-
-  unfold model.tracks([], places)
 }
 
 // A strip can take a cord that's still to be moved exactly when its bin can take the item.
@@ -431,7 +428,6 @@ proof fn tracks_any_moves(model: Model, moves: [Move]) {
     prove model.cord_ids.has(move.cord_id) and model.onto.has(move.strip_id)
     if model.cord_ids.find(move.cord_id) is some(at)
         and model.onto.find(move.strip_id) is some(bin) {
-      room_agrees(model, earlier, places, at, bin)
       moves_are_independent(model.rack, now, model.strip_id, move)
       some_outlet_is_free(now, move.strip_id, model.items[at].plug)
       tracks_next_move(model, earlier, places, move, at, bin)

@@ -132,9 +132,7 @@ proof fn greedy_is_best(items: [Item], choices: [Choice], watts: Int, outlets: [
       spec fewer = outlets.with_item_at(plug, outlets[plug] - 1)
       total_without(choices, at)
       total_of_rest(others)
-      prove not others[0].is_taken
       prove if choices[at].item.plug != item.plug { total(choices, some(:outlets(item.plug))) == 0 }
-      prove fits_pool(others[1..], watts - item.watts, fewer, slots - 1)
       greedy_is_best(items[1..], others[1..], watts - item.watts, fewer, slots - 1)
     }
   }

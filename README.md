@@ -1,16 +1,23 @@
 # Power register
 
-An HTTP service, on Postgres, that records how a data center's servers are wired through cords and outlets to power strips, and those to supplies. Before a technician removes a strip, it proposes a new outlet for each cord, or names the cords that it couldn't place. A work order then holds those outlets while the cords are moved by hand. Customers can ask which of their servers a failed supply would stop. NOTES.md lists its rules.
+This is an HTTP service for a data center that often has to rearrange its power equipment. It records, in Postgres, how customers' servers are wired through cords and outlets to power strips, and those to supplies with or without a generator.
+
+Before a technician removes a strip, the service proposes a new outlet for each cord, or names the cords that it couldn't place. A work order can then hold those outlets while the cords are moved by hand. Customers can ask which of their servers would stop if a supply failed. NOTES.md lists the rules in full.
 
 ## Running it
+
+You need Stet, Postgres 14 or later, and curl. From this folder, these commands start the service on a development database, and wait until it answers:
 
     stet build
     export ADMIN_TOKEN=$(openssl rand -hex 16)
     kit/bin/with-database tmp/main &
+    curl -s -w '\n' --retry 30 --retry-delay 1 --retry-connrefused 127.0.0.1:8080/healthz
 
-That serves http://127.0.0.1:8080 on a development database, and needs Postgres 14 or later to be installed. To use a database of your own, set DATABASE_URL and run `tmp/main` by itself. HOST and PORT change the address. ADMIN_TOKEN is the token of account 1, the first technician. To replace it, change it and restart.
+To use a database of your own, set DATABASE_URL and run `tmp/main` by itself. HOST and PORT change the address. ADMIN_TOKEN is the token of account 1, the first technician, and needs at least 16 bytes. To replace it, change it and restart.
 
-Once it's listening, this wires a server to two supplies, and then replaces the strip on supply A:
+## An example
+
+Run this in the same shell, from top to bottom. Its ids are those that an empty register gives. First, record a customer, two supplies and a rack with a strip on each. Ann's server web is promised both supplies, and her server db has only supply A:
 
     api() { curl -s -w '\n' -H "Authorization: Bearer $ADMIN_TOKEN" "127.0.0.1:8080$@"; }
     api /accounts --json '{"name":"Ann","role":"customer"}'
@@ -21,24 +28,31 @@ Once it's listening, this wires a server to two supplies, and then replaces the 
     api /strips --json '{"name":"right","rack_id":1,"supply_id":2,"rated_watts":3600,"outlets":[{"plug":"c14","count":8}]}'
     api /servers --json '{"name":"web","customer_id":2,"rack_id":1,"watts":400,"needs_two_supplies":true,
       "cords":[{"plug":"c14","strip_id":1,"outlet":1},{"plug":"c14","strip_id":2,"outlet":1}]}'
+    api /servers --json '{"name":"db","customer_id":2,"rack_id":1,"watts":400,"needs_two_supplies":false,
+      "cords":[{"plug":"c14","strip_id":1,"outlet":2}]}'
 
-    api /strips/1/proposal    # Cord 1 is unplaced, since the other strip has no generator.
+Now retire the left strip. The first proposal can't place cords 1 and 3, since the only other strip has no generator. Once there's a new strip on supply A, the second places both, and the removal makes its moves:
+
+    api /strips/1/proposal
     api /strips --json '{"name":"new left","rack_id":1,"supply_id":1,"rated_watts":7200,"outlets":[{"plug":"c14","count":24}]}'
-    api /strips/1/proposal    # {"moves":[{"cord_id":1,"strip_id":3,"outlet":1}],"unplaced":[],"is_best":true}
-    api /strips/1/removal --json '{"moves":[{"cord_id":1,"strip_id":3,"outlet":1}]}'
-    api /supplies/1/outage    # {"items":[]}, since the server still has supply B.
-
-If the cords won't be moved until later, open a work order in place of that removal:
-
-    api /strips/1/work-order --json '{"moves":[{"cord_id":1,"strip_id":3,"outlet":1}]}'
-    api /work-orders/1/done --json '{"cord_id":1}'
-    api /work-orders/1/finish -X POST
+    api /strips/1/proposal
+    api /strips/1/removal --json '{"moves":[{"cord_id":1,"strip_id":3,"outlet":1},{"cord_id":3,"strip_id":3,"outlet":2}]}'
 
 The replacement can then take the old strip's name. A mistyped rating or supply is corrected in the same way:
 
     api /strips/3 -X PATCH --json '{"name":"left"}'
 
-A build from before work orders doesn't hold their room, so stop any such copy before opening one, and never start one while an order is open.
+A removal records all of its moves at once. If the cords won't be moved until later, open a work order, and report each cord as it's moved. This replaces the right strip in that way:
+
+    api /strips --json '{"name":"new right","rack_id":1,"supply_id":2,"rated_watts":7200,"outlets":[{"plug":"c14","count":24}]}'
+    api /strips/2/work-order --json '{"moves":[{"cord_id":2,"strip_id":4,"outlet":1}]}'
+    api /work-orders/1/done --json '{"cord_id":2}'
+    api /work-orders/1/finish -X POST
+
+Last, make Ann a token. She uses it to ask which of her servers would stop if supply A failed. The answer lists only db, since web still has supply B:
+
+    ANN_TOKEN=$(api /accounts/2/token -X POST | cut -d '"' -f 4)
+    curl -s -w '\n' -H "Authorization: Bearer $ANN_TOKEN" 127.0.0.1:8080/supplies/1/outage
 
 ## When a true correction is refused
 
@@ -53,11 +67,11 @@ Until it's accepted, the register goes on showing the wrong supply or rating, an
 3. Send the correction again. If there were more than ten, it names the next ones.
 4. Once a server has a cord on another supply again, promise it two by the same route.
 
-If two strips' supplies were only recorded the wrong way round, each correction gets `same_supply` by itself, but no promise has to be withdrawn. Swap them by way of a third supply, which feeds nothing. After the example above, this swaps those of strips 3 and 2:
+If two strips' supplies were only recorded the wrong way round, each correction gets `same_supply` by itself, but no promise has to be withdrawn. Swap them by way of a third supply, which feeds nothing. After the example above, this swaps those of strips 3 and 4:
 
     api /supplies --json '{"name":"spare","has_generator":false}'
     api /strips/3 -X PATCH --json '{"supply_id":3}'    # to the spare
-    api /strips/2 -X PATCH --json '{"supply_id":1}'    # to the first strip's old supply
+    api /strips/4 -X PATCH --json '{"supply_id":1}'    # to the first strip's old supply
     api /strips/3 -X PATCH --json '{"supply_id":2}'    # to the second strip's old supply
     api /supplies/3 -X DELETE
 

@@ -1,21 +1,15 @@
 #!/usr/bin/env python3
 # Backs up and restores the built service's database, by running the commands that README.md shows.
 import os
-import re
 import subprocess
 from pathlib import Path
 
-from service import add, add_server, add_strip, call, start, stop
-
-README = (Path(__file__).resolve().parent.parent / "README.md").read_text()
+from service import add, add_server, add_strip, call, readme_commands, start, stop
 
 
 def follow_readme(heading):
     """Runs the commands under that heading as if they were pasted, and says if they ended well."""
-    section = re.search(rf"^#+ {heading}\n(.*?)^#", README, re.M | re.S)
-    assert section, f"README.md has no steps for {heading}"
-    commands = re.findall(r"^    (.*)", section[1], re.M)
-    return subprocess.run(["sh", "-c", "\n".join(commands)]).returncode == 0
+    return subprocess.run(["sh", "-c", readme_commands(heading)]).returncode == 0
 
 
 def psql(statement):

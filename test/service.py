@@ -1,10 +1,12 @@
-# Starts the built service and calls it, for the scripts in this folder.
+# Starts the built service, calls it and finds README.md's commands, for the scripts in this folder.
 import http.client
 import json
 import os
+import re
 import socket
 import subprocess
 import time
+from pathlib import Path
 
 PORTS = [int(os.environ["PORT"]), int(os.environ["PORT"]) + 1]
 TOKEN = "the-admin-token-for-this-script"
@@ -57,3 +59,10 @@ def add_server(customer, rack, name, watts, outlets, is_promised=False):
     cords = [{"plug": "c14", "strip_id": strip, "outlet": outlet} for strip, outlet in outlets]
     return add("/servers", name=name, customer_id=customer, rack_id=rack, watts=watts,
                needs_two_supplies=is_promised, cords=cords)
+
+
+def readme_commands(heading):
+    readme = (Path(__file__).resolve().parent.parent / "README.md").read_text()
+    section = re.search(rf"^#+ {heading}\n(.*?)^#", readme, re.M | re.S)
+    assert section, f"README.md has no steps for {heading}"
+    return "\n".join(re.findall(r"^    (.*)", section[1], re.M))

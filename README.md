@@ -92,9 +92,9 @@ Stop every copy of the service, and run this in the same way. It replaces the re
         --file=register.sql --command='update public.account set token_hash = null' &&
       rm register.sql
 
-Then start the service with the current ADMIN_TOKEN, and not one that has been replaced. That's now the only token that works, so make each account a new one by `POST /accounts/:id/token`. The register is otherwise as it was backed up. A backup of an earlier build works too, though one from before work orders needs an empty database.
+Then start the service with the current ADMIN_TOKEN, and not one that has been replaced. That's now the only token that works, so make each account a new one by `POST /accounts/:id/token`. The register is otherwise as it was backed up.
 
-The limit is that a restore that skips these steps can bring back tokens that were replaced, since a backup has the tokens of its time. So after any other kind of restore, such as from a disk's snapshot, run that `update` before starting the service. A restart or an upgrade ends no token.
+The limit is that a restore that skips these steps can bring back tokens that were replaced, since a backup has the tokens of its time. So after any other kind of restore, such as from a disk's snapshot, run that `update` before starting the service. A restart ends no token.
 
 ## After a token leaks
 
@@ -102,7 +102,13 @@ The limit is that a restore that skips these steps can bring back tokens that we
 - **A technician's:** replace it using ADMIN_TOKEN, since the holder may have swapped it for a new one of their own. They can then no longer write, though what they've written stays. Then replace the token of each customer that they may have made one for.
 - **ADMIN_TOKEN:** change it, and restart every copy. Then replace the token of every other account in `GET /accounts`, technicians first, including any that you don't know.
 
-The limit is that a customer's token that the holder made, or any token that was made with a leaked ADMIN_TOKEN, works until it's replaced too. The register doesn't say who made a token, so if in doubt, replace them all. Earlier builds let any technician add technicians and make their tokens, and upgrading ends none of those. So if a technician's token leaked while such a build was running, replace every technician's too.
+The limit is that a customer's token that the holder made, or any token that was made with a leaked ADMIN_TOKEN, works until it's replaced too. The register doesn't say who made a token, so if in doubt, replace them all.
+
+## If you've run an earlier build
+
+- A build from before work orders doesn't hold their room. Stop any such copy before opening an order, and never start one while an order is open.
+- A backup of an earlier build can be restored by the steps above, though one from before work orders needs an empty database.
+- Earlier builds let any technician add technicians and make their tokens, and an upgrade ends no token. So if a technician's token leaked while such a build was running, replace every technician's too.
 
 ## Routes
 
@@ -126,13 +132,29 @@ The limit is that a customer's token that the holder made, or any token that was
 | `PATCH /strips/:id` | Corrects any of `name`, `rated_watts` and `supply_id` together, and moves no cord. A null gets 400. Its refusal is the first of 404, 400, `name_taken`, `same_supply`, `overload` and `reserved`. See "When a true correction is refused", above |
 | `POST /servers`, `PATCH` and `DELETE /servers/:id` | `name`, `watts` and `needs_two_supplies` can be changed |
 | `POST /supplies`, `PATCH` and `DELETE /supplies/:id` | `name` and `has_generator` can be changed. A supply can be deleted only once it feeds no strip |
-| `POST /racks`, `GET /racks` | |
+| `POST /racks`, `GET /racks` | A rack has only a `name` |
 | `POST /accounts`, `GET /accounts` | A `role` is `customer` or `technician`. Only account 1 can add a technician, and others get 403 |
 | `POST /accounts/:id/token` | Makes the account's bearer token, and ends its last one. Only account 1 can make another technician's, and others get 403. Account 1's own gets 409 `token_is_a_setting` |
 
 `GET /healthz` needs no token. It answers 200 and `ok` if the database answers within two seconds, and otherwise 503. It recovers with the database, and needs no restart.
 
-A list has up to 100 `items`, and if there are more, a `next` to send as `?after=`. A write that's repeated with the same `idempotency-key` header within a day is done once, unless it makes a token. A change that would break a rule gets 409, with the reason in `error`. If it's about placing a cord, `code` is one of `no_such_outlet`, `wrong_plug`, `outlet_taken`, `same_supply`, `overload`, `loses_generator`, `loses_backup`, `not_on_strip` and `cords_left`. If it's about a work order, it's `order_open`, `reserved`, `no_such_step` or `order_closed`.
+A list has up to 100 `items`, and if there are more, a `next` to send as `?after=`. A write that's repeated with the same `idempotency-key` header within a day is done once, unless it makes a token.
+
+A change that would break a rule gets 409, with the reason in `error`. Most also have a `code`:
+
+| `code` | What it's about |
+|-|-|
+| `no_such_outlet`, `wrong_plug`, `outlet_taken`, `same_supply`, `overload`, `loses_generator`, `loses_backup` | A cord can't go where it was sent. A correction can get `same_supply` or `overload` too |
+| `not_on_strip`, `cords_left` | A removal or an order moves another strip's cord, or would leave a cord behind |
+| `order_open`, `reserved` | The rack's open work order is in the way |
+| `no_such_step`, `order_closed` | The order has no step for that cord, or has been finished or cancelled |
+| `name_taken` | Something else already has that name |
+| `in_use` | The supply can't be deleted, since it still feeds a strip |
+| `key_reused` | That `idempotency-key` was sent with a different request |
+| `already_done` | The write was done under that key, but what its reply showed has since been deleted |
+| `token_is_a_setting` | Account 1's token is ADMIN_TOKEN |
+
+A refused change to a server's name, watts or promise can come with no `code`. Renaming a supply to another's name, and adding a strip to a full rack, get none either.
 
 ## How sure it is
 

@@ -158,61 +158,35 @@ A refused change to a server's name, watts or promise can come with no `code`. R
 
 ## How sure it is
 
-A rack is *safe* if each cord is alone in an outlet that takes its plug, no strip is beyond its rating, and no promised server has both cords on one supply. NOTES.md defines a server's *backup* supply.
+The spec's own rules stand as follows:
+- **An outlet holds one cord, no strip goes beyond its rated watts, and a promised server never has both cords on one supply.** That's proved of the code that judges a new server, a move, a removal, an order's step and a correction. Postgres also checks it at every commit, and that's what refuses a bad change to a server's watts or promise.
+- **A strip is removed only when every cord has been placed.** That's proved, and Postgres checks it too.
+- **A proposal's outlets suit each plug, rack and load, and it names the cords that it couldn't place.** That's proved. Its search gives up after about a second, and can then miss a fit, even with a tenth of each strip's watts to spare.
+- **A customer is told which of their servers would stop.** That's only tested, since SQL works it out. The tests try every way to share up to four cords among three supplies.
 
-The proofs cover the code that decides, and the order in which the routes call it. They all have these limits:
-- They stop at the functions that read and write the database. That those load and save the right rows, and that a refused request's writes are undone, is only tested.
-- The checks for an open work order in a rack, and for a closed order, are only tested too.
-- They don't rule out a panic, which would fail a request with 500.
+The proofs assume that the rack was *safe*, which means that it kept the first of those rules, with each cord in an outlet that takes its plug. They stop at the functions that read and write the database, and don't rule out a panic, which would fail a request with 500.
 
-**Proved of a rack's rules,** given that the rack was safe. A taken name or an open work order can also refuse a change that these accept.
-- Plugging in or moving a cord is refused exactly when the rack would no longer be safe, or when a move would take the cord off a generator without permission.
-- A correction to a strip's supply or rating is refused exactly when the rack would no longer be safe. It gets `same_supply` if it would break a promise, or else `overload`. The servers that it finds are just those whose promises it would break, once each and in rising order. An accepted one changes that strip alone.
-- A removal is accepted exactly when it leaves no cord on the strip, and each move in turn takes a cord from that strip, leaves the rack safe, keeps the cord's generator, and doesn't go to its server's backup.
-- An accepted removal leaves the rack safe, loses no cord, and moves no other strip's cords. A server that had two or more supplies still has two or more, promised or not.
-- The reason for refusing a cord is true, and is the first in NOTES.md's order. A removal gives the reason for its first bad move, and `cords_left` only if no move is bad.
-
-**Proved of proposals,** given that the rack was safe:
-- The moves keep a removal's rules, and go only to the chosen strips: those in `onto`, or else the rack's others.
-- `unplaced` names just the cords that the moves leave behind. If there are none, that removal is accepted as long as the rack hasn't changed.
-- After the moves, no chosen strip could take an unplaced cord. Each strip's reason is the one that a removal would get there, or `no_free_outlet` if it has no free outlet for that plug.
-- If `is_best` is true, no moves that keep the rules place more cords on the chosen strips. It's true whenever every cord is placed.
-
-**Proved of work orders,** given that the rack was safe and no cord has two steps. An order *fits* if its remaining steps would empty the strip, leave the rack safe and keep every backup. That leaves out generators, so an order can fit and yet be held up by a `blocked` step.
-- A new order's moves are accepted exactly when they fit and none of them would be blocked.
-- An open order refuses a new server, a single move, a change to a server or a correction to a strip exactly when it would then no longer fit, or the move is of a cord that has a step.
-- It still fits after any of its steps, after a server is deleted with its remaining steps, and after strips are added or generators come and go.
-- While it fits, each remaining step is accepted as planned, unless it's blocked, and then it gets `loses_generator`. The strip is empty exactly when no step remains.
-- A step leaves the rack safe. It leaves its server with two or more supplies, if a cord that the order doesn't move is on a different supply from the strip.
-
-**Proved of the routes:**
-- A removal, a new order, a single move and a new server are judged as they were sent, on their own rack, which is locked and then loaded. Their moves and cords are saved just as they were accepted, with none left out.
-- A removal deletes its strip only after saving its last move. A proposal is made for its strip's own rack.
-- A correction is saved only once its name has passed the check for a taken one, and the rack's rules and any open order have accepted its supply and rating. That those are the values that were sent, and that nothing else refuses it, is only tested.
-- A proposal, a removal and a new order go ahead only after passing the check for an open order.
-- A new server, a single move and a change to a server succeed only if any open order allows them. For a change to a server, it's only tested that the order is shown the new values.
-- A step's cord is moved only once its order has accepted the step, which is then marked done. Finishing deletes the strip only if it has no cord left.
-- A well-formed removal, move, step or finish from a signed-in technician is refused only by the rules above, by the check for an open or closed order, or because reading or writing the database fails or finds nothing.
-- Only those routes can write to cords or servers, or correct or delete a strip, apart from the one that deletes a server with its cords. That adding a strip changes no other strip isn't proved.
-- Only a technician can call a route that writes. Anyone else is refused by all but the five in the first table, and `GET /healthz`. Signing in, which decides who's a technician, is only tested.
+**Also proved:**
+- The rack's rules refuse a new cord, a move or a correction only if the rack would no longer be safe, or a move would lose a generator without permission. They accept a removal exactly when it empties the strip, and each move takes one of its cords, leaves the rack safe, and keeps the cord's generator and its server's backup (see NOTES.md).
+- A removal loses no cord and moves no other strip's. A server that had two or more supplies still has two or more, promised or not.
+- The reason for refusing a cord, or leaving it unplaced, is true, and is the first in NOTES.md's order. A correction that would break promises finds just those servers.
+- A proposal that places every cord is accepted as a removal, as long as the rack hasn't changed. If `is_best` is true, no moves that keep the rules place more cords on the chosen strips.
+- An open order can still be finished after any of its steps, any change that it allows, a deleted server or a new strip. Each remaining step is accepted unless it's `blocked`. This assumes that no cord has two steps.
+- A removal, a new order, a move and a new server are judged as they were sent, on their own locked rack, and what's saved is what was accepted. A correction is saved only once it's accepted. A new server, a move, a correction and a change to a server each need any open order's consent.
+- Only a technician can call a route that writes, or any route but those in the first table and `GET /healthz`.
 
 **Checked on every call:**
-- Postgres refuses any commit that would leave a rack unsafe or delete a strip that has a cord, whoever sends it. That's also what refuses a bad change to a server's watts or promise. It doesn't check generators or backups, so a write from psql can break those two rules.
-- Postgres also refuses a second open order in a rack, two steps for one cord, and any update to a closed order or any update or deletion of its steps.
-- Each server that's shown to a customer is checked to be theirs, and the request fails if it isn't. It's proved that the four routes that show servers can't answer without that.
-- A proposal's moves also go through the same rules as a removal's before they're shown.
+- Postgres refuses a second open order in a rack, two steps for one cord, and any update to a closed order or its steps. It doesn't check generators or backups, so a write from psql can break those two rules.
+- Each server that's shown to a customer is checked to be theirs.
 
 **Only tested:**
-- Which servers an outage or a blackout would stop, since SQL works that out. It's tried for every way to share up to four cords among three supplies, with every choice of generators, for three customers and a technician, through every page.
-- That a customer learns nothing else of another's servers. Every route has to send them the same bytes whether or not another's server exists, and whatever its name, watts and wiring. Gaps in ids are the exception (see NOTES.md).
-- Loading and saving racks, and that a valid new server is accepted, against a plain model. Turning a reason into the reply's `code` and words is only tested too.
-- Loading and saving orders, dropping a deleted server's steps, and what replies show of steps and reservations, by examples and against the same model. So is that any other refusal comes before `reserved`.
-- Which names count as taken, that saving a correction writes just that strip's row, the order of its refusals apart from `same_supply` and `overload`, and that outages, blackouts, cords and proposals follow it. Those are tried by examples, and most against the model too.
-- How many cords a proposal places when `is_best` is false, how often that happens, and that it prefers a cord's own supply. The search is tried on large racks that are known to fit. It gives up after about a second, and can miss a fit even if every strip has a tenth of its watts to spare.
-- That an account has one token that works, and that nothing is saved under one that has been replaced. The compiler does see that every write goes through that check.
-- The words of a refused correction: counting those servers and naming the first ten, and naming the open order. They're tried by examples and against the model.
-- That only account 1 adds a technician or makes another technician's token, and that replacing a leaked token stops its holder writing. That's tried on random requests from the holder, with every token that they're given.
-- That restoring ends every token but ADMIN_TOKEN, and brings back everything else. test/restore.py runs the commands that are shown above.
-- That `GET /healthz` follows the database, within ten seconds, when that's cut off, silent or slow and when it comes back.
-- That the search ends, and that no index or sum in it goes out of range.
-- That a removal, a correction, and opening, doing a step of or finishing an order, are each all or nothing through crashes and lost replies, and that technicians who act at once keep the rules, even through two copies of the server.
+- The right rows are loaded and saved, a refused request changes nothing, and a valid new server is accepted. Random changes are compared with a plain model for this.
+- Taken names, open orders and closed orders are found. A correction, or a change to a server, is judged on the values that were sent.
+- Replies have the right `code` and words, and show the right steps and reservations. Refusals come in the stated order, beyond a cord's reasons.
+- The search ends, prefers a cord's own supply, and places every cord in large racks that are known to fit.
+- A customer learns nothing else of another's servers, apart from gaps in ids.
+- Signing in works, and so do the rules about tokens, including after a leak or a restore.
+- A removal, a correction, and opening, doing a step of or finishing an order are each all or nothing through crashes and lost replies. Technicians who act at once keep the rules, even through two copies of the service.
+- `GET /healthz` follows the database within ten seconds.
+
+To check all of this, run `stet prove --thorough`, and then `stet test --thorough --scripts`.

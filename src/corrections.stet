@@ -48,7 +48,8 @@ spec fn has_broken_promise(rack: Rack, server_id: Int) -> Bool {
 
 // ## Judging a correction
 
-// The cord is on this strip, and its server has a promise and another cord on that supply.
+// For the claims just below: the cord is on this strip, and its server has a promise and another
+// cord on that supply.
 spec fn is_at_risk(rack: Rack, id: Int, cord: Cord, strip_id: Int, supply_id: Int) -> Bool {
   cord.strip_id == strip_id and rack.would_share_supply(id, cord, supply_id)
 }

@@ -45,7 +45,7 @@ test "a strip needs a rack with room, a supply, a rating, outlets and a name of 
 
     for n in 0..32 { expect post_strip("s{n}", rack, supply).status() == 201 }
     expect post_strip("s0", rack, supply).text_at("code") == "name_taken"
-    expect post_strip("s32", rack, supply).text_at("error") == "A rack holds at most 32 strips."
+    expect_error(post_strip("s32", rack, supply), 409, "A rack holds at most 32 strips.")
   })
 }
 

@@ -7,9 +7,7 @@ import ./helpers/requests {
   add_rack, admin, get_order, move_cord, patch_server, post_cancel, post_done, post_finish,
   post_order, post_strip, removal_of, remove_strip, set_rating, set_supply,
 }
-import ./helpers/service {
-  all_rows, at_once, expect_error, expect_one_accepted, expect_refused, refusals,
-}
+import ./helpers/service { all_rows, at_once, expect_error, expect_one_accepted, expect_refused }
 import ./helpers/sites {
   Site, db_on_a, db_server, strip_a, strip_b, strip_c, supply_a, supply_b, supply_e, web_on_a,
   web_on_b, web_server, with_site,
@@ -37,7 +35,7 @@ test "an order shows its steps in the order sent, with their names at opening, a
         + `"strip_id":3,"strip_name":"c","outlet":3,"done":false,"blocked":false}]}`
     expect test_db.rows("select * from cord order by id") == cords
 
-    expect admin().patch("/servers/{db_server}", `{"name":"renamed"}`).status() == 200
+    expect patch_server(db_server, `{"name":"renamed"}`).status() == 200
     expect admin().get("/work-orders/1").body == opened.body
     expect admin().get("/work-orders/2").status() == 404
   })
